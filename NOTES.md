@@ -1,0 +1,27 @@
+# Notes
+
+## Open questions
+- **How does an old node learn the steps of a newer version?** The spec doesn't say. Here the
+  declared steps are data that every node can read, as from a schema registry. A node's version
+  only decides the layout that it shows and writes.
+- **What should clearing a field do on a node that sees only the first entry of a list?** It can't
+  empty the list without erasing entries that it can't see. So it removes that one entry, and the
+  node then shows the next.
+- **Is a default part of a list that someone appends to?** Here it isn't. A default only stands in
+  until the field's first edit, so appending `EU` to a default `[US]` gives `[EU]`. Keeping it would
+  show an old node the default in place of the only value that anyone wrote.
+- **Can a whole record be deleted?** Not here: the spec doesn't ask for it, and an old node that did
+  so would erase fields that it can't see. Fields are cleared one at a time.
+
+## Rules that must always hold
+1. An old node's edit never erases fields or list entries that it can't see.
+2. A default never overrides a value that someone wrote.
+3. Upgrading and then rolling back, with no edits between, shows exactly the same records as before.
+4. Once messages get through, nodes on the same version show the same records.
+5. An edit that a node accepted is never lost or rewritten, whatever crashes or is deployed.
+6. A running node accepts writes in its own layout, even when it's cut off from all the others.
+
+## Other rules
+- Clearing a field counts as writing it, so its default doesn't come back.
+- A field that's removed, and later added under the same name, is a new field. The old values stay
+  with the versions that had the old field.
