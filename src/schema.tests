@@ -1,0 +1,37 @@
+import ./samples { shop }
+
+test "each version has the layout that its steps lead to" {
+  schema = shop()
+  expect schema.version_count() == 5
+  expect schema.layout(1).map(field => field.name) == ["title", "tag", "stock"]
+  expect schema.layout(3) == [
+    Field { name: "name" },
+    Field { name: "tags", shape: :list },
+    Field { name: "stock", default: "0" },
+    Field { name: "currency", default: "USD" },
+  ]
+  expect schema.layout(5) == [
+    Field { name: "name" },
+    Field { name: "tags" },
+    Field { name: "currency", shape: :list, default: "USD" },
+    Field { name: "stock", default: "unknown" },
+    Field { name: "title" },
+  ]
+}
+
+test "a step that doesn't fit the layout is refused, and changes nothing" {
+  var schema = shop()
+  expect schema.declare(:add("name", none)) fails :name_taken("name")
+  expect schema.declare(:rename("title", "name")) fails :name_taken("name")
+  expect schema.declare(:rename("tag", "label")) fails :no_such_field("tag")
+  expect schema.declare(:remove("tag")) fails :no_such_field("tag")
+  expect schema.declare(:set_default("tag", "new")) fails :no_such_field("tag")
+  expect schema.declare(:wrap("currency")) fails :already_a_list("currency")
+  expect schema.declare(:unwrap("name")) fails :not_a_list("name")
+  expect schema == shop()
+}
+
+test "a step needs a version to belong to" {
+  var schema = Schema.new()
+  expect schema.declare(:add("title", none)) fails :no_version
+}
