@@ -1,0 +1,91 @@
+// Follows a field from one version to another, through the steps that were declared between them.
+part proofs/translation
+
+import ./schema { Declaration, Schema, Step, Version }
+
+pub type Direction = up | down
+
+// Returns a field's name on the other side of a step, or none if it doesn't exist there. A name
+// that the step brings in never carries over, so a reused name can't pick up another field's edits.
+pub fn name_across(step: Step, direction: Direction, name: Str) -> Str? {
+  claim result == carried(step, direction, name)
+
+  match step {
+    :add(field, _) | :remove(field) => if name == field { none } else { name }
+    :rename(from, to) => match direction {
+      :up => renamed(name, from, to)
+      :down => renamed(name, to, from)
+    }
+    :set_default(_, _) | :wrap(_) | :unwrap(_) => name
+  }
+}
+
+fn renamed(name: Str, from: Str, to: Str) -> Str? {
+  if name == from { to } else if name == to { none } else { name }
+}
+
+// Returns what version `to` calls the field that version `from` calls `name`, if it has that field.
+pub fn translate(schema: Schema, name: Str, from: Version, to: Version) -> Str? {
+  claim result == translated(schema, name, from, to)
+
+  var current = name
+  if from <= to {
+    for at, declared in schema.declarations {
+      invariant carried_up(schema.declarations[..at], name, from, to) == current
+
+      proof lost_field_stays_lost(schema.declarations, at + 1, name, from, to)
+
+      if from < declared.version <= to { current = try name_across(declared.step, :up, current) }
+    }
+  } else {
+    for at, declared in reverse schema.declarations {
+      invariant carried_down(schema.declarations[..at], current, to, from)
+        == translated(schema, name, from, to)
+
+      if to < declared.version <= from { current = try name_across(declared.step, :down, current) }
+    }
+  }
+
+  current
+}
+
+pub spec fn translated(schema: Schema, name: Str, from: Version, to: Version) -> Str? {
+  if from <= to {
+    carried_up(schema.declarations, name, from, to)
+  } else {
+    carried_down(schema.declarations, name, to, from)
+  }
+}
+
+spec fn carried(step: Step, direction: Direction, name: Str) -> Str? {
+  match step {
+    :add(field, _) | :remove(field) if name == field => none
+    :rename(from, to) if direction is :up and name == from => to
+    :rename(from, to) if direction is :down and name == to => from
+    :rename(from, to) if name == from or name == to => none
+    else => name
+  }
+}
+
+spec fn carried_up(declarations: [Declaration], name: Str, low: Version, high: Version) -> Str? {
+  last = declarations.last() else return name
+  before = try carried_up(declarations[..declarations.size - 1], name, low, high)
+  if low < last.version <= high { carried(last.step, :up, before) } else { before }
+}
+
+spec fn carried_down(declarations: [Declaration], name: Str, low: Version, high: Version) -> Str? {
+  last = declarations.last() else return name
+  before = if low < last.version <= high { try carried(last.step, :down, name) } else { name }
+  carried_down(declarations[..declarations.size - 1], before, low, high)
+}
+
+// Translating a field and translating it back gives the same field, so two are never mixed up.
+pub proof fn translates_back(schema: Schema, name: Str, other: Str, from: Version, to: Version) {
+  claim (translated(schema, name, from, to) == other)
+    == (translated(schema, other, to, from) == name)
+
+  up_undoes_down(schema.declarations, name, other, from, to)
+  up_undoes_down(schema.declarations, other, name, to, from)
+  same_version_keeps_name(schema.declarations, name, from)
+  same_version_keeps_name(schema.declarations, other, from)
+}

@@ -1,0 +1,39 @@
+import ./samples { ShopVersion, schema_of, shop }
+
+test "a renamed field is followed in both directions" {
+  expect translate(shop(), "tag", 1, 5) == "tags"
+  expect translate(shop(), "tags", 5, 1) == "tag"
+  expect translate(shop(), "tag", 1, 2) == "tag"
+}
+
+test "a field has no name before it's added, or after it's removed" {
+  expect translate(shop(), "currency", 2, 1) is none
+  expect translate(shop(), "stock", 3, 4) is none
+}
+
+test "a reused name is another field" {
+  expect translate(shop(), "stock", 1, 5) is none
+  expect translate(shop(), "stock", 5, 1) is none
+  expect translate(shop(), "title", 1, 5) == "name"
+  expect translate(shop(), "title", 5, 1) is none
+}
+
+test "two fields can trade names in one version" {
+  schema = schema_of([
+    [:add("a", none), :add("b", none)],
+    [:rename("a", "spare"), :rename("b", "a"), :rename("spare", "b")],
+  ])
+  expect translate(schema, "a", 1, 2) == "b"
+  expect translate(schema, "a", 2, 1) == "b"
+}
+
+test "a field only translates to one that the other layout has" {
+  schema = shop()
+  from: ShopVersion = each(1..=5)
+  to: ShopVersion = each(1..=5)
+  for field in schema.layout(from) {
+    if translate(schema, field.name, from, to) is some(name) {
+      expect schema.field(to, name) is not none
+    }
+  }
+}
