@@ -1,0 +1,23 @@
+// Records as text.
+import shlex
+import ./view { Record, ShownField, Value }
+
+// Quotes a name or a value if it needs that, just as a scenario would.
+pub fn quoted(text: Str) -> Text { shlex.quote(text) }
+
+pub fn record_text(record: Record) -> Text {
+  fields = record.fields.map(field => "{quoted(field.name)} = {content_text(field)}")
+  "{quoted(record.key)}: {if fields.is_empty() { "(no fields)" } else { fields.join(", ") }}"
+}
+
+pub fn content_text(field: ShownField) -> Text {
+  match (field.content, field.shape) {
+    (:default(text), :single) => "{quoted(text)} (default)"
+    (:default(text), :list) => "[{quoted(text)}] (default)"
+    (:values(values), :single) => if values.is_empty() { "(unset)" } else { entry_text(values) }
+    (:values(values), :list) => "[{view.entries(values).map(entry_text).join(", ")}]"
+  }
+}
+
+// Values that conflict are all shown, so whoever replaces them has seen what they replace.
+fn entry_text(values: [Value]) -> Text { values.map(value => quoted(value.text)).join(" | ") }

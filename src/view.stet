@@ -1,0 +1,117 @@
+// What one version shows of a record. It's worked out from the record's writes each time, so no
+// translated value and no default is ever stored.
+import ./schema { Field, Schema, Shape, Version }
+import ./translation { translate, translated }
+import ./writes { EntryId, Stamp, Write }
+
+// A value that someone wrote. An entry has several if their authors hadn't seen each other's.
+pub data Value { text: Text, entry: EntryId, stamp: Stamp }
+
+// The values are in the order of their entries, and each entry's latest comes first.
+pub type Content = default(Text) | values(List<Value>)
+
+pub data ShownField { name: Text, shape: Shape, content: Content }
+pub data Record { key: Text, fields: List<ShownField> }
+
+pub fn read_record(schema: Schema, version: Version, key: Str, writes: [Write]) -> Record {
+  fields = schema.layout(version).map(field => ShownField {
+    name: field.name,
+    shape: field.shape,
+    content: read_field(schema, version, field, writes),
+  })
+
+  Record { key, fields }
+}
+
+pub fn read_field(schema: Schema, version: Version, field: Field, writes: [Write]) -> Content {
+  spec relevant = writes.filter(write => is_write_to(schema, version, field.name, write))
+
+  // A default is shown just when the field has one and nobody has written to it, in any version.
+  claim (result is :default(_))
+    == (field.default is not none
+      and every write in writes { not is_write_to(schema, version, field.name, write) })
+  claim if result is :default(text) { field.default == text }
+
+  // Each value that's shown was written to this field, and hasn't been replaced.
+  claim if result is :values(shown) {
+    every value in shown { survives(value, relevant) }
+  }
+
+  // A list shows every such value, and a single field shows all those of the first entry.
+  claim every value: Value {
+    if survives(value, relevant) {
+      result is :values(shown)
+        and (shown.has(value)
+          or (field.shape is :single and any other in shown { other.entry < value.entry }))
+    }
+  }
+
+  claim if field.shape is :single and result is :values(shown) {
+    every value in shown { value.entry == shown[0].entry }
+  }
+
+  own = writes_to(schema, version, field.name, writes)
+  if own.is_empty() and field.default is some(default) { return :default(default) }
+  :values(visible(field.shape, surviving_values(own)))
+}
+
+pub spec fn is_write_to(schema: Schema, version: Version, name: Str, write: Write) -> Bool {
+  translated(schema, write.field, write.version, version) == name
+}
+
+pub spec fn wrote(write: Write, value: Value) -> Bool {
+  write.stamp == value.stamp and write.entry == value.entry and write.value == value.text
+}
+
+pub spec fn survives(value: Value, writes: [Write]) -> Bool {
+  (any write in writes { wrote(write, value) })
+    and every write in writes { not write.replaces.has(value.stamp) }
+}
+
+// Returns the writes, made in any version, to the field that `version` calls `name`.
+fn writes_to(schema: Schema, version: Version, name: Str, writes: [Write]) -> List<Write> {
+  claim result == writes.filter(write => is_write_to(schema, version, name, write))
+
+  writes.filter(write => translate(schema, write.field, write.version, version) == name)
+}
+
+fn surviving_values(writes: [Write]) -> List<Value> {
+  claim every value in result { survives(value, writes) }
+  claim every value: Value {
+    if survives(value, writes) { result.has(value) }
+  }
+
+  var replaced = Set<Stamp>(), values = List<Value>()
+  for write in writes { replaced.extend(write.replaces) }
+  prove every stamp in replaced {
+    any write in writes { write.replaces.has(stamp) }
+  }
+
+  for at, write in writes {
+    invariant every value: Value {
+      every done in writes[..at] {
+        if wrote(done, value) and not replaced.has(value.stamp) { values.has(value) }
+      }
+    }
+
+    if write.value is some(text) and not replaced.has(write.stamp) {
+      values.push(Value { text, entry: write.entry, stamp: write.stamp })
+    }
+  }
+
+  values.sort_by(value => (value.entry, -value.stamp.time, value.stamp.author[..]))
+  values
+}
+
+fn visible(shape: Shape, take values: List<Value>) -> List<Value> {
+  match shape {
+    :list => values
+    :single => {
+      first = values.min_by(value => value.entry) else return []
+      values.filter(value => value.entry == first.entry)
+    }
+  }
+}
+
+// Returns the values of each entry.
+pub fn entries(values: [Value]) -> List<[Value]> { values.chunks_by(value => value.entry) }

@@ -1,0 +1,71 @@
+import random
+import ./display
+import ./samples { ShopVersion, shop }
+import ./writes { base_entry }
+
+fn stamp(time: Size) -> Stamp { Stamp { time, author: "east" } }
+
+fn set(time: Size, version: Version, field: Str, value: Text?) -> Write {
+  Write {
+    stamp: stamp(time),
+    version,
+    record: "mug",
+    field,
+    entry: base_entry(),
+    value,
+    replaces: [],
+  }
+}
+
+fn appended_tag(time: Size, value: Str) -> Write {
+  Write { ..set(time, 3, "tags", value), entry: stamp(time) }
+}
+
+fn shown(version: Version, history: [Write]) -> Text {
+  display.record_text(read_record(shop(), version, "mug", history))
+}
+
+test "each version shows the same writes in its own layout" {
+  history = [set(1, 1, "title", "Blue mug"), set(2, 1, "tag", "home"), appended_tag(3, "gift")]
+  expect shown(1, history) == "mug: title = 'Blue mug', tag = home, stock = (unset)"
+  expect shown(3, history)
+    == "mug: name = 'Blue mug', tags = [home, gift], stock = 0 (default), currency = USD (default)"
+  expect shown(4, history)
+    == "mug: name = 'Blue mug', tags = [home, gift], currency = [USD] (default)"
+}
+
+test "a default gives way to a write from before it was declared, even an empty one" {
+  expect shown(3, [set(1, 1, "stock", "7")]).contains("stock = 7,")
+  expect shown(3, [set(1, 1, "stock", "")]).contains("stock = '',")
+  expect shown(3, [set(1, 1, "stock", none)]).contains("stock = (unset),")
+}
+
+test "a field that's added again doesn't get the removed field's values" {
+  expect shown(5, [set(1, 1, "stock", "7")]).contains("stock = unknown (default)")
+}
+
+test "conflicting values are all shown, latest first, until a write replaces them" {
+  conflict: List<Write> = [set(1, 1, "title", "Cup"), set(2, 2, "name", "Mug")]
+  expect shown(1, conflict).contains("title = Mug | Cup,")
+
+  choice = Write { ..set(3, 1, "title", "Beaker"), replaces: [stamp(1), stamp(2)] }
+  expect shown(1, conflict + [choice]).contains("title = Beaker,")
+}
+
+test "the order in which writes arrived doesn't matter, even when their times tie" (
+  seed: u32,
+  version: ShopVersion,
+) {
+  tie = Stamp { time: 3, author: "west" }
+  history: List<Write> = [
+    set(1, 1, "tag", "home"),
+    Write { ..set(2, 3, "tags", "kitchen"), replaces: [stamp(1)] },
+    Write { ..set(2, 1, "tag", "office"), stamp: Stamp { time: 2, author: "west" } },
+    appended_tag(3, "gift"),
+    Write { ..appended_tag(3, "sale"), stamp: tie, entry: tie },
+  ]
+  var shuffled = copy history, rng = random.new(seed)
+  rng.shuffle(edit shuffled)
+  expect shown(version, shuffled) == shown(version, history)
+  expect shown(3, shuffled).contains("tags = [kitchen | office, gift, sale]")
+}

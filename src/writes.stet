@@ -1,0 +1,29 @@
+// An edit as nodes store it and send it: always in the layout of the version that made it.
+import ./schema { Version }
+
+// Identifies a write. Its time is a Lamport time, later than that of all that its author held.
+pub data Stamp { time: Size, author: Text }
+
+pub Stamp is Ordered
+
+pub Stamp is Shown {
+  fn text(self) -> Text { "{@author}@{@time}" }
+}
+
+// Every field is a sequence of entries, which keep their identity as others come and go. An entry
+// that was appended is identified and ordered by the stamp of that write.
+pub type EntryId = Stamp
+
+// The entry that's used when an empty field is set. All nodes use the same one, so that two who set
+// a field at once have a conflict, and not a list of two entries.
+pub fn base_entry() -> EntryId { Stamp { time: 0, author: "" } }
+
+pub data Write {
+  stamp: Stamp,
+  version: Version,
+  record: Text,
+  field: Text,  // The field's name in `version`.
+  entry: EntryId,
+  value: Text?,           // This is none if the write only removes.
+  replaces: List<Stamp>,  // The writes whose values it erases. Nothing else ever erases a value.
+}
