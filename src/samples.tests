@@ -5,7 +5,9 @@ pub fn schema_of(versions: [List<Step>]) -> Schema {
   var schema = Schema.new()
   for steps in versions {
     schema.start_version()
-    for step in steps { schema.declare(step) }
+    for step in steps {
+      schema.declare(step) catch _ { panic("a sample step is invalid") }
+    }
   }
 
   schema

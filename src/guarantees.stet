@@ -1,0 +1,55 @@
+// An old node's edit never erases fields or list entries that it can't see.
+//
+// In each rule, a node on the `author` version holds the writes `held`, and makes one more. A node
+// on the `reader` version holds `before`, which may be any other writes, and then gets the new one.
+import ./requests { Request, make_write, shows }
+import ./schema { Field, Schema, Version }
+import ./translation { translated, translates_back }
+import ./view { read_field }
+import ./writes { Stamp, Write }
+
+// A write changes no field but the one that it was made to. That rules out every field that the
+// author's version doesn't have, since those translate to none.
+pub proof fn other_fields_are_unchanged(
+  schema: Schema,
+  author: Version,
+  held: [Write],
+  request: Request,
+  stamp: Stamp,
+  reader: Version,
+  field: Field,
+  before: [Write],
+  after: [Write],
+) {
+  require translated(schema, field.name, reader, author) != request.field
+  claim if make_write(schema, author, held, request, stamp) returns write
+      and after == before + [write] {
+    read_field(schema, reader, field, after) == read_field(schema, reader, field, before)
+  }
+
+  translates_back(schema, field.name, request.field, reader, author)
+}
+
+// A list keeps every value that the author wasn't shown.
+pub proof fn unseen_entries_are_kept(
+  schema: Schema,
+  author: Version,
+  held: [Write],
+  request: Request,
+  stamp: Stamp,
+  reader: Version,
+  field: Field,
+  before: [Write],
+  after: [Write],
+) {
+  require field.shape is :list
+  claim if make_write(schema, author, held, request, stamp) returns write
+      and after == before + [write]
+      and schema.field(author, request.field) is some(edited)
+      and read_field(schema, reader, field, before) is :values(listed) {
+    every value in listed {
+      shows(read_field(schema, author, edited, held), value.stamp)
+        or (read_field(schema, reader, field, after) is :values(kept) and kept.has(value))
+    }
+  }
+}

@@ -1,0 +1,86 @@
+// Turns what a client asks of a node into a write, which names the very values that it replaces.
+import ./schema { Field, Schema, Shape, Version }
+import ./view { Content, Value }
+import ./writes { EntryId, Stamp, Write, base_entry }
+
+// Counts the entries of a list from 1, as the node shows them.
+pub type Position = Int where it >= 1
+
+pub type Operation =
+  | set(value: Text)
+  | clear
+  | append(value: Text)
+  | replace(position: Position, value: Text)
+  | remove(position: Position)
+
+pub data Request { record: Text, field: Text, operation: Operation }
+
+pub type InvalidRequest = no_such_field | is_a_list | not_a_list | no_such_entry
+
+data Effect { entry: EntryId, value: Text?, replaces: List<Stamp> }
+
+// `held` has the node's writes to the request's record.
+pub fn make_write(
+  schema: Schema,
+  version: Version,
+  held: [Write],
+  request: Request,
+  stamp: Stamp,
+) -> Write {
+  // The write is in the layout of the node that made it.
+  claim if succeeds {
+    result.stamp == stamp
+      and result.version == version
+      and result.record == request.record
+      and result.field == request.field
+  }
+
+  field = schema.field(version, request.field) else fail InvalidRequest.no_such_field
+  shown = view.read_field(schema, version, field, held)
+  Effect { entry, value, replaces } = effect_of(request.operation, field.shape, shown, stamp)
+  Write { stamp, version, record: request.record, field: request.field, entry, value, replaces }
+}
+
+pub spec fn shows(content: Content, stamp: Stamp) -> Bool {
+  content is :values(values) and any value in values { value.stamp == stamp }
+}
+
+// This is only given what the node shows, so it has no way to name anything that's hidden.
+fn effect_of(operation: Operation, shape: Shape, shown: Content, stamp: Stamp) -> Effect {
+  claim if succeeds {
+    every replaced in result.replaces { shows(shown, replaced) }
+  }
+
+  match (operation, shape) {
+    (:clear, _) => overwrite(written_values(shown), none)
+    (:set(value), :single) => overwrite(written_values(shown), value)
+    (:append(value), :list) => Effect { entry: stamp, value, replaces: [] }
+    (:replace(position, value), :list) => overwrite(values_at(shown, position), value)
+    (:remove(position), :list) => overwrite(values_at(shown, position), none)
+    (:set(_), :list) => fail InvalidRequest.is_a_list
+    (:append(_) | :replace(_, _) | :remove(_), :single) => fail InvalidRequest.not_a_list
+  }
+}
+
+fn overwrite(values: [Value], value: Text?) -> Effect {
+  entry = values.first()?.entry else base_entry()
+  Effect { entry, value, replaces: values.map(replaced => replaced.stamp) }
+}
+
+fn written_values(shown: Content) -> List<Value> {
+  match shown {
+    :default(_) => []
+    :values(values) => values
+  }
+}
+
+// A default is shown as a list's only entry, though no write stands behind it.
+fn values_at(shown: Content, position: Position) -> List<Value> {
+  claim if succeeds {
+    every value in result { shown is :values(values) and values.has(value) }
+  }
+
+  if shown is :default(_) and position == 1 { return [] }
+  values = written_values(shown)
+  view.entries(values).get(position - 1) else fail InvalidRequest.no_such_entry
+}

@@ -1,0 +1,74 @@
+import ./display
+import ./samples { shop }
+
+// The writes to one record, which every version sees at once.
+type History { writes: List<Write> = [] }
+
+fn History.make(edit self, version: Version, field: Str, operation: Operation) {
+  stamp = Stamp { time: @writes.size + 1, author: "v{version}" }
+  request = Request { record: "mug", field, operation }
+  @writes.push(make_write(shop(), version, @writes, request, stamp))
+}
+
+fn History.shown(self, version: Version, name: Str) -> Text {
+  record = view.read_record(shop(), version, "mug", @writes)
+  display.content_text(
+    record.fields.first_where(field => field.name == name) else panic("no field")
+  )
+}
+
+fn three_tags() -> History {
+  var history = History {}
+  for tag in ["home", "gift", "sale"] { history.make(3, "tags", :append(tag)) }
+  history
+}
+
+test "an old version sets and clears only the first entry of a list" {
+  var history = three_tags()
+  history.make(1, "tag", :set("kitchen"))
+  expect history.shown(3, "tags") == "[kitchen, gift, sale]"
+
+  history.make(1, "tag", :clear)
+  expect history.shown(3, "tags") == "[gift, sale]"
+  expect history.shown(1, "tag") == "gift"
+}
+
+test "a list's entries are replaced and removed by position" {
+  var history = three_tags()
+  history.make(3, "tags", :replace(2, "home"))
+  expect history.shown(3, "tags") == "[home, home, sale]"
+  history.make(3, "tags", :remove(1))
+  expect history.shown(3, "tags") == "[home, sale]"
+  history.make(3, "tags", :clear)
+  expect history.shown(3, "tags") == "[]"
+}
+
+test "clearing an entry spares a value that was written to it meanwhile" {
+  var east = three_tags(), west = three_tags()
+  east.make(1, "tag", :clear)
+  west.make(3, "tags", :replace(1, "kitchen"))
+  west.writes.push(east.writes[3])
+  expect west.shown(3, "tags") == "[kitchen, gift, sale]"
+}
+
+test "a list's default gives way to any edit, and is never stored" {
+  (operation, expected) = each(
+    (Operation.append("EUR"), "[EUR]"),
+    (Operation.replace(1, "EUR"), "[EUR]"),
+    (Operation.remove(1), "[]"),
+    (Operation.clear, "[]"),
+  )
+  var history = History {}
+  history.make(4, "currency", operation)
+  expect history.shown(4, "currency") == expected
+}
+
+test "a request has to fit the node's own layout" {
+  var history = three_tags()
+  expect history.make(1, "tags", :clear) fails :no_such_field
+  expect history.make(1, "tag", :append("new")) fails :not_a_list
+  expect history.make(1, "tag", :remove(2)) fails :not_a_list
+  expect history.make(3, "tags", :set("new")) fails :is_a_list
+  expect history.make(3, "tags", :remove(4)) fails :no_such_entry
+  expect history.make(4, "currency", :remove(2)) fails :no_such_entry
+}
