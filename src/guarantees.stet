@@ -1,12 +1,14 @@
-// An old node's edit never erases fields or list entries that it can't see.
-//
-// In each rule, a node on the `author` version holds the writes `held`, and makes one more. A node
-// on the `reader` version holds `before`, which may be any other writes, and then gets the new one.
+// The rules that compare one call with another. The rest are claimed beside their code.
+import ./node { Node }
 import ./requests { Request, make_write, shows }
 import ./schema { Field, Schema, Version }
 import ./translation { translated, translates_back }
 import ./view { read_field }
 import ./writes { Stamp, Write }
+
+// In the next two rules, a node on the `author` version holds the writes `held`, and makes one
+// more. A node on the `reader` version holds `before`, which may be any writes, and then gets the
+// new one.
 
 // A write changes no field but the one that it was made to. That rules out every field that the
 // author's version doesn't have, since those translate to none.
@@ -52,4 +54,15 @@ pub proof fn unseen_entries_are_kept(
         or (read_field(schema, reader, field, after) is :values(kept) and kept.has(value))
     }
   }
+}
+
+// Upgrading and then rolling back shows exactly the same records as before.
+pub fn rollback_shows_same_records(schema: Schema, take node: Node, newer: Version) -> Bool {
+  claim result
+
+  original = node.version
+  before = node.records(schema)
+  node.deploy(newer)
+  node.deploy(original)
+  node.records(schema) == before
 }

@@ -1,0 +1,59 @@
+// The rules that each node follows.
+import ./journal { Journal }
+import ./requests { Request }
+import ./schema { Schema, Version }
+import ./view { Record }
+import ./writes { Stamp, Write }
+
+// A node's disk has its version, and the first `saved_count` of its writes. The rest is in memory.
+pub type Node {
+  pub readonly name: Text,
+  pub readonly version: Version,
+  pub readonly journal: Journal,
+  pub readonly saved_count: Size = 0,
+}
+  claim @saved_count <= @journal.writes.size
+  // Nothing that a node does, and no crash, loses or changes a write that it has saved.
+  claim every method { (old self).saved().is_prefix_of(@saved()) }
+
+pub spec fn Node.saved(self) -> [Write] { @journal.writes.first_items(@saved_count) }
+
+pub fn Node.new(name: Str, version: Version) -> Node {
+  Node { name, version, journal: Journal.of([]) }
+}
+
+pub fn Node.records(self, schema: Schema) -> List<Record> { @journal.records(schema, @version) }
+
+// Accepts a client's edit, without asking any other node.
+pub fn Node.submit(edit self, schema: Schema, request: Request) -> Write {
+  // A write is saved before it's acknowledged, and is later than all that the node held.
+  claim if succeeds { @saved() == old @journal.writes + [result] }
+  claim if succeeds {
+    every held in old @journal.writes { held.stamp.time < result.stamp.time }
+  }
+
+  claim if fails { identical(self, old self) }
+
+  stamp = Stamp { time: @journal.latest_time + 1, author: @name }
+  write = requests.make_write(schema, @version, @journal.history(request.record), request, stamp)
+  @journal.add(write)
+  @save()
+  write
+}
+
+// Upgrades or rolls back. The node shuts down cleanly first, and migrates nothing.
+pub fn Node.deploy(edit self, version: Version) {
+  claim @version == version and identical(@journal, old @journal)
+
+  @save()
+  @version = version
+}
+
+// Loses all that was in memory, and leaves the node as it will be once it has read its disk.
+pub fn Node.crash(edit self) {
+  claim @journal.writes == (old self).saved()
+
+  @journal = Journal.of(@journal.writes[..@saved_count])
+}
+
+fn Node.save(edit self) { @saved_count = @journal.writes.size }
