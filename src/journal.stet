@@ -1,12 +1,17 @@
 // The writes that a node holds, just as their authors made them.
 import ./schema { Schema, Version }
 import ./view { Record }
-import ./writes { Write }
+import ./writes { Stamp, Write }
+
+// The time of the latest write from each author. A journal has each author's writes without gaps,
+// so this says exactly what it holds.
+pub type Summary = Map<Text, Size>
 
 pub type Journal {
   pub readonly writes: List<Write> = [],  // In the order that they arrived.
   pub readonly latest_time: Size = 0,
   by_record: Map<Text, List<Write>> = Map(),
+  by_author: Map<Text, List<Size>> = Map(),  // Positions in `writes`.
 }
   claim every write in @writes { write.stamp.time <= @latest_time }
   claim every key: Text {
@@ -26,6 +31,7 @@ pub fn Journal.add(edit self, write: Write) {
 
   @latest_time = max(@latest_time, write.stamp.time)
   @by_record.get_or_insert(write.record, []).push(write)
+  @by_author.get_or_insert(write.stamp.author, []).push(@writes.size)
   @writes.push(write)
 }
 
@@ -38,4 +44,29 @@ pub fn Journal.history(self, key: Str) -> [Write] {
 // Returns every record as `version` shows it, in the order of their keys.
 pub fn Journal.records(self, schema: Schema, version: Version) -> List<Record> {
   @by_record.keys().sorted().map(key => view.read_record(schema, version, key, @history(key)))
+}
+
+pub fn Journal.has(self, stamp: Stamp) -> Bool { stamp.time <= @latest_time_of(stamp.author) }
+
+pub fn Journal.summary(self) -> Summary {
+  Map.of(@by_author.keys(), author => (author, @latest_time_of(author)))
+}
+
+// Returns the writes that the journal with this summary lacks, earliest first.
+pub fn Journal.missing_from(self, summary: Summary) -> List<Write> {
+  var missing = List<Write>()
+  for author, positions in @by_author {
+    known_time = summary.get(author) else 0
+    known_count = positions.partition_point(at => @writes[at].stamp.time <= known_time)
+    for at in positions[known_count..] { missing.push(@writes[at]) }
+  }
+
+  missing.sort_by(write => write.stamp)
+  missing
+}
+
+// Times start at 1, so 0 stands for an author that hasn't been heard from.
+fn Journal.latest_time_of(self, author: Str) -> Size {
+  at = @by_author.get(author)?.last() else return 0
+  @writes[at].stamp.time
 }

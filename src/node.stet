@@ -1,9 +1,15 @@
 // The rules that each node follows.
-import ./journal { Journal }
+import ./journal { Journal, Summary }
 import ./requests { Request }
 import ./schema { Schema, Version }
 import ./view { Record }
 import ./writes { Stamp, Write }
+
+// Nodes keep announcing what they hold, and answer each other with what's missing. So any message
+// may be lost, repeated or late.
+pub type Message = summary(Summary) | missing(List<Write>)
+
+pub type Reaction = nothing | reply(Message) | learned(List<Write>)
 
 // A node's disk has its version, and the first `saved_count` of its writes. The rest is in memory.
 pub type Node {
@@ -39,6 +45,35 @@ pub fn Node.submit(edit self, schema: Schema, request: Request) -> Write {
   @journal.add(write)
   @save()
   write
+}
+
+// Returns the summary to send to the other nodes. It saves first, so the node will still hold all
+// that the summary covers when a reply comes, even after a crash, and the reply leaves no gap.
+pub fn Node.announce(edit self) -> Message {
+  claim @saved() == old @journal.writes
+
+  @save()
+  :summary(@journal.summary())
+}
+
+// New writes aren't saved at once, since other nodes can send them again after a crash.
+pub fn Node.receive(edit self, message: Message) -> Reaction {
+  match message {
+    :summary(summary) => {
+      missing = @journal.missing_from(summary)
+      if missing.is_empty() { :nothing } else { :reply(:missing(missing)) }
+    }
+    :missing(sent) => {
+      var learned = List<Write>()
+      for write in sent {
+        if @journal.has(write.stamp) { continue }
+        @journal.add(write)
+        learned.push(write)
+      }
+
+      if learned.is_empty() { :nothing } else { :learned(learned) }
+    }
+  }
 }
 
 // Upgrades or rolls back. The node shuts down cleanly first, and migrates nothing.

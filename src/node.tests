@@ -51,3 +51,47 @@ test "a crash keeps the node's own writes, and its stamps go on from them" {
   node.set("pen", "stock", "6")
   expect node.journal.writes.map(write => "{write.stamp}") == ["east@1", "east@2", "east@3"]
 }
+
+fn Node.reply_to(edit self, message: Message) -> Message {
+  :reply(reply) = @receive(message) else panic("there was no reply")
+  reply
+}
+
+test "a node gets what it lacks once, in the layout that it was written in" {
+  var east = stocked(), west = Node("west", 3)
+  reply = east.reply_to(west.announce())
+  expect west.receive(reply) == :learned(east.journal.writes)
+  expect west.receive(reply) == :nothing
+  expect west.journal.writes == east.journal.writes
+  expect east.receive(west.announce()) == :nothing
+}
+
+test "an old node passes on writes to fields that it doesn't have" {
+  var east = Node("east", 2), relay = Node("relay", 1), west = Node("west", 2)
+  east.set("mug", "currency", "EUR")
+  _ = relay.receive(east.reply_to(relay.announce()))
+  _ = west.receive(relay.reply_to(west.announce()))
+  expect west.shown() == east.shown()
+}
+
+test "a crash loses unsaved writes, and a late reply still leaves no gap" {
+  var east = stocked(), west = Node("west", 1)
+  _ = west.receive(east.reply_to(west.announce()))
+  east.set("pen", "stock", "6")
+  reply = east.reply_to(west.announce())
+  _ = west.receive(reply)
+
+  west.crash()
+  expect west.journal.writes == stocked().journal.writes
+  _ = west.receive(reply)
+  expect west.journal.writes == east.journal.writes
+}
+
+test "a deploy saves what the node has received" {
+  var east = stocked(), west = Node("west", 1)
+  _ = west.receive(east.reply_to(west.announce()))
+  west.deploy(2)
+  west.crash()
+  west.deploy(1)
+  expect west.shown() == east.shown()
+}
