@@ -1,0 +1,61 @@
+import ./display
+import ./requests { Operation }
+import ./samples { shop }
+
+fn old_and_new() -> Cluster {
+  var cluster = Cluster(shop(), 1)
+  cluster.join("old", 1)
+  cluster.join("new", 3)
+  cluster
+}
+
+fn Cluster.change(edit self, name: Str, field: Str, operation: Operation) {
+  _ = @submit(name, Request { record: "mug", field, operation })
+}
+
+fn Cluster.shown(self, name: Str) -> Text {
+  @nodes[name].records(@schema).map(display.record_text).join("\n")
+}
+
+test "both sides of a partition accept writes, and agree one tick after it heals" {
+  var cluster = old_and_new()
+  cluster.network.partition(["old"])
+  cluster.change("old", "tag", :set("home"))
+  cluster.change("new", "tags", :append("gift"))
+  expect cluster.tick() == [] and cluster.is_settled()
+
+  cluster.network.heal()
+  expect not cluster.is_settled()
+  expect cluster.tick().size == 2 and cluster.is_settled()
+  expect cluster.shown("old").contains("tag = home,")
+  expect cluster.shown("new").contains("tags = [home, gift],")
+}
+
+test "a crashed node does nothing, and catches up once it's restarted" {
+  var cluster = old_and_new()
+  cluster.change("new", "name", :set("Mug"))
+  _ = cluster.tick()
+  expect cluster.crash("old") == 1
+  expect cluster.crash("old") fails WrongState.down
+  expect cluster.change("old", "tag", :clear) fails WrongState.down
+  expect cluster.upgrade("old", 2) fails :down
+  expect cluster.tick() == [] and cluster.shown("old") == ""
+
+  cluster.restart("old")
+  expect cluster.restart("old") fails :running
+  _ = cluster.tick()
+  expect cluster.shown("old").contains("title = Mug,")
+}
+
+test "an upgrade goes to a newer version, and a rollback to an older one" {
+  var cluster = old_and_new()
+  expect cluster.upgrade("new", each(2, 3)) fails :not_newer
+  expect cluster.roll_back("new", each(3, 4)) fails :not_older
+}
+
+test "there's nothing to wait for on a network that delivers nothing" {
+  var cluster = old_and_new()
+  cluster.change("old", "tag", :set("home"))
+  cluster.network.faults = each(Faults { loss: 100 }, Faults { delay: 100 })
+  expect cluster.is_settled()
+}
