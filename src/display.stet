@@ -3,7 +3,19 @@ import shlex
 import ./view { Record, ShownField, Value }
 
 // Quotes a name or a value if it needs that, just as a scenario would.
-pub fn quoted(text: Str) -> Text { shlex.quote(text) }
+pub fn quoted(text: Str) -> Text {
+  if not text.char_list().any(char => char.is_unsafe_to_print()) { return shlex.quote(text) }
+
+  "$'{text.bytes.map(escaped).join("")}'"
+}
+
+fn escaped(byte: u8) -> Text {
+  if byte.is_letter() or byte.is_digit() or byte == ' ' {
+    "{Char(byte)}"
+  } else {
+    "\\x{byte.hex(2)}"
+  }
+}
 
 pub fn record_text(record: Record) -> Text {
   fields = record.fields.map(field => "{quoted(field.name)} = {content_text(field)}")
