@@ -12,7 +12,12 @@ pub type Cluster {
   down: Set<Text> = Set(),
 }
 
-pub type WrongState = down | running | not_newer | not_older
+pub table WrongState | reason: Str {
+  down               | "the node is down"
+  running            | "the node is already running"
+  not_newer          | "that version isn't newer than the node's"
+  not_older          | "that version isn't older than the node's"
+}
 
 // Writes that were new to the node that they reached.
 pub data Delivery { from: Text, to: Text, writes: List<Write> }

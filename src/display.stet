@@ -33,3 +33,5 @@ pub fn content_text(field: ShownField) -> Text {
 
 // Values that conflict are all shown, so whoever replaces them has seen what they replace.
 fn entry_text(values: [Value]) -> Text { values.map(value => quoted(value.text)).join(" | ") }
+
+pub fn indented(lines: [Text]) -> List<Text> { lines.map(line => "  {line}") }

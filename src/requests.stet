@@ -15,7 +15,12 @@ pub type Operation =
 
 pub data Request { record: Text, field: Text, operation: Operation }
 
-pub type InvalidRequest = no_such_field | is_a_list | not_a_list | no_such_entry
+pub table InvalidRequest | reason: Str {
+  no_such_field          | "the node's version has no such field"
+  is_a_list              | "the field is a list in the node's version"
+  not_a_list             | "the field isn't a list in the node's version"
+  no_such_entry          | "the list has no such entry"
+}
 
 data Effect { entry: EntryId, value: Text?, replaces: List<Stamp> }
 

@@ -1,0 +1,111 @@
+// Takes a scenario's actions on a cluster, and describes what happened as lines of text.
+import ./actions { Action, NodeAction }
+import ./cluster { Cluster, Delivery, WrongState }
+import ./display { indented, quoted }
+import ./requests { InvalidRequest }
+import ./view { Record }
+
+// A refused action changes nothing.
+pub type Outcome = done(lines: List<Text>) | refused(reason: Text)
+
+pub fn perform(edit cluster: Cluster, action: Action) -> Outcome {
+  var lines = List<Text>()
+  match action {
+    :join(name, version) => cluster.join(name, version)
+    :at(name, node_action) => lines = perform_at(edit cluster, name, node_action) catch refusal {
+      return match refusal {
+        WrongState(state) => :refused(state.reason)
+        InvalidRequest(invalid) => :refused(invalid.reason)
+      }
+    }
+    :network(faults) => cluster.network.faults = faults
+    :partition(names) => cluster.network.partition(names)
+    :heal => cluster.network.heal()
+    :tick(count) => for _ in 0..count { lines += tick(edit cluster) }
+    :settle => lines = settle(edit cluster)
+    :show => lines = show_nodes(cluster)
+  }
+
+  :done(lines)
+}
+
+// Repairs everything, waits for the nodes to agree, and shows the records of every version.
+pub fn finish(edit cluster: Cluster) -> List<Text> {
+  if cluster.nodes.is_empty() { return ["The scenario has no nodes."] }
+
+  cluster.repair()
+  var lines: List<Text> = ["The end: every node is running, and the network is repaired."]
+  lines += indented(settle(edit cluster))
+  for version in 1..=cluster.schema.version_count() {
+    views = cluster.nodes.map((_, node) => node.journal.records(cluster.schema, version))
+    if views.any(records => records != views[0]) { panic("the nodes have settled, but disagree") }
+    lines.push("v{version}")
+    lines += record_lines(views[0])
+  }
+
+  traffic = cluster.network.traffic
+  lines.push(
+    "Messages: {traffic.sent} sent, {traffic.lost} lost, {traffic.duplicated} duplicated, {traffic.delays.with_noun("delay", "delays")}."
+  )
+  lines.push("All nodes agree, in every version.")
+  lines
+}
+
+fn perform_at(edit cluster: Cluster, name: Str, action: NodeAction) -> List<Text> {
+  match action {
+    :submit(request) => ["saved as {cluster.submit(name, request).stamp}"]
+    :upgrade(version) => {
+      cluster.upgrade(name, version)
+      []
+    }
+    :roll_back(version) => {
+      cluster.roll_back(name, version)
+      []
+    }
+    :crash => {
+      lost = cluster.crash(name)
+      if lost == 0 { return [] }
+      ["lost {lost.with_noun("edit", "edits")} that it had received and not yet saved"]
+    }
+    :restart => {
+      cluster.restart(name)
+      ["read {cluster.nodes[name].saved_count.with_noun("edit", "edits")} from its disk"]
+    }
+  }
+}
+
+fn tick(edit cluster: Cluster) -> List<Text> {
+  deliveries = cluster.tick()
+  deliveries.flat_map(delivery => delivery_lines(cluster, delivery))
+}
+
+fn settle(edit cluster: Cluster) -> List<Text> {
+  var lines = List<Text>()
+  while not cluster.is_settled() { lines += tick(edit cluster) }
+  lines
+}
+
+fn delivery_lines(cluster: Cluster, delivery: Delivery) -> List<Text> {
+  version = cluster.nodes[delivery.to].version
+  count = delivery.writes.size.with_noun("edit", "edits")
+  ["{quoted(delivery.to)} (v{version}) gets {count} from {quoted(delivery.from)}"]
+}
+
+fn show_nodes(cluster: Cluster) -> List<Text> {
+  var lines = List<Text>()
+  for name, node in cluster.nodes {
+    if cluster.is_running(name) {
+      lines.push("{quoted(name)} (v{node.version})")
+      lines += record_lines(node.records(cluster.schema))
+    } else {
+      lines.push("{quoted(name)} (v{node.version}) is down")
+    }
+  }
+
+  lines
+}
+
+fn record_lines(records: [Record]) -> List<Text> {
+  if records.is_empty() { return indented(["(no records)"]) }
+  indented(records.map(display.record_text))
+}
