@@ -42,6 +42,7 @@ settle
 north: restart
 settle
 show
+east: explain mug
 
 # A deploy goes wrong, and is rolled back.
 east: upgrade v3

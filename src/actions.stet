@@ -14,7 +14,13 @@ pub type Action =
   | settle
   | show
 
-pub type NodeAction = submit(Request) | upgrade(Version) | roll_back(Version) | crash | restart
+pub type NodeAction =
+  | submit(Request)
+  | upgrade(Version)
+  | roll_back(Version)
+  | crash
+  | restart
+  | explain(record: Text)
 
 // Returns the line of a scenario that stands for this action.
 pub fn Action.line(self) -> Text {
@@ -38,6 +44,7 @@ fn NodeAction.words(self) -> Text {
     :roll_back(version) => "rollback v{version}"
     :crash => "crash"
     :restart => "restart"
+    :explain(record) => "explain {quoted(record)}"
   }
 }
 

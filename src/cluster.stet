@@ -113,6 +113,6 @@ fn Cluster.deliver(edit self) -> List<Delivery> {
   deliveries
 }
 
-fn Cluster.check_running(self, name: Str) {
+pub fn Cluster.check_running(self, name: Str) {
   if not @is_running(name) { fail WrongState.down }
 }

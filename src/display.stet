@@ -1,6 +1,7 @@
 // Records as text.
 import shlex
 import ./view { Record, ShownField, Value }
+import ./writes { Stamp }
 
 // Quotes a name or a value if it needs that, just as a scenario would.
 pub fn quoted(text: Str) -> Text {
@@ -16,6 +17,8 @@ fn escaped(byte: u8) -> Text {
     "\\x{byte.hex(2)}"
   }
 }
+
+pub fn stamp_text(stamp: Stamp) -> Text { "{quoted(stamp.author)}@{stamp.time}" }
 
 pub fn record_text(record: Record) -> Text {
   fields = record.fields.map(field => "{quoted(field.name)} = {content_text(field)}")

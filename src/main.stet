@@ -25,6 +25,7 @@ import ./simulation
 //   partition NAME...               network [loss P] [duplicate P] [delay P]
 //   heal                            tick [COUNT]
 //   settle                          show
+//   NAME: explain RECORD
 data Options {
   file: cli.File?,  // the scenario, or else standard input
   seed: Int = 1,    // decides all that's random

@@ -36,6 +36,28 @@ test "a run ends with every version's records, even if it left everything broken
   })
 }
 
+test "translations are explained on arrival, on a deploy and on request" with scenarios {
+  with_tool(() => {
+    expect output_of(
+      "new: append mug tag gift\ntick\nnew: rollback v1\nold: upgrade v2\nold: explain mug"
+    )
+      .contains("""
+        tick 1
+          old (v1) gets 1 edit from new
+            new@1 (v2) appends gift to mug.tag
+              v2 -> v1: tag becomes a single value, which is the list's first entry
+        new: rollback v1
+          tag has 1 edit from v2
+            v2 -> v1: tag becomes a single value, which is the list's first entry
+        old: upgrade v2
+        old: explain mug
+          new@1 (v2) appends gift to mug.tag
+            shown in tag
+          mug: tag = [gift]
+        """)
+  })
+}
+
 test "a refused action says why, and the run goes on" with scenarios {
   with_tool(() => {
     expect output_of("old: append mug tag gift\nold: rollback v2\nshow").contains("""

@@ -49,7 +49,8 @@ test "a crash keeps the node's own writes, and its stamps go on from them" {
   var node = stocked()
   node.crash()
   node.set("pen", "stock", "6")
-  expect node.journal.writes.map(write => "{write.stamp}") == ["east@1", "east@2", "east@3"]
+  expect node.journal.writes.map(write => display.stamp_text(write.stamp))
+    == ["east@1", "east@2", "east@3"]
 }
 
 fn Node.reply_to(edit self, message: Message) -> Message {

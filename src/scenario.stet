@@ -108,6 +108,7 @@ fn Scenario.parse_node_action(self, words: [Text]) -> NodeAction {
     ["rollback", version] => :roll_back(@known_version(version))
     ["crash"] => :crash
     ["restart"] => :restart
+    ["explain", record] => :explain(record)
     else => fail Mistake("this isn't an action of a node; --help lists them")
   }
 }

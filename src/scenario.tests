@@ -38,6 +38,7 @@ test "each action prints as the line that it was read from" {
     east: rollback v1
     east: crash
     east: restart
+    east: explain mug
     network loss 100 duplicate 0 delay 30
     partition east 'far west'
     heal

@@ -14,6 +14,14 @@ pub type Step =
   | wrap(name: Text)    // One value becomes a list.
   | unwrap(name: Text)  // A list becomes one value.
 
+pub fn Step.mentions(self, field: Str) -> Bool {
+  match self {
+    :add(name, _) | :remove(name) | :set_default(name, _) | :wrap(name) | :unwrap(name) =>
+      name == field
+    :rename(from, to) => from == field or to == field
+  }
+}
+
 // A step, and the version that it leads to.
 pub data Declaration { version: Version, step: Step }
 

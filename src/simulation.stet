@@ -2,6 +2,7 @@
 import ./actions { Action, NodeAction }
 import ./cluster { Cluster, Delivery, WrongState }
 import ./display { indented, quoted }
+import ./explanations { explain_deploy, explain_record, explain_write }
 import ./requests { InvalidRequest }
 import ./view { Record }
 
@@ -53,14 +54,14 @@ pub fn finish(edit cluster: Cluster) -> List<Text> {
 
 fn perform_at(edit cluster: Cluster, name: Str, action: NodeAction) -> List<Text> {
   match action {
-    :submit(request) => ["saved as {cluster.submit(name, request).stamp}"]
+    :submit(request) => ["saved as {display.stamp_text(cluster.submit(name, request).stamp)}"]
     :upgrade(version) => {
       cluster.upgrade(name, version)
-      []
+      explain_deploy(cluster.schema, cluster.nodes[name])
     }
     :roll_back(version) => {
       cluster.roll_back(name, version)
-      []
+      explain_deploy(cluster.schema, cluster.nodes[name])
     }
     :crash => {
       lost = cluster.crash(name)
@@ -70,6 +71,10 @@ fn perform_at(edit cluster: Cluster, name: Str, action: NodeAction) -> List<Text
     :restart => {
       cluster.restart(name)
       ["read {cluster.nodes[name].saved_count.with_noun("edit", "edits")} from its disk"]
+    }
+    :explain(record) => {
+      cluster.check_running(name)
+      explain_record(cluster.schema, cluster.nodes[name], record)
     }
   }
 }
@@ -88,7 +93,14 @@ fn settle(edit cluster: Cluster) -> List<Text> {
 fn delivery_lines(cluster: Cluster, delivery: Delivery) -> List<Text> {
   version = cluster.nodes[delivery.to].version
   count = delivery.writes.size.with_noun("edit", "edits")
-  ["{quoted(delivery.to)} (v{version}) gets {count} from {quoted(delivery.from)}"]
+  var lines: List<Text> = [
+    "{quoted(delivery.to)} (v{version}) gets {count} from {quoted(delivery.from)}",
+  ]
+  for write in delivery.writes {
+    lines += indented(explain_write(cluster.schema, write, version))
+  }
+
+  lines
 }
 
 fn show_nodes(cluster: Cluster) -> List<Text> {

@@ -89,3 +89,22 @@ pub proof fn translates_back(schema: Schema, name: Str, other: Str, from: Versio
   same_version_keeps_name(schema.declarations, name, from)
   same_version_keeps_name(schema.declarations, other, from)
 }
+
+// A step that a translation passes through, and which way.
+pub data Hop { declared: Declaration, direction: Direction }
+
+// Returns the steps that `translate` applies to this field, in order, to explain its answer.
+pub fn route(schema: Schema, name: Str, from: Version, to: Version) -> List<Hop> {
+  direction: Direction = if from <= to { :up } else { :down }
+  var crossed =
+    schema.declarations.filter(declared => min(from, to) < declared.version <= max(from, to))
+  if direction is :down { crossed.reverse() }
+
+  var hops = List<Hop>(), current = name
+  for declared in crossed {
+    if declared.step.mentions(current) { hops.push(Hop { declared, direction }) }
+    current = name_across(declared.step, direction, current) else break
+  }
+
+  hops
+}

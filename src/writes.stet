@@ -6,10 +6,6 @@ pub data Stamp { time: Size, author: Text }
 
 pub Stamp is Ordered
 
-pub Stamp is Shown {
-  fn text(self) -> Text { "{@author}@{@time}" }
-}
-
 // Every field is a sequence of entries, which keep their identity as others come and go. An entry
 // that was appended is identified and ordered by the stamp of that write.
 pub type EntryId = Stamp

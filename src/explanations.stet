@@ -1,0 +1,122 @@
+// Says how a node translates the writes that it holds into its own version.
+import ./display { indented, quoted }
+import ./node { Node }
+import ./schema { Schema, Version }
+import ./translation { Hop }
+import ./view { Record }
+import ./writes { Stamp, Write }
+
+// Returns what the write did in its own version, and each step from there to `version`.
+pub fn explain_write(schema: Schema, write: Write, version: Version) -> List<Text> {
+  heading: List<Text> = [
+    "{display.stamp_text(write.stamp)} (v{write.version}) {effect_text(write)}",
+  ]
+  heading + indented(route_lines(schema, write.field, write.version, version))
+}
+
+// Explains a node's whole view after a deploy. Writes that take the same route are counted
+// together.
+pub fn explain_deploy(schema: Schema, node: Node) -> List<Text> {
+  var counts = Map<(Version, Text), Int>(), lines = List<Text>()
+  for write in node.journal.writes {
+    if write.version != node.version { counts.increment((write.version, write.field)) }
+  }
+
+  for (version, field), count in counts {
+    lines.push("{quoted(field)} has {count.with_noun("edit", "edits")} from v{version}")
+    lines += indented(route_lines(schema, field, version, node.version))
+  }
+
+  lines + default_lines(node.records(schema))
+}
+
+// Explains what has become of each write to one record.
+pub fn explain_record(schema: Schema, node: Node, key: Str) -> List<Text> {
+  history = node.journal.history(key).sorted_by(write => write.stamp)
+  if history.is_empty() { return ["the node has no edits to {quoted(key)}"] }
+
+  var erased_by = Map<Stamp, Stamp>()
+  for write in history {
+    for replaced in write.replaces { erased_by[replaced] = write.stamp }
+  }
+
+  record = view.read_record(schema, node.version, key, history)
+  var lines = List<Text>()
+  for write in history {
+    lines += explain_write(schema, write, node.version)
+    if erased_by.get(write.stamp) is some(eraser) {
+      lines.push("  erased by {display.stamp_text(eraser)}")
+    } else if write.value is not none {
+      lines.push("  {visibility_text(record, write.stamp)}")
+    }
+  }
+
+  lines += default_lines([record])
+  lines.push(display.record_text(record))
+  lines
+}
+
+fn effect_text(write: Write) -> Text {
+  target = "{quoted(write.record)}.{quoted(write.field)}"
+  replaced = write.replaces.map(display.stamp_text).join(" and ")
+  match write.value {
+    some(value) if write.entry == write.stamp => "appends {quoted(value)} to {target}"
+    some(value) if replaced.is_empty() => "writes {quoted(value)} to {target}"
+    some(value) => "writes {quoted(value)} to {target}, in place of {replaced}"
+    none if replaced.is_empty() => "marks {target} as empty"
+    none => "erases {replaced} from {target}"
+  }
+}
+
+fn route_lines(schema: Schema, field: Str, from: Version, to: Version) -> List<Text> {
+  if from == to { return [] }
+  hops = translation.route(schema, field, from, to)
+  if hops.is_empty() { return ["v{from} -> v{to}: no step changes {quoted(field)}"] }
+  hops.map(hop => "{versions_text(hop)}: {step_text(hop)}")
+}
+
+fn versions_text(hop: Hop) -> Text {
+  newer = hop.declared.version
+  match hop.direction {
+    :up => "v{newer - 1} -> v{newer}"
+    :down => "v{newer} -> v{newer - 1}"
+  }
+}
+
+fn step_text(hop: Hop) -> Text {
+  match (hop.declared.step, hop.direction) {
+    (:add(name, _), _) => "{quoted(name)} hasn't been added yet"
+    (:remove(name), _) => "{quoted(name)} is removed"
+    (:rename(before, after), :up) | (:rename(after, before), :down) =>
+      "{quoted(before)} is renamed to {quoted(after)}"
+    (:set_default(name, default), :up) =>
+      "{quoted(name)} gets the default {quoted(default)}, which gives way to any edit"
+    (:set_default(name, default), :down) => "{quoted(name)} loses the default {quoted(default)}"
+    (:wrap(name), :up) | (:unwrap(name), :down) =>
+      "{quoted(name)} becomes a list, and the edit touches only one of its entries"
+    (:wrap(name), :down) | (:unwrap(name), :up) =>
+      "{quoted(name)} becomes a single value, which is the list's first entry"
+  }
+}
+
+fn visibility_text(record: Record, stamp: Stamp) -> Text {
+  field = record.fields.first_where(shown => {
+    shown.content is :values(values) and values.any(value => value.stamp == stamp)
+  }) else return "kept, but hidden in this version"
+
+  "shown in {quoted(field.name)}"
+}
+
+fn default_lines(records: [Record]) -> List<Text> {
+  var counts = Map<(Text, Text), Int>()
+  for record in records {
+    for field in record.fields {
+      if field.content is :default(default) { counts.increment((field.name, default)) }
+    }
+  }
+
+  counts.map(((name, default), count) => {
+    where_shown = count.with_noun("record", "records")
+    "{quoted(name)} has no edits in {where_shown}, and shows its default {quoted(default)} there"
+  })
+}

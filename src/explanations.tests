@@ -1,0 +1,65 @@
+import ./requests { Operation, Request }
+import ./samples { shop }
+
+fn Node.change(edit self, field: Str, operation: Operation) {
+  _ = @submit(shop(), Request { record: "mug", field, operation })
+}
+
+// A node that took edits in versions 1 and 3.
+fn node_on(version: Version) -> Node {
+  var node = Node("east", 1)
+  node.change("tag", :set("home"))
+  node.change("stock", :clear)
+  node.deploy(3)
+  node.change("tags", :append("gift"))
+  node.change("tags", :replace(1, "kitchen"))
+  node.change("currency", :set("EUR"))
+  node.change("currency", :clear)
+  node.deploy(version)
+  node
+}
+
+test "a record's explanation gives each write's steps, and what became of it" {
+  expect explain_record(shop(), node_on(1), "mug").join("\n") == """
+    east@1 (v1) writes home to mug.tag
+      erased by east@4
+    east@2 (v1) marks mug.stock as empty
+    east@3 (v3) appends gift to mug.tags
+      v3 -> v2: tags is renamed to tag
+      v3 -> v2: tag becomes a single value, which is the list's first entry
+      kept, but hidden in this version
+    east@4 (v3) writes kitchen to mug.tags, in place of east@1
+      v3 -> v2: tags is renamed to tag
+      v3 -> v2: tag becomes a single value, which is the list's first entry
+      shown in tag
+    east@5 (v3) writes EUR to mug.currency
+      v2 -> v1: currency hasn't been added yet
+      erased by east@6
+    east@6 (v3) erases east@5 from mug.currency
+      v2 -> v1: currency hasn't been added yet
+    mug: title = (unset), tag = kitchen, stock = (unset)
+    """
+  expect explain_record(shop(), node_on(1), "pen") == ["the node has no edits to pen"]
+}
+
+test "a deploy's explanation covers every translated write, and the defaults in use" {
+  expect explain_deploy(shop(), node_on(5)).join("\n") == """
+    tag has 1 edit from v1
+      v2 -> v3: tag becomes a list, and the edit touches only one of its entries
+      v2 -> v3: tag is renamed to tags
+      v4 -> v5: tags becomes a single value, which is the list's first entry
+    stock has 1 edit from v1
+      v2 -> v3: stock gets the default 0, which gives way to any edit
+      v3 -> v4: stock is removed
+    tags has 2 edits from v3
+      v4 -> v5: tags becomes a single value, which is the list's first entry
+    currency has 2 edits from v3
+      v3 -> v4: currency becomes a list, and the edit touches only one of its entries
+    stock has no edits in 1 record, and shows its default unknown there
+    """
+}
+
+test "a translation that changes nothing says so" {
+  expect route_lines(shop(), "tag", 1, 2) == ["v1 -> v2: no step changes tag"]
+  expect route_lines(shop(), "stock", 3, 1) == ["v3 -> v2: stock loses the default 0"]
+}
