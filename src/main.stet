@@ -3,6 +3,7 @@ import cli
 import io
 import system
 import ./actions { Action }
+import ./chaos { Chaos }
 import ./cluster { Cluster }
 import ./display
 import ./scenario
@@ -27,8 +28,9 @@ import ./simulation
 //   settle                          show
 //   NAME: explain RECORD
 data Options {
-  file: cli.File?,  // the scenario, or else standard input
-  seed: Int = 1,    // decides all that's random
+  file: cli.File?,   // the scenario, or else standard input
+  random: Size = 0,  // take N random actions after the scenario's own
+  seed: Int = 1,     // decides all that's random
 }
 
 Options is cli.Cli { file as "FILE" }
@@ -58,6 +60,13 @@ fn main() -> u8 {
 
   var cluster = Cluster(parsed.schema, options.seed)
   for action in parsed.actions { run_action(edit cluster, action) }
+
+  var chaos = Chaos(options.seed)
+  for _ in 0..options.random {
+    action = chaos.next_action(cluster)
+    run_action(edit cluster, action)
+  }
+
   print_lines(simulation.finish(edit cluster))
   0
 }

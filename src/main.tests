@@ -72,6 +72,22 @@ test "a refused action says why, and the run goes on" with scenarios {
   })
 }
 
+test "a random run repeats exactly when its actions are put in a scenario" with scenarios {
+  with_tool(() => {
+    output = output_of("", "--random 200 --seed 7")
+    for word in [
+      "upgrade", "rollback", "crash", "restart", "partition", "heal", "network", "append",
+    ] {
+      expect output.contains(word)
+    }
+
+    (story, _) = output.cut_text("The end")
+    taken = story.lines().filter(line => not line.starts_with(" ") and not line.starts_with("node"))
+    expect output_of(taken.join("\n"), "--seed 7") == output
+    expect output_of("", "--random 200 --seed 8") != output
+  })
+}
+
 test "input that can't be used runs nothing" with scenarios {
   with_tool(() => {
     expect run_command("missing")

@@ -12,3 +12,7 @@ code=0
 echo nonsense | "$PROGRAM" 2> err || code=$?
 test "$code" = 1
 grep -q 'line 1' err
+
+# A long random run ends in agreement.
+"$PROGRAM" "$shop" --random 20000 > out
+tail -n 1 out | grep -qx 'All nodes agree, in every version.'
