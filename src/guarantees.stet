@@ -3,7 +3,7 @@ import ./node { Node }
 import ./requests { Request, make_write, shows }
 import ./schema { Field, Schema, Version }
 import ./translation { translated, translates_back }
-import ./view { read_field }
+import ./view { Content, Value, is_content_of, is_write_to, read_field }
 import ./writes { Stamp, Write }
 
 // In the next two rules, a node on the `author` version holds the writes `held`, and makes one
@@ -54,6 +54,56 @@ pub proof fn unseen_entries_are_kept(
         or (read_field(schema, reader, field, after) is :values(kept) and kept.has(value))
     }
   }
+}
+
+// Nodes that hold the same writes show the same values, in whatever order and however often the
+// writes arrived. That they show them in the same order is only tested.
+pub proof fn arrival_order_is_ignored(
+  schema: Schema,
+  version: Version,
+  field: Field,
+  ours: [Write],
+  theirs: [Write],
+) {
+  require every write in ours { theirs.has(write) }
+  require every write in theirs { ours.has(write) }
+  claim is_included(
+    read_field(schema, version, field, ours),
+    read_field(schema, version, field, theirs),
+  )
+
+  our_writes = ours.filter(write => is_write_to(schema, version, field.name, write))
+  their_writes = theirs.filter(write => is_write_to(schema, version, field.name, write))
+  prove every write in our_writes { their_writes.has(write) }
+  prove every write in their_writes { our_writes.has(write) }
+  our_content = read_field(schema, version, field, ours)
+  their_content = read_field(schema, version, field, theirs)
+  same_writes_give_same_content(field, our_writes, their_writes, our_content, their_content)
+}
+
+spec fn is_included(ours: Content, theirs: Content) -> Bool {
+  match ours {
+    :default(_) => theirs == ours
+    :values(shown) => theirs is :values(also_shown)
+      and every value in shown { also_shown.has(value) }
+  }
+}
+
+proof fn same_writes_give_same_content(
+  field: Field,
+  ours: [Write],
+  theirs: [Write],
+  our_content: Content,
+  their_content: Content,
+) {
+  require every write in ours { theirs.has(write) }
+  require every write in theirs { ours.has(write) }
+  require is_content_of(our_content, field, ours), is_content_of(their_content, field, theirs)
+  claim is_included(our_content, their_content)
+
+  prove if ours.size > 0 { theirs.has(ours[0]) }
+  prove if theirs.size > 0 { ours.has(theirs[0]) }
+  prove every value: Value { view.survives(value, ours) == view.survives(value, theirs) }
 }
 
 // Upgrading and then rolling back shows exactly the same records as before.

@@ -40,6 +40,16 @@ pub fn Node.submit(edit self, schema: Schema, request: Request) -> Write {
 
   claim if fails { identical(self, old self) }
 
+  // It erases only values that this node was showing in the edited field.
+  claim if succeeds {
+    schema.field(@version, request.field) is some(field) and every erased in result.replaces {
+      requests.shows(
+        view.read_field(schema, @version, field, (old @journal).history(request.record)),
+        erased,
+      )
+    }
+  }
+
   stamp = Stamp { time: @journal.latest_time + 1, author: @name }
   write = requests.make_write(schema, @version, @journal.history(request.record), request, stamp)
   @journal.add(write)

@@ -40,6 +40,17 @@ pub fn make_write(
       and result.field == request.field
   }
 
+  // An edit that fits the layout is accepted, unless it names a position, and keeps its value.
+  claim if schema.field(version, request.field) is some(edited) {
+    match (request.operation, edited.shape) {
+      (:set(text), :single) | (:append(text), :list) => succeeds and result.value == text
+      (:clear, _) => succeeds and result.value is none
+      (:replace(_, text), :list) => fails or result.value == text
+      (:remove(_), :list) => fails or result.value is none
+      else => fails
+    }
+  }
+
   field = schema.field(version, request.field) else fail InvalidRequest.no_such_field
   shown = view.read_field(schema, version, field, held)
   Effect { entry, value, replaces } = effect_of(request.operation, field.shape, shown, stamp)

@@ -30,29 +30,31 @@ pub fn read_field(schema: Schema, version: Version, field: Field, writes: [Write
   claim (result is :default(_))
     == (field.default is not none
       and every write in writes { not is_write_to(schema, version, field.name, write) })
-  claim if result is :default(text) { field.default == text }
 
-  // Each value that's shown was written to this field, and hasn't been replaced.
-  claim if result is :values(shown) {
-    every value in shown { survives(value, relevant) }
-  }
-
-  // A list shows every such value, and a single field shows all those of the first entry.
-  claim every value: Value {
-    if survives(value, relevant) {
-      result is :values(shown)
-        and (shown.has(value)
-          or (field.shape is :single and any other in shown { other.entry < value.entry }))
-    }
-  }
-
-  claim if field.shape is :single and result is :values(shown) {
-    every value in shown { value.entry == shown[0].entry }
-  }
+  claim is_content_of(result, field, relevant)
 
   own = writes_to(schema, version, field.name, writes)
   if own.is_empty() and field.default is some(default) { return :default(default) }
   :values(visible(field.shape, surviving_values(own)))
+}
+
+// What a field shows, given the writes to it. Each value that's shown was written and hasn't been
+// replaced. A list shows every such value, and a single field shows just those of the first entry.
+pub spec fn is_content_of(content: Content, field: Field, writes: [Write]) -> Bool {
+  match content {
+    :default(text) => field.default == text and writes.size == 0
+    :values(shown) => (field.default is none or writes.size > 0)
+      and (every value in shown {
+        survives(value, writes) and not is_hidden(value, field.shape, shown)
+      })
+      and every value: Value {
+        if survives(value, writes) { shown.has(value) or is_hidden(value, field.shape, shown) }
+      }
+  }
+}
+
+spec fn is_hidden(value: Value, shape: Shape, shown: [Value]) -> Bool {
+  shape is :single and any other in shown { other.entry < value.entry }
 }
 
 pub spec fn is_write_to(schema: Schema, version: Version, name: Str, write: Write) -> Bool {
