@@ -74,8 +74,6 @@ pub proof fn arrival_order_is_ignored(
 
   our_writes = ours.filter(write => is_write_to(schema, version, field.name, write))
   their_writes = theirs.filter(write => is_write_to(schema, version, field.name, write))
-  prove every write in our_writes { their_writes.has(write) }
-  prove every write in their_writes { our_writes.has(write) }
   our_content = read_field(schema, version, field, ours)
   their_content = read_field(schema, version, field, theirs)
   same_writes_give_same_content(field, our_writes, their_writes, our_content, their_content)
@@ -100,10 +98,6 @@ proof fn same_writes_give_same_content(
   require every write in theirs { ours.has(write) }
   require is_content_of(our_content, field, ours), is_content_of(their_content, field, theirs)
   claim is_included(our_content, their_content)
-
-  prove if ours.size > 0 { theirs.has(ours[0]) }
-  prove if theirs.size > 0 { ours.has(theirs[0]) }
-  prove every value: Value { view.survives(value, ours) == view.survives(value, theirs) }
 }
 
 // Upgrading and then rolling back shows exactly the same records as before.

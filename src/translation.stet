@@ -31,6 +31,7 @@ pub fn translate(schema: Schema, name: Str, from: Version, to: Version) -> Str? 
   var current = name
   if from <= to {
     for at, declared in schema.declarations {
+      // `current` is the name after the steps so far.
       invariant carried_up(schema.declarations[..at], name, from, to) == current
 
       proof lost_field_stays_lost(schema.declarations, at + 1, name, from, to)
