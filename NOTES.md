@@ -25,3 +25,9 @@
 - Clearing a field counts as writing it, so its default doesn't come back.
 - A field that's removed, and later added under the same name, is a new field. The old values stay
   with the versions that had the old field.
+- Entries that are appended at the same time are ordered by Lamport time, and then by node name. A
+  value that an old node sets in a field that it saw as empty goes before them.
+- An entry that one node removes while another changes it stays, with the changed value.
+- Two nodes that write the same value at once still conflict, and it's shown twice.
+- A record is listed in every version, even one that hides all of its edits.
+- A node that's down refuses everything but a restart, including a deploy.
