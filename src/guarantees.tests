@@ -3,34 +3,28 @@ import random { Rng }
 import ./cluster { Cluster }
 import ./network { Faults }
 import ./requests { Operation }
-import ./samples { shop }
+import ./samples { Catalog, drawn_catalog, pick, shop_catalog }
 import ./view { Content, ShownField }
 
-const names: List<Text> = ["east", "north", "west"]
+const founders: List<Text> = ["east", "north", "west"]
+const latecomers: List<Text> = ["annex", "yard"]  // Names break ties, so one is first and one last.
 const keys: List<Text> = ["mug", "pen"]
 
-// The shop's fields, whatever each version calls them.
-type Meaning = product_name | tags | first_stock | currency | second_stock | second_title
+fn any_version(edit rng: Rng, schema: Schema) -> Version { rng.between(1, schema.version_count()) }
 
-table meaning_of(name: Str, version: Int) -> Meaning {
-  "title"           | 5 => :second_title
-  "title" or "name" | _ => :product_name
-  "tag" or "tags"   | _ => :tags
-  "stock"           | 5 => :second_stock
-  "stock"           | _ => :first_stock
-  _                 | _ => :currency
-}
-
-fn pick<T: Copy>(edit rng: Rng, items: [T]) -> T { items[rng.below(items.size)] }
-
-fn mixed_cluster(edit rng: Rng) -> Cluster {
-  var cluster = Cluster(shop(), rng.below(1_000_000))
-  for name in names { cluster.join(name, 1 + rng.below(5)) }
+fn mixed_cluster(edit rng: Rng, schema: Schema) -> Cluster {
+  var cluster = Cluster(schema, rng.below(1_000_000))
+  for name in founders { cluster.join(name, any_version(edit rng, schema)) }
   cluster
 }
 
-fn Node.content(self, version: Version, key: Str, name: Str) -> Content {
-  record = view.read_record(shop(), version, key, @journal.history(key))
+fn join_late(edit rng: Rng, edit cluster: Cluster) {
+  name = pick(edit rng, latecomers)
+  if not cluster.nodes.has(name) { cluster.join(name, any_version(edit rng, cluster.schema)) }
+}
+
+fn Node.content(self, schema: Schema, key: Str, name: Str) -> Content {
+  record = view.read_record(schema, @version, key, @journal.history(key))
   record.fields.first_where(field => field.name == name)?.content else panic("no such field")
 }
 
@@ -38,14 +32,15 @@ fn written_texts(content: Content) -> List<Text> {
   if content is :values(values) { values.map(value => value.text) } else { [] }
 }
 
-// Returns a request that fits the node's layout, so the node has to accept it.
-fn valid_request(edit rng: Rng, node: Node, value: Str) -> Request {
+// Returns a request that fits the node's layout, so the node has to accept it, or none if that
+// layout has no fields.
+fn valid_request(edit rng: Rng, schema: Schema, node: Node, value: Str) -> Request? {
   record = pick(edit rng, keys)
-  field = pick(edit rng, shop().layout(node.version))
+  field = try rng.choice(schema.layout(node.version))
   var operations: List<Operation> = [:clear, :set(value), :set(value)]
   if field.shape is :list {
     operations = [:clear, :append(value), :append(value), :append(value), :append(value)]
-    if node.content(node.version, record, field.name) is :values(values) and values.size > 0 {
+    if node.content(schema, record, field.name) is :values(values) and values.size > 0 {
       position = 1 + rng.below(view.entries(values).size)
       operations.extend([:remove(position), :replace(position, value)])
     }
@@ -64,27 +59,43 @@ fn apply_to_list(edit list: List<Text>, operation: Operation, is_single: Bool) {
   }
 }
 
-test "when edits don't overlap, each field behaves as one plain list" (seed: u32) {
-  var rng = random.new(seed), lists = Map<(Text, Meaning), List<Text>>()
-  var cluster = mixed_cluster(edit rng)
+test "when edits don't overlap, each of the shop's fields behaves as one plain list" (seed: u32) {
+  var rng = random.new(seed)
+  compare_with_plain_lists(edit rng, shop_catalog())
+}
+
+test "when edits don't overlap, each field of any schema behaves as one plain list" (seed: u32) {
+  var rng = random.new(seed)
+  catalog = drawn_catalog(edit rng)
+  compare_with_plain_lists(edit rng, catalog)
+}
+
+fn compare_with_plain_lists(edit rng: Rng, catalog: Catalog) {
+  schema = catalog.schema
+  var cluster = mixed_cluster(edit rng, schema), lists = Map<(Text, Int), List<Text>>()
   for step in 0..40 {
-    author = copy cluster.nodes[pick(edit rng, names)]
-    request = valid_request(edit rng, author, "value {step % 4}")
+    if rng.chance(0.05) {
+      join_late(edit rng, edit cluster)
+      _ = cluster.tick()
+    }
+
+    author = copy cluster.nodes[pick(edit rng, cluster.nodes.keys())]
+    request = valid_request(edit rng, schema, author, "value {step % 4}") else continue
     _ = cluster.submit(author.name, request)
     _ = cluster.tick()
 
     edit edited =
-      lists.get_or_insert((request.record, meaning_of(request.field, author.version)), [])
+      lists.get_or_insert((request.record, catalog.meaning_of(request.field, author.version)), [])
     apply_to_list(
       edit edited,
       request.operation,
-      cluster.schema.field(author.version, request.field)?.shape == :single,
+      schema.field(author.version, request.field)?.shape == :single,
     )
 
     for _, node in cluster.nodes {
-      for field in cluster.schema.layout(node.version) {
-        shown = node.content(node.version, request.record, field.name)
-        if lists.get((request.record, meaning_of(field.name, node.version))) is some(list) {
+      for field in schema.layout(node.version) {
+        shown = node.content(schema, request.record, field.name)
+        if lists.get((request.record, catalog.meaning_of(field.name, node.version))) is some(list) {
           expect shown is :values(_)
           expect written_texts(shown)
             == if field.shape is :single { list.first_items(1) } else { list }
@@ -99,19 +110,21 @@ test "when edits don't overlap, each field behaves as one plain list" (seed: u32
 // What clients did. No two values are the same, and one only counts as erased if it was on the
 // screen of the node that took an edit, and was gone from it afterward.
 type Observations {
-  written: Map<(Text, Meaning), List<Text>> = Map(),
+  catalog: Catalog,
+  written: Map<(Text, Int), List<Text>> = Map(),
   erased: Set<Text> = Set(),
   accepted: List<Write> = [],
 }
 
 fn Observations.submit(edit self, edit cluster: Cluster, name: Str, request: Request) {
   version = cluster.nodes[name].version
-  before = written_texts(cluster.nodes[name].content(version, request.record, request.field))
+  before = written_texts(cluster.nodes[name].content(cluster.schema, request.record, request.field))
   @accepted.push(cluster.submit(name, request))
-  after = written_texts(cluster.nodes[name].content(version, request.record, request.field))
+  after = written_texts(cluster.nodes[name].content(cluster.schema, request.record, request.field))
   @erased.extend(before.filter(text => not after.has(text)))
 
-  edit written = @written.get_or_insert((request.record, meaning_of(request.field, version)), [])
+  edit written =
+    @written.get_or_insert((request.record, @catalog.meaning_of(request.field, version)), [])
   if request.operation is :set(value) | :append(value) | :replace(_, value) {
     expect after.has(value)
     written.push(value)
@@ -120,8 +133,9 @@ fn Observations.submit(edit self, edit cluster: Cluster, name: Str, request: Req
 
 fn Observations.check(self, version: Version, key: Str, field: ShownField) {
   shown = written_texts(field.content)
-  written = @written.get((key, meaning_of(field.name, version))) else {
-    expect shown == []
+  written = @written.get((key, @catalog.meaning_of(field.name, version))) else {
+    default = @catalog.schema.field(version, field.name)?.default
+    expect field.content == if default is some(text) { :default(text) } else { :values([]) }
     return
   }
 
@@ -137,7 +151,7 @@ fn Observations.check(self, version: Version, key: Str, field: ShownField) {
 
 fn disturb(edit rng: Rng, edit cluster: Cluster, name: Str) {
   current = cluster.nodes[name].version
-  other: Version = 1 + rng.below(5)
+  other = any_version(edit rng, cluster.schema)
   match rng.below(8) {
     0 => _ = cluster.crash(name)
     1 => cluster.network.partition([name])
@@ -162,9 +176,22 @@ fn has_no_gaps(node: Node) -> Bool {
   node.journal.writes.all(write => write.replaces.all(stamp => held.has(stamp)))
 }
 
-test "whatever fails, nodes agree, and keep each value that nobody saw and erased" (seed: u32) {
-  var rng = random.new(seed), seen = Observations {}
-  var cluster = mixed_cluster(edit rng)
+test "whatever fails, the shop's nodes agree, and keep each value that nobody erased" (seed: u32) {
+  var rng = random.new(seed)
+  compare_with_observations(edit rng, shop_catalog())
+}
+
+test "whatever fails, nodes agree on any schema, and keep each value that nobody erased" (
+  seed: u32,
+) {
+  var rng = random.new(seed)
+  catalog = drawn_catalog(edit rng)
+  compare_with_observations(edit rng, catalog)
+}
+
+fn compare_with_observations(edit rng: Rng, catalog: Catalog) {
+  schema = catalog.schema
+  var cluster = mixed_cluster(edit rng, schema), seen = Observations { catalog }
   cluster.network.faults = Faults {
     loss: rng.below(60),
     duplicate: rng.below(60),
@@ -172,11 +199,14 @@ test "whatever fails, nodes agree, and keep each value that nobody saw and erase
   }
 
   for step in 0..120 {
-    name = pick(edit rng, names)
+    // A node that joins late may take edits before it has heard of any others.
+    if rng.chance(0.02) { join_late(edit rng, edit cluster) }
+    name = pick(edit rng, cluster.nodes.keys())
     if not cluster.is_running(name) {
       cluster.restart(name)
-    } else if rng.chance(0.5) {
-      seen.submit(edit cluster, name, valid_request(edit rng, cluster.nodes[name], "value {step}"))
+    } else if rng.chance(0.5)
+        and valid_request(edit rng, schema, cluster.nodes[name], "value {step}") is some(request) {
+      seen.submit(edit cluster, name, request)
     } else {
       disturb(edit rng, edit cluster, name)
     }
@@ -186,7 +216,10 @@ test "whatever fails, nodes agree, and keep each value that nobody saw and erase
 
   // The network stays as unreliable as it was.
   cluster.network.heal()
-  for name in names.filter(name => not cluster.is_running(name)) { cluster.restart(name) }
+  for name in cluster.nodes.keys().filter(name => not cluster.is_running(name)) {
+    cluster.restart(name)
+  }
+
   while not cluster.is_settled() { _ = cluster.tick() }
 
   for _, node in cluster.nodes {
@@ -194,13 +227,15 @@ test "whatever fails, nodes agree, and keep each value that nobody saw and erase
       == seen.accepted.sorted_by(write => write.stamp)
   }
 
-  for version in 1..=5 {
-    records = cluster.nodes["east"].journal.records(cluster.schema, version)
-    for _, node in cluster.nodes {
-      expect node.journal.records(cluster.schema, version) == records
-    }
+  for version in 1..=schema.version_count() {
+    records = cluster.nodes["east"].journal.records(schema, version)
+    for _, node in cluster.nodes { expect node.journal.records(schema, version) == records }
 
+    expect records.map(record => record.key)
+      == keys.filter(key => seen.accepted.any(write => write.record == key))
     for record in records {
+      expect record.fields.map(field => field.name).sorted()
+        == catalog.meanings[version - 1].keys().sorted()
       for field in record.fields { seen.check(version, record.key, field) }
     }
   }

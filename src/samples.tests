@@ -1,5 +1,6 @@
 // Sample data that the tests of several modules share.
-import ./schema { Schema, Step }
+import random { Rng }
+import ./schema { Field, Schema, Step, Version }
 
 pub fn schema_of(versions: [List<Step>]) -> Schema {
   var schema = Schema.new()
@@ -25,3 +26,66 @@ pub fn shop() -> Schema {
 }
 
 pub type ShopVersion = Int where 1 <= it <= 5
+
+// A schema, with a number for each field that stays the same whatever a version calls it.
+pub data Catalog { schema: Schema, meanings: List<Map<Text, Int>> }
+
+pub fn Catalog.meaning_of(self, name: Str, version: Version) -> Int { @meanings[version - 1][name] }
+
+pub fn shop_catalog() -> Catalog {
+  meanings: List<Map<Text, Int>> = [
+    Map.of_pairs([("title", 1), ("tag", 2), ("stock", 3)]),
+    Map.of_pairs([("name", 1), ("tag", 2), ("stock", 3), ("currency", 4)]),
+    Map.of_pairs([("name", 1), ("tags", 2), ("stock", 3), ("currency", 4)]),
+    Map.of_pairs([("name", 1), ("tags", 2), ("currency", 4)]),
+    Map.of_pairs([("name", 1), ("tags", 2), ("currency", 4), ("stock", 5), ("title", 6)]),
+  ]
+  Catalog { schema: shop(), meanings }
+}
+
+pub fn pick<T: Copy>(edit rng: Rng, items: [T]) -> T { items[rng.below(items.size)] }
+
+// With so few names, they're often reused and traded.
+const field_names: List<Text> = ["a", "b", "c", "d"]
+
+// Draws up to six versions. One may have no steps, or no fields.
+pub fn drawn_catalog(edit rng: Rng) -> Catalog {
+  var catalog = Catalog { schema: Schema.new(), meanings: [] }, meanings = Map<Text, Int>()
+  for version in 1..=rng.between(1, 6) {
+    catalog.schema.start_version()
+    for _ in 0..rng.below(6) {
+      number = catalog.schema.declarations.size
+      step = drawn_step(edit rng, catalog.schema.layout(version), "default {number}")
+      catalog.schema.declare(step) catch _ { panic("a drawn step is invalid") }
+      match step {
+        :add(name, _) => meanings[name] = number
+        :remove(name) => _ = meanings.swap_remove(name)
+        :rename(from, to) => meanings[to] = meanings.swap_remove(from) else panic("no such field")
+        :set_default(_, _) | :wrap(_) | :unwrap(_) => {}
+      }
+    }
+
+    catalog.meanings.push(meanings)
+  }
+
+  catalog
+}
+
+// Returns a step that fits the layout.
+fn drawn_step(edit rng: Rng, layout: [Field], default: Str) -> Step {
+  unused = field_names.filter(name => layout.all(field => field.name != name))
+  var steps = List<Step>()
+  if rng.choice(unused) is some(name) {
+    steps.extend([:add(name, none), :add(name, default)])
+    if rng.choice(layout) is some(field) {
+      steps.extend([:rename(field.name, name), :rename(field.name, name)])
+    }
+  }
+
+  if rng.choice(layout) is some(field) {
+    reshape: Step = if field.shape is :single { :wrap(field.name) } else { :unwrap(field.name) }
+    steps.extend([:remove(field.name), :set_default(field.name, default), reshape, reshape])
+  }
+
+  pick(edit rng, steps)
+}

@@ -1,4 +1,5 @@
-import ./samples { ShopVersion, schema_of, shop }
+import random
+import ./samples { ShopVersion, drawn_catalog, schema_of, shop }
 
 test "a renamed field is followed in both directions" {
   expect translate(shop(), "tag", 1, 5) == "tags"
@@ -34,6 +35,20 @@ test "a field only translates to one that the other layout has" {
   for field in schema.layout(from) {
     if translate(schema, field.name, from, to) is some(name) {
       expect schema.field(to, name) is not none
+    }
+  }
+}
+
+test "on any schema, a field translates to the one with the same meaning, or to none" (seed: u32) {
+  var rng = random.new(seed)
+  catalog = drawn_catalog(edit rng)
+  for from in 1..=catalog.schema.version_count() {
+    for to in 1..=catalog.schema.version_count() {
+      for name, meaning in catalog.meanings[from - 1] {
+        expected =
+          catalog.meanings[to - 1].entry_list().first_where(entry => entry.value == meaning)
+        expect translate(catalog.schema, name, from, to) == expected?.key
+      }
     }
   }
 }
