@@ -2,16 +2,15 @@
 import ./node { Node }
 import ./requests { Request, make_write, shows }
 import ./schema { Field, Schema, Version }
-import ./translation { translated, translates_back }
+import ./translation { translated, translates_back, translation_follows_origin }
 import ./view { Content, Value, is_content_of, is_write_to, read_field }
 import ./writes { Stamp, Write }
 
-// In the next two rules, a node on the `author` version holds the writes `held`, and makes one
+// In the next three rules, a node on the `author` version holds the writes `held`, and makes one
 // more. A node on the `reader` version holds `before`, which may be any writes, and then gets the
 // new one.
 
-// A write changes no field but the one that it was made to. That rules out every field that the
-// author's version doesn't have, since those translate to none.
+// A write changes no field but the one that it was made to.
 pub proof fn other_fields_are_unchanged(
   schema: Schema,
   author: Version,
@@ -30,6 +29,34 @@ pub proof fn other_fields_are_unchanged(
   }
 
   translates_back(schema, field.name, request.field, reader, author)
+}
+
+// So it changes no field that the author's layout lacks, even if that layout uses the same name.
+pub proof fn unknown_fields_are_unchanged(
+  schema: Schema,
+  author: Version,
+  held: [Write],
+  request: Request,
+  stamp: Stamp,
+  reader: Version,
+  field: Field,
+  before: [Write],
+  after: [Write],
+) {
+  require author <= schema.version_count()
+  require every known in schema.layout(author) {
+    schema.origin(author, known.name) != schema.origin(reader, field.name)
+  }
+
+  claim if make_write(schema, author, held, request, stamp) returns write
+      and after == before + [write] {
+    read_field(schema, reader, field, after) == read_field(schema, reader, field, before)
+  }
+
+  if schema.field(author, request.field) is not none {
+    translation_follows_origin(schema, field.name, request.field, reader, author)
+    other_fields_are_unchanged(schema, author, held, request, stamp, reader, field, before, after)
+  }
 }
 
 // A list keeps every value that the author wasn't shown.

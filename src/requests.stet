@@ -34,7 +34,8 @@ pub fn make_write(
 ) -> Write {
   // The write is in the layout of the node that made it.
   claim if succeeds {
-    result.stamp == stamp
+    schema.origin(version, request.field) is not none
+      and result.stamp == stamp
       and result.version == version
       and result.record == request.record
       and result.field == request.field

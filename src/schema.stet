@@ -1,4 +1,5 @@
 // The versions of a record's layout, and the steps that engineers declare between them.
+part proofs/schema
 
 pub type Version = Int where it >= 1
 
@@ -37,6 +38,57 @@ pub type Schema {
   pub readonly declarations: List<Declaration> = [],
   layouts: List<List<Field>> = [],
 }
+  claim every declared in @declarations { declared.version <= @layouts.size }
+  claim is_in_version_order(@declarations)
+  claim every at, layout in @layouts { is_layout_of(layout, @declarations, at + 1) }
+
+pub spec fn is_in_version_order(declarations: [Declaration]) -> Bool {
+  every later, declared in declarations {
+    every earlier in 0..later { declarations[earlier].version <= declared.version }
+  }
+}
+
+// A field's origin is the position of the step that added it. That identifies it in every version,
+// whatever it's called there.
+pub spec data DeclaredField { origin: Int, shape: Shape, default: Text? }
+
+// What the steps say of the field that `version` calls `name`, if it has one.
+pub spec fn declared_field(declarations: [Declaration], version: Int, name: Str) -> DeclaredField? {
+  claim if result is some(field) { 0 <= field.origin < declarations.size }
+
+  last = declarations.last() else return none
+  earlier = declarations[..declarations.size - 1]
+  before = declared_field(earlier, version, name)
+  if last.version > version or not last.step.mentions(name) { return before }
+  match last.step {
+    :add(_, default) => DeclaredField { origin: earlier.size, shape: :single, default }
+    :remove(_) => none
+    :rename(from, to) => if name == to { declared_field(earlier, version, from) } else { none }
+    :set_default(_, default) => DeclaredField { ..try before, default }
+    :wrap(_) => DeclaredField { ..try before, shape: :list }
+    :unwrap(_) => DeclaredField { ..try before, shape: :single }
+  }
+}
+
+pub spec fn Schema.origin(self, version: Int, name: Str) -> Int? {
+  declared_field(@declarations, version, name)?.origin
+}
+
+// The layout has each field that the steps declare, once, and no others.
+pub spec fn is_layout_of(layout: [Field], declarations: [Declaration], version: Int) -> Bool {
+  (every at, field in layout {
+    every earlier in 0..at { layout[earlier].name != field.name }
+  })
+    and (every field in layout {
+      declared_field(declarations, version, field.name) is some(declared)
+        and declared.shape == field.shape
+        and declared.default == field.default
+    })
+    and every name: Text {
+      declared_field(declarations, version, name) is none
+        or any field in layout { field.name == name }
+    }
+}
 
 pub fn Schema.new() -> Schema { Schema {} }
 
@@ -44,18 +96,29 @@ pub fn Schema.version_count(self) -> Size { @layouts.size }
 
 pub fn Schema.layout(self, version: Version) -> [Field] {
   require version <= @version_count()
+  claim is_layout_of(result, @declarations, version)
 
   @layouts[version - 1]
 }
 
 pub fn Schema.field(self, version: Version, name: Str) -> Field? {
+  claim (result is none) == (@origin(version, name) is none)
+  claim if result is some(field) { field.name == name and @layout(version).has(field) }
+
   @layout(version).first_where(field => field.name == name)
 }
 
-pub fn Schema.start_version(edit self) { @layouts.push(@layouts.last() else []) }
+pub fn Schema.start_version(edit self) {
+  proof new_version_has_same_fields(@declarations, @layouts.size)
+  @layouts.push(@layouts.last() else [])
+}
 
 // Adds a step to the newest version.
 pub fn Schema.declare(edit self, step: Step) {
+  claim if succeeds {
+    @declarations == old @declarations + [Declaration { version: @layouts.size, step }]
+  }
+
   version = Version.of(@layouts.size) else fail InvalidStep.no_version
   apply(edit @layouts[version - 1], step)
   @declarations.push(Declaration { version, step })

@@ -1,7 +1,7 @@
 // Follows a field from one version to another, through the steps that were declared between them.
 part proofs/translation
 
-import ./schema { Declaration, Schema, Step, Version }
+import ./schema { Declaration, Schema, Step, Version, declared_field, is_in_version_order }
 
 pub type Direction = up | down
 
@@ -89,6 +89,27 @@ pub proof fn translates_back(schema: Schema, name: Str, other: Str, from: Versio
   up_undoes_down(schema.declarations, other, name, to, from)
   same_version_keeps_name(schema.declarations, name, from)
   same_version_keeps_name(schema.declarations, other, from)
+}
+
+// Translation agrees with the layouts. A field translates to the one that the same step added, and
+// to nothing else, so it translates to none if the other version lacks it.
+pub proof fn translation_follows_origin(
+  schema: Schema,
+  name: Str,
+  other: Str,
+  from: Version,
+  to: Version,
+) {
+  require schema.origin(from, name) is not none or schema.origin(to, other) is not none
+  claim (translated(schema, name, from, to) == other)
+    == (schema.origin(from, name) == schema.origin(to, other))
+
+  if from <= to {
+    carrying_follows_origin(schema.declarations, name, other, from, to)
+  } else {
+    carrying_follows_origin(schema.declarations, other, name, to, from)
+    up_undoes_down(schema.declarations, other, name, to, from)
+  }
 }
 
 // A step that a translation passes through, and which way.

@@ -39,3 +39,73 @@ proof fn lost_field_stays_lost(
     lost_field_stays_lost(declarations[..declarations.size - 1], count, name, low, high)
   }
 }
+
+proof fn carrying_follows_origin(
+  declarations: [Declaration],
+  older: Str,
+  newer: Str,
+  low: Version,
+  high: Version,
+) {
+  require low <= high, is_in_version_order(declarations)
+
+  spec older_origin = declared_field(declarations, low, older)?.origin
+  spec newer_origin = declared_field(declarations, high, newer)?.origin
+  claim if older_origin is not none or newer_origin is not none {
+    (carried_up(declarations, older, low, high) == newer) == (older_origin == newer_origin)
+  }
+
+  if declarations.last() is some(last) {
+    earlier = declarations[..declarations.size - 1]
+    if last.version <= low {
+      nothing_happens_after_the_last_step(declarations, newer, low, high)
+      nothing_happens_after_the_last_step(declarations, older, low, high)
+      origins_are_distinct(declarations, low, older, newer)
+    } else {
+      carrying_follows_origin(earlier, older, newer, low, high)
+      if carried(last.step, :down, newer) is some(before) {
+        carrying_follows_origin(earlier, older, before, low, high)
+      }
+    }
+  }
+}
+
+proof fn nothing_happens_after_the_last_step(
+  declarations: [Declaration],
+  name: Str,
+  low: Version,
+  high: Version,
+) {
+  require low <= high, every declared in declarations { declared.version <= low }
+  claim carried_up(declarations, name, low, high) == name
+  claim declared_field(declarations, high, name) == declared_field(declarations, low, name)
+
+  if declarations.last() is some(last) {
+    earlier = declarations[..declarations.size - 1]
+    nothing_happens_after_the_last_step(earlier, name, low, high)
+    if last.step is :rename(from, _) {
+      nothing_happens_after_the_last_step(earlier, from, low, high)
+    }
+  }
+}
+
+proof fn origins_are_distinct(
+  declarations: [Declaration],
+  version: Version,
+  name: Str,
+  other: Str,
+) {
+  claim if declared_field(declarations, version, name) is some(field)
+      and declared_field(declarations, version, other)?.origin == field.origin {
+    name == other
+  }
+
+  if declarations.last() is some(last) {
+    earlier = declarations[..declarations.size - 1]
+    origins_are_distinct(earlier, version, name, other)
+    if last.step is :rename(from, _) {
+      origins_are_distinct(earlier, version, from, other)
+      origins_are_distinct(earlier, version, name, from)
+    }
+  }
+}
