@@ -1,4 +1,5 @@
 // The rules that compare one call with another. The rest are claimed beside their code.
+import ./journal { Journal }
 import ./node { Node }
 import ./requests { Request, make_write, shows }
 import ./schema { Field, Schema, Version }
@@ -80,6 +81,34 @@ pub proof fn unseen_entries_are_kept(
       shows(read_field(schema, author, edited, held), value.stamp)
         or (read_field(schema, reader, field, after) is :values(kept) and kept.has(value))
     }
+  }
+}
+
+// No record shows a default for a field that the node holds a write to, whatever version made that
+// write and whatever it called the field.
+pub proof fn defaults_never_override(
+  schema: Schema,
+  journal: Journal,
+  version: Version,
+  write: Write,
+) {
+  require version <= schema.version_count(), journal.writes.has(write)
+  claim every record in journal.records(schema, version) {
+    every field in record.fields {
+      if record.key == write.record
+          and schema.origin(version, field.name) == schema.origin(write.version, write.field) {
+        field.content is :values(_)
+      }
+    }
+  }
+
+  prove every name: Text {
+    if schema.origin(version, name) is some(origin)
+        and schema.origin(write.version, write.field) == origin {
+      is_write_to(schema, version, name, write)
+    }
+  } by {
+    translation_follows_origin(schema, write.field, name, write.version, version)
   }
 }
 

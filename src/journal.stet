@@ -17,6 +17,7 @@ pub type Journal {
   claim every key: Text {
     (@by_record.get(key) else []) == @writes.filter(write => write.record == key)
   }
+  claim every _, history in @by_record { history.size > 0 }
 
 pub fn Journal.of(saved: [Write]) -> Journal {
   claim result.writes == saved
@@ -41,9 +42,36 @@ pub fn Journal.history(self, key: Str) -> [Write] {
   @by_record.get(key) else []
 }
 
+// Returns the key of each record that has been written to, once and in order.
+pub fn Journal.keys(self) -> List<Text> {
+  claim result.strictly_sorted((a, b) => a < b)
+  claim every write in @writes { result.has(write.record) }
+  claim every key in result {
+    any write in @writes { write.record == key }
+  }
+
+  prove every write in @writes { @by_record.has(write.record) } by {
+    prove @history(write.record).has(write)
+  }
+
+  prove every key, history in @by_record {
+    any write in @writes { write.record == key }
+  } by {
+    prove @history(key) == history
+    prove @writes.has(history[0]) and history[0].record == key
+  }
+
+  @by_record.keys().sorted()
+}
+
 // Returns every record as `version` shows it, in the order of their keys.
 pub fn Journal.records(self, schema: Schema, version: Version) -> List<Record> {
-  @by_record.keys().sorted().map(key => view.read_record(schema, version, key, @history(key)))
+  claim result.size == @keys().size
+  claim every at, key in @keys() {
+    result[at] == view.read_record(schema, version, key, @history(key))
+  }
+
+  @keys().map(key => view.read_record(schema, version, key, @history(key)))
 }
 
 pub fn Journal.has(self, stamp: Stamp) -> Bool { stamp.time <= @latest_time_of(stamp.author) }

@@ -14,6 +14,14 @@ pub data ShownField { name: Text, shape: Shape, content: Content }
 pub data Record { key: Text, fields: List<ShownField> }
 
 pub fn read_record(schema: Schema, version: Version, key: Str, writes: [Write]) -> Record {
+  // It has every field of the layout, just as `read_field` gives it.
+  claim result.key == key and result.fields.size == schema.layout(version).size
+  claim every at, field in schema.layout(version) {
+    result.fields[at].name == field.name
+      and result.fields[at].shape == field.shape
+      and result.fields[at].content == read_field(schema, version, field, writes)
+  }
+
   fields = schema.layout(version).map(field => ShownField {
     name: field.name,
     shape: field.shape,
