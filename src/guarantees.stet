@@ -4,8 +4,8 @@ import ./node { Node }
 import ./requests { Request, make_write, shows }
 import ./schema { Field, Schema, Version }
 import ./translation { translated, translates_back, translation_follows_origin }
-import ./view { Content, Value, is_content_of, is_write_to, read_field }
-import ./writes { Stamp, Write }
+import ./view { Content, Value, is_content_of, is_shown_before, is_write_to, read_field }
+import ./writes { Stamp, Write, has_distinct_stamps }
 
 // In the next three rules, a node on the `author` version holds the writes `held`, and makes one
 // more. A node on the `reader` version holds `before`, which may be any writes, and then gets the
@@ -113,7 +113,7 @@ pub proof fn defaults_never_override(
 }
 
 // Nodes that hold the same writes show the same values, in whatever order and however often the
-// writes arrived. That they show them in the same order is only tested.
+// writes arrived. If no stamp is repeated, as in a journal, they also show them in the same order.
 pub proof fn arrival_order_is_ignored(
   schema: Schema,
   version: Version,
@@ -127,12 +127,22 @@ pub proof fn arrival_order_is_ignored(
     read_field(schema, version, field, ours),
     read_field(schema, version, field, theirs),
   )
+  claim if has_distinct_stamps(ours) and has_distinct_stamps(theirs) {
+    read_field(schema, version, field, ours) == read_field(schema, version, field, theirs)
+  }
 
   our_writes = ours.filter(write => is_write_to(schema, version, field.name, write))
   their_writes = theirs.filter(write => is_write_to(schema, version, field.name, write))
   our_content = read_field(schema, version, field, ours)
   their_content = read_field(schema, version, field, theirs)
   same_writes_give_same_content(field, our_writes, their_writes, our_content, their_content)
+  same_writes_give_same_content(field, their_writes, our_writes, their_content, our_content)
+  if has_distinct_stamps(ours)
+      and has_distinct_stamps(theirs)
+      and our_content is :values(shown)
+      and their_content is :values(also_shown) {
+    same_members_sorted(shown, also_shown, is_shown_before)
+  }
 }
 
 spec fn is_included(ours: Content, theirs: Content) -> Bool {

@@ -2,7 +2,7 @@
 // translated value and no default is ever stored.
 import ./schema { Field, Schema, Shape, Version }
 import ./translation { translate, translated }
-import ./writes { EntryId, Stamp, Write }
+import ./writes { EntryId, Stamp, Write, has_distinct_stamps }
 
 // A value that someone wrote. An entry has several if their authors hadn't seen each other's.
 pub data Value { text: Text, entry: EntryId, stamp: Stamp }
@@ -40,6 +40,9 @@ pub fn read_field(schema: Schema, version: Version, field: Field, writes: [Write
       and every write in writes { not is_write_to(schema, version, field.name, write) })
 
   claim is_content_of(result, field, relevant)
+  claim if has_distinct_stamps(writes) and result is :values(shown) {
+    shown.strictly_sorted(is_shown_before)
+  }
 
   own = writes_to(schema, version, field.name, writes)
   if own.is_empty() and field.default is some(default) { return :default(default) }
@@ -59,6 +62,13 @@ pub spec fn is_content_of(content: Content, field: Field, writes: [Write]) -> Bo
         if survives(value, writes) { shown.has(value) or is_hidden(value, field.shape, shown) }
       }
   }
+}
+
+// Values are ordered by their entries, then from the latest to the earliest, and then by author.
+pub spec fn is_shown_before(a: Value, b: Value) -> Bool {
+  if a.entry != b.entry { return a.entry < b.entry }
+  if a.stamp.time != b.stamp.time { return a.stamp.time > b.stamp.time }
+  a.stamp.author < b.stamp.author
 }
 
 spec fn is_hidden(value: Value, shape: Shape, shown: [Value]) -> Bool {
@@ -81,6 +91,7 @@ pub spec fn survives(value: Value, writes: [Write]) -> Bool {
 // Returns the writes, made in any version, to the field that `version` calls `name`.
 fn writes_to(schema: Schema, version: Version, name: Str, writes: [Write]) -> List<Write> {
   claim result == writes.filter(write => is_write_to(schema, version, name, write))
+  claim if has_distinct_stamps(writes) { has_distinct_stamps(result) }
 
   writes.filter(write => translate(schema, write.field, write.version, version) == name)
 }
@@ -91,6 +102,8 @@ fn surviving_values(writes: [Write]) -> List<Value> {
     if survives(value, writes) { result.has(value) }
   }
 
+  claim if has_distinct_stamps(writes) { result.strictly_sorted(is_shown_before) }
+
   var replaced = Set<Stamp>(), values = List<Value>()
   for write in writes { replaced.extend(write.replaces) }
   prove every stamp in replaced {
@@ -98,6 +111,11 @@ fn surviving_values(writes: [Write]) -> List<Value> {
   }
 
   for at, write in writes {
+    invariant every value in values {
+      any done in writes[..at] { wrote(done, value) }
+    }
+
+    invariant if has_distinct_stamps(writes) { values.all_distinct(value => value.stamp) }
     invariant every value: Value {
       every done in writes[..at] {
         if wrote(done, value) and not replaced.has(value.stamp) { values.has(value) }

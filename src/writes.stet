@@ -23,3 +23,7 @@ pub data Write {
   value: Text?,           // This is none if the write only removes.
   replaces: List<Stamp>,  // The writes whose values it erases. Nothing else ever erases a value.
 }
+
+pub spec fn has_distinct_stamps(writes: [Write]) -> Bool {
+  writes.all_distinct(write => write.stamp)
+}
