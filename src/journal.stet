@@ -1,11 +1,22 @@
 // The writes that a node holds, just as their authors made them.
 import ./schema { Schema, Version }
 import ./view { Record }
-import ./writes { Stamp, Write }
+import ./writes { Stamp, Write, has_distinct_stamps, is_in_author_order, reaches }
 
 // The time of the latest write from each author. A journal has each author's writes without gaps,
 // so this says exactly what it holds.
 pub type Summary = Map<Text, Size>
+
+pub spec fn covers(summary: Summary, stamp: Stamp) -> Bool {
+  stamp.time <= (summary.get(stamp.author) else 0)
+}
+
+// Each time in the summary is that of one of these writes.
+pub spec fn is_backed_by(summary: Summary, writes: [Write]) -> Bool {
+  every author, time in summary {
+    any write in writes { write.stamp.author == author and write.stamp.time == time }
+  }
+}
 
 pub type Journal {
   pub readonly writes: List<Write> = [],  // In the order that they arrived.
@@ -18,8 +29,20 @@ pub type Journal {
     (@by_record.get(key) else []) == @writes.filter(write => write.record == key)
   }
   claim every _, history in @by_record { history.size > 0 }
+  claim is_in_author_order(@writes)
+  claim every author, positions in @by_author { are_positions_of(author, positions, @writes) }
+  claim every at, write in @writes {
+    @by_author.get(write.stamp.author) is some(positions) and positions.has(at)
+  }
+
+spec fn are_positions_of(author: Str, positions: [Size], writes: [Write]) -> Bool {
+  positions.size > 0
+    and positions.strictly_sorted((a, b) => a < b)
+    and every at in positions { at < writes.size and writes[at].stamp.author == author }
+}
 
 pub fn Journal.of(saved: [Write]) -> Journal {
+  proved require is_in_author_order(saved)
   claim result.writes == saved
 
   var journal = Journal {}
@@ -28,6 +51,7 @@ pub fn Journal.of(saved: [Write]) -> Journal {
 }
 
 pub fn Journal.add(edit self, write: Write) {
+  proved require write.stamp.time > 0 and not reaches(@writes, write.stamp)
   claim @writes == old @writes + [write]
 
   @latest_time = max(@latest_time, write.stamp.time)
@@ -74,19 +98,58 @@ pub fn Journal.records(self, schema: Schema, version: Version) -> List<Record> {
   @keys().map(key => view.read_record(schema, version, key, @history(key)))
 }
 
-pub fn Journal.has(self, stamp: Stamp) -> Bool { stamp.time <= @latest_time_of(stamp.author) }
+pub fn Journal.has(self, stamp: Stamp) -> Bool {
+  claim result == (stamp.time == 0 or reaches(@writes, stamp))
+
+  stamp.time <= @latest_time_of(stamp.author)
+}
 
 pub fn Journal.summary(self) -> Summary {
+  claim every write in @writes { covers(result, write.stamp) }
+  claim is_backed_by(result, @writes)
+
   Map.of(@by_author.keys(), author => (author, @latest_time_of(author)))
 }
 
 // Returns the writes that the journal with this summary lacks, earliest first.
 pub fn Journal.missing_from(self, summary: Summary) -> List<Write> {
+  claim every write in result { @writes.has(write) and not covers(summary, write.stamp) }
+  claim every write in @writes { covers(summary, write.stamp) or result.has(write) }
+  claim is_in_author_order(result)
+
   var missing = List<Write>()
   for author, positions in @by_author {
+    invariant every write in missing {
+      @writes.has(write) and not covers(summary, write.stamp) and not _rest.has(write.stamp.author)
+    }
+
+    invariant every write in @writes {
+      _rest.has(write.stamp.author) or covers(summary, write.stamp) or missing.has(write)
+    }
+
+    invariant has_distinct_stamps(missing)
+
     known_time = summary.get(author) else 0
     known_count = positions.partition_point(at => @writes[at].stamp.time <= known_time)
-    for at in positions[known_count..] { missing.push(@writes[at]) }
+    spec earlier = missing
+    for done, at in positions[known_count..] {
+      invariant missing
+        == earlier + positions[known_count..][..done].map(position => @writes[position])
+
+      missing.push(@writes[at])
+    }
+
+    prove every i in 0..positions.size {
+      covers(summary, @writes[positions[i]].stamp) == (i < known_count)
+    }
+
+    prove every i in known_count..positions.size {
+      missing[earlier.size + i - known_count] == @writes[positions[i]]
+    }
+
+    prove every at in positions {
+      covers(summary, @writes[at].stamp) or missing.has(@writes[at])
+    }
   }
 
   missing.sort_by(write => write.stamp)
@@ -95,6 +158,13 @@ pub fn Journal.missing_from(self, summary: Summary) -> List<Write> {
 
 // Times start at 1, so 0 stands for an author that hasn't been heard from.
 fn Journal.latest_time_of(self, author: Str) -> Size {
+  claim every write in @writes { write.stamp.author != author or write.stamp.time <= result }
+  claim if @by_author.has(author) {
+    any write in @writes { write.stamp.author == author and write.stamp.time == result }
+  } else {
+    result == 0
+  }
+
   at = @by_author.get(author)?.last() else return 0
   @writes[at].stamp.time
 }

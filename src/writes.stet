@@ -27,3 +27,20 @@ pub data Write {
 pub spec fn has_distinct_stamps(writes: [Write]) -> Bool {
   writes.all_distinct(write => write.stamp)
 }
+
+// Each author's writes come in the order that they were made, so no two share a stamp.
+pub spec fn is_in_author_order(writes: [Write]) -> Bool {
+  every at, write in writes {
+    write.stamp.time > 0 and every earlier in 0..at {
+      writes[earlier].stamp.author != write.stamp.author
+        or writes[earlier].stamp.time < write.stamp.time
+    }
+  }
+}
+
+// One of the writes has this stamp, or a later one from the same author.
+pub spec fn reaches(writes: [Write], stamp: Stamp) -> Bool {
+  any write in writes {
+    write.stamp.author == stamp.author and write.stamp.time >= stamp.time
+  }
+}
