@@ -1,11 +1,15 @@
 // The rules that compare one call with another. The rest are claimed beside their code.
+import ./cluster { Cluster }
 import ./journal { Journal }
 import ./node { Node }
 import ./requests { Request, make_write, shows }
 import ./schema { Field, Schema, Version }
+import ./simulation { perform }
 import ./translation { translated, translates_back, translation_follows_origin }
-import ./view { Content, Value, is_content_of, is_shown_before, is_write_to, read_field }
-import ./writes { Stamp, Write, has_distinct_stamps }
+import ./view {
+  Content, Value, is_content_of, is_shown_before, is_write_to, read_field, read_record,
+}
+import ./writes { Stamp, Write, has_distinct_stamps, has_same_writes }
 
 // In the next three rules, a node on the `author` version holds the writes `held`, and makes one
 // more. A node on the `reader` version holds `before`, which may be any writes, and then gets the
@@ -166,6 +170,53 @@ proof fn same_writes_give_same_content(
   claim is_included(our_content, their_content)
 }
 
+// So they show exactly the same records.
+pub proof fn same_writes_give_same_records(
+  schema: Schema,
+  version: Version,
+  ours: Journal,
+  theirs: Journal,
+) {
+  require version <= schema.version_count(), has_same_writes(ours.writes, theirs.writes)
+  claim if ours.records(schema, version) returns our_records
+      and theirs.records(schema, version) returns their_records {
+    our_records == their_records
+  }
+
+  if ours.records(schema, version) returns our_records
+      and theirs.records(schema, version) returns their_records {
+    same_members_sorted(ours.keys(), theirs.keys(), (a, b) => a < b)
+    prove every at, key in ours.keys() { our_records[at] == their_records[at] } by {
+      prove has_same_writes(ours.history(key), theirs.history(key))
+      same_writes_give_same_record(schema, version, key, ours.history(key), theirs.history(key))
+    }
+  }
+}
+
+proof fn same_writes_give_same_record(
+  schema: Schema,
+  version: Version,
+  key: Str,
+  ours: [Write],
+  theirs: [Write],
+) {
+  require version <= schema.version_count()
+  require has_same_writes(ours, theirs), has_distinct_stamps(ours), has_distinct_stamps(theirs)
+  claim if read_record(schema, version, key, ours) returns our_record
+      and read_record(schema, version, key, theirs) returns their_record {
+    our_record == their_record
+  }
+
+  if read_record(schema, version, key, ours) returns our_record
+      and read_record(schema, version, key, theirs) returns their_record {
+    prove every at, field in schema.layout(version) {
+      our_record.fields[at] == their_record.fields[at]
+    } by {
+      arrival_order_is_ignored(schema, version, field, ours, theirs)
+    }
+  }
+}
+
 // Upgrading and then rolling back shows exactly the same records as before.
 pub fn rollback_shows_same_records(schema: Schema, take node: Node, newer: Version) -> Bool {
   claim result
@@ -175,4 +226,52 @@ pub fn rollback_shows_same_records(schema: Schema, take node: Node, newer: Versi
   node.deploy(newer)
   node.deploy(original)
   node.records(schema) == before
+}
+
+// The same is true of the actions that the command takes, however often the node crashes on the
+// newer version or after its rollback. None of those actions is refused.
+pub fn rollback_survives_crashes(
+  take cluster: Cluster,
+  name: Str,
+  newer: Version,
+  crashes_between: Size,
+  crashes_after: Size,
+) -> Bool {
+  require cluster.nodes.has(name),
+    cluster.is_running(name),
+    cluster.nodes[name].version < newer <= cluster.schema.version_count()
+  claim result
+
+  original = copy cluster.nodes[name]
+  schema = copy cluster.schema
+  before = original.records(schema)
+  if perform(edit cluster, :at(name, :upgrade(newer))) is :refused(_) { return false }
+  if not crash_and_restart(edit cluster, name, crashes_between) { return false }
+  if perform(edit cluster, :at(name, :roll_back(original.version))) is :refused(_) { return false }
+  if not crash_and_restart(edit cluster, name, crashes_after) { return false }
+
+  proof same_writes_give_same_records(
+    schema,
+    original.version,
+    original.journal,
+    cluster.nodes[name].journal,
+  )
+  cluster.nodes[name].records(cluster.schema) == before
+}
+
+fn crash_and_restart(edit cluster: Cluster, name: Str, count: Size) -> Bool {
+  require cluster.nodes.has(name), cluster.is_running(name)
+  proved require cluster.nodes[name].saved() == cluster.nodes[name].journal.writes
+  claim result and cluster.is_running(name) and identical(cluster.schema, old cluster.schema)
+  claim cluster.nodes.get(name) is some(node)
+    and node.version == (old cluster).nodes[name].version
+    and node.journal.writes == (old cluster).nodes[name].journal.writes
+    and node.saved() == node.journal.writes
+
+  for _ in 0..count {
+    if perform(edit cluster, :at(name, :crash)) is :refused(_) { return false }
+    if perform(edit cluster, :at(name, :restart)) is :refused(_) { return false }
+  }
+
+  true
 }

@@ -62,6 +62,7 @@ pub fn Journal.add(edit self, write: Write) {
 
 pub fn Journal.history(self, key: Str) -> [Write] {
   claim result == @writes.filter(write => write.record == key)
+  claim has_distinct_stamps(result)
 
   @by_record.get(key) else []
 }

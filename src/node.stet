@@ -89,6 +89,7 @@ pub fn Node.receive(edit self, message: Message) -> Reaction {
 // Upgrades or rolls back. The node shuts down cleanly first, and migrates nothing.
 pub fn Node.deploy(edit self, version: Version) {
   claim @version == version and identical(@journal, old @journal)
+  claim @saved() == @journal.writes
 
   @save()
   @version = version

@@ -44,3 +44,7 @@ pub spec fn reaches(writes: [Write], stamp: Stamp) -> Bool {
     write.stamp.author == stamp.author and write.stamp.time >= stamp.time
   }
 }
+
+pub spec fn has_same_writes(ours: [Write], theirs: [Write]) -> Bool {
+  (every write in ours { theirs.has(write) }) and every write in theirs { ours.has(write) }
+}
