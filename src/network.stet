@@ -12,13 +12,17 @@ pub data Faults {
 
 pub data Envelope { from: Text, to: Text, message: Message }
 
+pub spec fn is_among(envelope: Envelope, envelopes: [Envelope]) -> Bool {
+  any other in envelopes { identical(other, envelope) }
+}
+
 pub data Traffic { sent: Int = 0, lost: Int = 0, duplicated: Int = 0, delays: Int = 0 }
 
 pub type Network {
   pub faults: Faults = Faults {},
   pub readonly traffic: Traffic = Traffic {},
   partitions: List<Set<Text>> = [],  // Each has the nodes that are on one side of a cut.
-  in_flight: List<Envelope> = [],
+  pub readonly in_flight: List<Envelope> = [],
   rng: random.Rng,
 }
 
@@ -35,6 +39,8 @@ pub fn Network.connects(self, from: Str, to: Str) -> Bool {
 }
 
 pub fn Network.send(edit self, take envelope: Envelope) {
+  claim every sent in @in_flight { identical(sent, envelope) or is_among(sent, old @in_flight) }
+
   @traffic.sent += 1
   if @happens(@faults.duplicate) {
     @traffic.duplicated += 1
@@ -46,6 +52,10 @@ pub fn Network.send(edit self, take envelope: Envelope) {
 
 // Returns the messages that arrive now, in any order.
 pub fn Network.arrivals(edit self) -> List<Envelope> {
+  // The network never makes up a message, or changes one.
+  claim every envelope in result { is_among(envelope, old @in_flight) }
+  claim every envelope in @in_flight { is_among(envelope, old @in_flight) }
+
   var arrived = List<Envelope>()
   due = replace(edit @in_flight, [])
   for envelope in take due {

@@ -1,9 +1,9 @@
 // The rules that each node follows.
-import ./journal { Journal, Summary }
+import ./journal { Journal, Summary, covers, is_backed_by }
 import ./requests { Request }
 import ./schema { Schema, Version }
 import ./view { Record }
-import ./writes { Stamp, Write }
+import ./writes { Stamp, Write, is_in_author_order, reaches }
 
 // Nodes keep announcing what they hold, and answer each other with what's missing. So any message
 // may be lost, repeated or late.
@@ -21,10 +21,13 @@ pub type Node {
   claim @saved_count <= @journal.writes.size
   // Nothing that a node does, and no crash, loses or changes a write that it has saved.
   claim every method { (old self).saved().is_prefix_of(@saved()) }
+  claim every method { @name == old @name }
 
 pub spec fn Node.saved(self) -> [Write] { @journal.writes.first_items(@saved_count) }
 
 pub fn Node.new(name: Str, version: Version) -> Node {
+  claim result.name == name and result.journal.writes.size == 0
+
   Node { name, version, journal: Journal.of([]) }
 }
 
@@ -33,7 +36,11 @@ pub fn Node.records(self, schema: Schema) -> List<Record> { @journal.records(sch
 // Accepts a client's edit, without asking any other node.
 pub fn Node.submit(edit self, schema: Schema, request: Request) -> Write {
   // A write is saved before it's acknowledged, and is later than all that the node held.
-  claim if succeeds { @saved() == old @journal.writes + [result] }
+  claim if succeeds {
+    @saved() == old @journal.writes + [result] and @journal.writes == @saved()
+  }
+
+  claim if succeeds { result.stamp.author == @name and result.stamp.time > 0 }
   claim if succeeds {
     every held in old @journal.writes { held.stamp.time < result.stamp.time }
   }
@@ -60,7 +67,10 @@ pub fn Node.submit(edit self, schema: Schema, request: Request) -> Write {
 // Returns the summary to send to the other nodes. It saves first, so the node will still hold all
 // that the summary covers when a reply comes, even after a crash, and the reply leaves no gap.
 pub fn Node.announce(edit self) -> Message {
-  claim @saved() == old @journal.writes
+  claim @saved() == old @journal.writes and identical(@journal, old @journal)
+  claim result is :summary(summary)
+    and is_backed_by(summary, @saved())
+    and every write in @saved() { covers(summary, write.stamp) }
 
   @save()
   :summary(@journal.summary())
@@ -68,6 +78,31 @@ pub fn Node.announce(edit self) -> Message {
 
 // New writes aren't saved at once, since other nodes can send them again after a crash.
 pub fn Node.receive(edit self, message: Message) -> Reaction {
+  claim @saved() == (old self).saved() and @version == old @version
+
+  // A summary is answered with just the writes that it doesn't cover.
+  claim if message is :summary(summary) {
+    identical(self, old self)
+      and if @journal.missing_from(summary).size == 0 {
+        result is :nothing
+      } else {
+        result is :reply(:missing(sent)) and sent == @journal.missing_from(summary)
+      }
+  }
+
+  // The node adds each write that's new to it, and nothing else.
+  claim if message is :missing(sent) {
+    result is not :reply(_)
+      and (old @journal.writes).is_prefix_of(@journal.writes)
+      and every write in @journal.writes { (old @journal.writes).has(write) or sent.has(write) }
+  }
+
+  claim if message is :missing(sent) and is_in_author_order(sent) {
+    every write in sent {
+      @journal.writes.has(write) or reaches(old @journal.writes, write.stamp)
+    }
+  }
+
   match message {
     :summary(summary) => {
       missing = @journal.missing_from(summary)
@@ -75,7 +110,15 @@ pub fn Node.receive(edit self, message: Message) -> Reaction {
     }
     :missing(sent) => {
       var learned = List<Write>()
-      for write in sent {
+      for at, write in sent {
+        invariant @journal.writes == old @journal.writes + learned
+        invariant every added in learned { sent[..at].has(added) }
+        invariant if is_in_author_order(sent) {
+          every done in sent[..at] {
+            learned.has(done) or reaches(old @journal.writes, done.stamp)
+          }
+        }
+
         if @journal.has(write.stamp) { continue }
         @journal.add(write)
         learned.push(write)
@@ -98,6 +141,8 @@ pub fn Node.deploy(edit self, version: Version) {
 // Loses all that was in memory, and leaves the node as it will be once it has read its disk.
 pub fn Node.crash(edit self) {
   claim @journal.writes == (old self).saved()
+    and @saved() == @journal.writes
+    and @version == old @version
 
   @journal = Journal.of(@journal.writes[..@saved_count])
 }
