@@ -1,6 +1,7 @@
 // Several nodes on a simulated network, and all that can happen to them.
 import ./network { Envelope, Faults, Network }
 import ./node { Node }
+import ./replication { are_safe, is_replicated, is_safe, keeps_saved }
 import ./requests { Request }
 import ./schema { Schema, Version }
 import ./writes { Write }
@@ -8,9 +9,14 @@ import ./writes { Write }
 pub type Cluster {
   pub readonly schema: Schema,
   pub readonly nodes: Map<Text, Node> = Map(),
-  pub network: Network,
+  pub readonly network: Network,
+  // All that `submit` has returned.
+  pub readonly accepted: ProofOnly<List<Write>> = proof_only([]),
   down: Set<Text> = Set(),
 }
+  claim is_replicated(@accepted, @nodes)
+  claim are_safe(@network.in_flight, @accepted, @nodes)
+  claim every method { (old @accepted).is_prefix_of(@accepted) }
 
 pub table WrongState | reason: Str {
   down               | "the node is down"
@@ -30,25 +36,42 @@ pub fn Cluster.join(edit self, name: Str, version: Version) {
   require not @nodes.has(name)
 
   @nodes[name] = Node(name, version)
+  proof replication.messages_stay_safe(@network.in_flight, @accepted, old @nodes, @nodes)
 }
 
 pub fn Cluster.is_running(self, name: Str) -> Bool { not @down.has(name) }
 
 pub fn Cluster.submit(edit self, name: Str, request: Request) -> Write {
+  claim @accepted == if succeeds { old @accepted + [result] } else { old @accepted }
+
   @check_running(name)
-  @nodes[name].submit(@schema, request)
+  write = @nodes[name].submit(@schema, request)
+  proof replication.write_keeps_replication(
+    @accepted,
+    @network.in_flight,
+    write,
+    old @nodes,
+    @nodes,
+  )
+  @accepted = proof_only(@accepted + [write])
+  write
 }
 
 pub fn Cluster.upgrade(edit self, name: Str, version: Version) {
   @check_running(name)
   if version <= @nodes[name].version { fail WrongState.not_newer }
-  @nodes[name].deploy(version)
+  @deploy(name, version)
 }
 
 pub fn Cluster.roll_back(edit self, name: Str, version: Version) {
   @check_running(name)
   if version >= @nodes[name].version { fail WrongState.not_older }
+  @deploy(name, version)
+}
+
+fn Cluster.deploy(edit self, name: Str, version: Version) {
   @nodes[name].deploy(version)
+  proof replication.step_keeps_replication(@accepted, @network.in_flight, name, old @nodes, @nodes)
 }
 
 // Returns how many writes the node had received and not yet saved.
@@ -57,7 +80,9 @@ pub fn Cluster.crash(edit self, name: Str) -> Int {
   @down.add(name)
   edit node = @nodes[name]
   unsaved_count = node.journal.writes.size - node.saved_count
+  proof replication.crash_leaves_no_gap(@accepted, node)
   node.crash()
+  proof replication.step_keeps_replication(@accepted, @network.in_flight, name, old @nodes, @nodes)
   unsaved_count
 }
 
@@ -65,6 +90,12 @@ pub fn Cluster.restart(edit self, name: Str) {
   if @is_running(name) { fail WrongState.running }
   @down.swap_remove(name)
 }
+
+pub fn Cluster.set_faults(edit self, faults: Faults) { @network.faults = faults }
+
+pub fn Cluster.partition(edit self, names: [Text]) { @network.partition(names) }
+
+pub fn Cluster.heal(edit self) { @network.heal() }
 
 // Restarts every node, and ends all of the network's faults.
 pub fn Cluster.repair(edit self) {
@@ -76,12 +107,7 @@ pub fn Cluster.repair(edit self) {
 // Lets time pass for one round trip. Each running node announces what it holds to all the others.
 pub fn Cluster.tick(edit self) -> List<Delivery> {
   names = @nodes.keys()
-  for from in names.filter(name => @is_running(name)) {
-    message = @nodes[from].announce()
-    for to in names {
-      if to != from { @network.send(Envelope { from, to, message }) }
-    }
-  }
+  for from in names.filter(name => @is_running(name)) { @announce(from, names) }
 
   outbound = @deliver()
   outbound + @deliver()
@@ -98,19 +124,75 @@ pub fn Cluster.is_settled(self) -> Bool {
   })
 }
 
+fn Cluster.announce(edit self, from: Str, names: [Text]) {
+  message = @nodes[from].announce()
+  proof replication.step_keeps_replication(@accepted, @network.in_flight, from, old @nodes, @nodes)
+  for to in names {
+    invariant are_safe(@network.in_flight, @accepted, @nodes)
+
+    if to != from { @network.send(Envelope { from, to, message }) }
+  }
+}
+
 fn Cluster.deliver(edit self) -> List<Delivery> {
   var deliveries = List<Delivery>()
-  for envelope in @network.arrivals() {
-    Envelope { from, to, message } = envelope
-    if not @is_running(to) { continue }
-    match @nodes[to].receive(message) {
-      :nothing => {}
-      :reply(reply) => @network.send(Envelope { from: to, to: from, message: reply })
-      :learned(writes) => deliveries.push(Delivery { from, to, writes })
+  arrivals = @network.arrivals()
+  for envelope in arrivals {
+    invariant are_safe(arrivals, @accepted, @nodes)
+
+    spec before = @nodes
+    if @is_running(envelope.to) and @receive(envelope) is some(delivery) {
+      deliveries.push(delivery)
     }
+
+    proof replication.messages_stay_safe(arrivals, @accepted, before, @nodes)
   }
 
   deliveries
+}
+
+fn Cluster.receive(edit self, envelope: Envelope) -> Delivery? {
+  proved require is_safe(envelope, @accepted, @nodes)
+  claim keeps_saved(old @nodes, @nodes)
+
+  Envelope { from, to, message } = envelope
+  reaction = @nodes[to].receive(message)
+  spec receiver = (old @nodes)[to]
+  prove replication.has_no_gaps(@accepted, @nodes[to].journal.writes) by {
+    if message is :missing(sent) {
+      replication.learning_leaves_no_gap(
+        @accepted,
+        receiver.saved(),
+        receiver.journal.writes,
+        sent,
+        @nodes[to].journal.writes,
+      )
+    }
+  }
+
+  proof replication.step_keeps_replication(@accepted, @network.in_flight, to, old @nodes, @nodes)
+
+  match reaction {
+    :nothing => none
+    :reply(reply) => {
+      prove is_safe(Envelope { from: to, to: from, message: reply }, @accepted, @nodes) by {
+        if message is :summary(summary) and reply is :missing(sent) {
+          replication.crash_leaves_no_gap(@accepted, @nodes[from])
+          replication.reply_continues(
+            @accepted,
+            @nodes[from].saved(),
+            summary,
+            receiver.journal.writes,
+            sent,
+          )
+        }
+      }
+
+      @network.send(Envelope { from: to, to: from, message: reply })
+      none
+    }
+    :learned(writes) => Delivery { from, to, writes }
+  }
 }
 
 pub fn Cluster.check_running(self, name: Str) {

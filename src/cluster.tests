@@ -19,12 +19,12 @@ fn Cluster.shown(self, name: Str) -> Text {
 
 test "both sides of a partition accept writes, and agree one tick after it heals" {
   var cluster = old_and_new()
-  cluster.network.partition(["old"])
+  cluster.partition(["old"])
   cluster.change("old", "tag", :set("home"))
   cluster.change("new", "tags", :append("gift"))
   expect cluster.tick() == [] and cluster.is_settled()
 
-  cluster.network.heal()
+  cluster.heal()
   expect not cluster.is_settled()
   expect cluster.tick().size == 2 and cluster.is_settled()
   expect cluster.shown("old").contains("tag = home,")
@@ -56,6 +56,6 @@ test "an upgrade goes to a newer version, and a rollback to an older one" {
 test "there's nothing to wait for on a network that delivers nothing" {
   var cluster = old_and_new()
   cluster.change("old", "tag", :set("home"))
-  cluster.network.faults = each(Faults { loss: 100 }, Faults { delay: 100 })
+  cluster.set_faults(each(Faults { loss: 100 }, Faults { delay: 100 }))
   expect cluster.is_settled()
 }

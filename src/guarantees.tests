@@ -154,8 +154,8 @@ fn disturb(edit rng: Rng, edit cluster: Cluster, name: Str) {
   other = any_version(edit rng, cluster.schema)
   match rng.below(8) {
     0 => _ = cluster.crash(name)
-    1 => cluster.network.partition([name])
-    2 => cluster.network.heal()
+    1 => cluster.partition([name])
+    2 => cluster.heal()
     3 if other > current => cluster.upgrade(name, other)
     3 if other < current => cluster.roll_back(name, other)
     4 if other > current => {
@@ -192,11 +192,7 @@ test "whatever fails, nodes agree on any schema, and keep each value that nobody
 fn compare_with_observations(edit rng: Rng, catalog: Catalog) {
   schema = catalog.schema
   var cluster = mixed_cluster(edit rng, schema), seen = Observations { catalog }
-  cluster.network.faults = Faults {
-    loss: rng.below(60),
-    duplicate: rng.below(60),
-    delay: rng.below(80),
-  }
+  cluster.set_faults(Faults { loss: rng.below(60), duplicate: rng.below(60), delay: rng.below(80) })
 
   for step in 0..120 {
     // A node that joins late may take edits before it has heard of any others.
@@ -215,7 +211,7 @@ fn compare_with_observations(edit rng: Rng, catalog: Catalog) {
   }
 
   // The network stays as unreliable as it was.
-  cluster.network.heal()
+  cluster.heal()
   for name in cluster.nodes.keys().filter(name => not cluster.is_running(name)) {
     cluster.restart(name)
   }

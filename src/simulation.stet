@@ -19,9 +19,9 @@ pub fn perform(edit cluster: Cluster, action: Action) -> Outcome {
         InvalidRequest(invalid) => :refused(invalid.reason)
       }
     }
-    :network(faults) => cluster.network.faults = faults
-    :partition(names) => cluster.network.partition(names)
-    :heal => cluster.network.heal()
+    :network(faults) => cluster.set_faults(faults)
+    :partition(names) => cluster.partition(names)
+    :heal => cluster.heal()
     :tick(count) => for _ in 0..count { lines += tick(edit cluster) }
     :settle => lines = settle(edit cluster)
     :show => lines = show_nodes(cluster)

@@ -1,0 +1,134 @@
+part of replication
+
+pub proof fn stamps_identify_writes(accepted: [Write], write: Write, other: Write) {
+  require is_in_author_order(accepted), accepted.has(write), accepted.has(other)
+  claim write.stamp != other.stamp or write == other
+}
+
+// This is why `Journal.has` can go by an author's latest time.
+pub proof fn reached_writes_are_held(accepted: [Write], held: [Write]) {
+  require is_in_author_order(accepted), has_no_gaps(accepted, held)
+  claim every write in accepted { reaches(held, write.stamp) == held.has(write) }
+}
+
+pub proof fn crash_leaves_no_gap(accepted: [Write], node: Node) {
+  require has_no_gaps(accepted, node.journal.writes)
+  claim has_no_gaps(accepted, node.saved())
+}
+
+pub proof fn reply_continues(
+  accepted: [Write],
+  saved: [Write],
+  summary: Summary,
+  held: [Write],
+  sent: [Write],
+) {
+  require is_in_author_order(accepted), has_no_gaps(accepted, saved), has_no_gaps(accepted, held)
+  require is_backed_by(summary, saved), is_in_author_order(sent)
+  require every write in sent { held.has(write) }
+  require every write in held { covers(summary, write.stamp) or sent.has(write) }
+  claim continues(accepted, saved, sent)
+
+  reached_writes_are_held(accepted, saved)
+  prove every write in accepted {
+    if covers(summary, write.stamp) { reaches(saved, write.stamp) }
+  }
+}
+
+pub proof fn learning_leaves_no_gap(
+  accepted: [Write],
+  saved: [Write],
+  before: [Write],
+  sent: [Write],
+  after: [Write],
+) {
+  require is_in_author_order(accepted),
+    has_no_gaps(accepted, before),
+    continues(accepted, saved, sent)
+  require saved.is_prefix_of(before), before.is_prefix_of(after)
+  require every write in after { before.has(write) or sent.has(write) }
+  require every write in sent { after.has(write) or reaches(before, write.stamp) }
+  claim has_no_gaps(accepted, after)
+
+  reached_writes_are_held(accepted, before)
+  prove every write in before { after.has(write) }
+  prove every write in saved { after.has(write) }
+  prove every write in sent { after.has(write) }
+}
+
+pub proof fn messages_stay_safe(
+  envelopes: [Envelope],
+  accepted: [Write],
+  before: Map<Text, Node>,
+  after: Map<Text, Node>,
+) {
+  require are_safe(envelopes, accepted, before), keeps_saved(before, after)
+  claim are_safe(envelopes, accepted, after)
+}
+
+// Only this node differs, and it still has its name and all that it had saved.
+pub spec fn is_step_of(name: Str, before: Map<Text, Node>, after: Map<Text, Node>) -> Bool {
+  before.get(name) is some(was)
+    and after.get(name) is some(node)
+    and node.name == was.name
+    and was.saved().is_prefix_of(node.saved())
+    and every other: Text {
+      other == name or identical(after.get(other), before.get(other))
+    }
+}
+
+pub proof fn step_keeps_replication(
+  accepted: [Write],
+  envelopes: [Envelope],
+  name: Str,
+  before: Map<Text, Node>,
+  after: Map<Text, Node>,
+) {
+  require is_replicated(accepted, before), are_safe(envelopes, accepted, before)
+  require is_step_of(name, before, after), has_no_gaps(accepted, after[name].journal.writes)
+  claim is_replicated(accepted, after)
+    and are_safe(envelopes, accepted, after)
+    and keeps_saved(before, after)
+
+  prove keeps_saved(before, after)
+
+  messages_stay_safe(envelopes, accepted, before, after)
+}
+
+pub proof fn write_keeps_replication(
+  accepted: [Write],
+  envelopes: [Envelope],
+  write: Write,
+  before: Map<Text, Node>,
+  after: Map<Text, Node>,
+) {
+  spec name = write.stamp.author
+
+  require is_replicated(accepted, before), are_safe(envelopes, accepted, before)
+  require is_step_of(name, before, after)
+  require after[name].journal.writes == before[name].journal.writes + [write],
+    after[name].saved() == after[name].journal.writes
+  require write.stamp.time > 0,
+    every held in before[name].journal.writes { held.stamp.time < write.stamp.time }
+
+  claim is_replicated(accepted + [write], after)
+    and are_safe(envelopes, accepted + [write], after)
+    and keeps_saved(before, after)
+
+  prove keeps_saved(before, after)
+  messages_stay_safe(envelopes, accepted, before, after)
+  prove every earlier in accepted {
+    if earlier.stamp.author == name { before[name].journal.writes.has(earlier) }
+  }
+
+  prove every earlier in accepted {
+    if earlier.stamp.author == name { earlier.stamp.time < write.stamp.time }
+  }
+
+  prove is_in_author_order(accepted + [write])
+  prove every envelope in envelopes { is_safe(envelope, accepted + [write], after) }
+  prove has_no_gaps(accepted + [write], after[name].journal.writes)
+  prove every other, node in after { has_no_gaps(accepted + [write], node.journal.writes) } by {
+    if other != name { prove has_no_gaps(accepted, node.journal.writes) }
+  }
+}
