@@ -4,7 +4,7 @@ import ./node { Node }
 import ./replication { are_safe, is_replicated, is_safe, keeps_saved }
 import ./requests { Request }
 import ./schema { Schema, Version }
-import ./writes { Write }
+import ./writes { Write, has_same_writes }
 
 pub type Cluster {
   pub readonly schema: Schema,
@@ -99,13 +99,19 @@ pub fn Cluster.heal(edit self) { @network.heal() }
 
 // Restarts every node, and ends all of the network's faults.
 pub fn Cluster.repair(edit self) {
+  claim @is_repaired()
+
   @down.clear()
   @network.heal()
   @network.faults = Faults {}
 }
 
+pub spec fn Cluster.is_repaired(self) -> Bool { @down.size == 0 and @network.is_reliable() }
+
 // Lets time pass for one round trip. Each running node announces what it holds to all the others.
 pub fn Cluster.tick(edit self) -> List<Delivery> {
+  claim if (old self).is_repaired() { @is_repaired() }
+
   names = @nodes.keys()
   for from in names.filter(name => @is_running(name)) { @announce(from, names) }
 
@@ -115,9 +121,44 @@ pub fn Cluster.tick(edit self) -> List<Delivery> {
 
 // Whether all the running nodes that can reach each other hold the same writes.
 pub fn Cluster.is_settled(self) -> Bool {
+  claim result == every name, node in @nodes {
+    every other, peer in @nodes {
+      if @is_running(name) and @is_running(other) and @network.connects(name, other) {
+        has_same_writes(node.journal.writes, peer.journal.writes)
+      }
+    }
+  }
+
   summaries = @nodes.filter_map((name, node) => {
     if @is_running(name) { (name, node.journal.summary()) } else { none }
   })
+
+  prove every name, node in @nodes {
+    if @is_running(name) {
+      any entry in summaries {
+        entry.0 == name and identical(entry.1, node.journal.summary())
+      }
+    }
+  }
+
+  prove every entry in summaries {
+    @is_running(entry.0)
+      and @nodes.get(entry.0) is some(node)
+      and identical(entry.1, node.journal.summary())
+  }
+
+  prove every ours in summaries {
+    every theirs in summaries {
+      (ours.1 == theirs.1)
+        == has_same_writes(@nodes[ours.0].journal.writes, @nodes[theirs.0].journal.writes)
+    }
+  } by {
+    replication.summaries_tell_journals_apart(
+      @accepted,
+      @nodes[ours.0].journal,
+      @nodes[theirs.0].journal,
+    )
+  }
 
   summaries.all(((name, summary)) => {
     summaries.all(((other, theirs)) => not @network.connects(name, other) or summary == theirs)

@@ -1,7 +1,8 @@
 // The rules that compare one call with another. The rest are claimed beside their code.
 import ./cluster { Cluster }
-import ./journal { Journal }
+import ./journal { Journal, covers }
 import ./node { Node }
+import ./replication
 import ./requests { Request, make_write, shows }
 import ./schema { Field, Schema, Version }
 import ./simulation { perform }
@@ -215,6 +216,55 @@ proof fn same_writes_give_same_record(
       arrival_order_is_ignored(schema, version, field, ours, theirs)
     }
   }
+}
+
+// Once a cluster has settled, running nodes that can reach each other show the same records in any
+// version.
+pub proof fn settled_nodes_agree(cluster: Cluster, name: Str, other: Str, version: Version) {
+  require cluster.nodes.has(name),
+    cluster.nodes.has(other),
+    version <= cluster.schema.version_count()
+  require cluster.is_running(name), cluster.is_running(other), cluster.network.connects(name, other)
+
+  spec ours = cluster.nodes[name].journal
+  spec theirs = cluster.nodes[other].journal
+  claim if cluster.is_settled()
+      and ours.records(cluster.schema, version) returns our_records
+      and theirs.records(cluster.schema, version) returns their_records {
+    our_records == their_records
+  }
+
+  if cluster.is_settled() {
+    same_writes_give_same_records(cluster.schema, version, ours, theirs)
+  }
+}
+
+// One summary and one reply are enough for a node to get all that another holds.
+pub fn round_trip_catches_up(cluster: Cluster, name: Str, other: Str) -> Bool {
+  require cluster.nodes.has(name), cluster.nodes.has(other)
+  claim result
+
+  var asker = copy cluster.nodes[name], peer = copy cluster.nodes[other]
+  spec held = asker.journal.writes
+  message = asker.announce()
+  proof replication.reached_writes_are_held(cluster.accepted, held)
+  prove message is :summary(summary) and every write in peer.journal.writes {
+    held.has(write) or not covers(summary, write.stamp)
+  } by {
+    if message is :summary(summary) {
+      replication.covered_writes_are_held(cluster.accepted, summary, held)
+    }
+  }
+
+  if peer.receive(message) is :reply(reply) {
+    _ = asker.receive(reply)
+    prove every write in held { asker.journal.writes.has(write) }
+    prove reply is :missing(sent) and every write in sent {
+      cluster.accepted.has(write) and asker.journal.writes.has(write)
+    }
+  }
+
+  peer.journal.writes.all(write => asker.journal.writes.has(write))
 }
 
 // Upgrading and then rolling back shows exactly the same records as before.

@@ -114,9 +114,7 @@ pub fn Journal.summary(self) -> Summary {
 
 // Returns the writes that the journal with this summary lacks, earliest first.
 pub fn Journal.missing_from(self, summary: Summary) -> List<Write> {
-  claim every write in result { @writes.has(write) and not covers(summary, write.stamp) }
-  claim every write in @writes { covers(summary, write.stamp) or result.has(write) }
-  claim is_in_author_order(result)
+  claim @is_missing_from(summary, result)
 
   var missing = List<Write>()
   for author, positions in @by_author {
@@ -155,6 +153,13 @@ pub fn Journal.missing_from(self, summary: Summary) -> List<Write> {
 
   missing.sort_by(write => write.stamp)
   missing
+}
+
+// `missing` has just the writes that the summary doesn't cover, and each author's are in order.
+pub spec fn Journal.is_missing_from(self, summary: Summary, missing: [Write]) -> Bool {
+  (every write in missing { @writes.has(write) and not covers(summary, write.stamp) })
+    and (every write in @writes { covers(summary, write.stamp) or missing.has(write) })
+    and is_in_author_order(missing)
 }
 
 // Times start at 1, so 0 stands for an author that hasn't been heard from.

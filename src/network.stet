@@ -33,6 +33,8 @@ pub fn Network.partition(edit self, nodes: [Text]) { @partitions.push(Set.of(nod
 
 pub fn Network.heal(edit self) { @partitions.clear() }
 
+pub spec fn Network.is_reliable(self) -> Bool { @partitions.size == 0 and @faults == Faults {} }
+
 // Whether a message gets through if it's sent often enough.
 pub fn Network.connects(self, from: Str, to: Str) -> Bool {
   @faults.loss < 100 and @faults.delay < 100 and not @is_cut(from, to)

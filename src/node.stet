@@ -82,12 +82,11 @@ pub fn Node.receive(edit self, message: Message) -> Reaction {
 
   // A summary is answered with just the writes that it doesn't cover.
   claim if message is :summary(summary) {
-    identical(self, old self)
-      and if @journal.missing_from(summary).size == 0 {
-        result is :nothing
-      } else {
-        result is :reply(:missing(sent)) and sent == @journal.missing_from(summary)
-      }
+    identical(self, old self) and match result {
+      :nothing => every write in @journal.writes { covers(summary, write.stamp) }
+      :reply(:missing(sent)) => @journal.is_missing_from(summary, sent)
+      else => false
+    }
   }
 
   // The node adds each write that's new to it, and nothing else.

@@ -5,6 +5,7 @@ import ./display { indented, quoted }
 import ./explanations { explain_deploy, explain_record, explain_write }
 import ./requests { InvalidRequest }
 import ./view { Record }
+import ./writes { has_same_writes }
 
 // A refused action changes nothing.
 pub type Outcome = done(lines: List<Text>) | refused(reason: Text)
@@ -32,6 +33,11 @@ pub fn perform(edit cluster: Cluster, action: Action) -> Outcome {
 
 // Repairs everything, waits for the nodes to agree, and shows the records of every version.
 pub fn finish(edit cluster: Cluster) -> List<Text> {
+  // Every node ends with every edit that was ever accepted, and no others.
+  claim every _, node in cluster.nodes {
+    has_same_writes(node.journal.writes, old cluster.accepted)
+  }
+
   if cluster.nodes.is_empty() { return ["The scenario has no nodes."] }
 
   cluster.repair()
@@ -85,6 +91,9 @@ fn tick(edit cluster: Cluster) -> List<Text> {
 }
 
 fn settle(edit cluster: Cluster) -> List<Text> {
+  claim cluster.is_settled() and cluster.accepted == old cluster.accepted
+  claim if (old cluster).is_repaired() { cluster.is_repaired() }
+
   var lines = List<Text>()
   while not cluster.is_settled() { lines += tick(edit cluster) }
   lines

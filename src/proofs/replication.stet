@@ -29,10 +29,7 @@ pub proof fn reply_continues(
   require every write in held { covers(summary, write.stamp) or sent.has(write) }
   claim continues(accepted, saved, sent)
 
-  reached_writes_are_held(accepted, saved)
-  prove every write in accepted {
-    if covers(summary, write.stamp) { reaches(saved, write.stamp) }
-  }
+  covered_writes_are_held(accepted, summary, saved)
 }
 
 pub proof fn learning_leaves_no_gap(
@@ -130,5 +127,35 @@ pub proof fn write_keeps_replication(
   prove has_no_gaps(accepted + [write], after[name].journal.writes)
   prove every other, node in after { has_no_gaps(accepted + [write], node.journal.writes) } by {
     if other != name { prove has_no_gaps(accepted, node.journal.writes) }
+  }
+}
+
+// This is why `Cluster.is_settled` can compare summaries.
+pub proof fn summaries_tell_journals_apart(accepted: [Write], ours: Journal, theirs: Journal) {
+  require is_in_author_order(accepted),
+    has_no_gaps(accepted, ours.writes),
+    has_no_gaps(accepted, theirs.writes)
+  claim (ours.summary() == theirs.summary()) == has_same_writes(ours.writes, theirs.writes)
+
+  if ours.summary() == theirs.summary() {
+    covered_writes_are_held(accepted, ours.summary(), ours.writes)
+    covered_writes_are_held(accepted, theirs.summary(), theirs.writes)
+  }
+
+  if has_same_writes(ours.writes, theirs.writes) {
+    prove every author, time in ours.summary() { theirs.summary().get(author) == time }
+    prove every author, time in theirs.summary() { ours.summary().get(author) == time }
+  }
+}
+
+pub proof fn covered_writes_are_held(accepted: [Write], summary: Summary, held: [Write]) {
+  require is_in_author_order(accepted), has_no_gaps(accepted, held), is_backed_by(summary, held)
+  claim every write in accepted {
+    if covers(summary, write.stamp) { held.has(write) }
+  }
+
+  reached_writes_are_held(accepted, held)
+  prove every write in accepted {
+    if covers(summary, write.stamp) { reaches(held, write.stamp) }
   }
 }
