@@ -4,7 +4,7 @@ import ./node { Node }
 import ./replication { are_safe, is_replicated, is_safe, keeps_saved }
 import ./requests { Request }
 import ./schema { Schema, Version }
-import ./writes { Write, has_same_writes }
+import ./writes { Write, has_same_writes, have_valid_entries }
 
 pub type Cluster {
   pub readonly schema: Schema,
@@ -16,6 +16,7 @@ pub type Cluster {
 }
   claim is_replicated(@accepted, @nodes)
   claim are_safe(@network.in_flight, @accepted, @nodes)
+  claim have_valid_entries(@accepted, @schema)
   claim every method { (old @accepted).is_prefix_of(@accepted) }
 
 pub table WrongState | reason: Str {
@@ -43,8 +44,22 @@ pub fn Cluster.is_running(self, name: Str) -> Bool { not @down.has(name) }
 
 pub fn Cluster.submit(edit self, name: Str, request: Request) -> Write {
   claim @accepted == if succeeds { old @accepted + [result] } else { old @accepted }
+  claim if succeeds {
+    (old @nodes).get(name) is some(node)
+      and result == requests.make_write(
+        @schema,
+        node.version,
+        node.journal.history(request.record),
+        request,
+        result.stamp,
+      )
+  }
 
   @check_running(name)
+  prove if @nodes.get(name) is some(node) {
+    have_valid_entries(node.journal.history(request.record), @schema)
+  }
+
   write = @nodes[name].submit(@schema, request)
   proof replication.write_keeps_replication(
     @accepted,

@@ -8,11 +8,11 @@ import ./schema { Field, Schema, Version }
 import ./simulation { perform }
 import ./translation { translated, translates_back, translation_follows_origin }
 import ./view {
-  Content, Value, is_content_of, is_shown_before, is_write_to, read_field, read_record,
+  Content, Value, is_content_of, is_shown_before, is_write_to, read_field, read_record, survives,
 }
-import ./writes { Stamp, Write, has_distinct_stamps, has_same_writes }
+import ./writes { Stamp, Write, has_distinct_stamps, has_same_writes, have_valid_entries }
 
-// In the next three rules, a node on the `author` version holds the writes `held`, and makes one
+// In the next five rules, a node on the `author` version holds the writes `held`, and makes one
 // more. A node on the `reader` version holds `before`, which may be any writes, and then gets the
 // new one.
 
@@ -85,6 +85,71 @@ pub proof fn unseen_entries_are_kept(
     every value in listed {
       shows(read_field(schema, author, edited, held), value.stamp)
         or (read_field(schema, reader, field, after) is :values(kept) and kept.has(value))
+    }
+  }
+}
+
+// So does a field that's single in every version, which shows the unseen value beside the new one.
+// Here both nodes may hold any of a cluster's writes.
+pub proof fn unseen_values_are_kept(
+  cluster: Cluster,
+  author: Version,
+  held: [Write],
+  request: Request,
+  stamp: Stamp,
+  reader: Version,
+  field: Field,
+  before: [Write],
+  after: [Write],
+) {
+  spec schema = cluster.schema
+
+  require every write in held { cluster.accepted.has(write) }
+  require every write in before { cluster.accepted.has(write) }
+  require schema.origin(reader, field.name) is not none,
+    not schema.is_ever_a_list(reader, field.name)
+
+  claim if make_write(schema, author, held, request, stamp) returns write
+      and after == before + [write]
+      and schema.field(author, request.field) is some(edited)
+      and read_field(schema, reader, field, before) is :values(shown) {
+    every value in shown {
+      shows(read_field(schema, author, edited, held), value.stamp)
+        or (read_field(schema, reader, field, after) is :values(kept) and kept.has(value))
+    }
+  }
+
+  if make_write(schema, author, held, request, stamp) returns write and after == before + [write] {
+    prove have_valid_entries(held, schema) and have_valid_entries(before, schema)
+    view.single_fields_have_one_entry(schema, reader, field, before)
+    view.single_fields_have_one_entry(schema, reader, field, after)
+    unseen_values_are_never_erased(
+      schema, author, held, request, stamp, reader, field, before, after,
+    )
+  }
+}
+
+// In a field of any shape, a value that the author wasn't shown isn't erased, even if the reader
+// doesn't show it either.
+pub proof fn unseen_values_are_never_erased(
+  schema: Schema,
+  author: Version,
+  held: [Write],
+  request: Request,
+  stamp: Stamp,
+  reader: Version,
+  field: Field,
+  before: [Write],
+  after: [Write],
+) {
+  claim if make_write(schema, author, held, request, stamp) returns write
+      and after == before + [write]
+      and schema.field(author, request.field) is some(edited) {
+    every value: Value {
+      if survives(value, before.filter(other => is_write_to(schema, reader, field.name, other))) {
+        shows(read_field(schema, author, edited, held), value.stamp)
+          or survives(value, after.filter(other => is_write_to(schema, reader, field.name, other)))
+      }
     }
   }
 }

@@ -141,11 +141,10 @@ fn Observations.check(self, version: Version, key: Str, field: ShownField) {
 
   kept = written.filter(text => not @erased.has(text))
   expect field.content is :values(_)
-  match field.shape {
-    :list => { expect shown.sorted() == kept.sorted() }
-    :single => {
-      expect shown.all(text => kept.has(text)) and shown.is_empty() == kept.is_empty()
-    }
+  if field.shape is :single and @catalog.is_ever_a_list(field.name, version) {
+    expect shown.all(text => kept.has(text)) and shown.is_empty() == kept.is_empty()
+  } else {
+    expect shown.sorted() == kept.sorted()
   }
 }
 

@@ -47,6 +47,17 @@ pub fn Node.submit(edit self, schema: Schema, request: Request) -> Write {
 
   claim if fails { identical(self, old self) }
 
+  // It's the write that `make_write` gives for the record's whole history.
+  claim if succeeds {
+    result == requests.make_write(
+      schema,
+      @version,
+      (old @journal).history(request.record),
+      request,
+      result.stamp,
+    )
+  }
+
   // It erases only values that this node was showing in the edited field.
   claim if succeeds {
     schema.field(@version, request.field) is some(field) and every erased in result.replaces {

@@ -1,7 +1,7 @@
 // Turns what a client asks of a node into a write, which names the very values that it replaces.
 import ./schema { Field, Schema, Shape, Version }
 import ./view { Content, Value }
-import ./writes { EntryId, Stamp, Write, base_entry }
+import ./writes { EntryId, Stamp, Write, base_entry, has_valid_entry, have_valid_entries }
 
 // Counts the entries of a list from 1, as the node shows them.
 pub type Position = Int where it >= 1
@@ -52,8 +52,19 @@ pub fn make_write(
     }
   }
 
+  claim if succeeds and have_valid_entries(held, schema) { has_valid_entry(result, schema) }
+
   field = schema.field(version, request.field) else fail InvalidRequest.no_such_field
   shown = view.read_field(schema, version, field, held)
+  prove if have_valid_entries(held, schema) and not schema.is_ever_a_list(version, field.name) {
+    field.shape is :single
+      and if shown is :values(values) {
+        every shown_value in values { shown_value.entry == base_entry() }
+      }
+  } by {
+    view.single_fields_have_one_entry(schema, version, field, held)
+  }
+
   Effect { entry, value, replaces } = effect_of(request.operation, field.shape, shown, stamp)
   Write { stamp, version, record: request.record, field: request.field, entry, value, replaces }
 }

@@ -32,6 +32,17 @@ pub data Catalog { schema: Schema, meanings: List<Map<Text, Int>> }
 
 pub fn Catalog.meaning_of(self, name: Str, version: Version) -> Int { @meanings[version - 1][name] }
 
+pub fn Catalog.is_ever_a_list(self, name: Str, version: Version) -> Bool {
+  meaning = @meaning_of(name, version)
+  for other in 1..=@schema.version_count() {
+    for field in @schema.layout(other) {
+      if field.shape is :list and @meaning_of(field.name, other) == meaning { return true }
+    }
+  }
+
+  false
+}
+
 pub fn shop_catalog() -> Catalog {
   meanings: List<Map<Text, Int>> = [
     Map.of_pairs([("title", 1), ("tag", 2), ("stock", 3)]),

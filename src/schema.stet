@@ -74,6 +74,15 @@ pub spec fn Schema.origin(self, version: Int, name: Str) -> Int? {
   declared_field(@declarations, version, name)?.origin
 }
 
+// Whether any version has a list for the field that `version` calls `name`.
+pub spec fn Schema.is_ever_a_list(self, version: Int, name: Str) -> Bool {
+  any at, layout in @layouts {
+    any field in layout {
+      field.shape is :list and @origin(at + 1, field.name) == @origin(version, name)
+    }
+  }
+}
+
 // The layout has each field that the steps declare, once, and no others.
 pub spec fn is_layout_of(layout: [Field], declarations: [Declaration], version: Int) -> Bool {
   (every at, field in layout {

@@ -1,8 +1,8 @@
 // What one version shows of a record. It's worked out from the record's writes each time, so no
 // translated value and no default is ever stored.
 import ./schema { Field, Schema, Shape, Version }
-import ./translation { translate, translated }
-import ./writes { EntryId, Stamp, Write, has_distinct_stamps }
+import ./translation { translate, translated, translation_follows_origin }
+import ./writes { EntryId, Stamp, Write, base_entry, has_distinct_stamps, have_valid_entries }
 
 // A value that someone wrote. An entry has several if their authors hadn't seen each other's.
 pub data Value { text: Text, entry: EntryId, stamp: Stamp }
@@ -86,6 +86,27 @@ pub spec fn wrote(write: Write, value: Value) -> Bool {
 pub spec fn survives(value: Value, writes: [Write]) -> Bool {
   (any write in writes { wrote(write, value) })
     and every write in writes { not write.replaces.has(value.stamp) }
+}
+
+pub proof fn single_fields_have_one_entry(
+  schema: Schema,
+  version: Version,
+  field: Field,
+  writes: [Write],
+) {
+  require schema.origin(version, field.name) is not none, have_valid_entries(writes, schema)
+  claim if not schema.is_ever_a_list(version, field.name)
+      and read_field(schema, version, field, writes) is :values(shown) {
+    every value in shown { value.entry == base_entry() }
+  }
+
+  prove every write in writes {
+    if is_write_to(schema, version, field.name, write) {
+      schema.origin(write.version, write.field) == schema.origin(version, field.name)
+    }
+  } by {
+    translation_follows_origin(schema, write.field, field.name, write.version, version)
+  }
 }
 
 // Returns the writes, made in any version, to the field that `version` calls `name`.

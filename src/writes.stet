@@ -1,5 +1,5 @@
 // An edit as nodes store it and send it: always in the layout of the version that made it.
-import ./schema { Version }
+import ./schema { Schema, Version }
 
 // Identifies a write. Its time is a Lamport time, later than that of all that its author held.
 pub data Stamp { time: Size, author: Text }
@@ -47,4 +47,13 @@ pub spec fn reaches(writes: [Write], stamp: Stamp) -> Bool {
 
 pub spec fn has_same_writes(ours: [Write], theirs: [Write]) -> Bool {
   (every write in ours { theirs.has(write) }) and every write in theirs { ours.has(write) }
+}
+
+// A field that's single in every version only has the base entry, so none of its values is hidden.
+pub spec fn have_valid_entries(writes: [Write], schema: Schema) -> Bool {
+  every write in writes { has_valid_entry(write, schema) }
+}
+
+pub spec fn has_valid_entry(write: Write, schema: Schema) -> Bool {
+  write.entry == base_entry() or schema.is_ever_a_list(write.version, write.field)
 }
