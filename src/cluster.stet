@@ -43,6 +43,13 @@ pub fn Cluster.join(edit self, name: Str, version: Version) {
 pub fn Cluster.is_running(self, name: Str) -> Bool { not @down.has(name) }
 
 pub fn Cluster.submit(edit self, name: Str, request: Request) -> Write {
+  // Neither the network nor another node can keep a running node from accepting an edit.
+  claim if (old self).is_running(name)
+      and (old @nodes).get(name) is some(node)
+      and requests.fits_layout(request, @schema, node.version) {
+    succeeds
+  }
+
   claim @accepted == if succeeds { old @accepted + [result] } else { old @accepted }
   claim if succeeds {
     (old @nodes).get(name) is some(node)
@@ -73,12 +80,16 @@ pub fn Cluster.submit(edit self, name: Str, request: Request) -> Write {
 }
 
 pub fn Cluster.upgrade(edit self, name: Str, version: Version) {
+  claim if succeeds { @nodes.get(name)?.version == version }
+
   @check_running(name)
   if version <= @nodes[name].version { fail WrongState.not_newer }
   @deploy(name, version)
 }
 
 pub fn Cluster.roll_back(edit self, name: Str, version: Version) {
+  claim if succeeds { @nodes.get(name)?.version == version }
+
   @check_running(name)
   if version >= @nodes[name].version { fail WrongState.not_older }
   @deploy(name, version)

@@ -45,6 +45,7 @@ pub fn Node.submit(edit self, schema: Schema, request: Request) -> Write {
     every held in old @journal.writes { held.stamp.time < result.stamp.time }
   }
 
+  claim if requests.fits_layout(request, schema, @version) { succeeds }
   claim if fails { identical(self, old self) }
 
   // It's the write that `make_write` gives for the record's whole history.

@@ -69,6 +69,13 @@ pub fn make_write(
   Write { stamp, version, record: request.record, field: request.field, entry, value, replaces }
 }
 
+// A replace or a remove isn't counted, since it also depends on the entries that the list has.
+pub spec fn fits_layout(request: Request, schema: Schema, version: Version) -> Bool {
+  version <= schema.version_count()
+    and schema.field(version, request.field) is some(field)
+    and (request.operation, field.shape) is (:set(_), :single) | (:append(_), :list) | (:clear, _)
+}
+
 pub spec fn shows(content: Content, stamp: Stamp) -> Bool {
   content is :values(values) and any value in values { value.stamp == stamp }
 }

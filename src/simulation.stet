@@ -11,6 +11,8 @@ import ./writes { has_same_writes }
 pub type Outcome = done(lines: List<Text>) | refused(reason: Text)
 
 pub fn perform(edit cluster: Cluster, action: Action) -> Outcome {
+  claim (old cluster.accepted).is_prefix_of(cluster.accepted)
+
   var lines = List<Text>()
   match action {
     :join(name, version) => cluster.join(name, version)
