@@ -36,6 +36,43 @@ test "a run ends with every version's records, even if it left everything broken
   })
 }
 
+test "every record is printed whole, on a late node too, and again after a rollback"
+    with scenarios {
+  with_tool(() => {
+    output = output_of("""
+      version 3
+        add color default white
+      new: append pen tag office
+      new: append pen tag sale
+      node late v3
+      late: set mug color navy
+      settle
+      show
+      old: upgrade v3
+      old: crash
+      old: restart
+      old: rollback v1
+      show
+      """)
+    v1: List<Text> = ["mug: tag = (unset)", "pen: tag = office"]
+    v2: List<Text> = ["mug: tag = []", "pen: tag = [office, sale]"]
+    v3: List<Text> = [
+      "mug: tag = [], color = navy",
+      "pen: tag = [office, sale], color = white (default)",
+    ]
+    nodes = section("old (v1)", v1) + section("new (v2)", v2) + section("late (v3)", v3)
+    expect output.count(section("show", nodes).join("\n")) == 2
+    versions = section("v1", v1) + section("v2", v2) + section("v3", v3)
+    expect output.contains("\n{versions.join("\n")}\nMessages:")
+  })
+}
+
+fn section(heading: Str, lines: [Text]) -> List<Text> {
+  var all: List<Text> = [heading]
+  for line in lines { all.push("  {line}") }
+  all
+}
+
 test "translations are explained on arrival, on a deploy and on request" with scenarios {
   with_tool(() => {
     expect output_of(
