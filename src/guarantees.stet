@@ -1,4 +1,5 @@
 // The rules that compare one call with another. The rest are claimed beside their code.
+import ./actions { NodeAction }
 import ./cluster { Cluster }
 import ./journal { Journal, covers }
 import ./node { Node }
@@ -358,32 +359,55 @@ pub fn rollback_survives_crashes(
   claim result
 
   original = copy cluster.nodes[name]
-  schema = copy cluster.schema
-  before = original.records(schema)
-  if perform(edit cluster, :at(name, :upgrade(newer))) is :refused(_) { return false }
+  before = original.records(cluster.schema)
+  if not deploy(edit cluster, name, newer) { return false }
   if not crash_and_restart(edit cluster, name, crashes_between) { return false }
-  if perform(edit cluster, :at(name, :roll_back(original.version))) is :refused(_) { return false }
+  if not deploy(edit cluster, name, original.version) { return false }
   if not crash_and_restart(edit cluster, name, crashes_after) { return false }
 
-  proof same_writes_give_same_records(
-    schema,
-    original.version,
-    original.journal,
-    cluster.nodes[name].journal,
-  )
-  cluster.nodes[name].records(cluster.schema) == before
+  node = cluster.nodes[name]
+  proof same_writes_give_same_records(cluster.schema, node.version, original.journal, node.journal)
+  node.records(cluster.schema) == before
+}
+
+// The node is running this version, and has saved just these writes, which are all that it holds.
+spec fn is_at_rest(cluster: Cluster, name: Str, version: Version, writes: [Write]) -> Bool {
+  cluster.is_running(name)
+    and cluster.nodes.get(name) is some(node)
+    and node.version == version
+    and node.journal.writes == writes
+    and node.saved() == writes
+}
+
+fn deploy(edit cluster: Cluster, name: Str, version: Version) -> Bool {
+  require cluster.nodes.has(name), cluster.is_running(name), version != cluster.nodes[name].version
+  claim result and identical(cluster.schema, old cluster.schema)
+  claim is_at_rest(cluster, name, version, (old cluster).nodes[name].journal.writes)
+
+  action: NodeAction = if version > cluster.nodes[name].version {
+    :upgrade(version)
+  } else {
+    :roll_back(version)
+  }
+
+  perform(edit cluster, :at(name, action)) is :done(_)
 }
 
 fn crash_and_restart(edit cluster: Cluster, name: Str, count: Size) -> Bool {
-  require cluster.nodes.has(name), cluster.is_running(name)
-  proved require cluster.nodes[name].saved() == cluster.nodes[name].journal.writes
-  claim result and cluster.is_running(name) and identical(cluster.schema, old cluster.schema)
-  claim cluster.nodes.get(name) is some(node)
-    and node.version == (old cluster).nodes[name].version
-    and node.journal.writes == (old cluster).nodes[name].journal.writes
-    and node.saved() == node.journal.writes
+  require cluster.nodes.has(name)
+  proved require is_at_rest(
+    cluster,
+    name,
+    cluster.nodes[name].version,
+    cluster.nodes[name].journal.writes,
+  )
+  spec node = (old cluster).nodes[name]
+  claim result and identical(cluster.schema, old cluster.schema)
+  claim is_at_rest(cluster, name, node.version, node.journal.writes)
 
   for _ in 0..count {
+    invariant is_at_rest(cluster, name, node.version, node.journal.writes)
+
     if perform(edit cluster, :at(name, :crash)) is :refused(_) { return false }
     if perform(edit cluster, :at(name, :restart)) is :refused(_) { return false }
   }

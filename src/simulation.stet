@@ -12,6 +12,10 @@ pub type Outcome = done(lines: List<Text>) | refused(reason: Text)
 
 pub fn perform(edit cluster: Cluster, action: Action) -> Outcome {
   claim (old cluster.accepted).is_prefix_of(cluster.accepted)
+  claim identical(cluster.schema, old cluster.schema)
+  claim if action is :at(name, node_action) {
+    has_effect(node_action, name, old cluster, cluster, result is :done(_))
+  }
 
   var lines = List<Text>()
   match action {
@@ -60,7 +64,39 @@ pub fn finish(edit cluster: Cluster) -> List<Text> {
   lines
 }
 
+// What a deploy, a crash or a restart does to a node that's in the right state for it.
+pub spec fn has_effect(
+  action: NodeAction,
+  name: Str,
+  before: Cluster,
+  after: Cluster,
+  is_done: Bool,
+) -> Bool {
+  was = before.nodes.get(name) else return true
+  node = after.nodes.get(name) else return false
+  is_deployed = is_done
+    and after.is_running(name)
+    and node.journal.writes == was.journal.writes
+    and node.saved() == was.journal.writes
+  match action {
+    :upgrade(version) if before.is_running(name) and version > was.version =>
+      is_deployed and node.version == version
+    :roll_back(version) if before.is_running(name) and version < was.version =>
+      is_deployed and node.version == version
+    :crash if before.is_running(name) => is_done
+      and not after.is_running(name)
+      and node.version == was.version
+      and node.journal.writes == was.saved()
+      and node.saved() == was.saved()
+    :restart if not before.is_running(name) =>
+      is_done and after.is_running(name) and identical(node, was)
+    else => true
+  }
+}
+
 fn perform_at(edit cluster: Cluster, name: Str, action: NodeAction) -> List<Text> {
+  claim has_effect(action, name, old cluster, cluster, succeeds)
+
   match action {
     :submit(request) => ["saved as {display.stamp_text(cluster.submit(name, request).stamp)}"]
     :upgrade(version) => {
