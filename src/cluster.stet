@@ -37,7 +37,6 @@ pub fn Cluster.join(edit self, name: Str, version: Version) {
   require not @nodes.has(name)
 
   @nodes[name] = Node(name, version)
-  proof replication.messages_stay_safe(@network.in_flight, @accepted, old @nodes, @nodes)
 }
 
 pub fn Cluster.is_running(self, name: Str) -> Bool { not @down.has(name) }
@@ -108,7 +107,6 @@ pub fn Cluster.crash(edit self, name: Str) -> Int {
   unsaved_count = node.journal.writes.size - node.saved_count
   proof replication.crash_leaves_no_gap(@accepted, node)
   node.crash()
-  proof replication.step_keeps_replication(@accepted, @network.in_flight, name, old @nodes, @nodes)
   unsaved_count
 }
 
@@ -205,6 +203,7 @@ fn Cluster.deliver(edit self) -> List<Delivery> {
   var deliveries = List<Delivery>()
   arrivals = @network.arrivals()
   for envelope in arrivals {
+    // A message that's still to be handled stays safe, since nodes only save more.
     invariant are_safe(arrivals, @accepted, @nodes)
 
     spec before = @nodes

@@ -121,7 +121,6 @@ pub proof fn unseen_values_are_kept(
   }
 
   if make_write(schema, author, held, request, stamp) returns write and after == before + [write] {
-    prove have_valid_entries(held, schema) and have_valid_entries(before, schema)
     view.single_fields_have_one_entry(schema, reader, field, before)
     view.single_fields_have_one_entry(schema, reader, field, after)
     unseen_values_are_never_erased(
@@ -313,7 +312,6 @@ pub fn round_trip_catches_up(cluster: Cluster, name: Str, other: Str) -> Bool {
   var asker = copy cluster.nodes[name], peer = copy cluster.nodes[other]
   spec held = asker.journal.writes
   message = asker.announce()
-  proof replication.reached_writes_are_held(cluster.accepted, held)
   prove message is :summary(summary) and every write in peer.journal.writes {
     held.has(write) or not covers(summary, write.stamp)
   } by {

@@ -75,16 +75,7 @@ pub fn Journal.keys(self) -> List<Text> {
     any write in @writes { write.record == key }
   }
 
-  prove every write in @writes { @by_record.has(write.record) } by {
-    prove @history(write.record).has(write)
-  }
-
-  prove every key, history in @by_record {
-    any write in @writes { write.record == key }
-  } by {
-    prove @history(key) == history
-    prove @writes.has(history[0]) and history[0].record == key
-  }
+  prove every write in @writes { @by_record.has(write.record) }
 
   @by_record.keys().sorted()
 }

@@ -124,6 +124,8 @@ pub fn Node.receive(edit self, message: Message) -> Reaction {
       for at, write in sent {
         invariant @journal.writes == old @journal.writes + learned
         invariant every added in learned { sent[..at].has(added) }
+
+        // An author's writes come in order, so adding one never makes a later one look held.
         invariant if is_in_author_order(sent) {
           every done in sent[..at] {
             learned.has(done) or reaches(old @journal.writes, done.stamp)

@@ -1,5 +1,6 @@
 part of replication
 
+// No two edits that a cluster accepts share a stamp.
 pub proof fn stamps_identify_writes(accepted: [Write], write: Write, other: Write) {
   require is_in_author_order(accepted), accepted.has(write), accepted.has(other)
   claim write.stamp != other.stamp or write == other
@@ -28,8 +29,6 @@ pub proof fn reply_continues(
   require every write in sent { held.has(write) }
   require every write in held { covers(summary, write.stamp) or sent.has(write) }
   claim continues(accepted, saved, sent)
-
-  covered_writes_are_held(accepted, summary, saved)
 }
 
 pub proof fn learning_leaves_no_gap(
@@ -46,11 +45,6 @@ pub proof fn learning_leaves_no_gap(
   require every write in after { before.has(write) or sent.has(write) }
   require every write in sent { after.has(write) or reaches(before, write.stamp) }
   claim has_no_gaps(accepted, after)
-
-  reached_writes_are_held(accepted, before)
-  prove every write in before { after.has(write) }
-  prove every write in saved { after.has(write) }
-  prove every write in sent { after.has(write) }
 }
 
 pub proof fn messages_stay_safe(
@@ -87,8 +81,6 @@ pub proof fn step_keeps_replication(
     and are_safe(envelopes, accepted, after)
     and keeps_saved(before, after)
 
-  prove keeps_saved(before, after)
-
   messages_stay_safe(envelopes, accepted, before, after)
 }
 
@@ -112,18 +104,15 @@ pub proof fn write_keeps_replication(
     and are_safe(envelopes, accepted + [write], after)
     and keeps_saved(before, after)
 
-  prove keeps_saved(before, after)
-  messages_stay_safe(envelopes, accepted, before, after)
-  prove every earlier in accepted {
-    if earlier.stamp.author == name { before[name].journal.writes.has(earlier) }
-  }
-
+  // The new stamp is its author's latest, since an author never loses its own writes.
   prove every earlier in accepted {
     if earlier.stamp.author == name { earlier.stamp.time < write.stamp.time }
   }
 
-  prove is_in_author_order(accepted + [write])
-  prove every envelope in envelopes { is_safe(envelope, accepted + [write], after) }
+  // So no message that's in flight has skipped it.
+  messages_stay_safe(envelopes, accepted, before, after)
+
+  // Nor has any node.
   prove has_no_gaps(accepted + [write], after[name].journal.writes)
   prove every other, node in after { has_no_gaps(accepted + [write], node.journal.writes) } by {
     if other != name { prove has_no_gaps(accepted, node.journal.writes) }
@@ -152,10 +141,5 @@ pub proof fn covered_writes_are_held(accepted: [Write], summary: Summary, held: 
   require is_in_author_order(accepted), has_no_gaps(accepted, held), is_backed_by(summary, held)
   claim every write in accepted {
     if covers(summary, write.stamp) { held.has(write) }
-  }
-
-  reached_writes_are_held(accepted, held)
-  prove every write in accepted {
-    if covers(summary, write.stamp) { reaches(held, write.stamp) }
   }
 }

@@ -58,9 +58,7 @@ proof fn carrying_follows_origin(
   if declarations.last() is some(last) {
     earlier = declarations[..declarations.size - 1]
     if last.version <= low {
-      nothing_happens_after_the_last_step(declarations, newer, low, high)
       nothing_happens_after_the_last_step(declarations, older, low, high)
-      origins_are_distinct(declarations, low, older, newer)
     } else {
       carrying_follows_origin(earlier, older, newer, low, high)
       if carried(last.step, :down, newer) is some(before) {
@@ -85,27 +83,6 @@ proof fn nothing_happens_after_the_last_step(
     nothing_happens_after_the_last_step(earlier, name, low, high)
     if last.step is :rename(from, _) {
       nothing_happens_after_the_last_step(earlier, from, low, high)
-    }
-  }
-}
-
-proof fn origins_are_distinct(
-  declarations: [Declaration],
-  version: Version,
-  name: Str,
-  other: Str,
-) {
-  claim if declared_field(declarations, version, name) is some(field)
-      and declared_field(declarations, version, other)?.origin == field.origin {
-    name == other
-  }
-
-  if declarations.last() is some(last) {
-    earlier = declarations[..declarations.size - 1]
-    origins_are_distinct(earlier, version, name, other)
-    if last.step is :rename(from, _) {
-      origins_are_distinct(earlier, version, from, other)
-      origins_are_distinct(earlier, version, name, from)
     }
   }
 }
