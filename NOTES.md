@@ -28,6 +28,7 @@
 - Entries that are appended at the same time are ordered by Lamport time, and then by node name. A
   value that an old node sets in a field that it saw as empty goes before them.
 - An entry that one node removes while another changes it stays, with the changed value.
+- Values that conflict are shown latest first, by Lamport time, and then in order of node name.
 - Two nodes that write the same value at once still conflict, and it's shown twice.
 - A record is listed in every version, even one that hides all of its edits.
 - A node that's down refuses everything but a restart, including a deploy.

@@ -92,30 +92,47 @@ and so on each begin a list of steps. Versions and nodes can also be added partw
 
 ## What's proved
 
-For any declared steps and any edits (src/guarantees.stet, and the claims beside the code):
+These hold for any declared steps, any edits, any number of nodes, and whatever the network loses,
+repeats or delays. The claims are in src/guarantees.stet, and beside the code.
 
-- An edit changes no field but its own, in any version, so it can't touch one that its node doesn't
-  have. A list keeps every value that the editing node wasn't showing.
-- A field shows its default only when the node holds no edit to that field, from any version.
-- A node that's upgraded and rolled back, with nothing between, shows exactly the same records.
-- Nodes that hold the same edits show the same values in each field, however those edits arrived.
-- A node saves an edit before it accepts it, and no crash, deploy or message loses or changes an edit
-  that the node has saved.
-- A `set`, `append` or `clear` that fits the node's layout is never refused as invalid.
+- **Layouts.** Each version has just the fields, shapes and defaults that its steps declare. A field
+  translates to the one that the same `add` made, and to no other, even if its name is reused.
+- **An edit erases nothing that its node wasn't showing.** It changes no field but its own, in any
+  version, so it can't touch one that its node's layout lacks. A list goes on showing every value that
+  the editing node wasn't showing, and so does a field that's single in every version. Where a version
+  shows only the first entry of a list, such a value is kept, but an earlier entry may hide it.
+- **A default never overrides an edit.** A field shows its default only when the node holds no edit to
+  that field of that record, from any version.
+- **A node's records are complete.** They have each record that it holds an edit to, with every field
+  of the layout, worked out from all of its edits to that record.
+- **A rollback shows the same records.** That's for a node that takes `upgrade` and then `rollback`,
+  and gets no edits between, however often it crashes and restarts after either.
+- **Nodes agree.** Those that hold the same edits give exactly the same records in each version, with
+  the values in the same order. `settle` ends just when the running nodes that can reach each other
+  hold the same edits. One summary and its reply, if both arrive, give a node all that another holds.
+- **No edit is lost or rewritten.** An accepted edit stays on its author's disk, and no two share a
+  stamp. A node only holds accepted edits, and has each author's in order and without gaps, even after
+  a crash. When a run ends, every node holds every edit that was accepted.
+- **A running node accepts edits,** even when it's cut off. That's for a `set`, `append` or `clear`
+  that fits its layout.
 
-The proofs are about one node's rules, and calls that don't panic. The disk is simulated, and a save
-is taken to be all or nothing.
+The proofs are about calls that return, so they don't rule out a panic or an endless `settle`. They
+start from the steps and actions that a scenario was read as, and stop at a node's records, before
+those become text. The disk is simulated, and a save is taken to be all or nothing.
 
 ## What's only tested
 
-- That every edit reaches every node once messages get through, and that nodes put values in the same
-  order. Each run also checks at its end that all nodes agree.
-- That an edit does erase what it was aimed at, and that `replace` and `remove` pick the right entry.
-- That a rollback shows the same records when the node crashed in between, and that a node accepts
-  edits while it's cut off.
-- Each version's layout, the network, reading scenarios, and all that's printed.
+- That `settle` does end: ticks send a summary between each two nodes, and the network delivers some.
+- Which nodes can reach each other during a partition, and how often each fault happens.
+- That an edit does erase what it was aimed at, and that `replace` and `remove` accept any position
+  that the node shows, and pick the right entry.
+- That a node never gets an edit before the ones that it erases.
+- That a step which fits the layout is accepted, and one that doesn't is refused.
+- Reading scenarios, the random actions, and all that's printed, including the explanations.
 
-Clusters under random faults are compared with two models, in src/guarantees.tests.
+Clusters are compared with two models in src/guarantees.tests, one of them under random faults. Both
+run on the shop's schema and on drawn ones, with nodes that join late. Each run of the command also
+checks at its end that all nodes agree.
 
 ## Size
 
