@@ -1,5 +1,5 @@
 import ./requests { Operation, Request }
-import ./samples { shop }
+import ./samples { schema_of, shop }
 
 fn Node.change(edit self, field: Str, operation: Operation) {
   _ = @submit(shop(), Request { record: "mug", field, operation })
@@ -62,4 +62,19 @@ test "a deploy's explanation covers every translated write, and the defaults in 
 test "a translation that changes nothing says so" {
   expect route_lines(shop(), "tag", 1, 2) == ["v1 -> v2: no step changes tag"]
   expect route_lines(shop(), "stock", 3, 1) == ["v3 -> v2: stock loses the default 0"]
+}
+
+test "an edit that cleared a whole list isn't said to touch only one entry" {
+  schema = schema_of([[:add("tags", none), :wrap("tags")], [:unwrap("tags")], [:wrap("tags")]])
+  var node = Node("east", 1)
+  for operation in [Operation.append("home"), Operation.append("gift")] {
+    _ = node.submit(schema, Request { record: "mug", field: "tags", operation })
+  }
+
+  write = node.submit(schema, Request { record: "mug", field: "tags", operation: :clear })
+  expect explain_write(schema, write, 3).join("\n") == """
+    east@3 (v1) erases east@1 and east@2 from mug.tags
+      v1 -> v2: tags becomes a single value, which is the list's first entry
+      v2 -> v3: tags becomes a list again, with all of its entries
+    """
 }
