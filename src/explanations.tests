@@ -1,5 +1,9 @@
+import random
+import ./chaos { Chaos }
+import ./cluster { Cluster }
 import ./requests { Operation, Request }
-import ./samples { schema_of, shop }
+import ./samples { Catalog, drawn_catalog, schema_of, shop }
+import ./simulation
 
 fn Node.change(edit self, field: Str, operation: Operation) {
   _ = @submit(shop(), Request { record: "mug", field, operation })
@@ -77,4 +81,61 @@ test "an edit that cleared a whole list isn't said to touch only one entry" {
       v1 -> v2: tags becomes a single value, which is the list's first entry
       v2 -> v3: tags becomes a list again, with all of its entries
     """
+}
+
+// Returns a cluster that has taken some random actions.
+fn stirred(schema: Schema, seed: u32) -> Cluster {
+  var cluster = Cluster(schema, seed), chaos = Chaos(seed)
+  cluster.join("old", 1)
+  cluster.join("new", schema.version_count())
+  for _ in 0..150 {
+    action = chaos.next_action(cluster)
+    _ = simulation.perform(edit cluster, action)
+  }
+
+  cluster
+}
+
+// Follows an explanation as its reader would. Each sentence has to be true of the edit, and
+// together they have to lead to the field that `version` has for it.
+fn check_explanation(catalog: Catalog, held: [Write], write: Write, version: Version) {
+  erased = held.filter(other => write.replaces.has(other.stamp))
+  var field = catalog.schema.field(write.version, write.field)
+  for line in explain_write(catalog.schema, write, version)[1..] {
+    edit followed = field else panic("the field is already gone")
+    (_, some(sentence)) = line.cut_text(": ") else panic("the line names no versions")
+    if sentence == "no step changes {followed.name}" { continue }
+
+    change = sentence.strip_prefix("{followed.name} ") else panic("that's another field")
+    if change.contains("only one") { expect erased.all(other => other.entry == write.entry) }
+    if change.strip_prefix("is renamed to ") is some(name) {
+      followed.name = name
+    } else if change.starts_with("becomes a list") {
+      expect replace(edit followed.shape, :list) == :single
+    } else if change.starts_with("becomes a single value") {
+      expect replace(edit followed.shape, :single) == :list
+    } else if change is "is removed" | "hasn't been added yet" {
+      field = none
+    } else {
+      expect change.starts_with("gets the default") or change.starts_with("loses the default")
+    }
+  }
+
+  meaning = catalog.meaning_of(write.field, write.version)
+  expected = catalog.schema.layout(version)
+    .first_where(other => catalog.meaning_of(other.name, version) == meaning)
+  expect field?.name == expected?.name and field?.shape == expected?.shape
+}
+
+test "on any schema, what's said of an edit's translation is true" (seed: u32) {
+  var rng = random.new(seed)
+  for _ in 0..5 {
+    catalog = drawn_catalog(edit rng)
+    held = copy stirred(catalog.schema, seed).nodes["old"].journal.writes
+    for write in held {
+      for version in 1..=catalog.schema.version_count() {
+        check_explanation(catalog, held, write, version)
+      }
+    }
+  }
 }
