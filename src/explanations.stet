@@ -72,7 +72,8 @@ fn route_lines(schema: Schema, field: Str, from: Version, to: Version) -> List<T
   if from == to { return [] }
   hops = translation.route(schema, field, from, to)
   if hops.is_empty() { return ["v{from} -> v{to}: no step changes {quoted(field)}"] }
-  hops.map(hop => "{versions_text(hop)}: {step_text(hop)}")
+  is_list_edit = schema.field(from, field)?.shape == :list
+  hops.map(hop => "{versions_text(hop)}: {step_text(hop, is_list_edit)}")
 }
 
 fn versions_text(hop: Hop) -> Text {
@@ -83,7 +84,8 @@ fn versions_text(hop: Hop) -> Text {
   }
 }
 
-fn step_text(hop: Hop) -> Text {
+// An edit that was made to a list may touch all of its entries, whatever shapes it passes through.
+fn step_text(hop: Hop, is_list_edit: Bool) -> Text {
   match (hop.declared.step, hop.direction) {
     (:add(name, _), _) => "{quoted(name)} hasn't been added yet"
     (:remove(name), _) => "{quoted(name)} is removed"
@@ -92,6 +94,8 @@ fn step_text(hop: Hop) -> Text {
     (:set_default(name, default), :up) =>
       "{quoted(name)} gets the default {quoted(default)}, which gives way to any edit"
     (:set_default(name, default), :down) => "{quoted(name)} loses the default {quoted(default)}"
+    (:wrap(name), :up) | (:unwrap(name), :down) if is_list_edit =>
+      "{quoted(name)} becomes a list again, with all of its entries"
     (:wrap(name), :up) | (:unwrap(name), :down) =>
       "{quoted(name)} becomes a list, and the edit touches only one of its entries"
     (:wrap(name), :down) | (:unwrap(name), :up) =>
