@@ -7,7 +7,7 @@ import ./samples { shop }
 import ./schema { Schema }
 import ./writes { Stamp }
 
-fn within(limit: Duration, work: concurrent fn()) {
+fn within<R: Copy + Owned, E: Copy>(limit: Duration, work: concurrent fn() -> R fails E) -> R {
   tasks.isolated(limits: tasks.Limits { cpu: :total(limit) }, work)
 }
 
@@ -36,11 +36,14 @@ test "reading and editing records costs the same, however many versions lie betw
 
   _ = cluster.tick()
   for _, node in cluster.nodes {
-    within(1ms, () => { _ = node.records(schema) })
-    request = Request { record: "mug", field: "title", operation: :clear }
+    expect within(1ms, () => node.records(schema)).size == 1
+
+    request = Request { record: "mug", field: "title", operation: :set("Cup") }
     stamp = Stamp { time: 1000, author: node.name }
-    within(1ms, () => {
-      _ = requests.make_write(schema, node.version, node.journal.history("mug"), request, stamp)
+    write = within(1ms, () => {
+      requests.make_write(schema, node.version, node.journal.history("mug"), request, stamp)
     })
+
+    expect write.value == "Cup"
   }
 }

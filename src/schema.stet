@@ -5,7 +5,11 @@ pub type Version = Int where it >= 1
 
 pub type Shape = single | list
 
-pub data Field { name: Text, shape: Shape = :single, default: Text? = none }
+// The position of the step that added a field. That identifies it in every version, whatever it's
+// called there.
+pub type Origin = Size
+
+pub data Field { origin: Origin, name: Text, shape: Shape = :single, default: Text? = none }
 
 pub type Step =
   | add(name: Text, default: Text?)
@@ -48,8 +52,6 @@ pub spec fn is_in_version_order(declarations: [Declaration]) -> Bool {
   }
 }
 
-// A field's origin is the position of the step that added it. That identifies it in every version,
-// whatever it's called there.
 pub spec data DeclaredField { origin: Int, shape: Shape, default: Text? }
 
 // What the steps say of the field that `version` calls `name`, if it has one.
@@ -90,6 +92,7 @@ pub spec fn is_layout_of(layout: [Field], declarations: [Declaration], version: 
   })
     and (every field in layout {
       declared_field(declarations, version, field.name) is some(declared)
+        and declared.origin == field.origin
         and declared.shape == field.shape
         and declared.default == field.default
     })
@@ -110,6 +113,14 @@ pub fn Schema.layout(self, version: Version) -> [Field] {
   @layouts[version - 1]
 }
 
+// The same for any version. One that's still to be declared has no steps yet.
+pub fn Schema.layout_as_of(self, version: Version) -> [Field] {
+  claim is_layout_of(result, @declarations, version)
+
+  proof new_version_has_same_fields(@declarations, @layouts.size, version)
+  @layouts.first_items(version).last() else []
+}
+
 pub fn Schema.field(self, version: Version, name: Str) -> Field? {
   claim (result is none) == (@origin(version, name) is none)
   claim if result is some(field) { field.name == name and @layout(version).has(field) }
@@ -118,7 +129,7 @@ pub fn Schema.field(self, version: Version, name: Str) -> Field? {
 }
 
 pub fn Schema.start_version(edit self) {
-  proof new_version_has_same_fields(@declarations, @layouts.size)
+  proof new_version_has_same_fields(@declarations, @layouts.size, @layouts.size + 1)
   @layouts.push(@layouts.last() else [])
 }
 
@@ -129,15 +140,15 @@ pub fn Schema.declare(edit self, step: Step) {
   }
 
   version = Version.of(@layouts.size) else fail InvalidStep.no_version
-  apply(edit @layouts[version - 1], step)
+  apply(edit @layouts[version - 1], step, @declarations.size)
   @declarations.push(Declaration { version, step })
 }
 
-fn apply(edit layout: List<Field>, step: Step) {
+fn apply(edit layout: List<Field>, step: Step, step_position: Size) {
   match step {
     :add(name, default) => {
       check_unused(layout, name)
-      layout.push(Field { name, default })
+      layout.push(Field { origin: step_position, name, default })
     }
     :remove(name) => layout.remove(position_of(layout, name))
     :rename(from, to) => {

@@ -5,17 +5,17 @@ test "each version has the layout that its steps lead to" {
   expect schema.version_count() == 5
   expect schema.layout(1).map(field => field.name) == ["title", "tag", "stock"]
   expect schema.layout(3) == [
-    Field { name: "name" },
-    Field { name: "tags", shape: :list },
-    Field { name: "stock", default: "0" },
-    Field { name: "currency", default: "USD" },
+    Field { origin: 0, name: "name" },
+    Field { origin: 1, name: "tags", shape: :list },
+    Field { origin: 2, name: "stock", default: "0" },
+    Field { origin: 4, name: "currency", default: "USD" },
   ]
   expect schema.layout(5) == [
-    Field { name: "name" },
-    Field { name: "tags" },
-    Field { name: "currency", shape: :list, default: "USD" },
-    Field { name: "stock", default: "unknown" },
-    Field { name: "title" },
+    Field { origin: 0, name: "name" },
+    Field { origin: 1, name: "tags" },
+    Field { origin: 4, name: "currency", shape: :list, default: "USD" },
+    Field { origin: 10, name: "stock", default: "unknown" },
+    Field { origin: 12, name: "title" },
   ]
 }
 

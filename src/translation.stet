@@ -1,7 +1,9 @@
 // Follows a field from one version to another, through the steps that were declared between them.
 part proofs/translation
 
-import ./schema { Declaration, Schema, Step, Version, declared_field, is_in_version_order }
+import ./schema {
+  Declaration, Field, Schema, Step, Version, declared_field, is_in_version_order, is_layout_of,
+}
 
 pub type Direction = up | down
 
@@ -28,29 +30,14 @@ fn renamed(name: Str, from: Str, to: Str) -> Str? {
 pub fn translate(schema: Schema, name: Str, from: Version, to: Version) -> Str? {
   claim result == translated(schema, name, from, to)
 
-  var current = name
-  if from <= to {
-    for at, declared in schema.declarations {
-      // `current` is the name after the steps so far.
-      invariant carried_up(schema.declarations[..at], name, from, to) == current
-
-      proof lost_field_stays_lost(schema.declarations, at + 1, name, from, to)
-
-      if from < declared.version <= to { current = try name_across(declared.step, :up, current) }
-    }
-  } else {
-    for at, declared in reverse schema.declarations {
-      invariant carried_down(schema.declarations[..at], current, to, from)
-        == translated(schema, name, from, to)
-
-      if to < declared.version <= from { current = try name_across(declared.step, :down, current) }
-    }
-  }
-
-  current
+  field = try schema.layout_as_of(from).first_where(candidate => candidate.name == name)
+  proof layout_has_translation(schema, name, from, to, schema.layout_as_of(to))
+  schema.layout_as_of(to).first_where(candidate => candidate.origin == field.origin)?.name
 }
 
+// The same, by taking the name through each step that lies between.
 pub spec fn translated(schema: Schema, name: Str, from: Version, to: Version) -> Str? {
+  if schema.origin(from, name) is none { return none }
   if from <= to {
     carried_up(schema.declarations, name, from, to)
   } else {
@@ -69,12 +56,16 @@ spec fn carried(step: Step, direction: Direction, name: Str) -> Str? {
 }
 
 spec fn carried_up(declarations: [Declaration], name: Str, low: Version, high: Version) -> Str? {
+  claim if result is some(other) { other == name or other.size <= Size.max_items() }
+
   last = declarations.last() else return name
   before = try carried_up(declarations[..declarations.size - 1], name, low, high)
   if low < last.version <= high { carried(last.step, :up, before) } else { before }
 }
 
 spec fn carried_down(declarations: [Declaration], name: Str, low: Version, high: Version) -> Str? {
+  claim if result is some(other) { other == name or other.size <= Size.max_items() }
+
   last = declarations.last() else return name
   before = if low < last.version <= high { try carried(last.step, :down, name) } else { name }
   carried_down(declarations[..declarations.size - 1], before, low, high)
@@ -85,10 +76,10 @@ pub proof fn translates_back(schema: Schema, name: Str, other: Str, from: Versio
   claim (translated(schema, name, from, to) == other)
     == (translated(schema, other, to, from) == name)
 
-  up_undoes_down(schema.declarations, name, other, from, to)
-  up_undoes_down(schema.declarations, other, name, to, from)
-  same_version_keeps_name(schema.declarations, name, from)
-  same_version_keeps_name(schema.declarations, other, from)
+  if schema.origin(from, name) is not none or schema.origin(to, other) is not none {
+    translation_follows_origin(schema, name, other, from, to)
+    translation_follows_origin(schema, other, name, to, from)
+  }
 }
 
 // Translation agrees with the layouts. A field translates to the one that the same step added, and
@@ -115,7 +106,7 @@ pub proof fn translation_follows_origin(
 // A step that a translation passes through, and which way.
 pub data Hop { declared: Declaration, direction: Direction }
 
-// Returns the steps that `translate` applies to this field, in order, to explain its answer.
+// Returns the steps that change this field on its way, in order, to explain `translate`'s answer.
 pub fn route(schema: Schema, name: Str, from: Version, to: Version) -> List<Hop> {
   direction: Direction = if from <= to { :up } else { :down }
   var crossed =

@@ -22,10 +22,16 @@ pub fn read_record(schema: Schema, version: Version, key: Str, writes: [Write]) 
       and result.fields[at].content == read_field(schema, version, field, writes)
   }
 
+  // So what's proved of `read_field`'s answers holds for a record's fields.
+  claim every field in schema.layout(version) {
+    read_field(schema, version, field, writes) returns _
+  }
+
+  by_name = writes.group_by(write => translate(schema, write.field, write.version, version))
   fields = schema.layout(version).map(field => ShownField {
     name: field.name,
     shape: field.shape,
-    content: read_field(schema, version, field, writes),
+    content: content_of(field, by_name.get(field.name) else []),
   })
 
   Record { key, fields }
@@ -44,7 +50,11 @@ pub fn read_field(schema: Schema, version: Version, field: Field, writes: [Write
     shown.strictly_sorted(is_shown_before)
   }
 
-  own = writes_to(schema, version, field.name, writes)
+  content_of(field, writes_to(schema, version, field.name, writes))
+}
+
+// `own` has the writes to this field.
+fn content_of(field: Field, own: [Write]) -> Content {
   if own.is_empty() and field.default is some(default) { return :default(default) }
   :values(visible(field.shape, surviving_values(own)))
 }

@@ -19,27 +19,6 @@ proof fn up_undoes_down(
   }
 }
 
-proof fn same_version_keeps_name(declarations: [Declaration], name: Str, version: Version) {
-  claim carried_up(declarations, name, version, version) == name
-}
-
-proof fn lost_field_stays_lost(
-  declarations: [Declaration],
-  count: Int,
-  name: Str,
-  low: Version,
-  high: Version,
-) {
-  require 0 <= count <= declarations.size
-  claim if carried_up(declarations[..count], name, low, high) is none {
-    carried_up(declarations, name, low, high) is none
-  }
-
-  if count < declarations.size {
-    lost_field_stays_lost(declarations[..declarations.size - 1], count, name, low, high)
-  }
-}
-
 proof fn carrying_follows_origin(
   declarations: [Declaration],
   older: Str,
@@ -84,5 +63,31 @@ proof fn nothing_happens_after_the_last_step(
     if last.step is :rename(from, _) {
       nothing_happens_after_the_last_step(earlier, from, low, high)
     }
+  }
+}
+
+// The field that a name translates to is in the layout, and is the only one there with its origin.
+proof fn layout_has_translation(
+  schema: Schema,
+  name: Str,
+  from: Version,
+  to: Version,
+  layout: [Field],
+) {
+  require schema.origin(from, name) is not none, is_layout_of(layout, schema.declarations, to)
+  claim every field in layout {
+    (translated(schema, name, from, to) == field.name)
+      == (schema.origin(from, name) == field.origin)
+  } by {
+    translation_follows_origin(schema, name, field.name, from, to)
+  }
+
+  claim if translated(schema, name, from, to) is some(other) {
+    any field in layout { field.name == other }
+  }
+
+  if translated(schema, name, from, to) is some(other) {
+    translation_follows_origin(schema, name, other, from, to)
+    prove declared_field(schema.declarations, to, other) is not none
   }
 }
