@@ -1,10 +1,12 @@
 // What an action costs mustn't grow with things that it has no need to look at. A test's CPU limit
 // counts steps and not time, so these give the same answer on any machine.
 import tasks
+import ./chaos { Chaos }
 import ./cluster { Cluster }
 import ./requests { Request }
 import ./samples { shop }
 import ./schema { Schema }
+import ./simulation
 import ./writes { Stamp }
 
 fn within<R: Copy + Owned, E: Copy>(limit: Duration, work: concurrent fn() -> R fails E) -> R {
@@ -46,4 +48,33 @@ test "reading and editing records costs the same, however many versions lie betw
 
     expect write.value == "Cup"
   }
+}
+
+// Two nodes that hold this many records, and have each been deployed since they got them.
+fn stocked_cluster(record_count: Size) -> Cluster {
+  var cluster = Cluster(shop(), 1)
+  for name in ["east", "west"] { cluster.join(name, 1) }
+  for number in 0..record_count {
+    request = Request { record: "old-{number}", field: "title", operation: :set("Mug") }
+    _ = cluster.submit("east", request)
+  }
+
+  _ = cluster.tick()
+  for name in ["east", "west"] { cluster.upgrade(name, 2) }
+  cluster
+}
+
+test "edits, ticks, crashes and deploys cost the same, however many other records there are" {
+  stocked = stocked_cluster(each(0, 5000))
+  done_count = within(40ms, () => {
+    var cluster = copy stocked, chaos = Chaos(1), count = 0
+    for _ in 0..1000 {
+      action = chaos.next_action(cluster)
+      if simulation.perform(edit cluster, action) is :done(_) { count += 1 }
+    }
+
+    count
+  })
+
+  expect done_count == 1000
 }
