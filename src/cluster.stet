@@ -4,12 +4,15 @@ import ./node { Node }
 import ./replication { are_safe, is_replicated, is_safe, keeps_saved }
 import ./requests { Request }
 import ./schema { Schema, Version }
+import ./tally { Tally }
 import ./writes { Write, has_same_writes, have_valid_entries }
 
 pub type Cluster {
   pub readonly schema: Schema,
   pub readonly nodes: Map<Text, Node> = Map(),
   pub readonly network: Network,
+  // What each node held at its latest deploy.
+  pub readonly tallies: Map<Text, Tally> = Map(),
   // All that `submit` has returned.
   pub readonly accepted: ProofOnly<List<Write>> = proof_only([]),
   down: Set<Text> = Set(),
@@ -97,6 +100,9 @@ pub fn Cluster.roll_back(edit self, name: Str, version: Version) {
 fn Cluster.deploy(edit self, name: Str, version: Version) {
   @nodes[name].deploy(version)
   proof replication.step_keeps_replication(@accepted, @network.in_flight, name, old @nodes, @nodes)
+
+  // The node has just saved all of its writes, so no crash can lose one that's been counted.
+  @tallies.get_or_insert(name, Tally.new()).catch_up(@schema, @nodes[name].journal.writes)
 }
 
 // Returns how many writes the node had received and not yet saved.

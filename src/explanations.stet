@@ -2,6 +2,7 @@
 import ./display { indented, quoted }
 import ./node { Node }
 import ./schema { Schema, Version }
+import ./tally { Tally }
 import ./translation { Hop }
 import ./view { Record }
 import ./writes { Stamp, Write }
@@ -16,18 +17,22 @@ pub fn explain_write(schema: Schema, write: Write, version: Version) -> List<Tex
 
 // Explains a node's whole view after a deploy. Writes that take the same route are counted
 // together.
-pub fn explain_deploy(schema: Schema, node: Node) -> List<Text> {
-  var counts = Map<(Version, Text), Int>(), lines = List<Text>()
-  for write in node.journal.writes {
-    if write.version != node.version { counts.increment((write.version, write.field)) }
+pub fn explain_deploy(schema: Schema, tally: Tally, version: Version) -> List<Text> {
+  var lines = List<Text>()
+  for (made_in, name), count in tally.edit_counts {
+    if made_in == version { continue }
+    lines.push("{quoted(name)} has {count.with_noun("edit", "edits")} from v{made_in}")
+    lines += indented(route_lines(schema, name, made_in, version))
   }
 
-  for (version, field), count in counts {
-    lines.push("{quoted(field)} has {count.with_noun("edit", "edits")} from v{version}")
-    lines += indented(route_lines(schema, field, version, node.version))
+  for field in schema.layout(version) {
+    count = tally.unedited_count(field)
+    if field.default is some(default) and count > 0 {
+      lines.push(default_text(field.name, default, count))
+    }
   }
 
-  lines + default_lines(node.records(schema))
+  lines
 }
 
 // Explains what has become of each write to one record.
@@ -51,7 +56,10 @@ pub fn explain_record(schema: Schema, node: Node, key: Str) -> List<Text> {
     }
   }
 
-  lines += default_lines([record])
+  for field in record.fields {
+    if field.content is :default(default) { lines.push(default_text(field.name, default, 1)) }
+  }
+
   lines.push(display.record_text(record))
   lines
 }
@@ -111,16 +119,7 @@ fn visibility_text(record: Record, stamp: Stamp) -> Text {
   "shown in {quoted(field.name)}"
 }
 
-fn default_lines(records: [Record]) -> List<Text> {
-  var counts = Map<(Text, Text), Int>()
-  for record in records {
-    for field in record.fields {
-      if field.content is :default(default) { counts.increment((field.name, default)) }
-    }
-  }
-
-  counts.map(((name, default), count) => {
-    where_shown = count.with_noun("record", "records")
-    "{quoted(name)} has no edits in {where_shown}, and shows its default {quoted(default)} there"
-  })
+fn default_text(field: Str, default: Str, record_count: Int) -> Text {
+  where_shown = record_count.with_noun("record", "records")
+  "{quoted(field)} has no edits in {where_shown}, and shows its default {quoted(default)} there"
 }

@@ -47,7 +47,9 @@ test "a record's explanation gives each write's steps, and what became of it" {
 }
 
 test "a deploy's explanation covers every translated write, and the defaults in use" {
-  expect explain_deploy(shop(), node_on(5)).join("\n") == """
+  var tally = Tally.new()
+  tally.catch_up(shop(), node_on(5).journal.writes)
+  expect explain_deploy(shop(), tally, 5).join("\n") == """
     tag has 1 edit from v1
       v2 -> v3: tag becomes a list, and the edit touches only one of its entries
       v2 -> v3: tag is renamed to tags
@@ -136,6 +138,39 @@ test "on any schema, what's said of an edit's translation is true" (seed: u32) {
       for version in 1..=catalog.schema.version_count() {
         check_explanation(catalog, held, write, version)
       }
+    }
+  }
+}
+
+// What a deploy's explanation has to say, from reading all of the node's writes and records.
+fn counted_afresh(schema: Schema, node: Node) -> List<Text> {
+  var lines = List<Text>()
+  translated = node.journal.writes.filter(write => write.version != node.version)
+  for (version, name), writes in translated.group_by(write => (write.version, write.field)) {
+    lines.push("{name} has {writes.size.with_noun("edit", "edits")} from v{version}")
+  }
+
+  records = node.records(schema)
+  for at, field in schema.layout(node.version) {
+    count = records.count(record => record.fields[at].content is :default(_))
+    if field.default is some(default) and count > 0 {
+      lines.push(default_text(field.name, default, count))
+    }
+  }
+
+  lines
+}
+
+test "each deploy's counts are those of the node's records, whatever came before" (seed: u32) {
+  var rng = random.new(seed)
+  schema = if rng.chance(0.5) { shop() } else { drawn_catalog(edit rng).schema }
+  var cluster = stirred(schema, seed), chaos = Chaos(rng.below(1_000_000))
+  for _ in 0..200 {
+    action = chaos.next_action(cluster)
+    :done(lines) = simulation.perform(edit cluster, action) else panic("the action was refused")
+    if action is :at(name, :upgrade(_) | :roll_back(_)) {
+      expect lines.filter(line => not line.starts_with(" "))
+        == counted_afresh(schema, cluster.nodes[name])
     }
   }
 }

@@ -41,14 +41,7 @@ spec fn are_positions_of(author: Str, positions: [Size], writes: [Write]) -> Boo
     and every at in positions { at < writes.size and writes[at].stamp.author == author }
 }
 
-pub fn Journal.of(saved: [Write]) -> Journal {
-  proved require is_in_author_order(saved)
-  claim result.writes == saved
-
-  var journal = Journal {}
-  for write in saved { journal.add(write) }
-  journal
-}
+pub fn Journal.new() -> Journal { Journal {} }
 
 pub fn Journal.add(edit self, write: Write) {
   proved require write.stamp.time > 0 and not reaches(@writes, write.stamp)
@@ -58,6 +51,29 @@ pub fn Journal.add(edit self, write: Write) {
   @by_record.get_or_insert(write.record, []).push(write)
   @by_author.get_or_insert(write.stamp.author, []).push(@writes.size)
   @writes.push(write)
+}
+
+// Forgets all but the first `count` writes.
+pub fn Journal.truncate(edit self, count: Size) {
+  require count <= @writes.size
+  claim @writes == (old @writes)[..count]
+
+  while @writes.size > count { @remove_last() }
+  @latest_time = @by_author.map((author, _) => @latest_time_of(author)).max() else 0
+}
+
+fn Journal.remove_last(edit self) {
+  require @writes.size > 0
+  claim @writes == (old @writes)[..old @writes.size - 1]
+
+  write = @writes.remove(@writes.size - 1)
+  remove_last_of(edit @by_record, write.record)
+  remove_last_of(edit @by_author, write.stamp.author)
+}
+
+fn remove_last_of<T>(edit lists: Map<Text, List<T>>, key: Str) {
+  _ = lists[key].pop()
+  if lists[key].is_empty() { _ = lists.swap_remove(key) }
 }
 
 pub fn Journal.history(self, key: Str) -> [Write] {

@@ -28,7 +28,7 @@ pub spec fn Node.saved(self) -> [Write] { @journal.writes.first_items(@saved_cou
 pub fn Node.new(name: Str, version: Version) -> Node {
   claim result.name == name and result.journal.writes.size == 0
 
-  Node { name, version, journal: Journal.of([]) }
+  Node { name, version, journal: Journal.new() }
 }
 
 pub fn Node.records(self, schema: Schema) -> List<Record> { @journal.records(schema, @version) }
@@ -157,7 +157,7 @@ pub fn Node.crash(edit self) {
     and @saved() == @journal.writes
     and @version == old @version
 
-  @journal = Journal.of(@journal.writes[..@saved_count])
+  @journal.truncate(@saved_count)
 }
 
 fn Node.save(edit self) { @saved_count = @journal.writes.size }

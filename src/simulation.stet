@@ -101,11 +101,11 @@ fn perform_at(edit cluster: Cluster, name: Str, action: NodeAction) -> List<Text
     :submit(request) => ["saved as {display.stamp_text(cluster.submit(name, request).stamp)}"]
     :upgrade(version) => {
       cluster.upgrade(name, version)
-      explain_deploy(cluster.schema, cluster.nodes[name])
+      explain_deploy(cluster.schema, cluster.tallies[name], version)
     }
     :roll_back(version) => {
       cluster.roll_back(name, version)
-      explain_deploy(cluster.schema, cluster.nodes[name])
+      explain_deploy(cluster.schema, cluster.tallies[name], version)
     }
     :crash => {
       lost = cluster.crash(name)
