@@ -76,6 +76,14 @@ pub spec fn fits_layout(request: Request, schema: Schema, version: Version) -> B
     and (request.operation, field.shape) is (:set(_), :single) | (:append(_), :list) | (:clear, _)
 }
 
+// The write is to the record and the field that were named, and has the value that was given.
+pub spec fn is_write_for(request: Request, write: Write) -> Bool {
+  write.record == request.record and write.field == request.field and match request.operation {
+    :set(value) | :append(value) | :replace(_, value) => write.value == value
+    :clear | :remove(_) => write.value is none
+  }
+}
+
 pub spec fn shows(content: Content, stamp: Stamp) -> Bool {
   content is :values(values) and any value in values { value.stamp == stamp }
 }

@@ -3,7 +3,7 @@ import ./actions { Action, NodeAction }
 import ./cluster { Cluster, Delivery, WrongState }
 import ./display { indented, quoted }
 import ./explanations { explain_deploy, explain_record, explain_write }
-import ./requests { InvalidRequest }
+import ./requests { InvalidRequest, fits_layout, is_write_for }
 import ./view { Record }
 import ./writes { has_same_writes }
 
@@ -16,6 +16,8 @@ pub fn perform(edit cluster: Cluster, action: Action) -> Outcome {
   claim if action is :at(name, node_action) {
     has_effect(node_action, name, old cluster, cluster, result is :done(_))
   }
+
+  claim if action is :settle { cluster.is_settled() }
 
   var lines = List<Text>()
   match action {
@@ -64,7 +66,7 @@ pub fn finish(edit cluster: Cluster) -> List<Text> {
   lines
 }
 
-// What a deploy, a crash or a restart does to a node that's in the right state for it.
+// What an edit, a deploy, a crash or a restart does to a node that's in the right state for it.
 pub spec fn has_effect(
   action: NodeAction,
   name: Str,
@@ -79,6 +81,13 @@ pub spec fn has_effect(
     and node.journal.writes == was.journal.writes
     and node.saved() == was.journal.writes
   match action {
+    :submit(request) if is_done => after.accepted.last() is some(write)
+      and after.accepted == before.accepted + [write]
+      and write.stamp.author == name
+      and write.version == was.version
+      and is_write_for(request, write)
+    :submit(request) => after.accepted == before.accepted
+      and not (before.is_running(name) and fits_layout(request, before.schema, was.version))
     :upgrade(version) if before.is_running(name) and version > was.version =>
       is_deployed and node.version == version
     :roll_back(version) if before.is_running(name) and version < was.version =>
