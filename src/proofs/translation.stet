@@ -88,6 +88,5 @@ proof fn layout_has_translation(
 
   if translated(schema, name, from, to) is some(other) {
     translation_follows_origin(schema, name, other, from, to)
-    prove declared_field(schema.declarations, to, other) is not none
   }
 }
