@@ -10,6 +10,17 @@
 - **Is a default part of a list that someone appends to?** Here it isn't. A default only stands in
   until the field's first edit, so appending `EU` to a default `[US]` gives `[EU]`. Keeping it would
   show an old node the default in place of the only value that anyone wrote.
+- **Should an old node's `clear` of a field that it shows as unset end a newer version's default?**
+  Here it does, as any edit does, though that node never saw the default: `[US] (default)` becomes
+  `[]`. The alternative is to ignore a `clear` that changes nothing on its own node.
+- **Should a version with a single value say when the list has more?** Here it doesn't. If two old
+  nodes set the field at once, and one saw it as empty while the other replaced an appended entry,
+  lists show both values. Both old nodes show only the first, with no sign of a conflict, until it's
+  cleared. The alternative is a mark such as `home (and 1 more)`.
+- **How large can a run be?** The spec gives no sizes, and README.md lists three that are slow. Many
+  edits to one record would be quick if nodes stored each field's current values, which they don't,
+  so that a deploy has nothing to migrate. The other two need a different network: nodes that tell
+  only a few others on each tick, and messages that expire.
 - **Can a whole record be deleted?** Not here: the spec doesn't ask for it, and an old node that did
   so would erase fields that it can't see. Fields are cleared one at a time.
 

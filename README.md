@@ -97,10 +97,10 @@ repeats or delays. The claims are in src/guarantees.stet, and beside the code.
 
 - **Layouts.** Each version has just the fields, shapes and defaults that its steps declare. A field
   translates to the one that the same `add` made, and to no other, even if its name is reused.
-- **An edit erases nothing that its node wasn't showing.** It changes no field but its own, in any
-  version, so it can't touch one that its node's layout lacks. A list goes on showing every value that
-  the editing node wasn't showing, and so does a field that's single in every version. Where a version
-  shows only the first entry of a list, such a value is kept, but an earlier entry may hide it.
+- **An edit erases no written value that its node wasn't showing.** It changes no field but its own,
+  in any version, so it can't touch one that its node's layout lacks. The values that it didn't see
+  stay on show, with one exception: where a version shows only the first entry of a list, an earlier
+  entry may hide them. A default isn't a written value, and goes at the field's first edit.
 - **A default never overrides an edit.** A field shows its default only when the node holds no edit to
   that field of that record, from any version.
 - **A node's records are complete.** They have each record that it holds an edit to, with every field
@@ -108,8 +108,8 @@ repeats or delays. The claims are in src/guarantees.stet, and beside the code.
 - **A rollback shows the same records.** That's for a node that takes `upgrade` and then `rollback`,
   and gets no edits between, however often it crashes and restarts after either.
 - **Nodes agree.** Those that hold the same edits give exactly the same records in each version, with
-  the values in the same order. `settle` ends just when the running nodes that can reach each other
-  hold the same edits. One summary and its reply, if both arrive, give a node all that another holds.
+  the values in the same order. Once `settle` ends, the running nodes that can reach each other hold
+  the same edits. One summary and its reply, if both arrive, give a node all that another holds.
 - **No edit is lost or rewritten.** An accepted edit stays on its author's disk, and no two share a
   stamp. A node only holds accepted edits, and has each author's in order and without gaps, even after
   a crash. When a run ends, every node holds every edit that was accepted.
@@ -129,6 +129,7 @@ those become text. The disk is simulated, and a save is taken to be all or nothi
 - That a node never gets an edit before the ones that it erases.
 - That a step which fits the layout is accepted, and one that doesn't is refused.
 - Reading scenarios, the random actions, and all that's printed, including the explanations.
+- That reading a record is no slower with more versions, nor an action with more records.
 
 Clusters are compared with two models in src/guarantees.tests, one of them under random faults. Both
 run on the shop's schema and on drawn ones, with nodes that join late. Each run of the command also
@@ -136,6 +137,18 @@ checks at its end that all nodes agree.
 
 ## Size
 
-Edits are kept forever. An edit reads its record's whole history, and a crash or a deploy reads the
-node's. So 200,000 edits to many records take about 3 seconds, and so do 5,000 to a single record.
-`--random 20000` takes about 5 seconds, and `--random 100000` about 150.
+Edits are kept forever, and take about 1 KB each on each node.
+
+| Run | Seconds |
+|-|-|
+| 200,000 edits to many records | 2 |
+| `--random 100000` on the shop | 3 |
+| 100 versions of 500 records with 20 fields | 4 |
+
+Three things grow much faster than their size:
+- **Edits to one record,** since each reads that record's history. 5,000 take 3 seconds, and 20,000
+  take 50.
+- **Nodes,** since each tells every other what it holds on every tick. `--random 1000` takes 6
+  seconds with 50 nodes, and 60 with 100.
+- **Ticks under `delay 100`,** since the messages pile up, and each is answered in the end. 10,000
+  ticks take 15 seconds, and 1,000 ticks with 1,000 edits waiting take 460 MB.
