@@ -1,28 +1,7 @@
 # Notes
 
 ## Open questions
-- **How does an old node learn the steps of a newer version?** The spec doesn't say. Here the
-  declared steps are data that every node can read, as from a schema registry. A node's version
-  only decides the layout that it shows and writes.
-- **What should clearing a field do on a node that sees only the first entry of a list?** It can't
-  empty the list without erasing entries that it can't see. So it removes that one entry, and the
-  node then shows the next.
-- **Is a default part of a list that someone appends to?** Here it isn't. A default only stands in
-  until the field's first edit, so appending `EU` to a default `[US]` gives `[EU]`. Keeping it would
-  show an old node the default in place of the only value that anyone wrote.
-- **Should an old node's `clear` of a field that it shows as unset end a newer version's default?**
-  Here it does, as any edit does, though that node never saw the default: `[US] (default)` becomes
-  `[]`. The alternative is to ignore a `clear` that changes nothing on its own node.
-- **Should a version with a single value say when the list has more?** Here it doesn't. If two old
-  nodes set the field at once, and one saw it as empty while the other replaced an appended entry,
-  lists show both values. Both old nodes show only the first, with no sign of a conflict, until it's
-  cleared. The alternative is a mark such as `home (and 1 more)`.
-- **How large can a run be?** The spec gives no sizes, and README.md lists three that are slow. Many
-  edits to one record would be quick if nodes stored each field's current values, which they don't,
-  so that a deploy has nothing to migrate. The other two need a different network: nodes that tell
-  only a few others on each tick, and messages that expire.
-- **Can a whole record be deleted?** Not here: the spec doesn't ask for it, and an old node that did
-  so would erase fields that it can't see. Fields are cleared one at a time.
+None.
 
 ## Rules that must always hold
 1. An old node's edit never erases fields or list entries that it can't see.
@@ -31,15 +10,37 @@
 4. Once messages get through, nodes on the same version show the same records.
 5. An edit that a node accepted is never lost or rewritten, whatever crashes or is deployed.
 6. A running node accepts writes in its own layout, even when it's cut off from all the others.
+7. Writing back a written value that has no conflict, just as a node shows it, changes it in no
+   version.
+8. A version shows a value that was written in it exactly as it was typed, whatever is deployed in
+   between.
 
 ## Other rules
-- Clearing a field counts as writing it, so its default doesn't come back.
+- Every node can read all the declared steps, as from a schema registry. A node's version only
+  decides the layout that it shows and writes.
+- A whole record can't be deleted. Fields are cleared one at a time.
+- Clearing a field counts as writing it, so its default doesn't come back. That's so even on an old
+  node that showed the field as unset, and never saw the default.
+- On a node that sees only the first entry of a list, `clear` removes that entry, and the node then
+  shows the next.
+- A default only stands in until the field's first edit, so appending `EU` to a default `[US]` gives
+  `[EU]`.
+- A version with a single value gives no sign that the list has more entries.
 - A field that's removed, and later added under the same name, is a new field. The old values stay
-  with the versions that had the old field.
+  with the versions that had the old field, and so do its `map` and `scale` steps.
 - Entries that are appended at the same time are ordered by Lamport time, and then by node name. A
   value that an old node sets in a field that it saw as empty goes before them.
 - An entry that one node removes while another changes it stays, with the changed value.
 - Values that conflict are shown latest first, by Lamport time, and then in order of node name.
-- Two nodes that write the same value at once still conflict, and it's shown twice.
+- Two nodes that write the same value at once still conflict, and it's shown twice. That's so even
+  if both only write back what they showed.
 - A record is listed in every version, even one that hides all of its edits.
 - A node that's down refuses everything but a restart, including a deploy.
+- A value goes through each `map` and `scale` step of its field between the version that it was
+  written in and the reader's, and is rounded at each. A default goes through those that are declared
+  after it, even in its own version.
+- A `set` or `replace` that gives the very text shown for a value that it replaces keeps that value
+  and its version, if such a step lies between that version and the node's. The step needn't have
+  changed the text. Of several such values, it keeps the first shown.
+- An edit that keeps a value is still its own node's. Its steps are listed, and a deploy counts it,
+  from that node's version.
