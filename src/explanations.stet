@@ -108,6 +108,8 @@ fn step_text(hop: Hop, is_list_edit: Bool) -> Text {
       "{quoted(name)} becomes a list, and the edit touches only one of its entries"
     (:wrap(name), :down) | (:unwrap(name), :up) =>
       "{quoted(name)} becomes a single value, which is the list's first entry"
+    (:convert(name, :map(_)), _) => "{quoted(name)} has its values mapped"
+    (:convert(name, :scale(_, _, _)), _) => "{quoted(name)} has its values scaled"
   }
 }
 

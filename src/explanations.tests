@@ -2,7 +2,7 @@ import random
 import ./chaos { Chaos }
 import ./cluster { Cluster }
 import ./requests { Operation, Request }
-import ./samples { Catalog, drawn_catalog, schema_of, shop }
+import ./samples { Catalog, drawn_catalog, mapping, scaling, schema_of, shop }
 import ./simulation
 
 fn Node.change(edit self, field: Str, operation: Operation) {
@@ -68,6 +68,19 @@ test "a deploy's explanation covers every translated write, and the defaults in 
 test "a translation that changes nothing says so" {
   expect route_lines(shop(), "tag", 1, 2) == ["v1 -> v2: no step changes tag"]
   expect route_lines(shop(), "stock", 3, 1) == ["v3 -> v2: stock loses the default 0"]
+}
+
+test "a step that changes values is listed under the name that its field has there" {
+  schema = schema_of([
+    [:add("price", none)],
+    [:convert("price", scaling("100", 2, 0)), :rename("price", "cents")],
+    [:convert("cents", mapping([("0", "free")]))],
+  ])
+  expect route_lines(schema, "cents", 3, 1) == [
+    "v3 -> v2: cents has its values mapped",
+    "v2 -> v1: cents is renamed to price",
+    "v2 -> v1: price has its values scaled",
+  ]
 }
 
 test "an edit that cleared a whole list isn't said to touch only one entry" {

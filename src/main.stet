@@ -16,6 +16,8 @@ import ./simulation
 //     add FIELD [default VALUE]     default FIELD VALUE
 //     rename FIELD to NAME          remove FIELD
 //     wrap FIELD                    unwrap FIELD
+//     map FIELD OLD to NEW [OLD to NEW]...
+//     scale FIELD by FACTOR places OLD to NEW
 //
 // And it says what happens, with one action on each line:
 //   node NAME vN                    NAME: set RECORD FIELD VALUE

@@ -1,5 +1,7 @@
 // Sample data that the tests of several modules share.
 import random { Rng }
+import ./conversions { Conversion, Pair, Places }
+import ./numbers
 import ./schema { Field, Schema, Step, Version }
 
 pub fn schema_of(versions: [List<Step>]) -> Schema {
@@ -14,7 +16,15 @@ pub fn schema_of(versions: [List<Step>]) -> Schema {
   schema
 }
 
-// A product record whose five versions use every kind of step.
+pub fn mapping(pairs: [(Str, Str)]) -> Conversion {
+  :map(pairs.map(((older, newer)) => Pair { older, newer }))
+}
+
+pub fn scaling(factor: Str, older_places: Places, newer_places: Places) -> Conversion {
+  :scale(numbers.parse(factor) else panic("that isn't a number"), older_places, newer_places)
+}
+
+// A product record whose five versions use every kind of step that leaves values as they are.
 pub fn shop() -> Schema {
   schema_of([
     [:add("title", none), :add("tag", none), :add("stock", none)],
@@ -72,7 +82,7 @@ pub fn drawn_catalog(edit rng: Rng) -> Catalog {
         :add(name, _) => meanings[name] = number
         :remove(name) => _ = meanings.swap_remove(name)
         :rename(from, to) => meanings[to] = meanings.swap_remove(from) else panic("no such field")
-        :set_default(_, _) | :wrap(_) | :unwrap(_) => {}
+        :set_default(_, _) | :wrap(_) | :unwrap(_) | :convert(_, _) => {}
       }
     }
 

@@ -1,8 +1,10 @@
 // Reads a scenario: the versions that it declares, and what happens to its nodes.
 import shlex
 import ./actions { Action, NodeAction }
+import ./conversions { Pair, Places }
 import ./display { quoted }
 import ./network { Faults, Percent }
+import ./numbers { Factor }
 import ./requests { Operation, Position, Request }
 import ./schema { InvalidStep, Schema, Step, Version }
 
@@ -62,8 +64,31 @@ fn parse_step(words: [Text]) -> Step? {
     ["wrap", name] => :wrap(name)
     ["unwrap", name] => :unwrap(name)
     ["remove", name] => :remove(name)
+    ["map", name, ..] => :convert(name, :map(parse_pairs(words[2..])))
+    ["scale", name, "by", factor, "places", older, "to", newer] =>
+      :convert(name, :scale(parse_factor(factor), parse_places(older), parse_places(newer)))
     else => none
   }
+}
+
+fn parse_pairs(words: [Text]) -> List<Pair> {
+  if words.is_empty() { fail Mistake("a map needs a pair, as in OLD to NEW") }
+  var pairs = List<Pair>()
+  for pair in words.chunks(3) {
+    [older, "to", newer] = pair else fail Mistake("each pair has to be OLD to NEW")
+    pairs.push(Pair { older, newer })
+  }
+
+  pairs
+}
+
+fn parse_factor(word: Str) -> Factor {
+  if numbers.parse(word) is some(number) and Factor.of(number) is some(factor) { return factor }
+  fail Mistake("a factor has to be a number above zero, not {quoted(word)}")
+}
+
+fn parse_places(word: Str) -> Places {
+  Places.of(parse_number(word)) else fail Mistake("places are from 0 to 18")
 }
 
 fn step_problem(invalid: InvalidStep) -> Text {

@@ -1,4 +1,4 @@
-import ./samples { shop }
+import ./samples { mapping, scaling, schema_of, shop }
 
 const versions = """
   version 1
@@ -23,6 +23,17 @@ const versions = """
   """
 
 test "reads every kind of step" { expect parse(versions).schema == shop() }
+
+test "reads the steps that change values" {
+  text = "version 1\nadd a\nmap a to to to 'x y' to ''\nscale a by 0.25 places 18 to 0"
+  expect parse(text).schema == schema_of([
+    [
+      :add("a", none),
+      :convert("a", mapping([("to", "to"), ("x y", "")])),
+      :convert("a", scaling("0.25", 18, 0)),
+    ],
+  ])
+}
 
 test "each action prints as the line that it was read from" {
   lines = """
@@ -79,4 +90,22 @@ test problem {
   "tick tock"               => "5: expected a number, not tock"
   "east:"                   => "5: this isn't an action of a node; --help lists them"
   "rename tag tags"         => "5: this isn't a step or an action; --help lists them"
+}
+
+test "a step that changes values has to be whole, and to name a field" {
+  (line, reason) = each(
+    ("map size S to small", "there's no field size"),
+    ("map tag", "a map needs a pair, as in OLD to NEW"),
+    ("map tag M to medium L to", "each pair has to be OLD to NEW"),
+    ("map tag M as medium", "each pair has to be OLD to NEW"),
+    ("scale size by 2 places 0 to 0", "there's no field size"),
+    ("scale tag by 0.0 places 0 to 0", "a factor has to be a number above zero, not 0.0"),
+    ("scale tag by -2 places 0 to 0", "a factor has to be a number above zero, not -2"),
+    ("scale tag by 1e3 places 0 to 0", "a factor has to be a number above zero, not 1e3"),
+    ("scale tag by 2 places -1 to 0", "places are from 0 to 18"),
+    ("scale tag by 2 places 0 to 19", "places are from 0 to 18"),
+    ("scale tag by 2 places 1.5 to 0", "expected a number, not 1.5"),
+    ("scale tag by 2", "this isn't a step or an action; --help lists them"),
+  )
+  expect problem(line) == "5: {reason}"
 }

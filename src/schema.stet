@@ -1,6 +1,8 @@
 // The versions of a record's layout, and the steps that engineers declare between them.
 part proofs/schema
 
+import ./conversions { Conversion }
+
 pub type Version = Int where it >= 1
 
 pub type Shape = single | list
@@ -16,13 +18,15 @@ pub type Step =
   | remove(name: Text)
   | rename(from: Text, to: Text)
   | set_default(name: Text, default: Text)
-  | wrap(name: Text)    // One value becomes a list.
-  | unwrap(name: Text)  // A list becomes one value.
+  | wrap(name: Text)                             // One value becomes a list.
+  | unwrap(name: Text)                           // A list becomes one value.
+  | convert(name: Text, conversion: Conversion)  // A `map` or a `scale`.
 
 pub fn Step.mentions(self, field: Str) -> Bool {
   match self {
     :add(name, _) | :remove(name) | :set_default(name, _) | :wrap(name) | :unwrap(name) =>
       name == field
+    :convert(name, _) => name == field
     :rename(from, to) => from == field or to == field
   }
 }
@@ -69,6 +73,11 @@ pub spec fn declared_field(declarations: [Declaration], version: Int, name: Str)
     :set_default(_, default) => DeclaredField { ..try before, default }
     :wrap(_) => DeclaredField { ..try before, shape: :list }
     :unwrap(_) => DeclaredField { ..try before, shape: :single }
+    :convert(_, conversion) if before?.default is some(default) => DeclaredField {
+      ..try before,
+      default: conversion.up(default) else default,
+    }
+    :convert(_, _) => before
   }
 }
 
@@ -166,6 +175,10 @@ fn apply(edit layout: List<Field>, step: Step, step_position: Size) {
       edit field = layout[position_of(layout, name)]
       if field.shape is :single { fail InvalidStep.not_a_list(name) }
       field.shape = :single
+    }
+    :convert(name, conversion) => {
+      edit field = layout[position_of(layout, name)]
+      if field.default is some(default) { field.default = conversion.up(default) else default }
     }
   }
 }

@@ -1,4 +1,4 @@
-import ./samples { shop }
+import ./samples { mapping, scaling, schema_of, shop }
 
 test "each version has the layout that its steps lead to" {
   schema = shop()
@@ -28,7 +28,21 @@ test "a step that doesn't fit the layout is refused, and changes nothing" {
   expect schema.declare(:set_default("tag", "new")) fails :no_such_field("tag")
   expect schema.declare(:wrap("currency")) fails :already_a_list("currency")
   expect schema.declare(:unwrap("name")) fails :not_a_list("name")
+  expect schema.declare(:convert("tag", scaling("2", 0, 0))) fails :no_such_field("tag")
   expect schema == shop()
+}
+
+test "a default goes through the steps that are declared after it, even in its own version" {
+  double = Step.convert("size", scaling("2", 0, 0))
+  schema = schema_of([
+    [:add("size", "1"), double],
+    [double, double],
+    [double, :set_default("size", "3")],
+    [:convert("size", mapping([("3", "large")])), double],
+  ])
+  for version, default in ["2", "8", "3", "large"] {
+    expect schema.field(version + 1, "size")?.default == default
+  }
 }
 
 test "a step needs a version to belong to" {

@@ -18,7 +18,7 @@ pub fn name_across(step: Step, direction: Direction, name: Str) -> Str? {
       :up => renamed(name, from, to)
       :down => renamed(name, to, from)
     }
-    :set_default(_, _) | :wrap(_) | :unwrap(_) => name
+    :set_default(_, _) | :wrap(_) | :unwrap(_) | :convert(_, _) => name
   }
 }
 
