@@ -9,7 +9,8 @@ import ./schema { Field, Schema, Version }
 import ./simulation { perform }
 import ./translation { translated, translates_back, translation_follows_origin }
 import ./view {
-  Content, Value, is_content_of, is_shown_before, is_write_to, read_field, read_record, survives,
+  Content, Reader, Value, is_content_of, is_shown_before, is_write_to, read_field, read_record,
+  survives,
 }
 import ./writes { Stamp, Write, has_distinct_stamps, has_same_writes, have_valid_entries }
 
@@ -146,9 +147,17 @@ pub proof fn unseen_values_are_never_erased(
       and after == before + [write]
       and schema.field(author, request.field) is some(edited) {
     every value: Value {
-      if survives(value, before.filter(other => is_write_to(schema, reader, field.name, other))) {
+      if survives(
+        value,
+        Reader(schema, reader, field),
+        before.filter(other => is_write_to(schema, reader, field.name, other)),
+      ) {
         shows(read_field(schema, author, edited, held), value.stamp)
-          or survives(value, after.filter(other => is_write_to(schema, reader, field.name, other)))
+          or survives(
+            value,
+            Reader(schema, reader, field),
+            after.filter(other => is_write_to(schema, reader, field.name, other)),
+          )
       }
     }
   }
@@ -201,12 +210,13 @@ pub proof fn arrival_order_is_ignored(
     read_field(schema, version, field, ours) == read_field(schema, version, field, theirs)
   }
 
+  reader = Reader(schema, version, field)
   our_writes = ours.filter(write => is_write_to(schema, version, field.name, write))
   their_writes = theirs.filter(write => is_write_to(schema, version, field.name, write))
   our_content = read_field(schema, version, field, ours)
   their_content = read_field(schema, version, field, theirs)
-  same_writes_give_same_content(field, our_writes, their_writes, our_content, their_content)
-  same_writes_give_same_content(field, their_writes, our_writes, their_content, our_content)
+  same_writes_give_same_content(reader, field, our_writes, their_writes, our_content, their_content)
+  same_writes_give_same_content(reader, field, their_writes, our_writes, their_content, our_content)
   if has_distinct_stamps(ours)
       and has_distinct_stamps(theirs)
       and our_content is :values(shown)
@@ -224,6 +234,7 @@ spec fn is_included(ours: Content, theirs: Content) -> Bool {
 }
 
 proof fn same_writes_give_same_content(
+  reader: Reader,
   field: Field,
   ours: [Write],
   theirs: [Write],
@@ -232,7 +243,8 @@ proof fn same_writes_give_same_content(
 ) {
   require every write in ours { theirs.has(write) }
   require every write in theirs { ours.has(write) }
-  require is_content_of(our_content, field, ours), is_content_of(their_content, field, theirs)
+  require is_content_of(our_content, reader, field, ours),
+    is_content_of(their_content, reader, field, theirs)
   claim is_included(our_content, their_content)
 }
 

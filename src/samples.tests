@@ -35,6 +35,21 @@ pub fn shop() -> Schema {
   ])
 }
 
+// Dollars become cents and then dimes, and one colour splits into two.
+pub fn repriced_shop() -> Schema {
+  schema_of([
+    [:add("price", "5.00"), :add("colour", none), :add("title", none)],
+    [:convert("price", scaling("100", 2, 0)), :rename("price", "cents")],
+    [
+      :convert("colour", mapping([("blue", "navy"), ("blue", "cobalt")])),
+      :wrap("colour"),
+      :convert("cents", scaling("0.1", 0, 0)),
+      :rename("cents", "dimes"),
+    ],
+    [:remove("dimes"), :add("dimes", none)],
+  ])
+}
+
 pub type ShopVersion = Int where 1 <= it <= 5
 
 // A schema, with a number for each field that stays the same whatever a version calls it.

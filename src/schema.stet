@@ -34,6 +34,9 @@ pub fn Step.mentions(self, field: Str) -> Bool {
 // A step, and the version that it leads to.
 pub data Declaration { version: Version, step: Step }
 
+// A `map` or a `scale` of one field, and the version that it leads to.
+pub data ValueStep { version: Version, conversion: Conversion }
+
 pub type InvalidStep =
   | no_version
   | no_such_field(Text)
@@ -45,6 +48,7 @@ pub type InvalidStep =
 pub type Schema {
   pub readonly declarations: List<Declaration> = [],
   layouts: List<List<Field>> = [],
+  value_steps_by_origin: Map<Origin, List<ValueStep>> = Map(),
 }
   claim every declared in @declarations { declared.version <= @layouts.size }
   claim is_in_version_order(@declarations)
@@ -137,6 +141,11 @@ pub fn Schema.field(self, version: Version, name: Str) -> Field? {
   @layout(version).first_where(field => field.name == name)
 }
 
+// Returns the steps that change this field's values, in the order that they were declared.
+pub fn Schema.value_steps(self, field: Field) -> [ValueStep] {
+  @value_steps_by_origin.get(field.origin) else []
+}
+
 pub fn Schema.start_version(edit self) {
   proof new_version_has_same_fields(@declarations, @layouts.size, @layouts.size + 1)
   @layouts.push(@layouts.last() else [])
@@ -150,6 +159,12 @@ pub fn Schema.declare(edit self, step: Step) {
 
   version = Version.of(@layouts.size) else fail InvalidStep.no_version
   apply(edit @layouts[version - 1], step, @declarations.size)
+  if step is :convert(name, conversion) {
+    layout = @layouts[version - 1]
+    origin = layout[position_of(layout, name)].origin
+    @value_steps_by_origin.get_or_insert(origin, []).push(ValueStep { version, conversion })
+  }
+
   @declarations.push(Declaration { version, step })
 }
 

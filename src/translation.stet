@@ -2,7 +2,8 @@
 part proofs/translation
 
 import ./schema {
-  Declaration, Field, Schema, Step, Version, declared_field, is_in_version_order, is_layout_of,
+  Declaration, Field, Schema, Step, ValueStep, Version, declared_field, is_in_version_order,
+  is_layout_of,
 }
 
 pub type Direction = up | down
@@ -101,6 +102,25 @@ pub proof fn translation_follows_origin(
     carrying_follows_origin(schema.declarations, other, name, to, from)
     up_undoes_down(schema.declarations, other, name, to, from)
   }
+}
+
+// Whether a value passes through any of its field's steps, even one that leaves its text alone.
+pub fn crosses(steps: [ValueStep], from: Version, to: Version) -> Bool {
+  steps.any(step => min(from, to) < step.version <= max(from, to))
+}
+
+// Returns what version `to` shows for a value that was written in version `from`.
+pub fn convert(steps: [ValueStep], text: Str, from: Version, to: Version) -> Text {
+  var current: Text = text
+  for step in steps {
+    if from < step.version <= to { current = step.conversion.up(current) else continue }
+  }
+
+  for step in reverse steps {
+    if to < step.version <= from { current = step.conversion.down(current) else continue }
+  }
+
+  current
 }
 
 // A step that a translation passes through, and which way.

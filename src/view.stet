@@ -1,11 +1,41 @@
 // What one version shows of a record. It's worked out from the record's writes each time, so no
 // translated value and no default is ever stored.
-import ./schema { Field, Schema, Shape, Version }
-import ./translation { translate, translated, translation_follows_origin }
-import ./writes { EntryId, Stamp, Write, base_entry, has_distinct_stamps, have_valid_entries }
+import ./schema { Field, Schema, Shape, ValueStep, Version }
+import ./translation { convert, crosses, translate, translated, translation_follows_origin }
+import ./writes {
+  EntryId, Original, Stamp, Write, base_entry, has_distinct_stamps, have_valid_entries,
+}
 
 // A value that someone wrote. An entry has several if their authors hadn't seen each other's.
-pub data Value { text: Text, entry: EntryId, stamp: Stamp }
+pub data Value {
+  text: Text,
+  entry: EntryId,
+  stamp: Stamp,
+  converted_from: Original?,  // This is none unless a `map` or a `scale` lies on its way.
+}
+
+// A version, and the steps that change the values of the field that it's reading.
+pub data Reader { version: Version, steps: [ValueStep] }
+
+pub fn Reader.new(schema: Schema, version: Version, field: Field) -> Reader {
+  Reader { version, steps: schema.value_steps(field) }
+}
+
+// Returns the write's value as this version shows it, or none if the write only removes.
+pub fn Reader.value_of(self, write: Write) -> Value? {
+  original = try write.original()
+  if not crosses(@steps, original.version, @version) {
+    return Value {
+      text: original.text,
+      entry: write.entry,
+      stamp: write.stamp,
+      converted_from: none,
+    }
+  }
+
+  text = convert(@steps, original.text, original.version, @version)
+  Value { text, entry: write.entry, stamp: write.stamp, converted_from: original }
+}
 
 // The values are in the order of their entries, and each entry's latest comes first.
 pub type Content = default(Text) | values(List<Value>)
@@ -31,7 +61,7 @@ pub fn read_record(schema: Schema, version: Version, key: Str, writes: [Write]) 
   fields = schema.layout(version).map(field => ShownField {
     name: field.name,
     shape: field.shape,
-    content: content_of(field, by_name.get(field.name) else []),
+    content: content_of(Reader(schema, version, field), field, by_name.get(field.name) else []),
   })
 
   Record { key, fields }
@@ -45,31 +75,33 @@ pub fn read_field(schema: Schema, version: Version, field: Field, writes: [Write
     == (field.default is not none
       and every write in writes { not is_write_to(schema, version, field.name, write) })
 
-  claim is_content_of(result, field, relevant)
+  claim is_content_of(result, Reader(schema, version, field), field, relevant)
   claim if has_distinct_stamps(writes) and result is :values(shown) {
     shown.strictly_sorted(is_shown_before)
   }
 
-  content_of(field, writes_to(schema, version, field.name, writes))
+  content_of(Reader(schema, version, field), field, writes_to(schema, version, field.name, writes))
 }
 
 // `own` has the writes to this field.
-fn content_of(field: Field, own: [Write]) -> Content {
+fn content_of(reader: Reader, field: Field, own: [Write]) -> Content {
   if own.is_empty() and field.default is some(default) { return :default(default) }
-  :values(visible(field.shape, surviving_values(own)))
+  :values(visible(field.shape, surviving_values(reader, own)))
 }
 
 // What a field shows, given the writes to it. Each value that's shown was written and hasn't been
 // replaced. A list shows every such value, and a single field shows just those of the first entry.
-pub spec fn is_content_of(content: Content, field: Field, writes: [Write]) -> Bool {
+pub spec fn is_content_of(content: Content, reader: Reader, field: Field, writes: [Write]) -> Bool {
   match content {
     :default(text) => field.default == text and writes.size == 0
     :values(shown) => (field.default is none or writes.size > 0)
       and (every value in shown {
-        survives(value, writes) and not is_hidden(value, field.shape, shown)
+        survives(value, reader, writes) and not is_hidden(value, field.shape, shown)
       })
       and every value: Value {
-        if survives(value, writes) { shown.has(value) or is_hidden(value, field.shape, shown) }
+        if survives(value, reader, writes) {
+          shown.has(value) or is_hidden(value, field.shape, shown)
+        }
       }
   }
 }
@@ -89,12 +121,12 @@ pub spec fn is_write_to(schema: Schema, version: Version, name: Str, write: Writ
   translated(schema, write.field, write.version, version) == name
 }
 
-pub spec fn wrote(write: Write, value: Value) -> Bool {
-  write.stamp == value.stamp and write.entry == value.entry and write.value == value.text
+pub spec fn wrote(write: Write, value: Value, reader: Reader) -> Bool {
+  reader.value_of(write) == value
 }
 
-pub spec fn survives(value: Value, writes: [Write]) -> Bool {
-  (any write in writes { wrote(write, value) })
+pub spec fn survives(value: Value, reader: Reader, writes: [Write]) -> Bool {
+  (any write in writes { wrote(write, value, reader) })
     and every write in writes { not write.replaces.has(value.stamp) }
 }
 
@@ -127,10 +159,10 @@ fn writes_to(schema: Schema, version: Version, name: Str, writes: [Write]) -> Li
   writes.filter(write => translate(schema, write.field, write.version, version) == name)
 }
 
-fn surviving_values(writes: [Write]) -> List<Value> {
-  claim every value in result { survives(value, writes) }
+fn surviving_values(reader: Reader, writes: [Write]) -> List<Value> {
+  claim every value in result { survives(value, reader, writes) }
   claim every value: Value {
-    if survives(value, writes) { result.has(value) }
+    if survives(value, reader, writes) { result.has(value) }
   }
 
   claim if has_distinct_stamps(writes) { result.strictly_sorted(is_shown_before) }
@@ -143,18 +175,18 @@ fn surviving_values(writes: [Write]) -> List<Value> {
 
   for at, write in writes {
     invariant every value in values {
-      any done in writes[..at] { wrote(done, value) }
+      any done in writes[..at] { wrote(done, value, reader) }
     }
 
     invariant if has_distinct_stamps(writes) { values.all_distinct(value => value.stamp) }
     invariant every value: Value {
       every done in writes[..at] {
-        if wrote(done, value) and not replaced.has(value.stamp) { values.has(value) }
+        if wrote(done, value, reader) and not replaced.has(value.stamp) { values.has(value) }
       }
     }
 
-    if write.value is some(text) and not replaced.has(write.stamp) {
-      values.push(Value { text, entry: write.entry, stamp: write.stamp })
+    if not replaced.has(write.stamp) and reader.value_of(write) is some(value) {
+      values.push(value)
     }
   }
 

@@ -1,6 +1,6 @@
 import random
 import ./display
-import ./samples { ShopVersion, shop }
+import ./samples { ShopVersion, repriced_shop, shop }
 import ./writes { base_entry }
 
 fn stamp(time: Size) -> Stamp { Stamp { time, author: "east" } }
@@ -68,4 +68,26 @@ test "the order in which writes arrived doesn't matter, even when their times ti
   rng.shuffle(edit shuffled)
   expect shown(version, shuffled) == shown(version, history)
   expect shown(3, shuffled).contains("tags = [kitchen | office, gift, sale]")
+}
+
+fn repriced(version: Version, history: [Write]) -> Text {
+  display.record_text(read_record(repriced_shop(), version, "mug", history))
+}
+
+test "a value goes through its own field's steps, under any name, and is rounded at each" {
+  history = [set(1, 1, "price", "0.145"), set(2, 1, "title", "7"), set(3, 1, "colour", "blue")]
+  expect repriced(1, history) == "mug: price = 0.145, colour = blue, title = 7"
+  expect repriced(2, history) == "mug: cents = 15, colour = blue, title = 7"
+  expect repriced(3, history) == "mug: dimes = 2, colour = [navy], title = 7"
+  expect repriced(1, [set(1, 3, "dimes", "1.25")]).contains("price = 0.13,")
+}
+
+test "each entry and each conflicting value is converted, and all are shown" {
+  history = [
+    set(1, 3, "colour", "navy"),
+    set(2, 3, "colour", "cobalt"),
+    Write { ..set(3, 2, "colour", "blue"), entry: stamp(3) },
+  ]
+  expect repriced(1, history).contains("colour = blue | blue,")
+  expect repriced(3, history).contains("colour = [cobalt | navy, navy],")
 }

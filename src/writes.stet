@@ -14,6 +14,9 @@ pub type EntryId = Stamp
 // a field at once have a conflict, and not a list of two entries.
 pub fn base_entry() -> EntryId { Stamp { time: 0, author: "" } }
 
+// A value as it was typed, and the version that it was written in.
+pub data Original { text: Text, version: Version }
+
 pub data Write {
   stamp: Stamp,
   version: Version,
@@ -23,6 +26,9 @@ pub data Write {
   value: Text?,           // This is none if the write only removes.
   replaces: List<Stamp>,  // The writes whose values it erases. Nothing else ever erases a value.
 }
+
+// Returns the value that every version reads this write from.
+pub fn Write.original(self) -> Original? { Original { text: try @value, version: @version } }
 
 pub spec fn has_distinct_stamps(writes: [Write]) -> Bool {
   writes.all_distinct(write => write.stamp)
