@@ -1,7 +1,7 @@
 // Records as text.
 import shlex
 import ./view { Record, ShownField, Value }
-import ./writes { Stamp }
+import ./writes { Original, Stamp }
 
 // Quotes a name or a value if it needs that, just as a scenario would.
 pub fn quoted(text: Str) -> Text {
@@ -19,6 +19,10 @@ fn escaped(byte: u8) -> Text {
 }
 
 pub fn stamp_text(stamp: Stamp) -> Text { "{quoted(stamp.author)}@{stamp.time}" }
+
+pub fn original_text(original: Original) -> Text {
+  "{quoted(original.text)} from v{original.version}"
+}
 
 pub fn record_text(record: Record) -> Text {
   fields = record.fields.map(field => "{quoted(field.name)} = {content_text(field)}")

@@ -137,3 +137,17 @@ test "input that can't be used runs nothing" with scenarios {
     expect run_command("", input: "") == CommandResult { stdout: "The scenario has no nodes.\n" }
   })
 }
+
+test "a node says which value its edit keeps" with scenarios {
+  with_tool(() => {
+    output = output_of("""
+      version 3
+        map tag home to 'living room'
+      new: upgrade v3
+      new: append mug tag 'living room'
+      settle
+      old: set mug tag home
+      """)
+    expect output.contains("home\n  saved as old@2, keeping 'living room' from v3\n")
+  })
+}

@@ -1,7 +1,7 @@
 // Turns what a client asks of a node into a write, which names the very values that it replaces.
 import ./schema { Field, Schema, Shape, Version }
 import ./view { Content, Value }
-import ./writes { EntryId, Stamp, Write, base_entry, has_valid_entry, have_valid_entries }
+import ./writes { EntryId, Original, Stamp, Write, base_entry, has_valid_entry, have_valid_entries }
 
 // Counts the entries of a list from 1, as the node shows them.
 pub type Position = Int where it >= 1
@@ -22,7 +22,7 @@ pub table InvalidRequest | reason: Str {
   no_such_entry          | "the list has no such entry"
 }
 
-data Effect { entry: EntryId, value: Text?, replaces: List<Stamp> }
+data Effect { entry: EntryId, value: Text?, replaces: List<Stamp>, kept: Original? = none }
 
 // `held` has the node's writes to the request's record.
 pub fn make_write(
@@ -65,8 +65,17 @@ pub fn make_write(
     view.single_fields_have_one_entry(schema, version, field, held)
   }
 
-  Effect { entry, value, replaces } = effect_of(request.operation, field.shape, shown, stamp)
-  Write { stamp, version, record: request.record, field: request.field, entry, value, replaces }
+  Effect { entry, value, replaces, kept } = effect_of(request.operation, field.shape, shown, stamp)
+  Write {
+    stamp,
+    version,
+    record: request.record,
+    field: request.field,
+    entry,
+    value,
+    replaces,
+    kept,
+  }
 }
 
 // A replace or a remove isn't counted, since it also depends on the entries that the list has.
@@ -107,7 +116,15 @@ fn effect_of(operation: Operation, shape: Shape, shown: Content, stamp: Stamp) -
 
 fn overwrite(values: [Value], value: Text?) -> Effect {
   entry = values.first()?.entry else base_entry()
-  Effect { entry, value, replaces: values.map(replaced => replaced.stamp) }
+  replaces = values.map(replaced => replaced.stamp)
+  Effect { entry, value, replaces, kept: written_back(values, value) }
+}
+
+// A conversion may lose detail, so an edit that repeats a converted text keeps what's behind it.
+fn written_back(replaced: [Value], text: Text?) -> Original? {
+  replaced.first_where(
+    value => value.text == text and value.converted_from is not none
+  )?.converted_from
 }
 
 fn written_values(shown: Content) -> List<Value> {

@@ -1,17 +1,17 @@
 import ./display
-import ./samples { shop }
+import ./samples { repriced_shop, shop }
 
 // The writes to one record, which every version sees at once.
-type History { writes: List<Write> = [] }
+type History { schema: Schema = shop(), writes: List<Write> = [] }
 
 fn History.make(edit self, version: Version, field: Str, operation: Operation) {
   stamp = Stamp { time: @writes.size + 1, author: "v{version}" }
   request = Request { record: "mug", field, operation }
-  @writes.push(make_write(shop(), version, @writes, request, stamp))
+  @writes.push(make_write(@schema, version, @writes, request, stamp))
 }
 
 fn History.shown(self, version: Version, name: Str) -> Text {
-  record = view.read_record(shop(), version, "mug", @writes)
+  record = view.read_record(@schema, version, "mug", @writes)
   display.content_text(
     record.fields.first_where(field => field.name == name) else panic("no field")
   )
@@ -71,4 +71,63 @@ test "a request has to fit the node's own layout" {
   expect history.make(3, "tags", :set("new")) fails :is_a_list
   expect history.make(3, "tags", :remove(4)) fails :no_such_entry
   expect history.make(4, "currency", :remove(2)) fails :no_such_entry
+}
+
+fn History.kept(self) -> Text? { display.original_text(try @writes.last()?.kept) }
+
+test "writing back a converted value keeps it, again and again, until its own version writes it" {
+  var history = History { schema: repriced_shop() }
+  history.make(3, "colour", :append("cobalt"))
+  for version in [1, 2, 1] {
+    history.make(version, "colour", :set("blue"))
+    expect history.kept() == "cobalt from v3"
+    expect history.shown(3, "colour") == "[cobalt]"
+  }
+
+  history.make(4, "colour", :replace(1, "cobalt"))
+  expect history.kept() is none
+}
+
+test "only the very text of a written value that's replaced is written back" {
+  var history = History { schema: repriced_shop() }
+  history.make(2, "cents", :set("500"))  // This is the default's text.
+  expect history.kept() is none
+  history.make(1, "price", :set("5.0"))
+  expect history.kept() is none
+
+  history.make(1, "colour", :set("blue"))
+  for operation in [Operation.append("navy"), Operation.replace(2, "navy")] {
+    history.make(3, "colour", operation)
+    expect history.kept() is none
+  }
+
+  history.make(3, "colour", :replace(1, "navy"))
+  expect history.kept() == "blue from v1"
+}
+
+test "a value that a step leaves alone is kept too" {
+  var history = History { schema: repriced_shop() }
+  history.make(1, "colour", :set("cobalt"))
+  history.make(3, "colour", :replace(1, "cobalt"))
+  expect history.kept() == "cobalt from v1"
+  expect history.shown(1, "colour") == "cobalt"
+}
+
+test "of conflicting values, the first that has the text and was converted is kept" {
+  var history = History { schema: repriced_shop() }
+  for (version, field, text) in [
+    (2, "cents", "100"),
+    (3, "dimes", "10"),
+    (2, "cents", "200"),
+    (1, "price", "1.00"),
+  ] {
+    stamp = Stamp { time: history.writes.size + 1, author: "v{version}" }
+    request = Request { record: "mug", field, operation: :set(text) }
+    history.writes.push(make_write(history.schema, version, [], request, stamp))
+  }
+
+  expect history.shown(1, "price") == "1.00 | 2.00 | 1.00 | 1.00"
+  history.make(1, "price", :set("1.00"))
+  expect history.kept() == "10 from v3"
+  expect history.shown(1, "price") == "1.00"
 }

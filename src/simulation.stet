@@ -5,7 +5,7 @@ import ./display { indented, quoted }
 import ./explanations { explain_deploy, explain_record, explain_write }
 import ./requests { InvalidRequest, fits_layout, is_write_for }
 import ./view { Record }
-import ./writes { has_same_writes }
+import ./writes { Write, has_same_writes }
 
 // A refused action changes nothing.
 pub type Outcome = done(lines: List<Text>) | refused(reason: Text)
@@ -107,7 +107,7 @@ fn perform_at(edit cluster: Cluster, name: Str, action: NodeAction) -> List<Text
   claim has_effect(action, name, old cluster, cluster, succeeds)
 
   match action {
-    :submit(request) => ["saved as {display.stamp_text(cluster.submit(name, request).stamp)}"]
+    :submit(request) => [saved_text(cluster.submit(name, request))]
     :upgrade(version) => {
       cluster.upgrade(name, version)
       explain_deploy(cluster.schema, cluster.tallies[name], version)
@@ -130,6 +130,11 @@ fn perform_at(edit cluster: Cluster, name: Str, action: NodeAction) -> List<Text
       explain_record(cluster.schema, cluster.nodes[name], record)
     }
   }
+}
+
+fn saved_text(write: Write) -> Text {
+  saved = "saved as {display.stamp_text(write.stamp)}"
+  if write.kept is some(kept) { "{saved}, keeping {display.original_text(kept)}" } else { saved }
 }
 
 fn tick(edit cluster: Cluster) -> List<Text> {

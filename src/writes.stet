@@ -23,12 +23,15 @@ pub data Write {
   record: Text,
   field: Text,  // The field's name in `version`.
   entry: EntryId,
-  value: Text?,           // This is none if the write only removes.
-  replaces: List<Stamp>,  // The writes whose values it erases. Nothing else ever erases a value.
+  value: Text?,            // This is none if the write only removes.
+  replaces: List<Stamp>,   // The writes whose values it erases. Nothing else ever erases a value.
+  kept: Original? = none,  // The replaced value that `value` stands for, if it was written back.
 }
 
 // Returns the value that every version reads this write from.
-pub fn Write.original(self) -> Original? { Original { text: try @value, version: @version } }
+pub fn Write.original(self) -> Original? {
+  @kept else Original { text: try @value, version: @version }
+}
 
 pub spec fn has_distinct_stamps(writes: [Write]) -> Bool {
   writes.all_distinct(write => write.stamp)
