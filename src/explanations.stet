@@ -4,15 +4,18 @@ import ./node { Node }
 import ./schema { Schema, Version }
 import ./tally { Tally }
 import ./translation { Hop }
-import ./view { Record }
+import ./view { Reader, Record }
 import ./writes { Stamp, Write }
 
-// Returns what the write did in its own version, and each step from there to `version`.
+// Returns what the write did in its own version, each step from there to `version`, and how its
+// value reads there.
 pub fn explain_write(schema: Schema, write: Write, version: Version) -> List<Text> {
   heading: List<Text> = [
     "{display.stamp_text(write.stamp)} (v{write.version}) {effect_text(write)}",
   ]
-  heading + indented(route_lines(schema, write.field, write.version, version))
+  var lines = route_lines(schema, write.field, write.version, version)
+  if reading_text(schema, write, version) is some(reading) { lines.push(reading) }
+  heading + indented(lines)
 }
 
 // Explains a node's whole view after a deploy. Writes that take the same route are counted
@@ -82,6 +85,14 @@ fn route_lines(schema: Schema, field: Str, from: Version, to: Version) -> List<T
   if hops.is_empty() { return ["v{from} -> v{to}: no step changes {quoted(field)}"] }
   is_list_edit = schema.field(from, field)?.shape == :list
   hops.map(hop => "{versions_text(hop)}: {step_text(hop, is_list_edit)}")
+}
+
+// Returns none unless `version` has the field, and the write's value was kept or is converted.
+fn reading_text(schema: Schema, write: Write, version: Version) -> Text? {
+  name = try translation.translate(schema, write.field, write.version, version)
+  value = try Reader(schema, version, try schema.field(version, name)).value_of(write)
+  original = try (write.kept else value.converted_from)
+  "{display.original_text(original)} reads as {quoted(value.text)}"
 }
 
 fn versions_text(hop: Hop) -> Text {

@@ -2,7 +2,7 @@ import random
 import ./chaos { Chaos }
 import ./cluster { Cluster }
 import ./requests { Operation, Request }
-import ./samples { Catalog, drawn_catalog, mapping, scaling, schema_of, shop }
+import ./samples { Catalog, drawn_catalog, mapping, repriced_shop, scaling, schema_of, shop }
 import ./simulation
 
 fn Node.change(edit self, field: Str, operation: Operation) {
@@ -81,6 +81,25 @@ test "a step that changes values is listed under the name that its field has the
     "v2 -> v1: cents is renamed to price",
     "v2 -> v1: price has its values scaled",
   ]
+}
+
+test "an edit says how its value reads, if that's kept or converted and the reader has the field" {
+  schema = repriced_shop()
+  var node = Node("east", 1)
+  request = Request { record: "mug", field: "price", operation: :set("12.5") }
+  typed = node.submit(schema, request)
+  expect explain_write(schema, typed, 1).size == 1
+  expect explain_write(schema, typed, 3).last() == "  12.5 from v1 reads as 125"
+  expect explain_write(schema, typed, 4).last() == "  v3 -> v4: dimes is removed"
+
+  node.deploy(2)
+  kept = node.submit(schema, Request { ..request, field: "cents", operation: :set("1250") })
+  expect explain_write(schema, kept, 1).last() == "  12.5 from v1 reads as 12.5"
+  expect explain_write(schema, kept, 2).last() == "  12.5 from v1 reads as 1250"
+  expect explain_write(schema, kept, 4).last() == "  v3 -> v4: dimes is removed"
+
+  cleared = node.submit(schema, Request { ..request, field: "cents", operation: :clear })
+  expect explain_write(schema, cleared, 1).last() == "  v2 -> v1: price has its values scaled"
 }
 
 test "an edit that cleared a whole list isn't said to touch only one entry" {
