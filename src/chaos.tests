@@ -1,3 +1,4 @@
+import ./samples { mapping, repriced_shop, scaling }
 import ./schema { Step }
 import ./simulation
 
@@ -12,6 +13,8 @@ type Draft =
   | default(Name)
   | wrap(Name)
   | unwrap(Name)
+  | map(Name, older: Name, newer: Name)
+  | scale(Name)
 
 fn step_of(draft: Draft) -> Step? {
   match draft {
@@ -22,6 +25,8 @@ fn step_of(draft: Draft) -> Step? {
     :default(field) => :set_default(field.name, "default")
     :wrap(field) => :wrap(field.name)
     :unwrap(field) => :unwrap(field.name)
+    :map(field, older, newer) => :convert(field.name, mapping([(older.name, newer.name)]))
+    :scale(field) => :convert(field.name, scaling("0.3", 2, 1))
   }
 }
 
@@ -55,4 +60,38 @@ test "on any schema, no random action is refused and the nodes agree" (
   }
 
   expect simulation.finish(edit cluster).last() == "All nodes agree, in every version."
+}
+
+test "random edits write values that each step converts, and write back what's shown" {
+  var cluster = Cluster(repriced_shop(), 1), chaos = Chaos(1), lines = List<Text>()
+  cluster.join("old", 1)
+  cluster.join("new", 3)
+  var write_backs = Set<Text>()
+  for _ in 0..3000 {
+    action = chaos.next_action(cluster)
+    :done(said) = simulation.perform(edit cluster, action) else panic("the action was refused")
+    lines += said
+    if action is :at(_, :submit(request)) and said[0].contains("keeping") {
+      write_backs.add(if request.operation is :set(_) { "set" } else { "replace" })
+    }
+  }
+
+  expect write_backs == Set.of(["set", "replace"])
+  for reading in ["blue from v1 reads as navy", "cobalt from v3 reads as blue"] {
+    expect lines.any(line => line.ends_with(reading))
+  }
+
+  writes = cluster.nodes["old"].journal.writes
+  for name in ["price", "cents"] {
+    expect writes.any(write => {
+      write.field == name
+        and write.kept is none
+        and numbers.parse(write.value else "") is not none
+        and write.value is not "5.00" | "500"
+    })
+  }
+
+  expect writes.all(
+    write => write.field != "title" or (write.value else "value-").starts_with("value-")
+  )
 }

@@ -18,3 +18,6 @@ grep -q 'line 1' err
 # A long random run ends in agreement.
 "$PROGRAM" "$shop" --random 20000 > out
 tail -n 1 out | grep -qx 'All nodes agree, in every version.'
+
+# The shop has no step that changes values, so this is just what it printed before there were any.
+test "$(cksum < out)" = '3246226917 4159965'
