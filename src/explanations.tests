@@ -135,7 +135,9 @@ fn stirred(schema: Schema, seed: u32) -> Cluster {
 fn check_explanation(catalog: Catalog, held: [Write], write: Write, version: Version) {
   erased = held.filter(other => write.replaces.has(other.stamp))
   var field = catalog.schema.field(write.version, write.field)
-  for line in explain_write(catalog.schema, write, version)[1..] {
+  var lines = explain_write(catalog.schema, write, version), conversion_count = 0
+  reading = if lines[lines.size - 1].contains(" reads as ") { lines.pop() } else { none }
+  for line in lines[1..] {
     edit followed = field else panic("the field is already gone")
     (_, some(sentence)) = line.cut_text(": ") else panic("the line names no versions")
     if sentence == "no step changes {followed.name}" { continue }
@@ -150,6 +152,8 @@ fn check_explanation(catalog: Catalog, held: [Write], write: Write, version: Ver
       expect replace(edit followed.shape, :single) == :list
     } else if change is "is removed" | "hasn't been added yet" {
       field = none
+    } else if change is "has its values mapped" | "has its values scaled" {
+      conversion_count += 1
     } else {
       expect change.starts_with("gets the default") or change.starts_with("loses the default")
     }
@@ -159,6 +163,18 @@ fn check_explanation(catalog: Catalog, held: [Write], write: Write, version: Ver
   expected = catalog.schema.layout(version)
     .first_where(other => catalog.meaning_of(other.name, version) == meaning)
   expect field?.name == expected?.name and field?.shape == expected?.shape
+  expect conversion_count == catalog.changes_between(meaning, write.version, version).size
+
+  if field is not none
+      and write.value is some(typed)
+      and (write.kept is not none or conversion_count > 0) {
+    text = write.kept?.text else typed
+    from = write.kept?.version else write.version
+    shown = catalog.reading(meaning, text, from, version)
+    expect reading == "  {quoted(text)} from v{from} reads as {quoted(shown)}"
+  } else {
+    expect reading is none
+  }
 }
 
 test "on any schema, what's said of an edit's translation is true" (seed: u32) {

@@ -1,9 +1,12 @@
-// Tries the rules of NOTES.md on whole clusters. The models here know nothing of stamps or steps.
+// Tries the rules of NOTES.md on whole clusters. The models here know nothing of stamps, and of no
+// steps but those that change values.
 import random { Rng }
+import ./chaos { Chaos }
 import ./cluster { Cluster }
+import ./display
 import ./network { Faults }
 import ./requests { Operation }
-import ./samples { Catalog, drawn_catalog, pick, shop_catalog }
+import ./samples { Catalog, drawn_catalog, pick, sample_values, shop_catalog }
 import ./view { Content, ShownField }
 
 const founders: List<Text> = ["east", "north", "west"]
@@ -49,13 +52,42 @@ fn valid_request(edit rng: Rng, schema: Schema, node: Node, value: Str) -> Reque
   Request { record, field: field.name, operation: pick(edit rng, operations) }
 }
 
-fn apply_to_list(edit list: List<Text>, operation: Operation, is_single: Bool) {
-  match operation {
-    :set(value) => if list.is_empty() { list.push(value) } else { list[0] = value }
-    :clear => if is_single and list.size > 0 { list.remove(0) } else { list.clear() }
-    :append(value) => list.push(value)
-    :replace(position, value) => list[position - 1] = value
-    :remove(position) => list.remove(position - 1)
+data Entry { text: Text, version: Version }
+
+// One field of one record, which every version sees at once.
+type PlainList { meaning: Int, entries: List<Entry> = [] }
+
+fn PlainList.texts(self, catalog: Catalog, version: Version) -> List<Text> {
+  @entries.map(entry => catalog.reading(@meaning, entry.text, entry.version, version))
+}
+
+fn PlainList.apply(edit self, catalog: Catalog, version: Version, request: Request) {
+  is_single = catalog.schema.field(version, request.field)?.shape == :single
+  match request.operation {
+    :set(text) if @entries.size > 0 => @overwrite(catalog, 0, Entry { text, version })
+    :set(text) | :append(text) => @entries.push(Entry { text, version })
+    :clear => if is_single and @entries.size > 0 { @entries.remove(0) } else { @entries.clear() }
+    :replace(position, text) => @overwrite(catalog, position - 1, Entry { text, version })
+    :remove(position) => @entries.remove(position - 1)
+  }
+}
+
+// Writing back what's shown leaves the entry alone.
+fn PlainList.overwrite(edit self, catalog: Catalog, at: Size, typed: Entry) {
+  if @texts(catalog, typed.version)[at] != typed.text { @entries[at] = typed }
+}
+
+// Half the time, an edit that replaces a written value gives that value's text.
+fn maybe_written_back(edit rng: Rng, schema: Schema, node: Node, request: Request) -> Request {
+  texts = written_texts(node.content(schema, request.record, request.field))
+  if texts.is_empty() or rng.chance(0.5) { return request }
+  match request.operation {
+    :set(_) => Request { ..request, operation: :set(texts[0]) }
+    :replace(position, _) => Request {
+      ..request,
+      operation: :replace(position, texts[position - 1]),
+    }
+    else => request
   }
 }
 
@@ -72,33 +104,32 @@ test "when edits don't overlap, each field of any schema behaves as one plain li
 
 fn compare_with_plain_lists(edit rng: Rng, catalog: Catalog) {
   schema = catalog.schema
-  var cluster = mixed_cluster(edit rng, schema), lists = Map<(Text, Int), List<Text>>()
-  for step in 0..40 {
+  var cluster = mixed_cluster(edit rng, schema), lists = Map<(Text, Int), PlainList>()
+  for _ in 0..40 {
     if rng.chance(0.05) {
       join_late(edit rng, edit cluster)
       _ = cluster.tick()
     }
 
     author = copy cluster.nodes[pick(edit rng, cluster.nodes.keys())]
-    request = valid_request(edit rng, schema, author, "value {step % 4}") else continue
+    value = pick(edit rng, sample_values)
+    drawn = valid_request(edit rng, schema, author, value) else continue
+    request = maybe_written_back(edit rng, schema, author, drawn)
     _ = cluster.submit(author.name, request)
     _ = cluster.tick()
 
-    edit edited =
-      lists.get_or_insert((request.record, catalog.meaning_of(request.field, author.version)), [])
-    apply_to_list(
-      edit edited,
-      request.operation,
-      schema.field(author.version, request.field)?.shape == :single,
-    )
+    meaning = catalog.meaning_of(request.field, author.version)
+    edit edited = lists.get_or_insert((request.record, meaning), PlainList { meaning })
+    edited.apply(catalog, author.version, request)
 
     for _, node in cluster.nodes {
       for field in schema.layout(node.version) {
         shown = node.content(schema, request.record, field.name)
         if lists.get((request.record, catalog.meaning_of(field.name, node.version))) is some(list) {
+          texts = list.texts(catalog, node.version)
           expect shown is :values(_)
           expect written_texts(shown)
-            == if field.shape is :single { list.first_items(1) } else { list }
+            == if field.shape is :single { texts.first_items(1) } else { texts }
         } else {
           expect shown == if field.default is some(text) { :default(text) } else { :values([]) }
         }
@@ -232,6 +263,56 @@ fn compare_with_observations(edit rng: Rng, catalog: Catalog) {
       expect record.fields.map(field => field.name).sorted()
         == catalog.meanings[version - 1].keys().sorted()
       for field in record.fields { seen.check(version, record.key, field) }
+    }
+  }
+}
+
+// The text of a record in each version, from the writes that one node holds.
+fn Node.in_every_version(self, schema: Schema, key: Str) -> List<Text> {
+  List.filled_by(schema.version_count(), at => {
+    display.record_text(view.read_record(schema, at + 1, key, @journal.history(key)))
+  })
+}
+
+fn Node.is_write_back(self, schema: Schema, request: Request) -> Bool {
+  :values(values) = @content(schema, request.record, request.field) else return false
+  (position, text) = match request.operation {
+    :set(text) => (1, text)
+    :replace(position, text) => (position, text)
+    else => return false
+  }
+
+  view.entries(values).get(position - 1) is some([only]) and only.text == text
+}
+
+test "whatever fails, writing back changes no version, and each shows what was typed in it" (
+  seed: u32,
+) {
+  var rng = random.new(seed)
+  schema = drawn_catalog(edit rng).schema
+  var cluster = mixed_cluster(edit rng, schema), chaos = Chaos(seed)
+  for _ in 0..300 {
+    action = chaos.next_action(cluster)
+    if action is :at(name, :submit(request))
+        and cluster.nodes[name].is_write_back(schema, request) {
+      before = cluster.nodes[name].in_every_version(schema, request.record)
+      _ = cluster.submit(name, request)
+      expect cluster.nodes[name].in_every_version(schema, request.record) == before
+    } else {
+      _ = simulation.perform(edit cluster, action)
+    }
+  }
+
+  _ = simulation.finish(edit cluster)
+  journal = cluster.nodes["east"].journal
+  by_stamp = Map.of(journal.writes, write => (write.stamp, write))
+  for version in 1..=schema.version_count() {
+    for field in journal.records(schema, version).flat_map(record => record.fields) {
+      :values(values) = field.content else continue
+      for value in values {
+        write = by_stamp[value.stamp]
+        if write.version == version { expect value.text == write.value }
+      }
     }
   }
 }

@@ -53,7 +53,44 @@ pub fn repriced_shop() -> Schema {
 pub type ShopVersion = Int where 1 <= it <= 5
 
 // A schema, with a number for each field that stays the same whatever a version calls it.
-pub data Catalog { schema: Schema, meanings: List<Map<Text, Int>> }
+pub data Catalog { schema: Schema, meanings: List<Map<Text, Int>>, changes: List<Change> = [] }
+
+// A `map` or a `scale`, as the models see it.
+pub data Change { meaning: Int, version: Version, rule: Rule }
+
+pub type Rule = pairs(List<(Text, Text)>) | times(tenths: Int, older: Places, newer: Places)
+
+// With so few values, pairs often share one, and a `map` often feeds a `scale`.
+pub const sample_values: List<Text> = ["red", "blue", "1", "1.0", "-0.25", "012.5"]
+
+pub fn Catalog.changes_between(self, meaning: Int, from: Version, to: Version) -> List<Change> {
+  if from > to { return @changes_between(meaning, to, from).reversed() }
+  @changes.filter(change => change.meaning == meaning and from < change.version <= to)
+}
+
+// What the ticket says that a value reads as, in plain integers.
+pub fn Catalog.reading(self, meaning: Int, text: Str, from: Version, to: Version) -> Text {
+  var current: Text = text
+  for change in @changes_between(meaning, from, to) {
+    current = match change.rule {
+      :pairs(pairs) if from < to => pairs.first_where(pair => pair.0 == current)?.1 else current
+      :pairs(pairs) => pairs.first_where(pair => pair.1 == current)?.0 else current
+      :times(tenths, _, places) if from < to => times_fraction(current, tenths, 10, places)
+      :times(tenths, places, _) => times_fraction(current, 10, tenths, places)
+    }
+  }
+
+  current
+}
+
+fn times_fraction(text: Str, numerator: Int, denominator: Int, places: Places) -> Text {
+  digits = text.replace(".", "").to_int() else return text
+  divisor = denominator * 10.pow(text.cut('.').1?.size else 0)
+  unit = 10.pow(places)
+  units = (2 * digits.abs() * numerator * unit + divisor) / (2 * divisor)
+  whole = "{if digits < 0 and units > 0 { "-" } else { "" }}{units / unit}"
+  if places == 0 { whole } else { "{whole}.{(units % unit).zero_pad(places)}" }
+}
 
 pub fn Catalog.meaning_of(self, name: Str, version: Version) -> Int { @meanings[version - 1][name] }
 
@@ -99,12 +136,44 @@ pub fn drawn_catalog(edit rng: Rng) -> Catalog {
         :rename(from, to) => meanings[to] = meanings.swap_remove(from) else panic("no such field")
         :set_default(_, _) | :wrap(_) | :unwrap(_) | :convert(_, _) => {}
       }
+
+      if rng.chance(0.5) and rng.choice(meanings.keys()) is some(name) {
+        catalog.declare(name, Change {
+          meaning: meanings[name],
+          version,
+          rule: drawn_rule(edit rng),
+        })
+      }
     }
 
     catalog.meanings.push(meanings)
   }
 
   catalog
+}
+
+fn Catalog.declare(edit self, name: Str, change: Change) {
+  conversion = match change.rule {
+    :pairs(pairs) => mapping(pairs.map(pair => (pair.0[..], pair.1[..])))
+    :times(tenths, older, newer) => scaling("{tenths / 10}.{tenths % 10}", older, newer)
+  }
+
+  @schema.declare(:convert(name, conversion)) catch _ { panic("a drawn step is invalid") }
+  @changes.push(change)
+}
+
+fn drawn_rule(edit rng: Rng) -> Rule {
+  if rng.chance(0.5) {
+    return :times(pick(edit rng, [3, 5, 10, 25]), rng.below(3), rng.below(3))
+  }
+
+  var pairs = List<(Text, Text)>()
+  for _ in 0..rng.between(1, 5) {
+    older = pick(edit rng, sample_values)
+    pairs.push((older, pick(edit rng, sample_values)))
+  }
+
+  :pairs(pairs)
 }
 
 // Returns a step that fits the layout.
