@@ -109,7 +109,7 @@ fn Chaos.new_value(edit self, reader: Reader) -> Text {
   is_older = reader.version < step.version
   match step.conversion {
     :map(pairs) => {
-      pair = pairs[@rng.below(pairs.size)]
+      pair = @rng.choice(pairs.value) else panic("a map has a pair")
       if is_older { pair.older } else { pair.newer }
     }
     :scale(_, older_places, newer_places) => {

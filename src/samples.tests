@@ -17,7 +17,7 @@ pub fn schema_of(versions: [List<Step>]) -> Schema {
 }
 
 pub fn mapping(pairs: [(Str, Str)]) -> Conversion {
-  :map(pairs.map(((older, newer)) => Pair { older, newer }))
+  :map(Frozen.of(pairs.map(((older, newer)) => Pair { older, newer })))
 }
 
 pub fn scaling(factor: Str, older_places: Places, newer_places: Places) -> Conversion {

@@ -64,7 +64,7 @@ fn parse_step(words: [Text]) -> Step? {
     ["wrap", name] => :wrap(name)
     ["unwrap", name] => :unwrap(name)
     ["remove", name] => :remove(name)
-    ["map", name, ..] => :convert(name, :map(parse_pairs(words[2..])))
+    ["map", name, ..] => :convert(name, :map(Frozen.of(parse_pairs(words[2..]))))
     ["scale", name, "by", factor, "places", older, "to", newer] =>
       :convert(name, :scale(parse_factor(factor), parse_places(older), parse_places(newer)))
     else => none
