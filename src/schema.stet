@@ -53,6 +53,9 @@ pub type Schema {
   claim every declared in @declarations { declared.version <= @layouts.size }
   claim is_in_version_order(@declarations)
   claim every at, layout in @layouts { is_layout_of(layout, @declarations, at + 1) }
+  claim every origin: Origin {
+    (@value_steps_by_origin.get(origin) else []) == declared_value_steps(@declarations, origin)
+  }
 
 pub spec fn is_in_version_order(declarations: [Declaration]) -> Bool {
   every later, declared in declarations {
@@ -65,6 +68,7 @@ pub spec data DeclaredField { origin: Int, shape: Shape, default: Text? }
 // What the steps say of the field that `version` calls `name`, if it has one.
 pub spec fn declared_field(declarations: [Declaration], version: Int, name: Str) -> DeclaredField? {
   claim if result is some(field) { 0 <= field.origin < declarations.size }
+  claim if result?.default is some(default) { default.size <= Size.max_items() }
 
   last = declarations.last() else return none
   earlier = declarations[..declarations.size - 1]
@@ -83,6 +87,16 @@ pub spec fn declared_field(declarations: [Declaration], version: Int, name: Str)
     }
     :convert(_, _) => before
   }
+}
+
+// The `map` and `scale` steps that named the field with this origin, whatever it was called then.
+pub spec fn declared_value_steps(declarations: [Declaration], origin: Int) -> [ValueStep] {
+  last = declarations.last() else return []
+  earlier = declarations[..declarations.size - 1]
+  before = declared_value_steps(earlier, origin)
+  :convert(name, conversion) = last.step else return before
+  if declared_field(earlier, last.version, name)?.origin != origin { return before }
+  before + [ValueStep { version: last.version, conversion }]
 }
 
 pub spec fn Schema.origin(self, version: Int, name: Str) -> Int? {
@@ -143,6 +157,8 @@ pub fn Schema.field(self, version: Version, name: Str) -> Field? {
 
 // Returns the steps that change this field's values, in the order that they were declared.
 pub fn Schema.value_steps(self, field: Field) -> [ValueStep] {
+  claim result == declared_value_steps(@declarations, field.origin)
+
   @value_steps_by_origin.get(field.origin) else []
 }
 

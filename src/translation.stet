@@ -106,21 +106,65 @@ pub proof fn translation_follows_origin(
 
 // Whether a value passes through any of its field's steps, even one that leaves its text alone.
 pub fn crosses(steps: [ValueStep], from: Version, to: Version) -> Bool {
+  claim result == has_step_between(steps, from, to)
+
   steps.any(step => min(from, to) < step.version <= max(from, to))
+}
+
+pub spec fn has_step_between(steps: [ValueStep], from: Version, to: Version) -> Bool {
+  any step in steps { from < step.version <= to or to < step.version <= from }
 }
 
 // Returns what version `to` shows for a value that was written in version `from`.
 pub fn convert(steps: [ValueStep], text: Str, from: Version, to: Version) -> Text {
-  var current: Text = text
-  for step in steps {
-    if from < step.version <= to { current = step.conversion.up(current) else continue }
-  }
+  claim result == converted(steps, text, from, to)
 
-  for step in reverse steps {
-    if to < step.version <= from { current = step.conversion.down(current) else continue }
+  var current: Text = text
+  if from <= to {
+    for at, step in steps {
+      invariant current == converted_up(steps[..at], text, from, to)
+
+      if from < step.version <= to { current = step.conversion.up(current) else continue }
+    }
+  } else {
+    for at, step in reverse steps {
+      invariant converted_down(steps[..at], current, to, from)
+        == converted_down(steps, text, to, from)
+
+      if to < step.version <= from { current = step.conversion.down(current) else continue }
+    }
   }
 
   current
+}
+
+// The text goes through each step that lies between, in order, and in reverse going down.
+pub spec fn converted(steps: [ValueStep], text: Text, from: Version, to: Version) -> Text {
+  require text.size <= Size.max_items()
+
+  if from <= to {
+    converted_up(steps, text, from, to)
+  } else {
+    converted_down(steps, text, to, from)
+  }
+}
+
+spec fn converted_up(steps: [ValueStep], text: Text, low: Version, high: Version) -> Text {
+  require text.size <= Size.max_items()
+  claim result.size <= Size.max_items()
+
+  last = steps.last() else return text
+  before = converted_up(steps[..steps.size - 1], text, low, high)
+  if low < last.version <= high { last.conversion.up(before) else before } else { before }
+}
+
+spec fn converted_down(steps: [ValueStep], text: Text, low: Version, high: Version) -> Text {
+  require text.size <= Size.max_items()
+  claim result.size <= Size.max_items()
+
+  last = steps.last() else return text
+  before = if low < last.version <= high { last.conversion.down(text) else text } else { text }
+  converted_down(steps[..steps.size - 1], before, low, high)
 }
 
 // A step that a translation passes through, and which way.

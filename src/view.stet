@@ -1,7 +1,9 @@
 // What one version shows of a record. It's worked out from the record's writes each time, so no
 // translated value and no default is ever stored.
 import ./schema { Field, Schema, Shape, ValueStep, Version }
-import ./translation { convert, crosses, translate, translated, translation_follows_origin }
+import ./translation {
+  convert, converted, crosses, has_step_between, translate, translated, translation_follows_origin,
+}
 import ./writes {
   EntryId, Original, Stamp, Write, base_entry, has_distinct_stamps, have_valid_entries,
 }
@@ -23,7 +25,16 @@ pub fn Reader.new(schema: Schema, version: Version, field: Field) -> Reader {
 
 // Returns the write's value as this version shows it, or none if the write only removes.
 pub fn Reader.value_of(self, write: Write) -> Value? {
+  claim (result is none) == (write.value is none and write.kept is none)
+  claim if result is some(value) { wrote(write, value, self) }
+
   original = try write.original()
+  prove if not has_step_between(@steps, original.version, @version) {
+    converted(@steps, original.text, original.version, @version) == original.text
+  } by {
+    translation.near_versions_are_alike(@steps, original.text, original.version, @version, @version)
+  }
+
   if not crosses(@steps, original.version, @version) {
     return Value {
       text: original.text,
@@ -121,8 +132,16 @@ pub spec fn is_write_to(schema: Schema, version: Version, name: Str, write: Writ
   translated(schema, write.field, write.version, version) == name
 }
 
+// The value is the one that the write kept, or else the one that was typed, as the reader shows it.
 pub spec fn wrote(write: Write, value: Value, reader: Reader) -> Bool {
-  reader.value_of(write) == value
+  stored = write.kept?.text else write.value
+  text = stored else return false
+  version = write.kept?.version else write.version
+  is_converted = has_step_between(reader.steps, version, reader.version)
+  write.stamp == value.stamp
+    and write.entry == value.entry
+    and value.text == converted(reader.steps, text, version, reader.version)
+    and value.converted_from == if is_converted { Original { text, version } } else { none }
 }
 
 pub spec fn survives(value: Value, reader: Reader, writes: [Write]) -> Bool {
@@ -173,11 +192,16 @@ fn surviving_values(reader: Reader, writes: [Write]) -> List<Value> {
     any write in writes { write.replaces.has(stamp) }
   }
 
+  prove every write in writes {
+    every stamp in write.replaces { replaced.has(stamp) }
+  }
+
   for at, write in writes {
     invariant every value in values {
       any done in writes[..at] { wrote(done, value, reader) }
     }
 
+    invariant every value in values { not replaced.has(value.stamp) }
     invariant if has_distinct_stamps(writes) { values.all_distinct(value => value.stamp) }
     invariant every value: Value {
       every done in writes[..at] {
@@ -190,6 +214,7 @@ fn surviving_values(reader: Reader, writes: [Write]) -> List<Value> {
     }
   }
 
+  prove every value in values { survives(value, reader, writes) }
   values.sort_by(value => (value.entry, -value.stamp.time, value.stamp.author[..]))
   values
 }
