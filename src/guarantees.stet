@@ -1,4 +1,6 @@
 // The rules that compare one call with another. The rest are claimed beside their code.
+part proofs/guarantees
+
 import ./actions { NodeAction }
 import ./cluster { Cluster }
 import ./journal { Journal, covers }
@@ -7,10 +9,12 @@ import ./replication
 import ./requests { Request, make_write, shows }
 import ./schema { Field, Schema, Version }
 import ./simulation { perform }
-import ./translation { translated, translates_back, translation_follows_origin }
+import ./translation {
+  near_versions_are_alike, translated, translates_back, translation_follows_origin,
+}
 import ./view {
   Content, Reader, Value, is_content_of, is_shown_before, is_write_to, read_field, read_record,
-  survives,
+  survives, written_value,
 }
 import ./writes { Stamp, Write, has_distinct_stamps, has_same_writes, have_valid_entries }
 
@@ -188,6 +192,121 @@ pub proof fn defaults_never_override(
     }
   } by {
     translation_follows_origin(schema, write.field, name, write.version, version)
+  }
+}
+
+// The author's version shows just the text that was typed, even if the write keeps another value.
+// `later` is what any node holds at any time, so deploys make no difference.
+pub proof fn values_are_shown_as_typed(
+  schema: Schema,
+  author: Version,
+  held: [Write],
+  request: Request,
+  stamp: Stamp,
+  later: [Write],
+) {
+  require has_distinct_stamps(later)
+  claim if make_write(schema, author, held, request, stamp) returns write
+      and later.has(write)
+      and schema.field(author, request.field) is some(field)
+      and read_field(schema, author, field, later) is :values(shown) {
+    every value in shown {
+      if value.stamp == stamp { write.value == value.text }
+    }
+  }
+
+  if make_write(schema, author, held, request, stamp) returns write
+      and schema.field(author, request.field) is some(field) {
+    write_reads_as_typed(schema, author, held, request, stamp, field, write)
+  }
+}
+
+// An edit that replaces one value, with the text that its node shows for it, changes no text in any
+// version. Only the value's stamp is new. `other_fields_are_unchanged` covers the other fields.
+pub proof fn writing_back_changes_nothing(
+  schema: Schema,
+  author: Version,
+  held: [Write],
+  request: Request,
+  stamp: Stamp,
+  seen: Value,
+  reader: Version,
+  field: Field,
+  after: [Write],
+) {
+  require has_distinct_stamps(held), is_unused(stamp, held)
+  require schema.origin(reader, field.name) == field.origin,
+    schema.origin(author, request.field) == field.origin
+
+  claim if make_write(schema, author, held, request, stamp) returns write
+      and after == held + [write]
+      and schema.field(author, request.field) is some(edited)
+      and read_field(schema, author, edited, held) is :values(shown)
+      and shown.has(seen)
+      and write.replaces == [seen.stamp]
+      and write.value == seen.text {
+    read_field(schema, reader, field, held) is :values(was)
+      and read_field(schema, reader, field, after) is :values(now)
+      and is_restamped(was, now, seen.stamp, stamp)
+      and is_restamped(now, was, stamp, seen.stamp)
+  }
+
+  if make_write(schema, author, held, request, stamp) returns write
+      and after == held + [write]
+      and schema.field(author, request.field) is some(edited)
+      and read_field(schema, author, edited, held) is :values(shown)
+      and shown.has(seen)
+      and write.replaces == [seen.stamp]
+      and write.value == seen.text {
+    prove every other in after {
+      is_write_to(schema, author, edited.name, other)
+        == is_write_to(schema, reader, field.name, other)
+    } by {
+      translation_follows_origin(schema, other.field, edited.name, other.version, author)
+      translation_follows_origin(schema, other.field, field.name, other.version, reader)
+    }
+
+    translation_follows_origin(schema, write.field, field.name, author, reader)
+    own = held.filter(other => is_write_to(schema, reader, field.name, other))
+    ours = Reader(schema, author, edited)
+    theirs = Reader(schema, reader, field)
+    prove ours.steps == theirs.steps
+    prove survives(seen, ours, own)
+    prove every value in shown {
+      if value.stamp == seen.stamp { value == seen }
+    }
+
+    prove write.entry == seen.entry and write.kept == seen.converted_from
+    prove after.filter(other => is_write_to(schema, reader, field.name, other)) == own + [write]
+    if own.first_where(other => other.stamp == seen.stamp) is some(source) {
+      write_back_reads_alike(source, write, seen, ours, theirs)
+      stand_in_changes_nothing(
+        theirs,
+        field,
+        own,
+        source,
+        write,
+        read_field(schema, reader, field, held),
+        read_field(schema, reader, field, after),
+      )
+    }
+  }
+}
+
+spec fn is_unused(stamp: Stamp, writes: [Write]) -> Bool {
+  every write in writes { write.stamp != stamp and not write.replaces.has(stamp) }
+}
+
+// Each value is among the others, except that the one stamped `from` is stamped `to` there.
+spec fn is_restamped(values: [Value], others: [Value], from: Stamp, to: Stamp) -> Bool {
+  every value in values {
+    if value.stamp == from {
+      any other in others {
+        other.stamp == to and other.entry == value.entry and other.text == value.text
+      }
+    } else {
+      others.has(value)
+    }
   }
 }
 

@@ -54,6 +54,17 @@ pub fn make_write(
 
   claim if succeeds and have_valid_entries(held, schema) { has_valid_entry(result, schema) }
 
+  claim if succeeds and schema.field(version, request.field) is some(edited) {
+    effect = Effect {
+      entry: result.entry,
+      value: result.value,
+      replaces: result.replaces,
+      kept: result.kept,
+    }
+
+    overwrites(effect, view.read_field(schema, version, edited, held))
+  }
+
   field = schema.field(version, request.field) else fail InvalidRequest.no_such_field
   shown = view.read_field(schema, version, field, held)
   prove if have_valid_entries(held, schema) and not schema.is_ever_a_list(version, field.name) {
@@ -97,11 +108,34 @@ pub spec fn shows(content: Content, stamp: Stamp) -> Bool {
   content is :values(values) and any value in values { value.stamp == stamp }
 }
 
+// An edit goes in the entry of a value that it replaces, if there's one. It keeps a value just when
+// it replaces a converted one with the same text.
+spec fn overwrites(effect: Effect, shown: Content) -> Bool {
+  :values(values) = shown else return effect.kept is none
+  (effect.replaces.size == 0 or any value in values {
+    effect.replaces.has(value.stamp) and value.entry == effect.entry
+  })
+    and match effect.kept {
+      some(kept) => any value in values {
+        effect.replaces.has(value.stamp)
+          and effect.value == value.text
+          and value.converted_from == kept
+      }
+      none => every stamp in effect.replaces {
+        any value in values {
+          value.stamp == stamp and (effect.value != value.text or value.converted_from is none)
+        }
+      }
+    }
+}
+
 // This is only given what the node shows, so it has no way to name anything that's hidden.
 fn effect_of(operation: Operation, shape: Shape, shown: Content, stamp: Stamp) -> Effect {
   claim if succeeds {
     every replaced in result.replaces { shows(shown, replaced) }
   }
+
+  claim if succeeds { overwrites(result, shown) }
 
   match (operation, shape) {
     (:clear, _) => overwrite(written_values(shown), none)
@@ -115,6 +149,8 @@ fn effect_of(operation: Operation, shape: Shape, shown: Content, stamp: Stamp) -
 }
 
 fn overwrite(values: [Value], value: Text?) -> Effect {
+  claim overwrites(result, :values(values))
+
   entry = values.first()?.entry else base_entry()
   replaces = values.map(replaced => replaced.stamp)
   Effect { entry, value, replaces, kept: written_back(values, value) }

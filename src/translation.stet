@@ -141,6 +141,7 @@ pub fn convert(steps: [ValueStep], text: Str, from: Version, to: Version) -> Tex
 // The text goes through each step that lies between, in order, and in reverse going down.
 pub spec fn converted(steps: [ValueStep], text: Text, from: Version, to: Version) -> Text {
   require text.size <= Size.max_items()
+  claim result.size <= Size.max_items()
 
   if from <= to {
     converted_up(steps, text, from, to)

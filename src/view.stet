@@ -25,8 +25,7 @@ pub fn Reader.new(schema: Schema, version: Version, field: Field) -> Reader {
 
 // Returns the write's value as this version shows it, or none if the write only removes.
 pub fn Reader.value_of(self, write: Write) -> Value? {
-  claim (result is none) == (write.value is none and write.kept is none)
-  claim if result is some(value) { wrote(write, value, self) }
+  claim result == written_value(write, self)
 
   original = try write.original()
   prove if not has_step_between(@steps, original.version, @version) {
@@ -132,16 +131,22 @@ pub spec fn is_write_to(schema: Schema, version: Version, name: Str, write: Writ
   translated(schema, write.field, write.version, version) == name
 }
 
-// The value is the one that the write kept, or else the one that was typed, as the reader shows it.
 pub spec fn wrote(write: Write, value: Value, reader: Reader) -> Bool {
+  written_value(write, reader) == value
+}
+
+// The value that the write kept, or else the one that was typed, as the reader shows it.
+pub spec fn written_value(write: Write, reader: Reader) -> Value? {
   stored = write.kept?.text else write.value
-  text = stored else return false
+  text = stored else return none
   version = write.kept?.version else write.version
   is_converted = has_step_between(reader.steps, version, reader.version)
-  write.stamp == value.stamp
-    and write.entry == value.entry
-    and value.text == converted(reader.steps, text, version, reader.version)
-    and value.converted_from == if is_converted { Original { text, version } } else { none }
+  Value {
+    text: converted(reader.steps, text, version, reader.version),
+    entry: write.entry,
+    stamp: write.stamp,
+    converted_from: if is_converted { Original { text, version } } else { none },
+  }
 }
 
 pub spec fn survives(value: Value, reader: Reader, writes: [Write]) -> Bool {
