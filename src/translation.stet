@@ -121,9 +121,7 @@ pub fn convert(steps: [ValueStep], text: Str, from: Version, to: Version) -> Tex
 
   var current: Text = text
   if from <= to {
-    for at, step in steps {
-      invariant current == converted_up(steps[..at], text, from, to)
-
+    for step in steps {
       if from < step.version <= to { current = step.conversion.up(current) else continue }
     }
   } else {

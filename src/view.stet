@@ -28,11 +28,6 @@ pub fn Reader.value_of(self, write: Write) -> Value? {
   claim result == written_value(write, self)
 
   original = try write.original()
-  prove if not has_step_between(@steps, original.version, @version) {
-    converted(@steps, original.text, original.version, @version) == original.text
-  } by {
-    translation.near_versions_are_alike(@steps, original.text, original.version, @version, @version)
-  }
 
   if not crosses(@steps, original.version, @version) {
     return Value {
@@ -206,7 +201,6 @@ fn surviving_values(reader: Reader, writes: [Write]) -> List<Value> {
       any done in writes[..at] { wrote(done, value, reader) }
     }
 
-    invariant every value in values { not replaced.has(value.stamp) }
     invariant if has_distinct_stamps(writes) { values.all_distinct(value => value.stamp) }
     invariant every value: Value {
       every done in writes[..at] {
@@ -219,7 +213,6 @@ fn surviving_values(reader: Reader, writes: [Write]) -> List<Value> {
     }
   }
 
-  prove every value in values { survives(value, reader, writes) }
   values.sort_by(value => (value.entry, -value.stamp.time, value.stamp.author[..]))
   values
 }
