@@ -61,6 +61,8 @@ and so on each begin a list of steps. Versions and nodes can also be added partw
 | `default FIELD VALUE` | Adds or changes a field's default. |
 | `rename FIELD to NAME` | Renames a field. |
 | `wrap FIELD`, `unwrap FIELD` | Turns one value into a list, or a list into one value. |
+| `map FIELD OLD to NEW [OLD to NEW]...` | Changes a value by the first pair that has it: as OLD going up, or as NEW going down. A value with no pair passes unchanged. |
+| `scale FIELD by FACTOR places OLD to NEW` | Multiplies a number going up, and rounds it to NEW places. Going down, divides it and rounds to OLD. Other text passes unchanged. |
 
 | Action | Meaning |
 |-|-|
@@ -79,12 +81,32 @@ and so on each begin a list of steps. Versions and nodes can also be added partw
 | `settle` | Ticks until the running nodes that can reach each other hold the same edits. |
 | `show` | Prints each node's records. |
 
+### Steps that change values
+
+`map` and `scale` apply to each entry and each conflicting value, and to a default that was declared
+before them. A number is an optional `-`, digits, and optionally a point and more digits. Arithmetic
+is exact at any length, and halves round away from zero at each step. FACTOR is a number above zero,
+and places are from 0 to 18.
+
+These steps can lose detail, so a node that writes back just the text that it shows keeps the value
+behind it. In scenarios/prices.txt, v1 shows both navy and cobalt as blue:
+
+```text
+old: set mug colour blue
+  saved as old@2, keeping cobalt from v2
+```
+
+On fields with these steps, `--random` also writes values that they convert, and sometimes writes
+back what's shown.
+
 ## How it works
 
 - A node stores and forwards each edit in the layout that it was made in, and translates it whenever
   it reads. So a deploy migrates nothing, and no default is ever stored (src/view.stet).
 - Every field is a sequence of entries. A version that has it as a single value shows the first.
 - An edit names the very values that it erases, which its node was showing (src/requests.stet).
+- A value is converted from the version that it was written in, each time that it's read. An edit
+  that keeps a value carries that value and its version beside the text that was typed.
 - When two nodes write the same entry at once, every version shows both values, as `Navy | Cobalt`,
   until an edit replaces them.
 - A node saves its own edit before accepting it. On each tick it saves what it has received, and
@@ -97,6 +119,14 @@ repeats or delays. The claims are in src/guarantees.stet, and beside the code.
 
 - **Layouts.** Each version has just the fields, shapes and defaults that its steps declare. A field
   translates to the one that the same `add` made, and to no other, even if its name is reused.
+- **Values.** A value is shown after just its own field's `map` and `scale` steps between its version
+  and the reader's, in order, and reversed going down. A default goes through those declared after it.
+  Multiplying or dividing by a factor gives the nearest number, with halves away from zero. The rest
+  of what one step does is only tested.
+- **A version shows a value that was written in it as it was typed,** even if that edit kept another.
+- **Writing back changes no version.** An edit that replaces one value, with the text that its node
+  shows for it, leaves each version's texts and entries the same, given the edits that node holds.
+  That takes it as given that no earlier edit names the new one as erased.
 - **An edit erases no written value that its node wasn't showing.** It changes no field but its own,
   in any version, so it can't touch one that its node's layout lacks. The values that it didn't see
   stay on show, with one exception: where a version shows only the first entry of a list, an earlier
@@ -126,14 +156,18 @@ those become text. The disk is simulated, and a save is taken to be all or nothi
 - Which nodes can reach each other during a partition, and how often each fault happens.
 - That an edit does erase what it was aimed at, and that `replace` and `remove` accept any position
   that the node shows, and pick the right entry.
+- Which pair of a `map` applies, which texts are numbers, and which way and to how many places a
+  `scale` goes. Also that an edit keeps the first of several values that it could keep.
 - That a node never gets an edit before the ones that it erases.
 - That a step which fits the layout is accepted, and one that doesn't is refused.
 - Reading scenarios, the random actions, and all that's printed, including the explanations.
-- That reading a record is no slower with more versions, nor an action with more records.
+- That reading a record is no slower with more versions, nor an action with more records. Each `map`
+  or `scale` does add to the cost of reading its own field.
 
 Clusters are compared with two models in src/guarantees.tests, one of them under random faults. Both
-run on the shop's schema and on drawn ones, with nodes that join late. Each run of the command also
-checks at its end that all nodes agree.
+run on the shop's schema and on drawn ones, with nodes that join late. The drawn ones have `map` and
+`scale` steps, which the first model works out for itself. Writing back is also tried under random
+faults. Each run of the command checks at its end that all nodes agree.
 
 ## Size
 
@@ -144,6 +178,9 @@ Edits are kept forever, and take about 1 KB each on each node.
 | 200,000 edits to many records | 2 |
 | `--random 100000` on the shop | 3 |
 | 100 versions of 500 records with 20 fields | 4 |
+| The same, with a `scale` in each version | 7 |
+| 200,000 edits to a field that's scaled | 2 |
+| Scaling two numbers of a million digits | 2 |
 
 Three things grow much faster than their size:
 - **Edits to one record,** since each reads that record's history. 5,000 take 3 seconds, and 20,000

@@ -21,3 +21,7 @@ tail -n 1 out | grep -qx 'All nodes agree, in every version.'
 
 # The shop has no step that changes values, so this is just what it printed before there were any.
 test "$(cksum < out)" = '3246226917 4159965'
+
+"$PROGRAM" "$(dirname "$0")/../scenarios/prices.txt" --random 20000 > out
+grep -qxF '  saved as old@2, keeping cobalt from v2' out
+tail -n 1 out | grep -qx 'All nodes agree, in every version.'
