@@ -1,7 +1,17 @@
 # Notes
 
 ## Open questions
-None.
+1. **Should a delete erase values that its node can't see?** The ticket says that a delete erases the
+   record's values, and that no version then lists it. For an old node that clashes with rule 1, so
+   the rule is kept. A delete erases just what its node shows, and if a value is left, the record
+   stays listed in every version, the deleting node's too.
+2. **And if it's a newer node that can't see them,** after a `remove` or an `unwrap`? Rule 1 only
+   names old nodes, but no edit from any version has ever erased an unseen value, and erasing can't
+   be undone. So these are spared too. The cost is that a record with a value in a removed field stays
+   listed until a node on a version with that field erases it.
+3. **Should a node save a delete as soon as it arrives?** One of the ticket's cases has a node crash
+   before it saves a delete that it received, and list the record again until the delete is sent
+   again. So rule 9 is taken to be about the nodes that hold the delete.
 
 ## Rules that must always hold
 1. An old node's edit never erases fields or list entries that it can't see.
@@ -14,11 +24,19 @@ None.
    version.
 8. A version shows a value that was written in it exactly as it was typed, whatever is deployed in
    between.
+9. A value that a delete erased never comes back, whatever crashes, is deployed or arrives twice.
+10. Deleting one record changes no other.
 
 ## Other rules
 - Every node can read all the declared steps, as from a schema registry. A node's version only
   decides the layout that it shows and writes.
-- A whole record can't be deleted. Fields are cleared one at a time.
+- A delete erases what a `clear` of each of its node's fields would, but a field that was never edited
+  keeps its default. It's accepted for any record that the node lists, even if it erases nothing.
+- A value that's written at the same time as a delete stays, even if it was only written back, and so
+  the record is listed.
+- Once a record has been deleted, it's listed just while it has a written value. So clearing its last
+  value unlists it again, and a `clear` of a record that isn't listed is accepted and leaves it so.
+- If several edits erased a value at once, `explain` names the last of them in its list.
 - Clearing a field counts as writing it, so its default doesn't come back. That's so even on an old
   node that showed the field as unset, and never saw the default.
 - On a node that sees only the first entry of a list, `clear` removes that entry, and the node then
@@ -34,7 +52,7 @@ None.
 - Values that conflict are shown latest first, by Lamport time, and then in order of node name.
 - Two nodes that write the same value at once still conflict, and it's shown twice. That's so even
   if both only write back what they showed.
-- A record is listed in every version, even one that hides all of its edits.
+- A record that's listed is listed in every version, even one that hides all of its edits.
 - A node that's down refuses everything but a restart, including a deploy.
 - A value goes through each `map` and `scale` step of its field between the version that it was
   written in and the reader's, and is rounded at each. A default goes through those that are declared
