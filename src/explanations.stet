@@ -10,10 +10,10 @@ import ./writes { Stamp, Write }
 // Returns what the write did in its own version, each step from there to `version`, and how its
 // value reads there.
 pub fn explain_write(schema: Schema, write: Write, version: Version) -> List<Text> {
-  heading: List<Text> = [
-    "{display.stamp_text(write.stamp)} (v{write.version}) {effect_text(write)}",
-  ]
-  var lines = route_lines(schema, write.field, write.version, version)
+  subject = "{display.stamp_text(write.stamp)} (v{write.version})"
+  field = write.field else return ["{subject} deletes {quoted(write.record)}"]
+  heading: List<Text> = ["{subject} {effect_text(write, field)}"]
+  var lines = route_lines(schema, field, write.version, version)
   if reading_text(schema, write, version) is some(reading) { lines.push(reading) }
   heading + indented(lines)
 }
@@ -67,8 +67,8 @@ pub fn explain_record(schema: Schema, node: Node, key: Str) -> List<Text> {
   lines
 }
 
-fn effect_text(write: Write) -> Text {
-  target = "{quoted(write.record)}.{quoted(write.field)}"
+fn effect_text(write: Write, field: Str) -> Text {
+  target = "{quoted(write.record)}.{quoted(field)}"
   replaced = write.replaces.map(display.stamp_text).join(" and ")
   match write.value {
     some(value) if write.entry == write.stamp => "appends {quoted(value)} to {target}"
@@ -89,7 +89,7 @@ fn route_lines(schema: Schema, field: Str, from: Version, to: Version) -> List<T
 
 // Returns none unless `version` has the field, and the write's value was kept or is converted.
 fn reading_text(schema: Schema, write: Write, version: Version) -> Text? {
-  name = try translation.translate(schema, write.field, write.version, version)
+  name = try translation.translate(schema, try write.field, write.version, version)
   value = try Reader(schema, version, try schema.field(version, name)).value_of(write)
   original = try (write.kept else value.converted_from)
   "{display.original_text(original)} reads as {quoted(value.text)}"

@@ -134,7 +134,8 @@ fn stirred(schema: Schema, seed: u32) -> Cluster {
 // together they have to lead to the field that `version` has for it.
 fn check_explanation(catalog: Catalog, held: [Write], write: Write, version: Version) {
   erased = held.filter(other => write.replaces.has(other.stamp))
-  var field = catalog.schema.field(write.version, write.field)
+  edited = write.field else panic("random actions make no deletes")
+  var field = catalog.schema.field(write.version, edited)
   var lines = explain_write(catalog.schema, write, version), conversion_count = 0
   reading = if lines[lines.size - 1].contains(" reads as ") { lines.pop() } else { none }
   for line in lines[1..] {
@@ -159,7 +160,7 @@ fn check_explanation(catalog: Catalog, held: [Write], write: Write, version: Ver
     }
   }
 
-  meaning = catalog.meaning_of(write.field, write.version)
+  meaning = catalog.meaning_of(edited, write.version)
   expected = catalog.schema.layout(version)
     .first_where(other => catalog.meaning_of(other.name, version) == meaning)
   expect field?.name == expected?.name and field?.shape == expected?.shape
@@ -194,7 +195,8 @@ test "on any schema, what's said of an edit's translation is true" (seed: u32) {
 fn counted_afresh(schema: Schema, node: Node) -> List<Text> {
   var lines = List<Text>()
   translated = node.journal.writes.filter(write => write.version != node.version)
-  for (version, name), writes in translated.group_by(write => (write.version, write.field)) {
+  for (version, field), writes in translated.group_by(write => (write.version, write.field)) {
+    name = field else continue
     lines.push("{name} has {writes.size.with_noun("edit", "edits")} from v{version}")
   }
 

@@ -13,8 +13,8 @@ import ./translation {
   near_versions_are_alike, translated, translates_back, translation_follows_origin,
 }
 import ./view {
-  Content, Reader, Value, is_content_of, is_shown_before, is_write_to, read_field, read_record,
-  survives, written_value,
+  Content, Reader, Value, deletes_in, is_content_of, is_erased, is_shown_before, is_write_to,
+  read_field, read_record, survives, written_value,
 }
 import ./writes { Stamp, Write, has_distinct_stamps, has_same_writes, have_valid_entries }
 
@@ -151,20 +151,28 @@ pub proof fn unseen_values_are_never_erased(
       and after == before + [write]
       and schema.field(author, request.field) is some(edited) {
     every value: Value {
-      if survives(
-        value,
-        Reader(schema, reader, field),
-        before.filter(other => is_write_to(schema, reader, field.name, other)),
-      ) {
+      if survives_in(schema, reader, field, before, value) {
         shows(read_field(schema, author, edited, held), value.stamp)
-          or survives(
-            value,
-            Reader(schema, reader, field),
-            after.filter(other => is_write_to(schema, reader, field.name, other)),
-          )
+          or survives_in(schema, reader, field, after, value)
       }
     }
   }
+}
+
+// The field has this value, whether or not the version shows it. `writes` are the record's.
+spec fn survives_in(
+  schema: Schema,
+  version: Version,
+  field: Field,
+  writes: [Write],
+  value: Value,
+) -> Bool {
+  survives(
+    value,
+    Reader { version, steps: schema.value_steps(field) },
+    writes.filter(write => is_write_to(schema, version, field.name, write)),
+    writes.filter(write => write.is_delete()),
+  )
 }
 
 // No record shows a default for a field that the node holds a write to, whatever version made that
@@ -174,12 +182,13 @@ pub proof fn defaults_never_override(
   journal: Journal,
   version: Version,
   write: Write,
+  edited: Str,
 ) {
-  require version <= schema.version_count(), journal.writes.has(write)
+  require version <= schema.version_count(), journal.writes.has(write), write.field == edited
   claim every record in journal.records(schema, version) {
     every field in record.fields {
       if record.key == write.record
-          and schema.origin(version, field.name) == schema.origin(write.version, write.field) {
+          and schema.origin(version, field.name) == schema.origin(write.version, edited) {
         field.content is :values(_)
       }
     }
@@ -187,11 +196,11 @@ pub proof fn defaults_never_override(
 
   prove every name: Text {
     if schema.origin(version, name) is some(origin)
-        and schema.origin(write.version, write.field) == origin {
+        and schema.origin(write.version, edited) == origin {
       is_write_to(schema, version, name, write)
     }
   } by {
-    translation_follows_origin(schema, write.field, name, write.version, version)
+    translation_follows_origin(schema, edited, name, write.version, version)
   }
 }
 
@@ -262,16 +271,18 @@ pub proof fn writing_back_changes_nothing(
       is_write_to(schema, author, edited.name, other)
         == is_write_to(schema, reader, field.name, other)
     } by {
-      translation_follows_origin(schema, other.field, edited.name, other.version, author)
-      translation_follows_origin(schema, other.field, field.name, other.version, reader)
+      if other.field is some(name) {
+        translation_follows_origin(schema, name, edited.name, other.version, author)
+        translation_follows_origin(schema, name, field.name, other.version, reader)
+      }
     }
 
-    translation_follows_origin(schema, write.field, field.name, author, reader)
+    translation_follows_origin(schema, request.field, field.name, author, reader)
     own = held.filter(other => is_write_to(schema, reader, field.name, other))
     ours = Reader(schema, author, edited)
     theirs = Reader(schema, reader, field)
     prove ours.steps == theirs.steps
-    prove survives(seen, ours, own)
+    prove survives(seen, ours, own, deletes_in(held))
     prove every value in shown {
       if value.stamp == seen.stamp { value == seen }
     }
@@ -284,6 +295,7 @@ pub proof fn writing_back_changes_nothing(
         theirs,
         field,
         own,
+        deletes_in(held),
         source,
         write,
         read_field(schema, reader, field, held),
@@ -334,8 +346,26 @@ pub proof fn arrival_order_is_ignored(
   their_writes = theirs.filter(write => is_write_to(schema, version, field.name, write))
   our_content = read_field(schema, version, field, ours)
   their_content = read_field(schema, version, field, theirs)
-  same_writes_give_same_content(reader, field, our_writes, their_writes, our_content, their_content)
-  same_writes_give_same_content(reader, field, their_writes, our_writes, their_content, our_content)
+  same_writes_give_same_content(
+    reader,
+    field,
+    our_writes,
+    their_writes,
+    deletes_in(ours),
+    deletes_in(theirs),
+    our_content,
+    their_content,
+  )
+  same_writes_give_same_content(
+    reader,
+    field,
+    their_writes,
+    our_writes,
+    deletes_in(theirs),
+    deletes_in(ours),
+    their_content,
+    our_content,
+  )
   if has_distinct_stamps(ours)
       and has_distinct_stamps(theirs)
       and our_content is :values(shown)
@@ -357,13 +387,14 @@ proof fn same_writes_give_same_content(
   field: Field,
   ours: [Write],
   theirs: [Write],
+  our_deletes: [Write],
+  their_deletes: [Write],
   our_content: Content,
   their_content: Content,
 ) {
-  require every write in ours { theirs.has(write) }
-  require every write in theirs { ours.has(write) }
-  require is_content_of(our_content, reader, field, ours),
-    is_content_of(their_content, reader, field, theirs)
+  require has_same_writes(ours, theirs), has_same_writes(our_deletes, their_deletes)
+  require is_content_of(our_content, reader, field, ours, our_deletes),
+    is_content_of(their_content, reader, field, theirs, their_deletes)
   claim is_included(our_content, their_content)
 }
 

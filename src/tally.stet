@@ -15,8 +15,9 @@ pub fn Tally.new() -> Tally { Tally {} }
 // `saved` has to begin with the writes that were counted before, as a node's saved writes do.
 pub fn Tally.catch_up(edit self, schema: Schema, saved: [Write]) {
   for write in saved[@counted..] {
-    field = schema.field(write.version, write.field) else panic("a write fits its own layout")
-    @edit_counts.increment((write.version, write.field))
+    name = write.field else continue
+    field = schema.field(write.version, name) else panic("a write fits its own layout")
+    @edit_counts.increment((write.version, name))
     @records.add(write.record)
     @edited_records.get_or_insert(field.origin, Set()).add(write.record)
   }

@@ -62,11 +62,12 @@ pub fn read_record(schema: Schema, version: Version, key: Str, writes: [Write]) 
     read_field(schema, version, field, writes) returns _
   }
 
-  by_name = writes.group_by(write => translate(schema, write.field, write.version, version))
-  fields = schema.layout(version).map(field => ShownField {
-    name: field.name,
-    shape: field.shape,
-    content: content_of(Reader(schema, version, field), field, by_name.get(field.name) else []),
+  by_name = writes.group_by(write => field_name(schema, version, write))
+  deletes = deletes_in(writes)
+  fields = schema.layout(version).map(field => {
+    own: [Write] = by_name.get(field.name) else []
+    content = content_of(Reader(schema, version, field), field, own, deletes)
+    ShownField { name: field.name, shape: field.shape, content }
   })
 
   Record { key, fields }
@@ -80,31 +81,39 @@ pub fn read_field(schema: Schema, version: Version, field: Field, writes: [Write
     == (field.default is not none
       and every write in writes { not is_write_to(schema, version, field.name, write) })
 
-  claim is_content_of(result, Reader(schema, version, field), field, relevant)
+  claim is_content_of(result, Reader(schema, version, field), field, relevant, deletes_in(writes))
   claim if has_distinct_stamps(writes) and result is :values(shown) {
     shown.strictly_sorted(is_shown_before)
   }
 
-  content_of(Reader(schema, version, field), field, writes_to(schema, version, field.name, writes))
+  own = writes_to(schema, version, field.name, writes)
+  content_of(Reader(schema, version, field), field, own, deletes_in(writes))
 }
 
-// `own` has the writes to this field.
-fn content_of(reader: Reader, field: Field, own: [Write]) -> Content {
+// `own` has the writes to this field. A delete isn't one, so it leaves a default alone.
+fn content_of(reader: Reader, field: Field, own: [Write], deletes: [Write]) -> Content {
   if own.is_empty() and field.default is some(default) { return :default(default) }
-  :values(visible(field.shape, surviving_values(reader, own)))
+  :values(visible(field.shape, surviving_values(reader, own, deletes)))
 }
 
-// What a field shows, given the writes to it. Each value that's shown was written and hasn't been
-// replaced. A list shows every such value, and a single field shows just those of the first entry.
-pub spec fn is_content_of(content: Content, reader: Reader, field: Field, writes: [Write]) -> Bool {
+// What a field shows, given the writes to it and its record's deletes. Each value that's shown was
+// written and hasn't been erased. A list shows every such value, and a single field shows just
+// those of the first entry.
+pub spec fn is_content_of(
+  content: Content,
+  reader: Reader,
+  field: Field,
+  writes: [Write],
+  deletes: [Write],
+) -> Bool {
   match content {
     :default(text) => field.default == text and writes.size == 0
     :values(shown) => (field.default is none or writes.size > 0)
       and (every value in shown {
-        survives(value, reader, writes) and not is_hidden(value, field.shape, shown)
+        survives(value, reader, writes, deletes) and not is_hidden(value, field.shape, shown)
       })
       and every value: Value {
-        if survives(value, reader, writes) {
+        if survives(value, reader, writes, deletes) {
           shown.has(value) or is_hidden(value, field.shape, shown)
         }
       }
@@ -123,7 +132,7 @@ spec fn is_hidden(value: Value, shape: Shape, shown: [Value]) -> Bool {
 }
 
 pub spec fn is_write_to(schema: Schema, version: Version, name: Str, write: Write) -> Bool {
-  translated(schema, write.field, write.version, version) == name
+  write.field is some(field) and translated(schema, field, write.version, version) == name
 }
 
 pub spec fn wrote(write: Write, value: Value, reader: Reader) -> Bool {
@@ -144,9 +153,14 @@ pub spec fn written_value(write: Write, reader: Reader) -> Value? {
   }
 }
 
-pub spec fn survives(value: Value, reader: Reader, writes: [Write]) -> Bool {
+pub spec fn survives(value: Value, reader: Reader, writes: [Write], deletes: [Write]) -> Bool {
   (any write in writes { wrote(write, value, reader) })
-    and every write in writes { not write.replaces.has(value.stamp) }
+    and not is_erased(value.stamp, writes)
+    and not is_erased(value.stamp, deletes)
+}
+
+pub spec fn is_erased(stamp: Stamp, writes: [Write]) -> Bool {
+  any write in writes { write.replaces.has(stamp) }
 }
 
 pub proof fn single_fields_have_one_entry(
@@ -162,11 +176,13 @@ pub proof fn single_fields_have_one_entry(
   }
 
   prove every write in writes {
-    if is_write_to(schema, version, field.name, write) {
-      schema.origin(write.version, write.field) == schema.origin(version, field.name)
+    if is_write_to(schema, version, field.name, write) and write.field is some(name) {
+      schema.origin(write.version, name) == schema.origin(version, field.name)
     }
   } by {
-    translation_follows_origin(schema, write.field, field.name, write.version, version)
+    if write.field is some(name) {
+      translation_follows_origin(schema, name, field.name, write.version, version)
+    }
   }
 }
 
@@ -175,27 +191,26 @@ fn writes_to(schema: Schema, version: Version, name: Str, writes: [Write]) -> Li
   claim result == writes.filter(write => is_write_to(schema, version, name, write))
   claim if has_distinct_stamps(writes) { has_distinct_stamps(result) }
 
-  writes.filter(write => translate(schema, write.field, write.version, version) == name)
+  writes.filter(write => field_name(schema, version, write) == name)
 }
 
-fn surviving_values(reader: Reader, writes: [Write]) -> List<Value> {
-  claim every value in result { survives(value, reader, writes) }
+// Returns what `version` calls the write's field, or none if it lacks it or the write is a delete.
+fn field_name(schema: Schema, version: Version, write: Write) -> Str? {
+  translate(schema, try write.field, write.version, version)
+}
+
+pub fn deletes_in(writes: [Write]) -> List<Write> { writes.filter(write => write.is_delete()) }
+
+fn surviving_values(reader: Reader, writes: [Write], deletes: [Write]) -> List<Value> {
+  claim every value in result { survives(value, reader, writes, deletes) }
   claim every value: Value {
-    if survives(value, reader, writes) { result.has(value) }
+    if survives(value, reader, writes, deletes) { result.has(value) }
   }
 
   claim if has_distinct_stamps(writes) { result.strictly_sorted(is_shown_before) }
 
-  var replaced = Set<Stamp>(), values = List<Value>()
-  for write in writes { replaced.extend(write.replaces) }
-  prove every stamp in replaced {
-    any write in writes { write.replaces.has(stamp) }
-  }
-
-  prove every write in writes {
-    every stamp in write.replaces { replaced.has(stamp) }
-  }
-
+  var replaced = erased_stamps(writes), values = List<Value>()
+  replaced.add_all(erased_stamps(deletes))
   for at, write in writes {
     invariant every value in values {
       any done in writes[..at] { wrote(done, value, reader) }
@@ -215,6 +230,14 @@ fn surviving_values(reader: Reader, writes: [Write]) -> List<Value> {
 
   values.sort_by(value => (value.entry, -value.stamp.time, value.stamp.author[..]))
   values
+}
+
+fn erased_stamps(writes: [Write]) -> Set<Stamp> {
+  claim every stamp: Stamp { result.has(stamp) == is_erased(stamp, writes) }
+
+  var erased = Set<Stamp>()
+  for write in writes { erased.extend(write.replaces) }
+  erased
 }
 
 fn visible(shape: Shape, take values: List<Value>) -> List<Value> {

@@ -70,6 +70,28 @@ test "the order in which writes arrived doesn't matter, even when their times ti
   expect shown(3, shuffled).contains("tags = [kitchen | office, gift, sale]")
 }
 
+fn delete(time: Size, erased: [Size]) -> Write {
+  Write { ..set(time, 1, "", none), field: none, replaces: erased.map(stamp) }
+}
+
+test "a delete erases the values that it names, in any version, and leaves defaults alone" {
+  history = [
+    set(1, 1, "title", "Mug"),
+    set(2, 1, "stock", "7"),
+    appended_tag(3, "gift"),
+    appended_tag(4, "sale"),
+    delete(5, [1, 2, 3]),
+  ]
+  expect shown(1, history) == "mug: title = (unset), tag = sale, stock = (unset)"
+  expect shown(3, history)
+    == "mug: name = (unset), tags = [sale], stock = (unset), currency = USD (default)"
+}
+
+test "deleting a value doesn't bring back the one that it replaced" {
+  later = Write { ..set(2, 1, "title", "Cup"), replaces: [stamp(1)] }
+  expect shown(1, [set(1, 1, "title", "Mug"), later, delete(3, [2])]).contains("title = (unset),")
+}
+
 fn repriced(version: Version, history: [Write]) -> Text {
   display.record_text(read_record(repriced_shop(), version, "mug", history))
 }

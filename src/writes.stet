@@ -21,12 +21,14 @@ pub data Write {
   stamp: Stamp,
   version: Version,
   record: Text,
-  field: Text,  // The field's name in `version`.
+  field: Text?,  // The field's name in `version`. This is none if the write deletes the record.
   entry: EntryId,
   value: Text?,            // This is none if the write only removes.
   replaces: List<Stamp>,   // The writes whose values it erases. Nothing else ever erases a value.
   kept: Original? = none,  // The replaced value that `value` stands for, if it was written back.
 }
+
+pub fn Write.is_delete(self) -> Bool { @field is none }
 
 // Returns the value that every version reads this write from.
 pub fn Write.original(self) -> Original? {
@@ -64,5 +66,6 @@ pub spec fn have_valid_entries(writes: [Write], schema: Schema) -> Bool {
 }
 
 pub spec fn has_valid_entry(write: Write, schema: Schema) -> Bool {
-  write.entry == base_entry() or schema.is_ever_a_list(write.version, write.field)
+  write.entry == base_entry()
+    or (write.field is some(field) and schema.is_ever_a_list(write.version, field))
 }

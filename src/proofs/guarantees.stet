@@ -42,6 +42,7 @@ proof fn stand_in_changes_nothing(
   reader: Reader,
   field: Field,
   own: [Write],
+  deletes: [Write],
   source: Write,
   write: Write,
   before: Content,
@@ -49,11 +50,12 @@ proof fn stand_in_changes_nothing(
 ) {
   require has_distinct_stamps(own), own.has(source), is_unused(write.stamp, own)
   require every other in own { not other.replaces.has(source.stamp) }
+  require not is_erased(source.stamp, deletes), not is_erased(write.stamp, deletes)
   require write.replaces == [source.stamp], write.entry == source.entry
   require written_value(source, reader) is not none,
     written_value(write, reader)?.text == written_value(source, reader)?.text
-  require is_content_of(before, reader, field, own),
-    is_content_of(after, reader, field, own + [write])
+  require is_content_of(before, reader, field, own, deletes),
+    is_content_of(after, reader, field, own + [write], deletes)
   claim before is :values(was)
     and after is :values(now)
     and is_restamped(was, now, source.stamp, write.stamp)
@@ -61,18 +63,18 @@ proof fn stand_in_changes_nothing(
 
   if written_value(source, reader) is some(replaced)
       and written_value(write, reader) is some(added) {
-    prove survives(replaced, reader, own)
-    prove survives(added, reader, own + [write])
+    prove survives(replaced, reader, own, deletes)
+    prove survives(added, reader, own + [write], deletes)
     prove every value: Value {
-      if survives(value, reader, own) {
+      if survives(value, reader, own, deletes) {
         value == replaced
-          or (value.stamp != source.stamp and survives(value, reader, own + [write]))
+          or (value.stamp != source.stamp and survives(value, reader, own + [write], deletes))
       }
     }
 
     prove every value: Value {
-      if survives(value, reader, own + [write]) {
-        value == added or (value.stamp != write.stamp and survives(value, reader, own))
+      if survives(value, reader, own + [write], deletes) {
+        value == added or (value.stamp != write.stamp and survives(value, reader, own, deletes))
       }
     }
   }
