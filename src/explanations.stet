@@ -59,6 +59,11 @@ pub fn explain_record(schema: Schema, node: Node, key: Str) -> List<Text> {
     }
   }
 
+  if not view.is_listed(history) {
+    lines.push("{quoted(key)} is deleted")
+    return lines
+  }
+
   for field in record.fields {
     if field.content is :default(default) { lines.push(default_text(field.name, default, 1)) }
   }

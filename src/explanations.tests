@@ -46,6 +46,21 @@ test "a record's explanation gives each write's steps, and what became of it" {
   expect explain_record(shop(), node_on(1), "pen") == ["the node has no edits to pen"]
 }
 
+test "a deleted record isn't listed, and its explanation ends by saying so" {
+  var node = Node("east", 2)
+  set = node.submit(shop(), Request { record: "blue mug", field: "name", operation: :set("Mug") })
+  stamp = Stamp { time: 2, author: "west" }
+  delete = Write { ..set, stamp, version: 1, field: none, value: none, replaces: [set.stamp] }
+  _ = node.receive(:missing([delete]))
+  expect node.records(shop()) == []
+  expect explain_record(shop(), node, "blue mug").join("\n") == """
+    east@1 (v2) writes Mug to 'blue mug'.name
+      erased by west@2
+    west@2 (v1) deletes 'blue mug'
+    'blue mug' is deleted
+    """
+}
+
 test "a deploy's explanation covers every translated write, and the defaults in use" {
   var tally = Tally.new()
   tally.catch_up(shop(), node_on(5).journal.writes)

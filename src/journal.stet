@@ -83,20 +83,23 @@ pub fn Journal.history(self, key: Str) -> [Write] {
   @by_record.get(key) else []
 }
 
-// Returns the key of each record that has been written to, once and in order.
+// Returns the key of each record that's listed, once and in order.
 pub fn Journal.keys(self) -> List<Text> {
   claim result.strictly_sorted((a, b) => a < b)
-  claim every write in @writes { result.has(write.record) }
+  claim every write in @writes {
+    result.has(write.record) == view.is_listed(@history(write.record))
+  }
+
   claim every key in result {
     any write in @writes { write.record == key }
   }
 
   prove every write in @writes { @by_record.has(write.record) }
 
-  @by_record.keys().sorted()
+  @by_record.keys().filter(key => view.is_listed(@history(key))).sorted()
 }
 
-// Returns every record as `version` shows it, in the order of their keys.
+// Returns every listed record as `version` shows it, in the order of their keys.
 pub fn Journal.records(self, schema: Schema, version: Version) -> List<Record> {
   claim result.size == @keys().size
   claim every at, key in @keys() {

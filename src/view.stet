@@ -48,6 +48,25 @@ pub type Content = default(Text) | values(List<Value>)
 pub data ShownField { name: Text, shape: Shape, content: Content }
 pub data Record { key: Text, fields: List<ShownField> }
 
+// Once a record has been deleted, it's only listed while it has a written value. That's the same in
+// every version, whether or not it shows the value.
+pub fn is_listed(writes: [Write]) -> Bool {
+  claim result
+    == if any write in writes { write.is_delete() } {
+      any write in writes { has_value_left(write, writes) }
+    } else {
+      writes.size > 0
+    }
+
+  if not writes.any(write => write.is_delete()) { return not writes.is_empty() }
+  erased = erased_stamps(writes)
+  writes.any(write => not erased.has(write.stamp) and write.original() is not none)
+}
+
+pub spec fn has_value_left(write: Write, writes: [Write]) -> Bool {
+  (write.value is not none or write.kept is not none) and not is_erased(write.stamp, writes)
+}
+
 pub fn read_record(schema: Schema, version: Version, key: Str, writes: [Write]) -> Record {
   // It has every field of the layout, just as `read_field` gives it.
   claim result.key == key and result.fields.size == schema.layout(version).size

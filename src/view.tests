@@ -92,6 +92,20 @@ test "deleting a value doesn't bring back the one that it replaced" {
   expect shown(1, [set(1, 1, "title", "Mug"), later, delete(3, [2])]).contains("title = (unset),")
 }
 
+test "a deleted record is listed just while it has a written value" {
+  cleared = set(1, 1, "tag", none)
+  expect not is_listed([]) and is_listed([cleared])
+
+  var history: List<Write> = [cleared, set(2, 1, "title", "Mug"), delete(3, [2])]
+  expect not is_listed(history)
+  history.push(set(4, 1, "stock", none))
+  expect not is_listed(history)
+  history.push(set(5, 2, "currency", ""))
+  expect is_listed(history)
+  history.push(Write { ..set(6, 2, "currency", none), replaces: [stamp(5)] })
+  expect not is_listed(history)
+}
+
 fn repriced(version: Version, history: [Write]) -> Text {
   display.record_text(read_record(repriced_shop(), version, "mug", history))
 }
