@@ -16,6 +16,7 @@ pub type Action =
 
 pub type NodeAction =
   | submit(Request)
+  | delete(record: Text)
   | upgrade(Version)
   | roll_back(Version)
   | crash
@@ -40,6 +41,7 @@ pub fn Action.line(self) -> Text {
 fn NodeAction.words(self) -> Text {
   match self {
     :submit(request) => request_words(request)
+    :delete(record) => "delete {quoted(record)}"
     :upgrade(version) => "upgrade v{version}"
     :roll_back(version) => "rollback v{version}"
     :crash => "crash"

@@ -6,6 +6,7 @@ import ./requests { Request }
 import ./schema { Schema, Version }
 import ./tally { Tally }
 import ./writes { Write, has_same_writes, have_valid_entries }
+import ./view
 
 pub type Cluster {
   pub readonly schema: Schema,
@@ -70,6 +71,31 @@ pub fn Cluster.submit(edit self, name: Str, request: Request) -> Write {
   }
 
   write = @nodes[name].submit(@schema, request)
+  proof replication.write_keeps_replication(
+    @accepted,
+    @network.in_flight,
+    write,
+    old @nodes,
+    @nodes,
+  )
+  @accepted = proof_only(@accepted + [write])
+  write
+}
+
+pub fn Cluster.delete(edit self, name: Str, key: Str) -> Write {
+  claim if (old @nodes).get(name) is some(node) {
+    succeeds == ((old self).is_running(name) and view.is_listed(node.journal.history(key)))
+  }
+
+  claim @accepted == if succeeds { old @accepted + [result] } else { old @accepted }
+  claim if succeeds {
+    (old @nodes).get(name) is some(node)
+      and result
+        == requests.make_delete(@schema, node.version, node.journal.history(key), key, result.stamp)
+  }
+
+  @check_running(name)
+  write = @nodes[name].delete(@schema, key)
   proof replication.write_keeps_replication(
     @accepted,
     @network.in_flight,

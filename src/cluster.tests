@@ -59,3 +59,18 @@ test "there's nothing to wait for on a network that delivers nothing" {
   cluster.set_faults(each(Faults { loss: 100 }, Faults { delay: 100 }))
   expect cluster.is_settled()
 }
+
+test "a value that's written at the same time as a delete stays, and its record is listed" {
+  var cluster = old_and_new()
+  cluster.change("old", "title", :set("Mug"))
+  cluster.change("old", "stock", :set("7"))
+  _ = cluster.tick()
+  _ = cluster.delete("new", "mug")
+  expect cluster.shown("new") == ""
+
+  cluster.change("old", "stock", :set("7"))
+  _ = cluster.tick()
+  expect cluster.shown("old") == "mug: title = (unset), tag = (unset), stock = 7"
+  expect cluster.shown("new")
+    == "mug: name = (unset), tags = [], stock = 7, currency = USD (default)"
+}

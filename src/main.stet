@@ -28,7 +28,7 @@ import ./simulation
 //   partition NAME...               network [loss P] [duplicate P] [delay P]
 //   heal                            tick [COUNT]
 //   settle                          show
-//   NAME: explain RECORD
+//   NAME: explain RECORD            NAME: delete RECORD
 data Options {
   file: cli.File?,   // the scenario, or else standard input
   random: Size = 0,  // take N random actions after the scenario's own

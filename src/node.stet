@@ -69,12 +69,37 @@ pub fn Node.submit(edit self, schema: Schema, request: Request) -> Write {
     }
   }
 
-  stamp = Stamp { time: @journal.latest_time + 1, author: @name }
-  write = requests.make_write(schema, @version, @journal.history(request.record), request, stamp)
+  write =
+    requests.make_write(schema, @version, @journal.history(request.record), request, @next_stamp())
   @journal.add(write)
   @save()
   write
 }
+
+// Accepts a delete, which is saved and sent like any other edit.
+pub fn Node.delete(edit self, schema: Schema, key: Str) -> Write {
+  claim succeeds == view.is_listed((old @journal).history(key))
+  claim if fails { identical(self, old self) }
+  claim if succeeds {
+    @saved() == old @journal.writes + [result] and @journal.writes == @saved()
+  }
+
+  claim if succeeds { result.stamp.author == @name and result.stamp.time > 0 }
+  claim if succeeds {
+    every held in old @journal.writes { held.stamp.time < result.stamp.time }
+  }
+
+  claim if succeeds {
+    result == requests.make_delete(schema, @version, (old @journal).history(key), key, result.stamp)
+  }
+
+  write = requests.make_delete(schema, @version, @journal.history(key), key, @next_stamp())
+  @journal.add(write)
+  @save()
+  write
+}
+
+fn Node.next_stamp(self) -> Stamp { Stamp { time: @journal.latest_time + 1, author: @name } }
 
 // Returns the summary to send to the other nodes. It saves first, so the node will still hold all
 // that the summary covers when a reply comes, even after a crash, and the reply leaves no gap.

@@ -96,3 +96,14 @@ test "a deploy saves what the node has received" {
   west.deploy(1)
   expect west.shown() == east.shown()
 }
+
+test "a deleted value doesn't come back after a crash, a deploy or a repeated message" {
+  var east = stocked(), west = Node("west", 1)
+  reply = east.reply_to(west.announce())
+  _ = west.receive(reply)
+  _ = west.delete(shop(), "mug")
+  west.crash()
+  expect west.receive(reply) == :nothing
+  west.deploy(each(1..=5))
+  expect west.records(shop()).map(record => record.key) == ["pen"]
+}

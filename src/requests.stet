@@ -20,6 +20,7 @@ pub table InvalidRequest | reason: Str {
   is_a_list              | "the field is a list in the node's version"
   not_a_list             | "the field isn't a list in the node's version"
   no_such_entry          | "the list has no such entry"
+  no_such_record         | "the node shows no such record"
 }
 
 data Effect { entry: EntryId, value: Text?, replaces: List<Stamp>, kept: Original? = none }
@@ -87,6 +88,43 @@ pub fn make_write(
     replaces,
     kept,
   }
+}
+
+// A delete erases just the values that its node shows. Erasing the rest would let an old node
+// destroy fields and list entries that it can't see.
+pub fn make_delete(
+  schema: Schema,
+  version: Version,
+  held: [Write],
+  key: Str,
+  stamp: Stamp,
+) -> Write {
+  claim succeeds == view.is_listed(held)
+  claim if succeeds {
+    is_delete_of(key, result) and result.stamp == stamp and result.version == version
+  }
+
+  claim if succeeds {
+    every erased: Stamp {
+      result.replaces.has(erased) == any field in schema.layout(version) {
+        shows(view.read_field(schema, version, field, held), erased)
+      }
+    }
+  }
+
+  if not view.is_listed(held) { fail InvalidRequest.no_such_record }
+  record = view.read_record(schema, version, key, held)
+  shown = record.fields.flat_map(field => written_values(field.content))
+  replaces = shown.map(value => value.stamp)
+  Write { stamp, version, record: key, field: none, entry: base_entry(), value: none, replaces }
+}
+
+pub spec fn is_delete_of(key: Str, write: Write) -> Bool {
+  write.record == key
+    and write.field is none
+    and write.entry == base_entry()
+    and write.value is none
+    and write.kept is none
 }
 
 // A replace or a remove isn't counted, since it also depends on the entries that the list has.

@@ -131,3 +131,42 @@ test "of conflicting values, the first that has the text and was converted is ke
   expect history.kept() == "10 from v3"
   expect history.shown(1, "price") == "1.00"
 }
+
+fn History.delete(edit self, version: Version) {
+  stamp = Stamp { time: @writes.size + 1, author: "v{version}" }
+  @writes.push(make_delete(@schema, version, @writes, "mug", stamp))
+}
+
+test "an old version's delete spares the fields and the entries that it can't see" {
+  var history = three_tags()
+  history.make(3, "name", :set("Mug"))
+  history.make(3, "currency", :set("EUR"))
+  history.delete(1)
+  expect history.shown(3, "name") == "(unset)"
+  expect history.shown(3, "tags") == "[gift, sale]"
+  expect history.shown(3, "currency") == "EUR"
+  expect view.is_listed(history.writes)
+
+  history.delete(3)
+  expect history.delete(each(1, 3)) fails :no_such_record
+}
+
+test "a new version's delete spares a field that was removed, even if its name is in use again" {
+  var history = History {}
+  history.make(1, "stock", :set("7"))
+  history.make(5, "stock", :set("many"))
+  history.delete(5)
+  expect history.shown(1, "stock") == "7" and history.shown(5, "stock") == "(unset)"
+  expect view.is_listed(history.writes)
+
+  history.delete(1)
+  expect not view.is_listed(history.writes)
+}
+
+test "writing a deleted value's text again keeps nothing of that value" {
+  var history = History { schema: repriced_shop() }
+  history.make(3, "colour", :append("cobalt"))
+  history.delete(1)
+  history.make(1, "colour", :set("blue"))
+  expect history.shown(3, "colour") == "[navy]"
+}

@@ -45,6 +45,7 @@ test "each action prints as the line that it was read from" {
     'far west': append mug tags ''
     'far west': replace mug tags 2 '#1'
     'far west': remove mug tags 1
+    east: delete 'blue mug'
     east: upgrade v2
     east: rollback v1
     east: crash
@@ -89,6 +90,8 @@ test problem {
   "tick -1"                 => "5: -1 isn't a count of ticks"
   "tick tock"               => "5: expected a number, not tock"
   "east:"                   => "5: this isn't an action of a node; --help lists them"
+  "east: delete"            => "5: this isn't an action of a node; --help lists them"
+  "east: delete mug tag"    => "5: this isn't an action of a node; --help lists them"
   "rename tag tags"         => "5: this isn't a step or an action; --help lists them"
 }
 

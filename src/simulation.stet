@@ -3,7 +3,7 @@ import ./actions { Action, NodeAction }
 import ./cluster { Cluster, Delivery, WrongState }
 import ./display { indented, quoted }
 import ./explanations { explain_deploy, explain_record, explain_write }
-import ./requests { InvalidRequest, fits_layout, is_write_for }
+import ./requests { InvalidRequest, fits_layout, is_delete_of, is_write_for }
 import ./view { Record }
 import ./writes { Write, has_same_writes }
 
@@ -88,6 +88,13 @@ pub spec fn has_effect(
       and is_write_for(request, write)
     :submit(request) => after.accepted == before.accepted
       and not (before.is_running(name) and fits_layout(request, before.schema, was.version))
+    :delete(key) if before.is_running(name) and view.is_listed(was.journal.history(key)) => is_done
+      and after.accepted.last() is some(write)
+      and after.accepted == before.accepted + [write]
+      and write.stamp.author == name
+      and write.version == was.version
+      and is_delete_of(key, write)
+    :delete(_) => not is_done and after.accepted == before.accepted
     :upgrade(version) if before.is_running(name) and version > was.version =>
       is_deployed and node.version == version
     :roll_back(version) if before.is_running(name) and version < was.version =>
@@ -108,6 +115,7 @@ fn perform_at(edit cluster: Cluster, name: Str, action: NodeAction) -> List<Text
 
   match action {
     :submit(request) => [saved_text(cluster.submit(name, request))]
+    :delete(record) => [saved_text(cluster.delete(name, record))]
     :upgrade(version) => {
       cluster.upgrade(name, version)
       explain_deploy(cluster.schema, cluster.tallies[name], version)

@@ -9,6 +9,7 @@ grep -qF 'tags = [kitchen, gift, sale], stock = 12, currency = EUR' out
 "$PROGRAM" --help | grep -q 'rename FIELD to NAME'
 "$PROGRAM" --help | grep -qF 'map FIELD OLD to NEW [OLD to NEW]...'
 "$PROGRAM" --help | grep -qF 'scale FIELD by FACTOR places OLD to NEW'
+"$PROGRAM" --help | grep -qF 'NAME: delete RECORD'
 
 code=0
 echo nonsense | "$PROGRAM" 2> err || code=$?
