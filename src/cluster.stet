@@ -128,7 +128,7 @@ fn Cluster.deploy(edit self, name: Str, version: Version) {
   proof replication.step_keeps_replication(@accepted, @network.in_flight, name, old @nodes, @nodes)
 
   // The node has just saved all of its writes, so no crash can lose one that's been counted.
-  @tallies.get_or_insert(name, Tally.new()).catch_up(@schema, @nodes[name].journal.writes)
+  @tallies.get_or_insert(name, Tally.new()).catch_up(@schema, @nodes[name].journal)
 }
 
 // Returns how many writes the node had received and not yet saved.

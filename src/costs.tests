@@ -1,6 +1,7 @@
 // What an action costs mustn't grow with things that it has no need to look at. A test's CPU limit
 // counts steps and not time, so these give the same answer on any machine.
 import tasks
+import ./actions { NodeAction }
 import ./chaos { Chaos }
 import ./cluster { Cluster }
 import ./requests { Request }
@@ -77,4 +78,25 @@ test "edits, ticks, crashes and deploys cost the same, however many other record
   })
 
   expect done_count == 1000
+}
+
+test "deletes and deploys cost the same, however many other records have been deleted" {
+  var emptied = stocked_cluster(each(0, 5000))
+  for key in emptied.nodes["east"].journal.keys() { _ = emptied.delete("east", key) }
+  emptied.upgrade("east", 3)
+  done_count = within(20ms, () => {
+    var cluster = copy emptied, count = 0
+    for number in 0..100 {
+      record = "new-{number}"
+      request = Request { record, field: "name", operation: :set("Mug") }
+      actions: List<NodeAction> = [:submit(request), :upgrade(4), :delete(record), :roll_back(3)]
+      for action in actions {
+        if simulation.perform(edit cluster, :at("east", action)) is :done(_) { count += 1 }
+      }
+    }
+
+    count
+  })
+
+  expect done_count == 400
 }

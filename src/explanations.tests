@@ -63,7 +63,7 @@ test "a deleted record isn't listed, and its explanation ends by saying so" {
 
 test "a deploy's explanation covers every translated write, and the defaults in use" {
   var tally = Tally.new()
-  tally.catch_up(shop(), node_on(5).journal.writes)
+  tally.catch_up(shop(), node_on(5).journal)
   expect explain_deploy(shop(), tally, 5).join("\n") == """
     tag has 1 edit from v1
       v2 -> v3: tag becomes a list, and the edit touches only one of its entries
@@ -227,12 +227,19 @@ fn counted_afresh(schema: Schema, node: Node) -> List<Text> {
 }
 
 test "each deploy's counts are those of the node's records, whatever came before" (seed: u32) {
+  delete_chance = each(0.0, 0.3)
   var rng = random.new(seed)
   schema = if rng.chance(0.5) { shop() } else { drawn_catalog(edit rng).schema }
   var cluster = stirred(schema, seed), chaos = Chaos(rng.below(1_000_000))
   for _ in 0..200 {
     action = chaos.next_action(cluster)
     :done(lines) = simulation.perform(edit cluster, action) else panic("the action was refused")
+
+    // Random actions go on to edit the records that are deleted here.
+    if action is :at(name, :submit(request)) and rng.chance(delete_chance) {
+      _ = simulation.perform(edit cluster, :at(name, :delete(request.record)))
+    }
+
     if action is :at(name, :upgrade(_) | :roll_back(_)) {
       expect lines.filter(line => not line.starts_with(" "))
         == counted_afresh(schema, cluster.nodes[name])

@@ -1,31 +1,61 @@
 // Counts of a node's writes. They let a deploy be explained without reading every record again.
+import ./journal { Journal }
 import ./schema { Field, Origin, Schema, Version }
+import ./view
 import ./writes { Write }
 
 pub type Tally {
   // By the version that made them, and its name for their field.
   pub readonly edit_counts: Map<(Version, Text), Int> = Map(),
   counted: Size = 0,
+  ever_deleted: Set<Text> = Set(),
+  // These two only have records that are listed.
   records: Set<Text> = Set(),
   edited_records: Map<Origin, Set<Text>> = Map(),
 }
 
 pub fn Tally.new() -> Tally { Tally {} }
 
-// `saved` has to begin with the writes that were counted before, as a node's saved writes do.
-pub fn Tally.catch_up(edit self, schema: Schema, saved: [Write]) {
-  for write in saved[@counted..] {
-    name = write.field else continue
-    field = schema.field(write.version, name) else panic("a write fits its own layout")
-    @edit_counts.increment((write.version, name))
-    @records.add(write.record)
-    @edited_records.get_or_insert(field.origin, Set()).add(write.record)
+// The journal has to begin with the writes that were counted before, as a node's saved writes do.
+pub fn Tally.catch_up(edit self, schema: Schema, saved: Journal) {
+  var to_recount = Set<Text>()
+  for write in saved.writes[@counted..] {
+    match write.field {
+      some(name) => @edit_counts.increment((write.version, name))
+      none => @ever_deleted.add(write.record)
+    }
+
+    if @ever_deleted.has(write.record) {
+      to_recount.add(write.record)
+    } else {
+      @count_record(schema, write, is_listed: true)
+    }
   }
 
-  @counted = saved.size
+  // Any write to a deleted record may list it again, or take its last value.
+  for key in to_recount {
+    history = saved.history(key)
+    is_listed = view.is_listed(history)
+    for write in history { @count_record(schema, write, is_listed) }
+  }
+
+  @counted = saved.writes.size
 }
 
-// Returns how many records have no edit to this field, from any version.
+fn Tally.count_record(edit self, schema: Schema, write: Write, is_listed: Bool) {
+  name = write.field else return
+  field = schema.field(write.version, name) else panic("a write fits its own layout")
+  edit edited = @edited_records.get_or_insert(field.origin, Set())
+  if is_listed {
+    @records.add(write.record)
+    edited.add(write.record)
+  } else {
+    @records.swap_remove(write.record)
+    edited.swap_remove(write.record)
+  }
+}
+
+// Returns how many listed records have no edit to this field, from any version.
 pub fn Tally.unedited_count(self, field: Field) -> Int {
   @records.size - (@edited_records.get(field.origin)?.size else 0)
 }
