@@ -7,11 +7,12 @@ import ./display
 import ./network { Faults }
 import ./requests { Operation }
 import ./samples { Catalog, drawn_catalog, pick, sample_values, shop_catalog }
-import ./view { Content, ShownField }
+import ./view { Content, Record, ShownField }
 
 const founders: List<Text> = ["east", "north", "west"]
 const latecomers: List<Text> = ["annex", "yard"]  // Names break ties, so one is first and one last.
 const keys: List<Text> = ["mug", "pen"]
+const delete_chances: List<F64> = [0.0, 0.05, 0.3]
 
 fn any_version(edit rng: Rng, schema: Schema) -> Version { rng.between(1, schema.version_count()) }
 
@@ -29,6 +30,10 @@ fn join_late(edit rng: Rng, edit cluster: Cluster) {
 fn Node.content(self, schema: Schema, key: Str, name: Str) -> Content {
   record = view.read_record(schema, @version, key, @journal.history(key))
   record.fields.first_where(field => field.name == name)?.content else panic("no such field")
+}
+
+fn Node.listed_keys(self, schema: Schema) -> List<Text> {
+  @records(schema).map(record => record.key)
 }
 
 fn written_texts(content: Content) -> List<Text> {
@@ -77,6 +82,40 @@ fn PlainList.overwrite(edit self, catalog: Catalog, at: Size, typed: Entry) {
   if @texts(catalog, typed.version)[at] != typed.text { @entries[at] = typed }
 }
 
+// The plain lists of every record, by its key and the field's meaning.
+type PlainRecords { lists: Map<(Text, Int), PlainList> = Map(), deleted: Set<Text> = Set() }
+
+fn PlainRecords.is_listed(self, key: Str) -> Bool {
+  @lists.any((id, list) => id.0 == key and (list.entries.size > 0 or not @deleted.has(key)))
+}
+
+// A delete clears each of its version's fields that has been edited.
+fn PlainRecords.delete(edit self, catalog: Catalog, version: Version, key: Str) {
+  @deleted.add(key)
+  for field, meaning in catalog.meanings[version - 1] {
+    if edit @lists.get((key, meaning)) is some(list) {
+      list.apply(catalog, version, Request { record: key, field, operation: :clear })
+    }
+  }
+}
+
+fn PlainRecords.check(self, catalog: Catalog, node: Node) {
+  expect node.listed_keys(catalog.schema) == keys.filter(key => @is_listed(key))
+  for key in keys {
+    for field in catalog.schema.layout(node.version) {
+      shown = node.content(catalog.schema, key, field.name)
+      if @lists.get((key, catalog.meaning_of(field.name, node.version))) is some(list) {
+        texts = list.texts(catalog, node.version)
+        expect shown is :values(_)
+        expect written_texts(shown)
+          == if field.shape is :single { texts.first_items(1) } else { texts }
+      } else {
+        expect shown == if field.default is some(text) { :default(text) } else { :values([]) }
+      }
+    }
+  }
+}
+
 // Half the time, an edit that replaces a written value gives that value's text.
 fn maybe_written_back(edit rng: Rng, schema: Schema, node: Node, request: Request) -> Request {
   texts = written_texts(node.content(schema, request.record, request.field))
@@ -104,7 +143,8 @@ test "when edits don't overlap, each field of any schema behaves as one plain li
 
 fn compare_with_plain_lists(edit rng: Rng, catalog: Catalog) {
   schema = catalog.schema
-  var cluster = mixed_cluster(edit rng, schema), lists = Map<(Text, Int), PlainList>()
+  var cluster = mixed_cluster(edit rng, schema), model = PlainRecords {}
+  delete_chance = pick(edit rng, delete_chances)
   for _ in 0..40 {
     if rng.chance(0.05) {
       join_late(edit rng, edit cluster)
@@ -119,21 +159,23 @@ fn compare_with_plain_lists(edit rng: Rng, catalog: Catalog) {
     _ = cluster.tick()
 
     meaning = catalog.meaning_of(request.field, author.version)
-    edit edited = lists.get_or_insert((request.record, meaning), PlainList { meaning })
+    edit edited = model.lists.get_or_insert((request.record, meaning), PlainList { meaning })
     edited.apply(catalog, author.version, request)
 
-    for _, node in cluster.nodes {
-      for field in schema.layout(node.version) {
-        shown = node.content(schema, request.record, field.name)
-        if lists.get((request.record, catalog.meaning_of(field.name, node.version))) is some(list) {
-          texts = list.texts(catalog, node.version)
-          expect shown is :values(_)
-          expect written_texts(shown)
-            == if field.shape is :single { texts.first_items(1) } else { texts }
-        } else {
-          expect shown == if field.default is some(text) { :default(text) } else { :values([]) }
-        }
+    for _, node in cluster.nodes { model.check(catalog, node) }
+
+    if rng.chance(delete_chance) {
+      deleter = copy cluster.nodes[pick(edit rng, cluster.nodes.keys())]
+      key = pick(edit rng, keys)
+      if model.is_listed(key) {
+        _ = cluster.delete(deleter.name, key)
+        model.delete(catalog, deleter.version, key)
+      } else {
+        expect cluster.delete(deleter.name, key) fails :no_such_record
       }
+
+      _ = cluster.tick()
+      for _, node in cluster.nodes { model.check(catalog, node) }
     }
   }
 }
@@ -145,6 +187,8 @@ type Observations {
   written: Map<(Text, Int), List<Text>> = Map(),
   erased: Set<Text> = Set(),
   accepted: List<Write> = [],
+  // What was on the screen of the node that took each delete.
+  deleted: Map<Stamp, List<Text>> = Map(),
 }
 
 fn Observations.submit(edit self, edit cluster: Cluster, name: Str, request: Request) {
@@ -160,6 +204,47 @@ fn Observations.submit(edit self, edit cluster: Cluster, name: Str, request: Req
     expect after.has(value)
     written.push(value)
   }
+}
+
+fn Node.texts_in(self, schema: Schema, version: Version, key: Str) -> List<Text> {
+  record = view.read_record(schema, version, key, @journal.history(key))
+  record.fields.flat_map(field => written_texts(field.content))
+}
+
+fn Node.records_but(self, schema: Schema, key: Str) -> List<List<Record>> {
+  List.filled_by(schema.version_count(), at => {
+    @journal.records(schema, at + 1).filter(record => record.key != key)
+  })
+}
+
+fn Observations.delete(edit self, edit cluster: Cluster, name: Str, key: Str) {
+  before = copy cluster.nodes[name]
+  write = cluster.delete(name, key)
+  expect cluster.nodes[name].records_but(cluster.schema, key)
+    == before.records_but(cluster.schema, key)
+
+  shown = before.texts_in(cluster.schema, before.version, key)
+  @accepted.push(write)
+  @erased.extend(shown)
+  @deleted[write.stamp] = shown
+}
+
+// No version shows a value that was erased by a delete that the node holds.
+fn Observations.check_deletes(self, node: Node) {
+  gone = node.journal.writes.flat_map(write => @deleted.get(write.stamp) else [])
+  if gone.is_empty() { return }
+  for version in 1..=@catalog.schema.version_count() {
+    for key in keys {
+      expect node.texts_in(@catalog.schema, version, key).all(text => not gone.has(text))
+    }
+  }
+}
+
+fn Observations.is_listed(self, key: Str) -> Bool {
+  is_deleted = @accepted.any(write => write.record == key and @deleted.has(write.stamp))
+  @written.any(
+    (id, texts) => id.0 == key and (not is_deleted or texts.any(text => not @erased.has(text)))
+  )
 }
 
 fn Observations.check(self, version: Version, key: Str, field: ShownField) {
@@ -223,6 +308,7 @@ fn compare_with_observations(edit rng: Rng, catalog: Catalog) {
   schema = catalog.schema
   var cluster = mixed_cluster(edit rng, schema), seen = Observations { catalog }
   cluster.set_faults(Faults { loss: rng.below(60), duplicate: rng.below(60), delay: rng.below(80) })
+  delete_chance = pick(edit rng, delete_chances)
 
   for step in 0..120 {
     // A node that joins late may take edits before it has heard of any others.
@@ -237,7 +323,14 @@ fn compare_with_observations(edit rng: Rng, catalog: Catalog) {
       disturb(edit rng, edit cluster, name)
     }
 
+    if cluster.is_running(name)
+        and rng.chance(delete_chance)
+        and rng.choice(cluster.nodes[name].listed_keys(schema)) is some(key) {
+      seen.delete(edit cluster, name, key)
+    }
+
     expect has_no_gaps(cluster.nodes[name])
+    seen.check_deletes(cluster.nodes[name])
   }
 
   // The network stays as unreliable as it was.
@@ -257,8 +350,7 @@ fn compare_with_observations(edit rng: Rng, catalog: Catalog) {
     records = cluster.nodes["east"].journal.records(schema, version)
     for _, node in cluster.nodes { expect node.journal.records(schema, version) == records }
 
-    expect records.map(record => record.key)
-      == keys.filter(key => seen.accepted.any(write => write.record == key))
+    expect records.map(record => record.key) == keys.filter(key => seen.is_listed(key))
     for record in records {
       expect record.fields.map(field => field.name).sorted()
         == catalog.meanings[version - 1].keys().sorted()
