@@ -82,10 +82,10 @@ pub fn read_record(schema: Schema, version: Version, key: Str, writes: [Write]) 
   }
 
   by_name = writes.group_by(write => field_name(schema, version, write))
-  deletes = deletes_in(writes)
+  deleted = erased_stamps(deletes_in(writes))
   fields = schema.layout(version).map(field => {
     own: [Write] = by_name.get(field.name) else []
-    content = content_of(Reader(schema, version, field), field, own, deletes)
+    content = content_of(Reader(schema, version, field), field, own, deleted)
     ShownField { name: field.name, shape: field.shape, content }
   })
 
@@ -106,13 +106,13 @@ pub fn read_field(schema: Schema, version: Version, field: Field, writes: [Write
   }
 
   own = writes_to(schema, version, field.name, writes)
-  content_of(Reader(schema, version, field), field, own, deletes_in(writes))
+  content_of(Reader(schema, version, field), field, own, erased_stamps(deletes_in(writes)))
 }
 
 // `own` has the writes to this field. A delete isn't one, so it leaves a default alone.
-fn content_of(reader: Reader, field: Field, own: [Write], deletes: [Write]) -> Content {
+fn content_of(reader: Reader, field: Field, own: [Write], deleted: Set<Stamp>) -> Content {
   if own.is_empty() and field.default is some(default) { return :default(default) }
-  :values(visible(field.shape, surviving_values(reader, own, deletes)))
+  :values(visible(field.shape, surviving_values(reader, own, deleted)))
 }
 
 // What a field shows, given the writes to it and its record's deletes. Each value that's shown was
@@ -220,16 +220,19 @@ fn field_name(schema: Schema, version: Version, write: Write) -> Str? {
 
 pub fn deletes_in(writes: [Write]) -> List<Write> { writes.filter(write => write.is_delete()) }
 
-fn surviving_values(reader: Reader, writes: [Write], deletes: [Write]) -> List<Value> {
-  claim every value in result { survives(value, reader, writes, deletes) }
+fn surviving_values(reader: Reader, writes: [Write], deleted: Set<Stamp>) -> List<Value> {
+  claim every value in result {
+    survives(value, reader, writes, []) and not deleted.has(value.stamp)
+  }
+
   claim every value: Value {
-    if survives(value, reader, writes, deletes) { result.has(value) }
+    if survives(value, reader, writes, []) and not deleted.has(value.stamp) { result.has(value) }
   }
 
   claim if has_distinct_stamps(writes) { result.strictly_sorted(is_shown_before) }
 
-  var replaced = erased_stamps(writes), values = List<Value>()
-  replaced.add_all(erased_stamps(deletes))
+  replaced = erased_stamps(writes)
+  var values = List<Value>()
   for at, write in writes {
     invariant every value in values {
       any done in writes[..at] { wrote(done, value, reader) }
@@ -238,11 +241,17 @@ fn surviving_values(reader: Reader, writes: [Write], deletes: [Write]) -> List<V
     invariant if has_distinct_stamps(writes) { values.all_distinct(value => value.stamp) }
     invariant every value: Value {
       every done in writes[..at] {
-        if wrote(done, value, reader) and not replaced.has(value.stamp) { values.has(value) }
+        if wrote(done, value, reader)
+            and not replaced.has(value.stamp)
+            and not deleted.has(value.stamp) {
+          values.has(value)
+        }
       }
     }
 
-    if not replaced.has(write.stamp) and reader.value_of(write) is some(value) {
+    if not replaced.has(write.stamp)
+        and not deleted.has(write.stamp)
+        and reader.value_of(write) is some(value) {
       values.push(value)
     }
   }
