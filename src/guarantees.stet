@@ -413,9 +413,11 @@ pub proof fn same_writes_give_same_records(
 
   if ours.records(schema, version) returns our_records
       and theirs.records(schema, version) returns their_records {
+    same_writes_list_same_keys(ours, theirs)
+    same_writes_list_same_keys(theirs, ours)
     same_members_sorted(ours.keys(), theirs.keys(), (a, b) => a < b)
     prove every at, key in ours.keys() { our_records[at] == their_records[at] } by {
-      prove has_same_writes(ours.history(key), theirs.history(key))
+      same_writes_give_same_history(ours, theirs, key)
       same_writes_give_same_record(schema, version, key, ours.history(key), theirs.history(key))
     }
   }

@@ -82,6 +82,10 @@ pub fn read_record(schema: Schema, version: Version, key: Str, writes: [Write]) 
   }
 
   by_name = writes.group_by(write => field_name(schema, version, write))
+  prove every name: Text {
+    (by_name.get(name) else []) == writes_to(schema, version, name, writes)
+  }
+
   deleted = erased_stamps(deletes_in(writes))
   fields = schema.layout(version).map(field => {
     own: [Write] = by_name.get(field.name) else []

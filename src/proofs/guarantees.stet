@@ -79,3 +79,23 @@ proof fn stand_in_changes_nothing(
     }
   }
 }
+
+proof fn same_writes_give_same_history(ours: Journal, theirs: Journal, key: Str) {
+  require has_same_writes(ours.writes, theirs.writes)
+  claim has_same_writes(ours.history(key), theirs.history(key))
+}
+
+proof fn same_writes_list_same_keys(ours: Journal, theirs: Journal) {
+  require has_same_writes(ours.writes, theirs.writes)
+  claim every key in ours.keys() { theirs.keys().has(key) }
+
+  prove every key in ours.keys() { theirs.keys().has(key) } by {
+    same_writes_give_same_history(ours, theirs, key)
+    same_writes_are_listed_alike(ours.history(key), theirs.history(key))
+  }
+}
+
+proof fn same_writes_are_listed_alike(ours: [Write], theirs: [Write]) {
+  require has_same_writes(ours, theirs)
+  claim view.is_listed(ours) == view.is_listed(theirs)
+}
