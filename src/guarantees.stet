@@ -6,7 +6,7 @@ import ./cluster { Cluster }
 import ./journal { Journal, covers }
 import ./node { Node }
 import ./replication
-import ./requests { Request, make_write, shows }
+import ./requests { Request, make_delete, make_write, shows }
 import ./schema { Field, Schema, Version }
 import ./simulation { perform }
 import ./translation {
@@ -173,6 +173,150 @@ spec fn survives_in(
     writes.filter(write => is_write_to(schema, version, field.name, write)),
     writes.filter(write => write.is_delete()),
   )
+}
+
+// In the next four rules, the node on the `author` version makes a delete.
+
+// A delete erases no value that its node wasn't showing, and brings back none that was erased.
+pub proof fn deletes_spare_unseen_values(
+  schema: Schema,
+  author: Version,
+  held: [Write],
+  key: Str,
+  stamp: Stamp,
+  reader: Version,
+  field: Field,
+  before: [Write],
+  after: [Write],
+) {
+  claim if make_delete(schema, author, held, key, stamp) returns write
+      and after == before + [write] {
+    every value: Value {
+      survives_in(schema, reader, field, after, value)
+        == (survives_in(schema, reader, field, before, value)
+          and not any seen in schema.layout(author) {
+            shows(read_field(schema, author, seen, held), value.stamp)
+          })
+    }
+  }
+}
+
+// So it changes no field that its node's layout lacks. Both nodes may hold any of a cluster's
+// writes.
+pub proof fn deletes_spare_unknown_fields(
+  cluster: Cluster,
+  author: Version,
+  held: [Write],
+  key: Str,
+  stamp: Stamp,
+  reader: Version,
+  field: Field,
+  before: [Write],
+  after: [Write],
+) {
+  spec schema = cluster.schema
+
+  require every write in held { cluster.accepted.has(write) }
+  require every write in before { cluster.accepted.has(write) }
+  require author <= schema.version_count()
+  require every known in schema.layout(author) {
+    schema.origin(author, known.name) != schema.origin(reader, field.name)
+  }
+
+  claim if make_delete(schema, author, held, key, stamp) returns write
+      and after == before + [write] {
+    is_included(read_field(schema, reader, field, before), read_field(schema, reader, field, after))
+      and is_included(
+        read_field(schema, reader, field, after),
+        read_field(schema, reader, field, before),
+      )
+  }
+
+  if make_delete(schema, author, held, key, stamp) returns write and after == before + [write] {
+    prove every other in before {
+      if is_write_to(schema, reader, field.name, other) { not write.replaces.has(other.stamp) }
+    } by {
+      prove every known in schema.layout(author) {
+        if is_write_to(schema, reader, field.name, other) {
+          not shows(read_field(schema, author, known, held), other.stamp)
+        }
+      } by {
+        other_fields_show_other_stamps(
+          cluster.accepted, schema, author, known, held, reader, field.name, other,
+        )
+      }
+    }
+
+    unrelated_delete_changes_nothing(schema, reader, field, before, write, after)
+  }
+}
+
+// If its node was showing every value that the record had left, the record is no longer listed.
+pub proof fn deletes_unlist_records(
+  schema: Schema,
+  author: Version,
+  held: [Write],
+  key: Str,
+  stamp: Stamp,
+  after: [Write],
+) {
+  require author <= schema.version_count()
+  claim if make_delete(schema, author, held, key, stamp) returns write
+      and after == held + [write]
+      and every other in held {
+        not view.has_value_left(other, held) or any field in schema.layout(author) {
+          shows(read_field(schema, author, field, held), other.stamp)
+        }
+      } {
+    not view.is_listed(after)
+  }
+}
+
+// No version shows a value that a delete erased, on any node that holds the delete. `later` is what
+// that node holds at any time, so crashes, deploys and repeated messages make no difference.
+pub proof fn deleted_values_never_come_back(
+  schema: Schema,
+  author: Version,
+  held: [Write],
+  key: Str,
+  stamp: Stamp,
+  reader: Version,
+  field: Field,
+  later: [Write],
+) {
+  claim if make_delete(schema, author, held, key, stamp) returns write
+      and later.has(write)
+      and read_field(schema, reader, field, later) is :values(shown) {
+    every value in shown {
+      every seen in schema.layout(author) {
+        not shows(read_field(schema, author, seen, held), value.stamp)
+      }
+    }
+  }
+}
+
+// A node that makes or gets a delete lists the same other records, and they show the same. That's
+// true of any edit.
+pub proof fn other_records_are_unchanged(
+  schema: Schema,
+  version: Version,
+  before: Journal,
+  write: Write,
+  after: Journal,
+) {
+  require version <= schema.version_count(), after.writes == before.writes + [write]
+  claim if before.records(schema, version) returns was
+      and after.records(schema, version) returns now {
+    (every record in was { record.key == write.record or now.has(record) })
+      and every record in now { record.key == write.record or was.has(record) }
+  }
+
+  prove every key: Text {
+    key == write.record or before.history(key) == after.history(key)
+  }
+
+  same_histories_give_same_records(schema, version, before, after, write.record)
+  same_histories_give_same_records(schema, version, after, before, write.record)
 }
 
 // No record shows a default for a field that the node holds a write to, whatever version made that

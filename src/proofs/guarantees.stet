@@ -99,3 +99,77 @@ proof fn same_writes_are_listed_alike(ours: [Write], theirs: [Write]) {
   require has_same_writes(ours, theirs)
   claim view.is_listed(ours) == view.is_listed(theirs)
 }
+
+proof fn other_fields_show_other_stamps(
+  accepted: [Write],
+  schema: Schema,
+  author: Version,
+  known: Field,
+  held: [Write],
+  reader: Version,
+  name: Str,
+  write: Write,
+) {
+  require writes.is_in_author_order(accepted), accepted.has(write)
+  require every other in held { accepted.has(other) }
+  require schema.origin(author, known.name) != schema.origin(reader, name)
+  claim if is_write_to(schema, reader, name, write) {
+    not shows(read_field(schema, author, known, held), write.stamp)
+  }
+
+  if is_write_to(schema, reader, name, write) and write.field is some(edited) {
+    translation_follows_origin(schema, edited, name, write.version, reader)
+    translation_follows_origin(schema, edited, known.name, write.version, author)
+    prove not is_write_to(schema, author, known.name, write)
+    prove every other in held { other.stamp != write.stamp or other == write }
+  }
+}
+
+proof fn unrelated_delete_changes_nothing(
+  schema: Schema,
+  version: Version,
+  field: Field,
+  before: [Write],
+  delete: Write,
+  after: [Write],
+) {
+  require delete.is_delete(), after == before + [delete]
+  require every write in before {
+    if is_write_to(schema, version, field.name, write) { not delete.replaces.has(write.stamp) }
+  }
+
+  claim is_included(
+    read_field(schema, version, field, before),
+    read_field(schema, version, field, after),
+  )
+  claim is_included(
+    read_field(schema, version, field, after),
+    read_field(schema, version, field, before),
+  )
+
+  own = before.filter(write => is_write_to(schema, version, field.name, write))
+  reader = Reader(schema, version, field)
+  prove after.filter(write => is_write_to(schema, version, field.name, write)) == own
+  prove deletes_in(after) == deletes_in(before) + [delete]
+  prove every value: Value {
+    survives(value, reader, own, deletes_in(before))
+      == survives(value, reader, own, deletes_in(after))
+  }
+}
+
+proof fn same_histories_give_same_records(
+  schema: Schema,
+  version: Version,
+  ours: Journal,
+  theirs: Journal,
+  except: Str,
+) {
+  require version <= schema.version_count()
+  require every key: Text { key == except or ours.history(key) == theirs.history(key) }
+  claim if ours.records(schema, version) returns our_records
+      and theirs.records(schema, version) returns their_records {
+    every record in our_records { record.key == except or their_records.has(record) }
+  }
+
+  prove every key in ours.keys() { key == except or theirs.keys().has(key) }
+}
