@@ -311,10 +311,6 @@ pub proof fn other_records_are_unchanged(
       and every record in now { record.key == write.record or was.has(record) }
   }
 
-  prove every key: Text {
-    key == write.record or before.history(key) == after.history(key)
-  }
-
   same_histories_give_same_records(schema, version, before, after, write.record)
   same_histories_give_same_records(schema, version, after, before, write.record)
 }
