@@ -72,6 +72,7 @@ and so on each begin a list of steps. Versions and nodes can also be added partw
 | `NAME: replace RECORD FIELD POSITION VALUE` | Changes a list's entry, counting from 1. |
 | `NAME: remove RECORD FIELD POSITION` | Removes a list's entry. |
 | `NAME: clear RECORD FIELD` | Erases all that the node shows in a field. |
+| `NAME: delete RECORD` | Erases all that the node shows in a record. It's no longer listed, unless a value is left. |
 | `NAME: upgrade vN`, `NAME: rollback vN` | Deploys a newer or an older version. |
 | `NAME: crash`, `NAME: restart` | Stops a node, which loses what it hadn't saved, or starts it again. |
 | `NAME: explain RECORD` | Says how each edit is translated, and whether it's shown, hidden or erased. |
@@ -98,6 +99,18 @@ old: set mug colour blue
 
 On fields with these steps, `--random` also writes values that they convert, and sometimes writes
 back what's shown.
+
+### Deleting a record
+
+A delete is one edit, and a node refuses it unless it lists the record. From then on the record is
+listed, in every version, just while it has a written value. A field whose values were erased is
+empty, and one that was never edited still shows its default. `--random` makes no deletes.
+
+Like any edit, a delete spares what its node can't see: a field that its version lacks, the later
+entries of a list that it shows as one value, and edits that haven't reached it. **Such a value keeps
+the record listed,** even on the node that deleted it. `NAME: explain RECORD` marks the ones that a
+node holds and doesn't show as `kept, but hidden in this version`. To finish the job, delete the
+record again on a version that shows them.
 
 ## How it works
 
@@ -127,14 +140,21 @@ repeats or delays. The claims are in src/guarantees.stet, and beside the code.
 - **Writing back changes no version.** An edit that replaces one value, with the text that its node
   shows for it, leaves each version's texts and entries the same, given the edits that node holds.
   That takes it as given that no earlier edit names the new one as erased.
-- **An edit erases no written value that its node wasn't showing.** It changes no field but its own,
-  in any version, so it can't touch one that its node's layout lacks. The values that it didn't see
-  stay on show, with one exception: where a version shows only the first entry of a list, an earlier
-  entry may hide them. A default isn't a written value, and goes at the field's first edit.
+- **An edit erases no written value that its node wasn't showing.** An edit to a field changes no
+  other, in any version, so it can't touch one that its node's layout lacks. The values that it didn't
+  see stay on show, with one exception: where a version shows only the first entry of a list, an
+  earlier entry may hide them. A default isn't a written value, and goes at the field's first edit.
+- **A delete erases just the values that its node was showing.** A field that its node's layout lacks
+  shows the same values or default as before. If the node showed all the values that it held for the
+  record, it no longer lists the record.
+- **A value that a delete erased never comes back** in any version, on a node that holds the delete.
+  A node that crashes before it saves a delete from another shows the value until it's sent again.
+- **Deleting one record changes no other,** nor whether another is listed.
 - **A default never overrides an edit.** A field shows its default only when the node holds no edit to
   that field of that record, from any version.
-- **A node's records are complete.** They have each record that it holds an edit to, with every field
-  of the layout, worked out from all of its edits to that record.
+- **A node's records are complete.** They have each record that it holds an edit to, except just
+  those that were deleted and have no written value left. Each has every field of the layout, worked
+  out from all of the node's edits to that record.
 - **A rollback shows the same records.** That's for a node that takes `upgrade` and then `rollback`,
   and gets no edits between, however often it crashes and restarts after either.
 - **Nodes agree.** Those that hold the same edits give exactly the same records in each version, with
@@ -144,7 +164,7 @@ repeats or delays. The claims are in src/guarantees.stet, and beside the code.
   stamp. A node only holds accepted edits, and has each author's in order and without gaps, even after
   a crash. When a run ends, every node holds every edit that was accepted.
 - **A running node accepts edits,** even when it's cut off. That's for a `set`, `append` or `clear`
-  that fits its layout.
+  that fits its layout, and a `delete` of a record that it lists. Any other delete is refused.
 
 The proofs are about calls that return, so they don't rule out a panic or an endless `settle`. They
 start from the steps and actions that a scenario was read as, and stop at a node's records, before
@@ -154,20 +174,21 @@ those become text. The disk is simulated, and a save is taken to be all or nothi
 
 - That `settle` does end: ticks send a summary between each two nodes, and the network delivers some.
 - Which nodes can reach each other during a partition, and how often each fault happens.
-- That an edit does erase what it was aimed at, and that `replace` and `remove` accept any position
-  that the node shows, and pick the right entry.
+- That an edit to a field does erase what it was aimed at, and that `replace` and `remove` accept any
+  position that the node shows, and pick the right entry.
 - Which pair of a `map` applies, which texts are numbers, and which way and to how many places a
   `scale` goes. Also that an edit keeps the first of several values that it could keep.
 - That a node never gets an edit before the ones that it erases.
 - That a step which fits the layout is accepted, and one that doesn't is refused.
-- Reading scenarios, the random actions, and all that's printed, including the explanations.
+- Reading scenarios, the random actions, and all that's printed, including the explanations and
+  a deploy's counts.
 - That reading a record is no slower with more versions, nor an action with more records. Each `map`
   or `scale` does add to the cost of reading its own field.
 
 Clusters are compared with two models in src/guarantees.tests, one of them under random faults. Both
-run on the shop's schema and on drawn ones, with nodes that join late. The drawn ones have `map` and
-`scale` steps, which the first model works out for itself. Writing back is also tried under random
-faults. Each run of the command checks at its end that all nodes agree.
+run on the shop's schema and on drawn ones, with deletes and with nodes that join late. The drawn ones
+have `map` and `scale` steps, which the first model works out for itself. Writing back is also tried
+under random faults. Each run of the command checks at its end that all nodes agree.
 
 ## Size
 
@@ -176,6 +197,7 @@ Edits are kept forever, and take about 1 KB each on each node.
 | Run | Seconds |
 |-|-|
 | 200,000 edits to many records | 2 |
+| 100,000 records written and then deleted | 1 |
 | `--random 100000` on the shop | 3 |
 | 100 versions of 500 records with 20 fields | 4 |
 | The same, with a `scale` in each version | 7 |
