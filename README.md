@@ -135,20 +135,24 @@ repeats or delays. The claims are in src/guarantees.stet, and beside the code.
 - **Values.** A value is shown after just its own field's `map` and `scale` steps between its version
   and the reader's, in order, and reversed going down. A default goes through those declared after it.
   Multiplying or dividing by a factor gives the nearest number, with halves away from zero. The rest
-  of what one step does is only tested.
-- **A version shows a value that was written in it as it was typed,** even if that edit kept another.
-- **Writing back changes no version.** An edit that replaces one value, with the text that its node
-  shows for it, leaves each version's texts and entries the same, given the edits that node holds.
-  That takes it as given that no earlier edit names the new one as erased.
+  of what a `map` or a `scale` does is only tested.
+- **A version shows a value that was written in it as it was typed,** even if the edit was a
+  write-back that kept another version's value.
+- **Writing back changes no version.** When a node replaces one written value with the very text that
+  it shows for it, each version shows the same texts as before. That leaves out a default, which then
+  becomes a written value, and edits that haven't reached the node: two nodes that write back at once
+  make a conflict. The proof assumes that no edit erases a later one.
 - **An edit erases no written value that its node wasn't showing.** An edit to a field changes no
   other, in any version, so it can't touch one that its node's layout lacks. The values that it didn't
-  see stay on show, with one exception: where a version shows only the first entry of a list, an
-  earlier entry may hide them. A default isn't a written value, and goes at the field's first edit.
+  see stay on show, except where a version shows only a list's first entry: there the edit may put
+  another entry ahead of them. A default isn't a written value, and goes at the field's first edit.
 - **A delete erases just the values that its node was showing.** A field that its node's layout lacks
   shows the same values or default as before. If the node showed all the values that it held for the
   record, it no longer lists the record.
 - **A value that a delete erased never comes back** in any version, on a node that holds the delete.
-  A node that crashes before it saves a delete from another shows the value until it's sent again.
+  But **a write-back counts as a new value.** If another node writes the value back before the delete
+  reaches it, every node ends up listing the record with that value. And a node that crashes before
+  it saves another's delete shows the value until the delete is sent again.
 - **Deleting one record changes no other,** nor whether another is listed.
 - **A default never overrides an edit.** A field shows its default only when the node holds no edit to
   that field of that record, from any version.
@@ -173,7 +177,8 @@ those become text. The disk is simulated, and a save is taken to be all or nothi
 ## What's only tested
 
 - That `settle` does end: ticks send a summary between each two nodes, and the network delivers some.
-- Which nodes can reach each other during a partition, and how often each fault happens.
+- Which nodes can reach each other, and how often each fault happens. Under `loss 100` or `delay 100`
+  none can, so `settle` does nothing.
 - That an edit to a field does erase what it was aimed at, and that `replace` and `remove` accept any
   position that the node shows, and pick the right entry.
 - Which pair of a `map` applies, which texts are numbers, and which way and to how many places a
