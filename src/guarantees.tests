@@ -13,6 +13,7 @@ const founders: List<Text> = ["east", "north", "west"]
 const latecomers: List<Text> = ["annex", "yard"]  // Names break ties, so one is first and one last.
 const keys: List<Text> = ["mug", "pen"]
 const delete_chances: List<F64> = [0.0, 0.05, 0.3]
+const write_back_chances: List<F64> = [0.0, 0.1, 0.5]
 
 fn any_version(edit rng: Rng, schema: Schema) -> Version { rng.between(1, schema.version_count()) }
 
@@ -206,6 +207,30 @@ fn Observations.submit(edit self, edit cluster: Cluster, name: Str, request: Req
   }
 }
 
+// A client saves a value that it has just read. That writes and erases nothing, so the model
+// doesn't note it, and whatever the other nodes do has to end as if it hadn't happened.
+fn Observations.write_back(edit self, edit rng: Rng, edit cluster: Cluster, name: Str) {
+  var requests = List<Request>()
+  for record in cluster.nodes[name].records(cluster.schema) {
+    for field in record.fields {
+      :values(values) = field.content else continue
+      for at, entry in view.entries(values) {
+        [only] = entry else continue
+        operation: Operation = if field.shape is :single {
+          :set(only.text)
+        } else {
+          :replace(at + 1, only.text)
+        }
+
+        requests.push(Request { record: record.key, field: field.name, operation })
+      }
+    }
+  }
+
+  request = rng.choice(requests) else return
+  @accepted.push(cluster.submit(name, request))
+}
+
 fn Node.texts_in(self, schema: Schema, version: Version, key: Str) -> List<Text> {
   record = view.read_record(schema, version, key, @journal.history(key))
   record.fields.flat_map(field => written_texts(field.content))
@@ -309,6 +334,7 @@ fn compare_with_observations(edit rng: Rng, catalog: Catalog) {
   var cluster = mixed_cluster(edit rng, schema), seen = Observations { catalog }
   cluster.set_faults(Faults { loss: rng.below(60), duplicate: rng.below(60), delay: rng.below(80) })
   delete_chance = pick(edit rng, delete_chances)
+  write_back_chance = pick(edit rng, write_back_chances)
 
   for step in 0..120 {
     // A node that joins late may take edits before it has heard of any others.
@@ -327,6 +353,10 @@ fn compare_with_observations(edit rng: Rng, catalog: Catalog) {
         and rng.chance(delete_chance)
         and rng.choice(cluster.nodes[name].listed_keys(schema)) is some(key) {
       seen.delete(edit cluster, name, key)
+    }
+
+    if cluster.is_running(name) and rng.chance(write_back_chance) {
+      seen.write_back(edit rng, edit cluster, name)
     }
 
     expect has_no_gaps(cluster.nodes[name])
