@@ -20,8 +20,8 @@
 4. Once messages get through, nodes on the same version show the same records.
 5. An edit that a node accepted is never lost or rewritten, whatever crashes or is deployed.
 6. A running node accepts writes in its own layout, even when it's cut off from all the others.
-7. Writing back a written value that has no conflict, just as a node shows it, changes it in no
-   version.
+7. Writing back a written value that has no conflict changes no record, whatever other nodes do at
+   the same time.
 8. A version shows a value that was written in it exactly as it was typed, whatever is deployed in
    between.
 9. A value that a delete erased never comes back, whatever crashes, is deployed or arrives twice.
@@ -32,8 +32,8 @@
   decides the layout that it shows and writes.
 - A delete erases what a `clear` of each of its node's fields would, but a field that was never edited
   keeps its default. It's accepted for any record that the node lists, even if it erases nothing.
-- A value that's written at the same time as a delete stays, even if it was only written back, and so
-  the record is listed.
+- A value that's written at the same time as a delete stays, and so the record is listed. That's so
+  even if it only settled a conflict, or had a default's text.
 - Once a record has been deleted, it's listed just while it has a written value. So clearing its last
   value unlists it again, and a `clear` of a record that isn't listed is accepted and leaves it so.
 - If several edits erased a value at once, `explain` names the last of them in its list.
@@ -50,15 +50,14 @@
   value that an old node sets in a field that it saw as empty goes before them.
 - An entry that one node removes while another changes it stays, with the changed value.
 - Values that conflict are shown latest first, by Lamport time, and then in order of node name.
-- Two nodes that write the same value at once still conflict, and it's shown twice. That's so even
-  if both only write back what they showed.
+- Two nodes that write the same value at once still conflict, and it's shown twice.
 - A record that's listed is listed in every version, even one that hides all of its edits.
 - A node that's down refuses everything but a restart, including a deploy.
 - A value goes through each `map` and `scale` step of its field between the version that it was
   written in and the reader's, and is rounded at each. A default goes through those that are declared
   after it, even in its own version.
-- A `set` or `replace` that gives the very text shown for a value that it replaces keeps that value
-  and its version, if such a step lies between that version and the node's. The step needn't have
-  changed the text. Of several such values, it keeps the first shown.
+- A `set` or `replace` that settles a conflict with the very text shown for one of its values keeps
+  that value and its version, if such a step lies between that version and the node's. The step needn't
+  have changed the text. Of several such values, it keeps the first shown.
 - An edit that keeps a value is still its own node's. Its steps are listed, and a deploy counts it,
   from that node's version.

@@ -82,6 +82,13 @@ and so on each begin a list of steps. Versions and nodes can also be added partw
 | `settle` | Ticks until the running nodes that can reach each other hold the same edits. |
 | `show` | Prints each node's records. |
 
+### Writing back
+
+Old code often saves just what it read. A `set` or `replace` that gives the very text that its node
+shows for a written value with no conflict makes no edit, and answers `unchanged`. It uses no stamp,
+but the node still saves what it holds. Writing a default's text is an edit, and so is settling a
+conflict.
+
 ### Steps that change values
 
 `map` and `scale` apply to each entry and each conflicting value, and to a default that was declared
@@ -89,12 +96,13 @@ before them. A number is an optional `-`, digits, and optionally a point and mor
 is exact at any length, and halves round away from zero at each step. FACTOR is a number above zero,
 and places are from 0 to 18.
 
-These steps can lose detail, so a node that writes back just the text that it shows keeps the value
-behind it. In scenarios/prices.txt, v1 shows both navy and cobalt as blue:
+These steps can lose detail, so a node that settles a conflict with just the text that it shows for
+one of the values keeps the value behind it. In scenarios/prices.txt, v1 shows both navy and cobalt
+as blue:
 
 ```text
-old: set mug colour blue
-  saved as old@2, keeping cobalt from v2
+old: set pen colour blue
+  saved as old@3, keeping cobalt from v2
 ```
 
 On fields with these steps, `--random` also writes values that they convert, and sometimes writes

@@ -18,4 +18,10 @@ settle
 
 # Old code saves just what it read. That doesn't turn cobalt into navy.
 old: set mug colour blue
-old: explain mug
+
+# Nor does choosing blue to settle a conflict.
+old: set pen colour red
+new: set pen colour cobalt
+settle
+old: set pen colour blue
+old: explain pen

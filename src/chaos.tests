@@ -71,11 +71,12 @@ test "random edits write values that each step converts, and write back what's s
     action = chaos.next_action(cluster)
     :done(said) = simulation.perform(edit cluster, action) else panic("the action was refused")
     lines += said
-    if action is :at(_, :submit(request)) and said[0].contains("keeping") {
+    if action is :at(_, :submit(request)) and said == ["unchanged"] {
       write_backs.add(if request.operation is :set(_) { "set" } else { "replace" })
     }
   }
 
+  expect lines.any(line => line.contains(", keeping "))
   expect write_backs == Set.of(["set", "replace"])
   for reading in ["blue from v1 reads as navy", "cobalt from v3 reads as blue"] {
     expect lines.any(line => line.ends_with(reading))

@@ -14,7 +14,7 @@ pub type Cluster {
   pub readonly network: Network,
   // What each node held at its latest deploy.
   pub readonly tallies: Map<Text, Tally> = Map(),
-  // All that `submit` has returned.
+  // Each write that `submit` or `delete` has made.
   pub readonly accepted: ProofOnly<List<Write>> = proof_only([]),
   down: Set<Text> = Set(),
 }
@@ -45,7 +45,7 @@ pub fn Cluster.join(edit self, name: Str, version: Version) {
 
 pub fn Cluster.is_running(self, name: Str) -> Bool { not @down.has(name) }
 
-pub fn Cluster.submit(edit self, name: Str, request: Request) -> Write {
+pub fn Cluster.submit(edit self, name: Str, request: Request) -> Write? {
   // Neither the network nor another node can keep a running node from accepting an edit.
   claim if (old self).is_running(name)
       and (old @nodes).get(name) is some(node)
@@ -53,7 +53,8 @@ pub fn Cluster.submit(edit self, name: Str, request: Request) -> Write {
     succeeds
   }
 
-  claim @accepted == if succeeds { old @accepted + [result] } else { old @accepted }
+  claim @accepted
+    == if succeeds and result is some(write) { old @accepted + [write] } else { old @accepted }
   claim if succeeds {
     (old @nodes).get(name) is some(node)
       and result == requests.make_write(
@@ -61,7 +62,7 @@ pub fn Cluster.submit(edit self, name: Str, request: Request) -> Write {
         node.version,
         node.journal.history(request.record),
         request,
-        result.stamp,
+        node.next_stamp(),
       )
   }
 
@@ -70,7 +71,17 @@ pub fn Cluster.submit(edit self, name: Str, request: Request) -> Write {
     have_valid_entries(node.journal.history(request.record), @schema)
   }
 
-  write = @nodes[name].submit(@schema, request)
+  write = @nodes[name].submit(@schema, request) else {
+    proof replication.step_keeps_replication(
+      @accepted,
+      @network.in_flight,
+      name,
+      old @nodes,
+      @nodes,
+    )
+    return none
+  }
+
   proof replication.write_keeps_replication(
     @accepted,
     @network.in_flight,

@@ -68,9 +68,9 @@ test "a value that's written at the same time as a delete stays, and its record 
   _ = cluster.delete("new", "mug")
   expect cluster.shown("new") == ""
 
-  cluster.change("old", "stock", :set("7"))
+  cluster.change("old", "stock", :set("6"))
   _ = cluster.tick()
-  expect cluster.shown("old") == "mug: title = (unset), tag = (unset), stock = 7"
+  expect cluster.shown("old") == "mug: title = (unset), tag = (unset), stock = 6"
   expect cluster.shown("new")
-    == "mug: name = (unset), tags = [], stock = 7, currency = USD (default)"
+    == "mug: name = (unset), tags = [], stock = 6, currency = USD (default)"
 }

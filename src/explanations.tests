@@ -9,6 +9,10 @@ fn Node.change(edit self, field: Str, operation: Operation) {
   _ = @submit(shop(), Request { record: "mug", field, operation })
 }
 
+fn Node.make(edit self, schema: Schema, request: Request) -> Write {
+  @submit(schema, request) else panic("that's no edit")
+}
+
 // A node that took edits in versions 1 and 3.
 fn node_on(version: Version) -> Node {
   var node = Node("east", 1)
@@ -48,7 +52,7 @@ test "a record's explanation gives each write's steps, and what became of it" {
 
 test "a deleted record isn't listed, and its explanation ends by saying so" {
   var node = Node("east", 2)
-  set = node.submit(shop(), Request { record: "blue mug", field: "name", operation: :set("Mug") })
+  set = node.make(shop(), Request { record: "blue mug", field: "name", operation: :set("Mug") })
   stamp = Stamp { time: 2, author: "west" }
   delete = Write { ..set, stamp, version: 1, field: none, value: none, replaces: [set.stamp] }
   _ = node.receive(:missing([delete]))
@@ -102,18 +106,20 @@ test "an edit says how its value reads, if that's kept or converted and the read
   schema = repriced_shop()
   var node = Node("east", 1)
   request = Request { record: "mug", field: "price", operation: :set("12.5") }
-  typed = node.submit(schema, request)
+  typed = node.make(schema, request)
   expect explain_write(schema, typed, 1).size == 1
   expect explain_write(schema, typed, 3).last() == "  12.5 from v1 reads as 125"
   expect explain_write(schema, typed, 4).last() == "  v3 -> v4: dimes is removed"
 
   node.deploy(2)
-  kept = node.submit(schema, Request { ..request, field: "cents", operation: :set("1250") })
+  rival = Write { ..typed, stamp: Stamp { time: 1, author: "west" }, value: "9" }
+  _ = node.receive(:missing([rival]))
+  kept = node.make(schema, Request { ..request, field: "cents", operation: :set("1250") })
   expect explain_write(schema, kept, 1).last() == "  12.5 from v1 reads as 12.5"
   expect explain_write(schema, kept, 2).last() == "  12.5 from v1 reads as 1250"
   expect explain_write(schema, kept, 4).last() == "  v3 -> v4: dimes is removed"
 
-  cleared = node.submit(schema, Request { ..request, field: "cents", operation: :clear })
+  cleared = node.make(schema, Request { ..request, field: "cents", operation: :clear })
   expect explain_write(schema, cleared, 1).last() == "  v2 -> v1: price has its values scaled"
 }
 
@@ -124,7 +130,7 @@ test "an edit that cleared a whole list isn't said to touch only one entry" {
     _ = node.submit(schema, Request { record: "mug", field: "tags", operation })
   }
 
-  write = node.submit(schema, Request { record: "mug", field: "tags", operation: :clear })
+  write = node.make(schema, Request { record: "mug", field: "tags", operation: :clear })
   expect explain_write(schema, write, 3).join("\n") == """
     east@3 (v1) erases east@1 and east@2 from mug.tags
       v1 -> v2: tags becomes a single value, which is the list's first entry

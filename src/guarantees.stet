@@ -35,7 +35,7 @@ pub proof fn other_fields_are_unchanged(
   after: [Write],
 ) {
   require translated(schema, field.name, reader, author) != request.field
-  claim if make_write(schema, author, held, request, stamp) returns write
+  claim if make_write(schema, author, held, request, stamp) returns some(write)
       and after == before + [write] {
     read_field(schema, reader, field, after) == read_field(schema, reader, field, before)
   }
@@ -60,7 +60,7 @@ pub proof fn unknown_fields_are_unchanged(
     schema.origin(author, known.name) != schema.origin(reader, field.name)
   }
 
-  claim if make_write(schema, author, held, request, stamp) returns write
+  claim if make_write(schema, author, held, request, stamp) returns some(write)
       and after == before + [write] {
     read_field(schema, reader, field, after) == read_field(schema, reader, field, before)
   }
@@ -84,7 +84,7 @@ pub proof fn unseen_entries_are_kept(
   after: [Write],
 ) {
   require field.shape is :list
-  claim if make_write(schema, author, held, request, stamp) returns write
+  claim if make_write(schema, author, held, request, stamp) returns some(write)
       and after == before + [write]
       and schema.field(author, request.field) is some(edited)
       and read_field(schema, reader, field, before) is :values(listed) {
@@ -115,7 +115,7 @@ pub proof fn unseen_values_are_kept(
   require schema.origin(reader, field.name) is not none,
     not schema.is_ever_a_list(reader, field.name)
 
-  claim if make_write(schema, author, held, request, stamp) returns write
+  claim if make_write(schema, author, held, request, stamp) returns some(write)
       and after == before + [write]
       and schema.field(author, request.field) is some(edited)
       and read_field(schema, reader, field, before) is :values(shown) {
@@ -125,7 +125,8 @@ pub proof fn unseen_values_are_kept(
     }
   }
 
-  if make_write(schema, author, held, request, stamp) returns write and after == before + [write] {
+  if make_write(schema, author, held, request, stamp) returns some(write)
+      and after == before + [write] {
     view.single_fields_have_one_entry(schema, reader, field, before)
     view.single_fields_have_one_entry(schema, reader, field, after)
     unseen_values_are_never_erased(
@@ -147,7 +148,7 @@ pub proof fn unseen_values_are_never_erased(
   before: [Write],
   after: [Write],
 ) {
-  claim if make_write(schema, author, held, request, stamp) returns write
+  claim if make_write(schema, author, held, request, stamp) returns some(write)
       and after == before + [write]
       and schema.field(author, request.field) is some(edited) {
     every value: Value {
@@ -355,7 +356,7 @@ pub proof fn values_are_shown_as_typed(
   later: [Write],
 ) {
   require has_distinct_stamps(later)
-  claim if make_write(schema, author, held, request, stamp) returns write
+  claim if make_write(schema, author, held, request, stamp) returns some(write)
       and later.has(write)
       and schema.field(author, request.field) is some(field)
       and read_field(schema, author, field, later) is :values(shown) {
@@ -364,101 +365,9 @@ pub proof fn values_are_shown_as_typed(
     }
   }
 
-  if make_write(schema, author, held, request, stamp) returns write
+  if make_write(schema, author, held, request, stamp) returns some(write)
       and schema.field(author, request.field) is some(field) {
     write_reads_as_typed(schema, author, held, request, stamp, field, write)
-  }
-}
-
-// An edit that replaces one value, with the text that its node shows for it, changes no text in any
-// version. Only the value's stamp is new. `other_fields_are_unchanged` covers the other fields.
-pub proof fn writing_back_changes_nothing(
-  schema: Schema,
-  author: Version,
-  held: [Write],
-  request: Request,
-  stamp: Stamp,
-  seen: Value,
-  reader: Version,
-  field: Field,
-  after: [Write],
-) {
-  require has_distinct_stamps(held), is_unused(stamp, held)
-  require schema.origin(reader, field.name) == field.origin,
-    schema.origin(author, request.field) == field.origin
-
-  claim if make_write(schema, author, held, request, stamp) returns write
-      and after == held + [write]
-      and schema.field(author, request.field) is some(edited)
-      and read_field(schema, author, edited, held) is :values(shown)
-      and shown.has(seen)
-      and write.replaces == [seen.stamp]
-      and write.value == seen.text {
-    read_field(schema, reader, field, held) is :values(was)
-      and read_field(schema, reader, field, after) is :values(now)
-      and is_restamped(was, now, seen.stamp, stamp)
-      and is_restamped(now, was, stamp, seen.stamp)
-  }
-
-  if make_write(schema, author, held, request, stamp) returns write
-      and after == held + [write]
-      and schema.field(author, request.field) is some(edited)
-      and read_field(schema, author, edited, held) is :values(shown)
-      and shown.has(seen)
-      and write.replaces == [seen.stamp]
-      and write.value == seen.text {
-    prove every other in after {
-      is_write_to(schema, author, edited.name, other)
-        == is_write_to(schema, reader, field.name, other)
-    } by {
-      if other.field is some(name) {
-        translation_follows_origin(schema, name, edited.name, other.version, author)
-        translation_follows_origin(schema, name, field.name, other.version, reader)
-      }
-    }
-
-    translation_follows_origin(schema, request.field, field.name, author, reader)
-    own = held.filter(other => is_write_to(schema, reader, field.name, other))
-    ours = Reader(schema, author, edited)
-    theirs = Reader(schema, reader, field)
-    prove ours.steps == theirs.steps
-    prove survives(seen, ours, own, deletes_in(held))
-    prove every value in shown {
-      if value.stamp == seen.stamp { value == seen }
-    }
-
-    prove write.entry == seen.entry and write.kept == seen.converted_from
-    prove after.filter(other => is_write_to(schema, reader, field.name, other)) == own + [write]
-    if own.first_where(other => other.stamp == seen.stamp) is some(source) {
-      write_back_reads_alike(source, write, seen, ours, theirs)
-      stand_in_changes_nothing(
-        theirs,
-        field,
-        own,
-        deletes_in(held),
-        source,
-        write,
-        read_field(schema, reader, field, held),
-        read_field(schema, reader, field, after),
-      )
-    }
-  }
-}
-
-spec fn is_unused(stamp: Stamp, writes: [Write]) -> Bool {
-  every write in writes { write.stamp != stamp and not write.replaces.has(stamp) }
-}
-
-// Each value is among the others, except that the one stamped `from` is stamped `to` there.
-spec fn is_restamped(values: [Value], others: [Value], from: Stamp, to: Stamp) -> Bool {
-  every value in values {
-    if value.stamp == from {
-      any other in others {
-        other.stamp == to and other.entry == value.entry and other.text == value.text
-      }
-    } else {
-      others.has(value)
-    }
   }
 }
 

@@ -195,7 +195,7 @@ type Observations {
 fn Observations.submit(edit self, edit cluster: Cluster, name: Str, request: Request) {
   version = cluster.nodes[name].version
   before = written_texts(cluster.nodes[name].content(cluster.schema, request.record, request.field))
-  @accepted.push(cluster.submit(name, request))
+  @accepted.push(cluster.submit(name, request) else panic("a new value is an edit"))
   after = written_texts(cluster.nodes[name].content(cluster.schema, request.record, request.field))
   @erased.extend(before.filter(text => not after.has(text)))
 
@@ -228,7 +228,7 @@ fn Observations.write_back(edit self, edit rng: Rng, edit cluster: Cluster, name
   }
 
   request = rng.choice(requests) else return
-  @accepted.push(cluster.submit(name, request))
+  expect cluster.submit(name, request) is none
 }
 
 fn Node.texts_in(self, schema: Schema, version: Version, key: Str) -> List<Text> {
@@ -418,7 +418,7 @@ test "whatever fails, writing back changes no version, and each shows what was t
     if action is :at(name, :submit(request))
         and cluster.nodes[name].is_write_back(schema, request) {
       before = cluster.nodes[name].in_every_version(schema, request.record)
-      _ = cluster.submit(name, request)
+      expect cluster.submit(name, request) is none
       expect cluster.nodes[name].in_every_version(schema, request.record) == before
     } else {
       _ = simulation.perform(edit cluster, action)

@@ -144,11 +144,14 @@ test "a node says which value its edit keeps" with scenarios {
       version 3
         map tag home to 'living room'
       new: upgrade v3
-      new: append mug tag 'living room'
+      new: append mug tag gift
+      settle
+      new: replace mug tag 1 'living room'
+      old: set mug tag sale
       settle
       old: set mug tag home
       """)
-    expect output.contains("home\n  saved as old@2, keeping 'living room' from v3\n")
+    expect output.contains("home\n  saved as old@3, keeping 'living room' from v3\n")
   })
 }
 
@@ -218,7 +221,7 @@ test "dollars become cents, with their default" with scenarios {
     """)
 }
 
-test "an old node that writes back blue keeps cobalt" with scenarios {
+test "an old node that writes back blue leaves cobalt as it is" with scenarios {
   scenario = """
     version 1
       add colour
@@ -249,20 +252,17 @@ test "an old node that writes back blue keeps cobalt" with scenarios {
           v2 -> v1: colour has its values mapped
           cobalt from v2 reads as blue
     old: set mug colour blue
-      saved as old@3, keeping cobalt from v2
+      unchanged
     old: set pen colour red
-      saved as old@4
+      saved as old@3
     old: set cap colour blue
-      saved as old@5
+      saved as old@4
     The end: every node is running, and the network is repaired.
-      new (v2) gets 3 edits from old
-        old@3 (v1) writes blue to mug.colour, in place of new@1
-          v1 -> v2: colour has its values mapped
-          cobalt from v2 reads as cobalt
-        old@4 (v1) writes red to pen.colour, in place of new@2
+      new (v2) gets 2 edits from old
+        old@3 (v1) writes red to pen.colour, in place of new@2
           v1 -> v2: colour has its values mapped
           red from v1 reads as crimson
-        old@5 (v1) writes blue to cap.colour
+        old@4 (v1) writes blue to cap.colour
           v1 -> v2: colour has its values mapped
           blue from v1 reads as navy
     v1
@@ -278,7 +278,7 @@ test "an old node that writes back blue keeps cobalt" with scenarios {
     """)
 }
 
-test "a kept value outlasts a crash, and is kept again" with scenarios {
+test "writing back a rounded value changes nothing, before or after a crash" with scenarios {
   scenario = """
     version 1
       add weight
@@ -302,23 +302,17 @@ test "a kept value outlasts a crash, and is kept again" with scenarios {
       weight has 1 edit from v2
         v2 -> v1: weight has its values scaled
     a: set mug weight 1.1
-      saved as a@2, keeping 500 from v2
+      unchanged
     a: crash
     a: restart
-      read 2 edits from its disk
+      read 1 edit from its disk
     a: set mug weight 1.1
-      saved as a@3, keeping 500 from v2
+      unchanged
     a: set pen weight 1.1
-      saved as a@4
+      saved as a@2
     a: explain mug
       a@1 (v2) writes 500 to mug.weight
         v2 -> v1: weight has its values scaled
-        500 from v2 reads as 1.1
-        erased by a@2
-      a@2 (v1) writes 1.1 to mug.weight, in place of a@1
-        500 from v2 reads as 1.1
-        erased by a@3
-      a@3 (v1) writes 1.1 to mug.weight, in place of a@2
         500 from v2 reads as 1.1
         shown in weight
       mug: weight = 1.1
@@ -375,7 +369,7 @@ test "a list's entries are rounded at each step" with scenarios {
     a: append r n 2
       saved as a@7
     a: replace r n 2 -0.3
-      saved as a@8, keeping -25 from v1
+      unchanged
     The end: every node is running, and the network is repaired.
     v1
       r: n = [14.5, -25, -0.4, 007, 1., 123456789012345678901234567895, 200]

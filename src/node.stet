@@ -33,35 +33,34 @@ pub fn Node.new(name: Str, version: Version) -> Node {
 
 pub fn Node.records(self, schema: Schema) -> List<Record> { @journal.records(schema, @version) }
 
-// Accepts a client's edit, without asking any other node.
-pub fn Node.submit(edit self, schema: Schema, request: Request) -> Write {
-  // A write is saved before it's acknowledged, and is later than all that the node held.
-  claim if succeeds {
-    @saved() == old @journal.writes + [result] and @journal.writes == @saved()
-  }
-
-  claim if succeeds { result.stamp.author == @name and result.stamp.time > 0 }
-  claim if succeeds {
-    every held in old @journal.writes { held.stamp.time < result.stamp.time }
+// Accepts a client's edit, without asking any other node. Returns none if it changes nothing.
+pub fn Node.submit(edit self, schema: Schema, request: Request) -> Write? {
+  // All that the node holds is saved before it answers, and a write is later than all that it held.
+  claim if succeeds { @journal.writes == @saved() }
+  claim if succeeds and result is none { @journal.writes == old @journal.writes }
+  claim if succeeds and result is some(write) {
+    @journal.writes == old @journal.writes + [write]
+      and write.stamp == (old self).next_stamp()
+      and every held in old @journal.writes { held.stamp.time < write.stamp.time }
   }
 
   claim if requests.fits_layout(request, schema, @version) { succeeds }
   claim if fails { identical(self, old self) }
 
-  // It's the write that `make_write` gives for the record's whole history.
+  // It's what `make_write` gives for the record's whole history.
   claim if succeeds {
     result == requests.make_write(
       schema,
       @version,
       (old @journal).history(request.record),
       request,
-      result.stamp,
+      (old self).next_stamp(),
     )
   }
 
   // It erases only values that this node was showing in the edited field.
-  claim if succeeds {
-    schema.field(@version, request.field) is some(field) and every erased in result.replaces {
+  claim if succeeds and result is some(write) {
+    schema.field(@version, request.field) is some(field) and every erased in write.replaces {
       requests.shows(
         view.read_field(schema, @version, field, (old @journal).history(request.record)),
         erased,
@@ -69,11 +68,11 @@ pub fn Node.submit(edit self, schema: Schema, request: Request) -> Write {
     }
   }
 
-  write =
+  made =
     requests.make_write(schema, @version, @journal.history(request.record), request, @next_stamp())
-  @journal.add(write)
+  if made is some(write) { @journal.add(write) }
   @save()
-  write
+  made
 }
 
 // Accepts a delete, which is saved and sent like any other edit.
@@ -99,7 +98,7 @@ pub fn Node.delete(edit self, schema: Schema, key: Str) -> Write {
   write
 }
 
-fn Node.next_stamp(self) -> Stamp { Stamp { time: @journal.latest_time + 1, author: @name } }
+pub fn Node.next_stamp(self) -> Stamp { Stamp { time: @journal.latest_time + 1, author: @name } }
 
 // Returns the summary to send to the other nodes. It saves first, so the node will still hold all
 // that the summary covers when a reply comes, even after a crash, and the reply leaves no gap.

@@ -25,42 +25,53 @@ pub table InvalidRequest | reason: Str {
 
 data Effect { entry: EntryId, value: Text?, replaces: List<Stamp>, kept: Original? = none }
 
-// `held` has the node's writes to the request's record.
+// `held` has the node's writes to the request's record. Returns none for a write-back, since a new
+// write would outlive whatever another node is doing to that value at the same time.
 pub fn make_write(
   schema: Schema,
   version: Version,
   held: [Write],
   request: Request,
   stamp: Stamp,
-) -> Write {
-  // The write is in the layout of the node that made it.
-  claim if succeeds {
+) -> Write? {
+  // The write is in the layout of the node that made it, and has the value that was given.
+  claim if succeeds and result is some(write) {
     schema.origin(version, request.field) is not none
-      and result.stamp == stamp
-      and result.version == version
-      and result.record == request.record
-      and result.field == request.field
+      and write.stamp == stamp
+      and write.version == version
+      and is_write_for(request, write)
   }
 
-  // An edit that fits the layout is accepted, unless it names a position, and keeps its value.
+  // An edit that fits the layout is accepted, unless it names a position.
   claim if schema.field(version, request.field) is some(edited) {
     match (request.operation, edited.shape) {
-      (:set(text), :single) | (:append(text), :list) => succeeds and result.value == text
-      (:clear, _) => succeeds and result.value is none
-      (:replace(_, text), :list) => fails or result.value == text
-      (:remove(_), :list) => fails or result.value is none
+      (:set(_), :single) | (:append(_), :list) | (:clear, _) => succeeds
+      (:replace(_, _) | :remove(_), :list) => true
       else => fails
     }
   }
 
-  claim if succeeds and have_valid_entries(held, schema) { has_valid_entry(result, schema) }
+  // A write-back is always accepted, and it's the only request that makes no edit.
+  claim if schema.field(version, request.field) is some(edited) {
+    (succeeds and result is none) == is_write_back(
+      request.operation,
+      edited.shape,
+      view.read_field(schema, version, edited, held),
+    )
+  }
 
-  claim if succeeds and schema.field(version, request.field) is some(edited) {
+  claim if succeeds and result is some(write) and have_valid_entries(held, schema) {
+    has_valid_entry(write, schema)
+  }
+
+  claim if succeeds
+      and result is some(write)
+      and schema.field(version, request.field) is some(edited) {
     effect = Effect {
-      entry: result.entry,
-      value: result.value,
-      replaces: result.replaces,
-      kept: result.kept,
+      entry: write.entry,
+      value: write.value,
+      replaces: write.replaces,
+      kept: write.kept,
     }
 
     overwrites(effect, view.read_field(schema, version, edited, held))
@@ -77,7 +88,8 @@ pub fn make_write(
     view.single_fields_have_one_entry(schema, version, field, held)
   }
 
-  Effect { entry, value, replaces, kept } = effect_of(request.operation, field.shape, shown, stamp)
+  Effect { entry, value, replaces, kept } =
+    try effect_of(request.operation, field.shape, shown, stamp)
   Write {
     stamp,
     version,
@@ -142,6 +154,17 @@ pub spec fn is_write_for(request: Request, write: Write) -> Bool {
   }
 }
 
+// The operation gives the very text that's shown for a written value with no conflict.
+pub spec fn is_write_back(operation: Operation, shape: Shape, shown: Content) -> Bool {
+  :values(values) = shown else return false
+  match (operation, shape) {
+    (:set(text), :single) => values is [only] and only.text == text
+    (:replace(position, text), :list) =>
+      view.entries(values).get(position - 1) is some([only]) and only.text == text
+    else => false
+  }
+}
+
 pub spec fn shows(content: Content, stamp: Stamp) -> Bool {
   content is :values(values) and any value in values { value.stamp == stamp }
 }
@@ -168,12 +191,12 @@ spec fn overwrites(effect: Effect, shown: Content) -> Bool {
 }
 
 // This is only given what the node shows, so it has no way to name anything that's hidden.
-fn effect_of(operation: Operation, shape: Shape, shown: Content, stamp: Stamp) -> Effect {
-  claim if succeeds {
-    every replaced in result.replaces { shows(shown, replaced) }
+fn effect_of(operation: Operation, shape: Shape, shown: Content, stamp: Stamp) -> Effect? {
+  claim if succeeds and result is some(effect) {
+    every replaced in effect.replaces { shows(shown, replaced) }
   }
 
-  claim if succeeds { overwrites(result, shown) }
+  claim if succeeds and result is some(effect) { overwrites(effect, shown) }
 
   match (operation, shape) {
     (:clear, _) => overwrite(written_values(shown), none)
@@ -186,16 +209,17 @@ fn effect_of(operation: Operation, shape: Shape, shown: Content, stamp: Stamp) -
   }
 }
 
-fn overwrite(values: [Value], value: Text?) -> Effect {
-  claim overwrites(result, :values(values))
+fn overwrite(values: [Value], value: Text?) -> Effect? {
+  claim if result is some(effect) { overwrites(effect, :values(values)) }
 
+  if values is [only] and only.text == value { return none }
   entry = values.first()?.entry else base_entry()
   replaces = values.map(replaced => replaced.stamp)
-  Effect { entry, value, replaces, kept: written_back(values, value) }
+  Effect { entry, value, replaces, kept: kept_original(values, value) }
 }
 
-// A conversion may lose detail, so an edit that repeats a converted text keeps what's behind it.
-fn written_back(replaced: [Value], text: Text?) -> Original? {
+// A conversion may lose detail, so settling a conflict on a converted text keeps what's behind it.
+fn kept_original(replaced: [Value], text: Text?) -> Original? {
   replaced.first_where(
     value => value.text == text and value.converted_from is not none
   )?.converted_from

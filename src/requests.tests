@@ -7,7 +7,16 @@ type History { schema: Schema = shop(), writes: List<Write> = [] }
 fn History.make(edit self, version: Version, field: Str, operation: Operation) {
   stamp = Stamp { time: @writes.size + 1, author: "v{version}" }
   request = Request { record: "mug", field, operation }
-  @writes.push(make_write(@schema, version, @writes, request, stamp))
+  if make_write(@schema, version, @writes, request, stamp) is some(write) { @writes.push(write) }
+}
+
+// The same for a node that didn't have the latest write, so that the two can conflict.
+fn History.make_at_once(edit self, version: Version, field: Str, operation: Operation) {
+  unseen = @writes.pop() else panic("there's no write")
+  stamp = Stamp { time: @writes.size + 2, author: "v{version}" }
+  request = Request { record: "mug", field, operation }
+  write = make_write(@schema, version, @writes, request, stamp) else panic("that's no edit")
+  @writes.extend([unseen, write])
 }
 
 fn History.shown(self, version: Version, name: Str) -> Text {
@@ -75,42 +84,61 @@ test "a request has to fit the node's own layout" {
 
 fn History.kept(self) -> Text? { display.original_text(try @writes.last()?.kept) }
 
-test "writing back a converted value keeps it, again and again, until its own version writes it" {
+test "writing back a value with no conflict makes no edit, whether or not it's converted" {
   var history = History { schema: repriced_shop() }
   history.make(3, "colour", :append("cobalt"))
-  for version in [1, 2, 1] {
-    history.make(version, "colour", :set("blue"))
-    expect history.kept() == "cobalt from v3"
-    expect history.shown(3, "colour") == "[cobalt]"
-  }
-
-  history.make(4, "colour", :replace(1, "cobalt"))
-  expect history.kept() is none
+  history.make(1, "title", :set("Mug"))
+  before = copy history.writes
+  for version in [1, 2] { history.make(version, "colour", :set("blue")) }
+  for version in [3, 4] { history.make(version, "colour", :replace(1, "cobalt")) }
+  for version in 1..=4 { history.make(version, "title", :set("Mug")) }
+  expect history.writes == before
 }
 
 test "only the very text of a written value that's replaced is written back" {
   var history = History { schema: repriced_shop() }
   history.make(2, "cents", :set("500"))  // This is the default's text.
-  expect history.kept() is none
+  expect history.writes.size == 1 and history.kept() is none
   history.make(1, "price", :set("5.0"))
-  expect history.kept() is none
+  expect history.writes.size == 2 and history.kept() is none
 
   history.make(1, "colour", :set("blue"))
-  for operation in [Operation.append("navy"), Operation.replace(2, "navy")] {
+  for operation in [Operation.append("navy"), :append("red"), :replace(3, "navy")] {
     history.make(3, "colour", operation)
     expect history.kept() is none
   }
 
-  history.make(3, "colour", :replace(1, "navy"))
-  expect history.kept() == "blue from v1"
+  expect history.shown(3, "colour") == "[navy, navy, navy]"
+}
+
+// The colour's only entry has this value, and then red from version 3 in conflict with it.
+fn conflict_with_red(version: Version, operation: Operation) -> History {
+  var history = History { schema: repriced_shop() }
+  history.make(1, "colour", :set("white"))
+  history.make(version, "colour", operation)
+  history.make_at_once(3, "colour", :replace(1, "red"))
+  history
+}
+
+test "settling a conflict keeps a converted value, again and again, until its own version does it" {
+  var history = conflict_with_red(3, :replace(1, "cobalt"))
+  for version in [1, 2, 1] {
+    history.make(version, "colour", :set("blue"))
+    expect history.kept() == "cobalt from v3"
+    expect history.shown(3, "colour") == "[cobalt]"
+    history.make_at_once(3, "colour", :replace(1, "red"))
+  }
+
+  history.make(4, "colour", :replace(1, "cobalt"))
+  expect history.kept() is none and history.shown(4, "colour") == "[cobalt]"
 }
 
 test "a value that a step leaves alone is kept too" {
-  var history = History { schema: repriced_shop() }
-  history.make(1, "colour", :set("cobalt"))
-  history.make(3, "colour", :replace(1, "cobalt"))
-  expect history.kept() == "cobalt from v1"
-  expect history.shown(1, "colour") == "cobalt"
+  (older, newer) = each(("blue", "navy"), ("cobalt", "cobalt"))
+  var history = conflict_with_red(1, :set(older))
+  history.make(3, "colour", :replace(1, newer))
+  expect history.kept() == "{older} from v1"
+  expect history.shown(1, "colour") == older
 }
 
 test "of conflicting values, the first that has the text and was converted is kept" {
@@ -123,7 +151,8 @@ test "of conflicting values, the first that has the text and was converted is ke
   ] {
     stamp = Stamp { time: history.writes.size + 1, author: "v{version}" }
     request = Request { record: "mug", field, operation: :set(text) }
-    history.writes.push(make_write(history.schema, version, [], request, stamp))
+    write = make_write(history.schema, version, [], request, stamp) else panic("that's no edit")
+    history.writes.push(write)
   }
 
   expect history.shown(1, "price") == "1.00 | 2.00 | 1.00 | 1.00"

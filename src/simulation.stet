@@ -3,7 +3,11 @@ import ./actions { Action, NodeAction }
 import ./cluster { Cluster, Delivery, WrongState }
 import ./display { indented, quoted }
 import ./explanations { explain_deploy, explain_record, explain_write }
-import ./requests { InvalidRequest, fits_layout, is_delete_of, is_write_for }
+import ./node { Node }
+import ./requests {
+  InvalidRequest, Request, fits_layout, is_delete_of, is_write_back, is_write_for,
+}
+import ./schema { Schema }
 import ./view { Record }
 import ./writes { Write, has_same_writes }
 
@@ -81,6 +85,10 @@ pub spec fn has_effect(
     and node.journal.writes == was.journal.writes
     and node.saved() == was.journal.writes
   match action {
+    :submit(request) if is_done and writes_back(request, before.schema, was) => after.accepted
+        == before.accepted
+      and node.journal.writes == was.journal.writes
+      and node.saved() == was.journal.writes
     :submit(request) if is_done => after.accepted.last() is some(write)
       and after.accepted == before.accepted + [write]
       and write.stamp.author == name
@@ -110,11 +118,24 @@ pub spec fn has_effect(
   }
 }
 
+spec fn writes_back(request: Request, schema: Schema, node: Node) -> Bool {
+  node.version <= schema.version_count()
+    and schema.field(node.version, request.field) is some(field)
+    and is_write_back(
+      request.operation,
+      field.shape,
+      view.read_field(schema, node.version, field, node.journal.history(request.record)),
+    )
+}
+
 fn perform_at(edit cluster: Cluster, name: Str, action: NodeAction) -> List<Text> {
   claim has_effect(action, name, old cluster, cluster, succeeds)
 
   match action {
-    :submit(request) => [saved_text(cluster.submit(name, request))]
+    :submit(request) => {
+      write = cluster.submit(name, request) else return ["unchanged"]
+      [saved_text(write)]
+    }
     :delete(record) => [saved_text(cluster.delete(name, record))]
     :upgrade(version) => {
       cluster.upgrade(name, version)

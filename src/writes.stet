@@ -25,7 +25,7 @@ pub data Write {
   entry: EntryId,
   value: Text?,            // This is none if the write only removes.
   replaces: List<Stamp>,   // The writes whose values it erases. Nothing else ever erases a value.
-  kept: Original? = none,  // The replaced value that `value` stands for, if it was written back.
+  kept: Original? = none,  // The replaced value that `value` stands for, if it settled a conflict.
 }
 
 pub fn Write.is_delete(self) -> Bool { @field is none }

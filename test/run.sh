@@ -24,5 +24,6 @@ tail -n 1 out | grep -qx 'All nodes agree, in every version.'
 test "$(cksum < out)" = '3246226917 4159965'
 
 "$PROGRAM" "$(dirname "$0")/../scenarios/prices.txt" --random 20000 > out
-grep -qxF '  saved as old@2, keeping cobalt from v2' out
+grep -m 1 -A 1 -x 'old: set mug colour blue' out | grep -qx '  unchanged'
+grep -qxF '  saved as old@3, keeping cobalt from v2' out
 tail -n 1 out | grep -qx 'All nodes agree, in every version.'

@@ -9,74 +9,12 @@ proof fn write_reads_as_typed(
   field: Field,
   write: Write,
 ) {
-  require make_write(schema, author, held, request, stamp) returns made and made == write
+  require make_write(schema, author, held, request, stamp) returns some(made) and made == write
   require schema.field(author, request.field) == field
   claim written_value(write, Reader(schema, author, field))?.text == write.value
 
   if write.value is some(typed) {
     near_versions_are_alike(schema.value_steps(field), typed, author, author, author)
-  }
-}
-
-// Either the write keeps the source's original, or no step lies between their versions.
-proof fn write_back_reads_alike(
-  source: Write,
-  write: Write,
-  seen: Value,
-  author: Reader,
-  reader: Reader,
-) {
-  require written_value(source, author) == seen, author.steps == reader.steps
-  require write.version == author.version,
-    write.value == seen.text,
-    write.kept == seen.converted_from
-  claim written_value(write, reader)?.text == written_value(source, reader)?.text
-
-  if write.kept is none and (source.kept?.text else source.value) is some(text) {
-    version = source.kept?.version else source.version
-    near_versions_are_alike(reader.steps, text, version, author.version, reader.version)
-  }
-}
-
-proof fn stand_in_changes_nothing(
-  reader: Reader,
-  field: Field,
-  own: [Write],
-  deletes: [Write],
-  source: Write,
-  write: Write,
-  before: Content,
-  after: Content,
-) {
-  require has_distinct_stamps(own), own.has(source), is_unused(write.stamp, own)
-  require every other in own { not other.replaces.has(source.stamp) }
-  require not is_erased(source.stamp, deletes), not is_erased(write.stamp, deletes)
-  require write.replaces == [source.stamp], write.entry == source.entry
-  require written_value(source, reader) is not none,
-    written_value(write, reader)?.text == written_value(source, reader)?.text
-  require is_content_of(before, reader, field, own, deletes),
-    is_content_of(after, reader, field, own + [write], deletes)
-  claim before is :values(was)
-    and after is :values(now)
-    and is_restamped(was, now, source.stamp, write.stamp)
-    and is_restamped(now, was, write.stamp, source.stamp)
-
-  if written_value(source, reader) is some(replaced)
-      and written_value(write, reader) is some(added) {
-    prove survives(replaced, reader, own, deletes)
-    prove survives(added, reader, own + [write], deletes)
-    prove every value: Value {
-      if survives(value, reader, own, deletes) {
-        value == replaced
-          or (value.stamp != source.stamp and survives(value, reader, own + [write], deletes))
-      }
-    }
-
-    prove every value: Value {
-      if survives(value, reader, own + [write], deletes) {
-        value == added or (value.stamp != write.stamp and survives(value, reader, own, deletes))
-      }
-    }
   }
 }
 
