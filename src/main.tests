@@ -1132,3 +1132,214 @@ test "a write-back saves what its node holds, and settling a conflict is an edit
     All nodes agree, in every version.
     """)
 }
+
+test "a delete on the newest version erases a removed field's value" with scenarios {
+  scenario = """
+    version 1
+      add title
+      add fax
+    version 2
+      remove fax
+    node a v1
+    a: set mug title Mug
+    a: set mug fax 1
+    a: upgrade v2
+    a: delete mug
+    a: explain mug
+    show
+    a: set mug title Cup
+    """
+  expect_run(scenario, """
+    node a v1
+    a: set mug title Mug
+      saved as a@1
+    a: set mug fax 1
+      saved as a@2
+    a: upgrade v2
+      title has 1 edit from v1
+        v1 -> v2: no step changes title
+      fax has 1 edit from v1
+        v1 -> v2: fax is removed
+    a: delete mug
+      saved as a@3
+    a: explain mug
+      a@1 (v1) writes Mug to mug.title
+        v1 -> v2: no step changes title
+        erased by a@3
+      a@2 (v1) writes 1 to mug.fax
+        v1 -> v2: fax is removed
+        erased by a@3
+      a@3 (v2) deletes mug
+      mug is deleted
+    show
+      a (v2)
+        (no records)
+    a: set mug title Cup
+      saved as a@4
+    The end: every node is running, and the network is repaired.
+    v1
+      mug: title = Cup, fax = (unset)
+    v2
+      mug: title = Cup
+    Messages: 0 sent, 0 lost, 0 duplicated, 0 delays.
+    All nodes agree, in every version.
+    """)
+}
+
+test "a delete on the newest version erases hidden entries, but not one that hasn't reached it"
+    with scenarios {
+  scenario = """
+    version 1
+      add tag
+      wrap tag
+    version 2
+      unwrap tag
+    node old v1
+    node new v2
+    old: append mug tag home
+    old: append mug tag gift
+    settle
+    old: append mug tag sale
+    new: delete mug
+    show
+    """
+  expect_run(scenario, """
+    node old v1
+    node new v2
+    old: append mug tag home
+      saved as old@1
+    old: append mug tag gift
+      saved as old@2
+    settle
+      new (v2) gets 2 edits from old
+        old@1 (v1) appends home to mug.tag
+          v1 -> v2: tag becomes a single value, which is the list's first entry
+        old@2 (v1) appends gift to mug.tag
+          v1 -> v2: tag becomes a single value, which is the list's first entry
+    old: append mug tag sale
+      saved as old@3
+    new: delete mug
+      saved as new@3
+    show
+      old (v1)
+        mug: tag = [home, gift, sale]
+      new (v2)
+        (no records)
+    The end: every node is running, and the network is repaired.
+      old (v1) gets 1 edit from new
+        new@3 (v2) deletes mug
+      new (v2) gets 1 edit from old
+        old@3 (v1) appends sale to mug.tag
+          v1 -> v2: tag becomes a single value, which is the list's first entry
+    v1
+      mug: tag = [sale]
+    v2
+      mug: tag = sale
+    Messages: 7 sent, 0 lost, 0 duplicated, 0 delays.
+    All nodes agree, in every version.
+    """)
+}
+
+test "an old node's delete counts the values that it spares" with scenarios {
+  scenario = """
+    version 1
+      add tag
+    version 2
+      wrap tag
+      add currency
+    node old v1
+    node new v2
+    new: append mug tag home
+    new: append mug tag gift
+    new: set mug currency EUR
+    settle
+    old: delete mug
+    old: delete mug
+    settle
+    show
+    new: delete mug
+    """
+  expect_run(scenario, """
+    node old v1
+    node new v2
+    new: append mug tag home
+      saved as new@1
+    new: append mug tag gift
+      saved as new@2
+    new: set mug currency EUR
+      saved as new@3
+    settle
+      old (v1) gets 3 edits from new
+        new@1 (v2) appends home to mug.tag
+          v2 -> v1: tag becomes a single value, which is the list's first entry
+        new@2 (v2) appends gift to mug.tag
+          v2 -> v1: tag becomes a single value, which is the list's first entry
+        new@3 (v2) writes EUR to mug.currency
+          v2 -> v1: currency hasn't been added yet
+    old: delete mug
+      saved as old@4, sparing 2 values that v1 didn't show
+    old: delete mug
+      saved as old@5, sparing 1 value that v1 didn't show
+    settle
+      new (v2) gets 2 edits from old
+        old@4 (v1) deletes mug
+        old@5 (v1) deletes mug
+    show
+      old (v1)
+        mug: tag = (unset)
+      new (v2)
+        mug: tag = [], currency = EUR
+    new: delete mug
+      saved as new@6
+    The end: every node is running, and the network is repaired.
+      old (v1) gets 1 edit from new
+        new@6 (v2) deletes mug
+    v1
+      (no records)
+    v2
+      (no records)
+    Messages: 9 sent, 0 lost, 0 duplicated, 0 delays.
+    All nodes agree, in every version.
+    """)
+}
+
+test "a version is only the newest until another is declared" with scenarios {
+  scenario = """
+    version 1
+      add title
+      add fax
+    version 2
+      remove fax
+    node a v1
+    a: set mug fax 1
+    a: set pen fax 2
+    a: upgrade v2
+    a: delete mug
+    version 3
+      rename title to name
+    a: delete pen
+    """
+  expect_run(scenario, """
+    node a v1
+    a: set mug fax 1
+      saved as a@1
+    a: set pen fax 2
+      saved as a@2
+    a: upgrade v2
+      fax has 2 edits from v1
+        v1 -> v2: fax is removed
+    a: delete mug
+      saved as a@3
+    a: delete pen
+      saved as a@4, sparing 1 value that v2 didn't show
+    The end: every node is running, and the network is repaired.
+    v1
+      pen: title = (unset), fax = 2
+    v2
+      pen: title = (unset)
+    v3
+      pen: name = (unset)
+    Messages: 0 sent, 0 lost, 0 duplicated, 0 delays.
+    All nodes agree, in every version.
+    """)
+}
