@@ -438,3 +438,52 @@ test "whatever fails, writing back changes no version, and each shows what was t
     }
   }
 }
+
+// The stamps of the record's values that no edit has erased.
+fn Node.unerased(self, key: Str) -> List<Stamp> {
+  history = @journal.history(key)
+  history
+    .filter(
+      write => write.value is not none and history.all(other => not other.replaces.has(write.stamp))
+    )
+    .map(write => write.stamp)
+}
+
+fn Node.shown_stamps(self, schema: Schema, key: Str) -> List<Stamp> {
+  schema.layout(@version).flat_map(field => {
+    :values(values) = @content(schema, key, field.name) else return []
+    values.map(value => value.stamp)
+  })
+}
+
+test "whatever fails, a delete unlists its record, or is an old node's and counts what it spares" (
+  seed: u32,
+) {
+  var rng = random.new(seed)
+  schema = if rng.chance(0.5) { shop_catalog().schema } else { drawn_catalog(edit rng).schema }
+  var cluster = mixed_cluster(edit rng, schema), chaos = Chaos(seed)
+  for _ in 0..300 {
+    action = chaos.next_action(cluster)
+    _ = simulation.perform(edit cluster, action)
+    :at(name, :submit(request)) = action else continue
+    key = request.record
+    before = copy cluster.nodes[name]
+    if rng.chance(0.8) or not before.listed_keys(schema).has(key) { continue }
+
+    shown = before.shown_stamps(schema, key)
+    is_old = before.version < schema.version_count()
+    spared = before.unerased(key).filter(stamp => is_old and not shown.has(stamp))
+    outcome = simulation.perform(edit cluster, :at(name, :delete(key)))
+    expect cluster.nodes[name].listed_keys(schema).has(key) == (spared.size > 0)
+    expect cluster.nodes[name].unerased(key) == spared
+
+    saved = "saved as {name}@{before.journal.latest_time + 1}"
+    warning = match spared.size {
+      0 => ""
+      1 => ", sparing 1 value that v{before.version} didn't show"
+      else => ", sparing {spared.size} values that v{before.version} didn't show"
+    }
+
+    expect outcome == :done([saved + warning])
+  }
+}
