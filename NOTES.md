@@ -1,17 +1,7 @@
 # Notes
 
 ## Open questions
-1. **Should a delete erase values that its node can't see?** The ticket says that a delete erases the
-   record's values, and that no version then lists it. For an old node that clashes with rule 1, so
-   the rule is kept. A delete erases just what its node shows, and if a value is left, the record
-   stays listed in every version, the deleting node's too.
-2. **And if it's a newer node that can't see them,** after a `remove` or an `unwrap`? Rule 1 only
-   names old nodes, but no edit from any version has ever erased an unseen value, and erasing can't
-   be undone. So these are spared too. The cost is that a record with a value in a removed field stays
-   listed until a node on a version with that field erases it.
-3. **Should a node save a delete as soon as it arrives?** One of the ticket's cases has a node crash
-   before it saves a delete that it received, and list the record again until the delete is sent
-   again. So rule 9 is taken to be about the nodes that hold the delete.
+None.
 
 ## Rules that must always hold
 1. An old node's edit never erases fields or list entries that it can't see.
@@ -24,14 +14,19 @@
    the same time.
 8. A version shows a value that was written in it exactly as it was typed, whatever is deployed in
    between.
-9. A value that a delete erased never comes back, whatever crashes, is deployed or arrives twice.
+9. A value that a delete erased never comes back on a node that holds the delete, whatever crashes,
+   is deployed or arrives twice.
 10. Deleting one record changes no other.
+11. Right after a delete on the newest version, its node no longer lists the record.
 
 ## Other rules
 - Every node can read all the declared steps, as from a schema registry. A node's version only
   decides the layout that it shows and writes.
-- A delete erases what a `clear` of each of its node's fields would, but a field that was never edited
-  keeps its default. It's accepted for any record that the node lists, even if it erases nothing.
+- An old node's delete erases what a `clear` of each of its fields would, but a field that was never
+  edited keeps its default. A delete is accepted for any record that the node lists, even if it erases
+  nothing.
+- A node is old from the line that declares a later version, even one that has no steps or no nodes.
+- A node that crashes before it saves another's delete may list the record until it's sent again.
 - A value that's written at the same time as a delete stays, and so the record is listed. That's so
   even if it only settled a conflict, or had a default's text.
 - Once a record has been deleted, it's listed just while it has a written value. So clearing its last

@@ -72,7 +72,7 @@ and so on each begin a list of steps. Versions and nodes can also be added partw
 | `NAME: replace RECORD FIELD POSITION VALUE` | Changes a list's entry, counting from 1. |
 | `NAME: remove RECORD FIELD POSITION` | Removes a list's entry. |
 | `NAME: clear RECORD FIELD` | Erases all that the node shows in a field. |
-| `NAME: delete RECORD` | Erases all that the node shows in a record. It's no longer listed, unless a value is left. |
+| `NAME: delete RECORD` | Erases a record, though an old node spares what it can't see. It's no longer listed, unless a value is left. |
 | `NAME: upgrade vN`, `NAME: rollback vN` | Deploys a newer or an older version. |
 | `NAME: crash`, `NAME: restart` | Stops a node, which loses what it hadn't saved, or starts it again. |
 | `NAME: explain RECORD` | Says how each edit is translated, and whether it's shown, hidden or erased. |
@@ -114,18 +114,28 @@ A delete is one edit, and a node refuses it unless it lists the record. From the
 listed, in every version, just while it has a written value. A field whose values were erased is
 empty, and one that was never edited still shows its default. `--random` makes no deletes.
 
-Like any edit, a delete spares what its node can't see: a field that its version lacks, the later
-entries of a list that it shows as one value, and edits that haven't reached it. **Such a value keeps
-the record listed,** even on the node that deleted it. `NAME: explain RECORD` marks the ones that a
-node holds and doesn't show as `kept, but hidden in this version`. To finish the job, delete the
-record again on a version that shows them.
+On the newest version declared so far, a delete erases every value that its node holds for the record,
+even those that a `remove` or an `unwrap` hides. On an earlier version it erases just what the node
+shows. So it spares a field that its version lacks, and the later entries of a list that it shows as
+one value. **Those keep the record listed,** and the node counts them, each entry and each conflicting
+value as one:
+
+```text
+old: delete mug
+  saved as old@4, sparing 2 values that v1 didn't show
+```
+
+`NAME: explain RECORD` marks them as `kept, but hidden in this version`. To finish the job, delete the
+record again on the newest version. No delete erases an edit that hasn't reached its node, so such an
+edit's value lists the record too.
 
 ## How it works
 
 - A node stores and forwards each edit in the layout that it was made in, and translates it whenever
   it reads. So a deploy migrates nothing, and no default is ever stored (src/view.stet).
 - Every field is a sequence of entries. A version that has it as a single value shows the first.
-- An edit names the very values that it erases, which its node was showing (src/requests.stet).
+- An edit names the very values that it erases. Its node was showing them, unless it's a delete on
+  the newest version (src/requests.stet).
 - A value is converted from the version that it was written in, each time that it's read. An edit
   that keeps a value carries that value and its version beside the text that was typed.
 - When two nodes write the same entry at once, every version shows both values, as `Navy | Cobalt`,

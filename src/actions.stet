@@ -16,7 +16,7 @@ pub type Action =
 
 pub type NodeAction =
   | submit(Request)
-  | delete(record: Text)
+  | delete(record: Text, newest: Version)  // `newest` is the latest version declared before it.
   | upgrade(Version)
   | roll_back(Version)
   | crash
@@ -41,7 +41,7 @@ pub fn Action.line(self) -> Text {
 fn NodeAction.words(self) -> Text {
   match self {
     :submit(request) => request_words(request)
-    :delete(record) => "delete {quoted(record)}"
+    :delete(record, _) => "delete {quoted(record)}"
     :upgrade(version) => "upgrade v{version}"
     :roll_back(version) => "rollback v{version}"
     :crash => "crash"

@@ -1,6 +1,6 @@
 // Several nodes on a simulated network, and all that can happen to them.
 import ./network { Envelope, Faults, Network }
-import ./node { Node }
+import ./node { Deletion, Node }
 import ./replication { are_safe, is_replicated, is_safe, keeps_saved }
 import ./requests { Request }
 import ./schema { Schema, Version }
@@ -93,29 +93,41 @@ pub fn Cluster.submit(edit self, name: Str, request: Request) -> Write? {
   write
 }
 
-pub fn Cluster.delete(edit self, name: Str, key: Str) -> Write {
+pub fn Cluster.delete(edit self, name: Str, newest: Version, key: Str) -> Deletion {
   claim if (old @nodes).get(name) is some(node) {
     succeeds == ((old self).is_running(name) and view.is_listed(node.journal.history(key)))
   }
 
-  claim @accepted == if succeeds { old @accepted + [result] } else { old @accepted }
+  claim @accepted == if succeeds { old @accepted + [result.write] } else { old @accepted }
   claim if succeeds {
     (old @nodes).get(name) is some(node)
-      and result
-        == requests.make_delete(@schema, node.version, node.journal.history(key), key, result.stamp)
+      and result.write == requests.make_delete(
+        @schema,
+        node.version,
+        newest,
+        node.journal.history(key),
+        key,
+        node.next_stamp(),
+      )
+  }
+
+  claim if succeeds {
+    @nodes.get(name) is some(node)
+      and view.is_listed(node.journal.history(key)) == (result.spared_count > 0)
+      and (node.version < newest or result.spared_count == 0)
   }
 
   @check_running(name)
-  write = @nodes[name].delete(@schema, key)
+  deletion = @nodes[name].delete(@schema, newest, key)
   proof replication.write_keeps_replication(
     @accepted,
     @network.in_flight,
-    write,
+    deletion.write,
     old @nodes,
     @nodes,
   )
-  @accepted = proof_only(@accepted + [write])
-  write
+  @accepted = proof_only(@accepted + [deletion.write])
+  deletion
 }
 
 pub fn Cluster.upgrade(edit self, name: Str, version: Version) {

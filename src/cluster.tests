@@ -65,7 +65,7 @@ test "a value that's written at the same time as a delete stays, and its record 
   cluster.change("old", "title", :set("Mug"))
   cluster.change("old", "stock", :set("7"))
   _ = cluster.tick()
-  _ = cluster.delete("new", "mug")
+  _ = cluster.delete("new", 3, "mug")
   expect cluster.shown("new") == ""
 
   cluster.change("old", "stock", :set("6"))

@@ -82,14 +82,14 @@ test "edits, ticks, crashes and deploys cost the same, however many other record
 
 test "deletes and deploys cost the same, however many other records have been deleted" {
   var emptied = stocked_cluster(each(0, 5000))
-  for key in emptied.nodes["east"].journal.keys() { _ = emptied.delete("east", key) }
+  for key in emptied.nodes["east"].journal.keys() { _ = emptied.delete("east", 5, key) }
   emptied.upgrade("east", 3)
   done_count = within(20ms, () => {
     var cluster = copy emptied, count = 0
     for number in 0..100 {
       record = "new-{number}"
       request = Request { record, field: "name", operation: :set("Mug") }
-      actions: List<NodeAction> = [:submit(request), :upgrade(4), :delete(record), :roll_back(3)]
+      actions: List<NodeAction> = [:submit(request), :upgrade(4), :delete(record, 5), :roll_back(3)]
       for action in actions {
         if simulation.perform(edit cluster, :at("east", action)) is :done(_) { count += 1 }
       }

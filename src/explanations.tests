@@ -243,7 +243,10 @@ test "each deploy's counts are those of the node's records, whatever came before
 
     // Random actions go on to edit the records that are deleted here.
     if action is :at(name, :submit(request)) and rng.chance(delete_chance) {
-      _ = simulation.perform(edit cluster, :at(name, :delete(request.record)))
+      _ = simulation.perform(
+        edit cluster,
+        :at(name, :delete(request.record, schema.version_count())),
+      )
     }
 
     if action is :at(name, :upgrade(_) | :roll_back(_)) {

@@ -176,12 +176,15 @@ spec fn survives_in(
   )
 }
 
-// In the next four rules, the node on the `author` version makes a delete.
+// In the next four rules, the node on the `author` version makes a delete, and `newest` is the
+// latest version that's been declared.
 
-// A delete erases no value that its node wasn't showing, and brings back none that was erased.
+// An old node's delete erases no value that it wasn't showing, and brings back none that was
+// erased.
 pub proof fn deletes_spare_unseen_values(
   schema: Schema,
   author: Version,
+  newest: Version,
   held: [Write],
   key: Str,
   stamp: Stamp,
@@ -190,7 +193,8 @@ pub proof fn deletes_spare_unseen_values(
   before: [Write],
   after: [Write],
 ) {
-  claim if make_delete(schema, author, held, key, stamp) returns write
+  require author < newest
+  claim if make_delete(schema, author, newest, held, key, stamp) returns write
       and after == before + [write] {
     every value: Value {
       survives_in(schema, reader, field, after, value)
@@ -207,6 +211,7 @@ pub proof fn deletes_spare_unseen_values(
 pub proof fn deletes_spare_unknown_fields(
   cluster: Cluster,
   author: Version,
+  newest: Version,
   held: [Write],
   key: Str,
   stamp: Stamp,
@@ -219,12 +224,12 @@ pub proof fn deletes_spare_unknown_fields(
 
   require every write in held { cluster.accepted.has(write) }
   require every write in before { cluster.accepted.has(write) }
-  require author <= schema.version_count()
+  require author < newest, author <= schema.version_count()
   require every known in schema.layout(author) {
     schema.origin(author, known.name) != schema.origin(reader, field.name)
   }
 
-  claim if make_delete(schema, author, held, key, stamp) returns write
+  claim if make_delete(schema, author, newest, held, key, stamp) returns write
       and after == before + [write] {
     is_included(read_field(schema, reader, field, before), read_field(schema, reader, field, after))
       and is_included(
@@ -233,7 +238,8 @@ pub proof fn deletes_spare_unknown_fields(
       )
   }
 
-  if make_delete(schema, author, held, key, stamp) returns write and after == before + [write] {
+  if make_delete(schema, author, newest, held, key, stamp) returns write
+      and after == before + [write] {
     prove every other in before {
       if is_write_to(schema, reader, field.name, other) { not write.replaces.has(other.stamp) }
     } by {
@@ -252,22 +258,26 @@ pub proof fn deletes_spare_unknown_fields(
   }
 }
 
-// If its node was showing every value that the record had left, the record is no longer listed.
+// If its node is on the newest version, or was showing every value that the record had left, the
+// record is no longer listed.
 pub proof fn deletes_unlist_records(
   schema: Schema,
   author: Version,
+  newest: Version,
   held: [Write],
   key: Str,
   stamp: Stamp,
   after: [Write],
 ) {
   require author <= schema.version_count()
-  claim if make_delete(schema, author, held, key, stamp) returns write
+  claim if make_delete(schema, author, newest, held, key, stamp) returns write
       and after == held + [write]
       and every other in held {
-        not view.has_value_left(other, held) or any field in schema.layout(author) {
-          shows(read_field(schema, author, field, held), other.stamp)
-        }
+        author >= newest
+          or not view.has_value_left(other, held)
+          or any field in schema.layout(author) {
+            shows(read_field(schema, author, field, held), other.stamp)
+          }
       } {
     not view.is_listed(after)
   }
@@ -278,6 +288,7 @@ pub proof fn deletes_unlist_records(
 pub proof fn deleted_values_never_come_back(
   schema: Schema,
   author: Version,
+  newest: Version,
   held: [Write],
   key: Str,
   stamp: Stamp,
@@ -285,12 +296,18 @@ pub proof fn deleted_values_never_come_back(
   field: Field,
   later: [Write],
 ) {
-  claim if make_delete(schema, author, held, key, stamp) returns write
+  claim if make_delete(schema, author, newest, held, key, stamp) returns write
       and later.has(write)
       and read_field(schema, reader, field, later) is :values(shown) {
     every value in shown {
-      every seen in schema.layout(author) {
-        not shows(read_field(schema, author, seen, held), value.stamp)
+      if author < newest {
+        every seen in schema.layout(author) {
+          not shows(read_field(schema, author, seen, held), value.stamp)
+        }
+      } else {
+        every other in held {
+          other.stamp != value.stamp or not view.has_value_left(other, held)
+        }
       }
     }
   }

@@ -90,9 +90,15 @@ fn PlainRecords.is_listed(self, key: Str) -> Bool {
   @lists.any((id, list) => id.0 == key and (list.entries.size > 0 or not @deleted.has(key)))
 }
 
-// A delete clears each of its version's fields that has been edited.
+// A delete empties every list on the newest version. On an older one, it clears each of that
+// version's fields that has been edited.
 fn PlainRecords.delete(edit self, catalog: Catalog, version: Version, key: Str) {
   @deleted.add(key)
+  if version == catalog.schema.version_count() {
+    for id in @lists.keys().filter(id => id.0 == key) { @lists[id].entries.clear() }
+    return
+  }
+
   for field, meaning in catalog.meanings[version - 1] {
     if edit @lists.get((key, meaning)) is some(list) {
       list.apply(catalog, version, Request { record: key, field, operation: :clear })
@@ -169,10 +175,10 @@ fn compare_with_plain_lists(edit rng: Rng, catalog: Catalog) {
       deleter = copy cluster.nodes[pick(edit rng, cluster.nodes.keys())]
       key = pick(edit rng, keys)
       if model.is_listed(key) {
-        _ = cluster.delete(deleter.name, key)
+        _ = cluster.delete(deleter.name, schema.version_count(), key)
         model.delete(catalog, deleter.version, key)
       } else {
-        expect cluster.delete(deleter.name, key) fails :no_such_record
+        expect cluster.delete(deleter.name, schema.version_count(), key) fails :no_such_record
       }
 
       _ = cluster.tick()
@@ -182,13 +188,14 @@ fn compare_with_plain_lists(edit rng: Rng, catalog: Catalog) {
 }
 
 // What clients did. No two values are the same, and one only counts as erased if it was on the
-// screen of the node that took an edit, and was gone from it afterward.
+// screen of the node that took an edit, and was gone from it afterward, or if a delete took it.
 type Observations {
   catalog: Catalog,
   written: Map<(Text, Int), List<Text>> = Map(),
   erased: Set<Text> = Set(),
   accepted: List<Write> = [],
-  // What was on the screen of the node that took each delete.
+  // What was on the screen of the node that took each delete, or on the newest version, all it
+  // held.
   deleted: Map<Stamp, List<Text>> = Map(),
 }
 
@@ -244,14 +251,20 @@ fn Node.records_but(self, schema: Schema, key: Str) -> List<List<Record>> {
 
 fn Observations.delete(edit self, edit cluster: Cluster, name: Str, key: Str) {
   before = copy cluster.nodes[name]
-  write = cluster.delete(name, key)
+  newest = cluster.schema.version_count()
+  write = cluster.delete(name, newest, key).write
   expect cluster.nodes[name].records_but(cluster.schema, key)
     == before.records_but(cluster.schema, key)
 
-  shown = before.texts_in(cluster.schema, before.version, key)
+  gone = if before.version < newest {
+    before.texts_in(cluster.schema, before.version, key)
+  } else {
+    before.journal.history(key).filter_map(held => held.value)
+  }
+
   @accepted.push(write)
-  @erased.extend(shown)
-  @deleted[write.stamp] = shown
+  @erased.extend(gone)
+  @deleted[write.stamp] = gone
 }
 
 // No version shows a value that was erased by a delete that the node holds.
@@ -473,7 +486,7 @@ test "whatever fails, a delete unlists its record, or is an old node's and count
     shown = before.shown_stamps(schema, key)
     is_old = before.version < schema.version_count()
     spared = before.unerased(key).filter(stamp => is_old and not shown.has(stamp))
-    outcome = simulation.perform(edit cluster, :at(name, :delete(key)))
+    outcome = simulation.perform(edit cluster, :at(name, :delete(key, schema.version_count())))
     expect cluster.nodes[name].listed_keys(schema).has(key) == (spared.size > 0)
     expect cluster.nodes[name].unerased(key) == spared
 

@@ -11,6 +11,9 @@ pub type Message = summary(Summary) | missing(List<Write>)
 
 pub type Reaction = nothing | reply(Message) | learned(List<Write>)
 
+// A delete, and how many values its node still holds for the record.
+pub data Deletion { write: Write, spared_count: Size }
+
 // A node's disk has its version, and the first `saved_count` of its writes. The rest is in memory.
 pub type Node {
   pub readonly name: Text,
@@ -76,26 +79,40 @@ pub fn Node.submit(edit self, schema: Schema, request: Request) -> Write? {
 }
 
 // Accepts a delete, which is saved and sent like any other edit.
-pub fn Node.delete(edit self, schema: Schema, key: Str) -> Write {
+pub fn Node.delete(edit self, schema: Schema, newest: Version, key: Str) -> Deletion {
   claim succeeds == view.is_listed((old @journal).history(key))
   claim if fails { identical(self, old self) }
   claim if succeeds {
-    @saved() == old @journal.writes + [result] and @journal.writes == @saved()
-  }
-
-  claim if succeeds { result.stamp.author == @name and result.stamp.time > 0 }
-  claim if succeeds {
-    every held in old @journal.writes { held.stamp.time < result.stamp.time }
+    @saved() == old @journal.writes + [result.write] and @journal.writes == @saved()
   }
 
   claim if succeeds {
-    result == requests.make_delete(schema, @version, (old @journal).history(key), key, result.stamp)
+    every held in old @journal.writes { held.stamp.time < result.write.stamp.time }
   }
 
-  write = requests.make_delete(schema, @version, @journal.history(key), key, @next_stamp())
+  claim if succeeds {
+    result.write == requests.make_delete(
+      schema,
+      @version,
+      newest,
+      (old @journal).history(key),
+      key,
+      (old self).next_stamp(),
+    )
+  }
+
+  // The record stays listed just when values are said to be spared, and never on the newest
+  // version.
+  claim if succeeds {
+    view.is_listed(@journal.history(key)) == (result.spared_count > 0)
+  }
+
+  claim if succeeds and @version >= newest { result.spared_count == 0 }
+
+  write = requests.make_delete(schema, @version, newest, @journal.history(key), key, @next_stamp())
   @journal.add(write)
   @save()
-  write
+  Deletion { write, spared_count: view.stamps_left(@journal.history(key)).size }
 }
 
 pub fn Node.next_stamp(self) -> Stamp { Stamp { time: @journal.latest_time + 1, author: @name } }

@@ -101,7 +101,7 @@ test "a deleted value doesn't come back after a crash, a deploy or a repeated me
   var east = stocked(), west = Node("west", 1)
   reply = east.reply_to(west.announce())
   _ = west.receive(reply)
-  _ = west.delete(shop(), "mug")
+  _ = west.delete(shop(), 5, "mug")
   west.crash()
   expect west.receive(reply) == :nothing
   west.deploy(each(1..=5))

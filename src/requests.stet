@@ -102,11 +102,13 @@ pub fn make_write(
   }
 }
 
-// A delete erases just the values that its node shows. Erasing the rest would let an old node
-// destroy fields and list entries that it can't see.
+// On the `newest` version, a delete erases every value that its node holds. On an older one it
+// erases just those that the node shows, or it would destroy fields and list entries that it can't
+// see.
 pub fn make_delete(
   schema: Schema,
   version: Version,
+  newest: Version,
   held: [Write],
   key: Str,
   stamp: Stamp,
@@ -116,7 +118,7 @@ pub fn make_delete(
     is_delete_of(key, result) and result.stamp == stamp and result.version == version
   }
 
-  claim if succeeds {
+  claim if succeeds and version < newest {
     every erased: Stamp {
       result.replaces.has(erased) == any field in schema.layout(version) {
         shows(view.read_field(schema, version, field, held), erased)
@@ -124,11 +126,32 @@ pub fn make_delete(
     }
   }
 
+  claim if succeeds and version >= newest {
+    every erased: Stamp {
+      result.replaces.has(erased)
+        == any write in held { write.stamp == erased and view.has_value_left(write, held) }
+    }
+  }
+
   if not view.is_listed(held) { fail InvalidRequest.no_such_record }
-  record = view.read_record(schema, version, key, held)
-  shown = record.fields.flat_map(field => written_values(field.content))
-  replaces = shown.map(value => value.stamp)
+  replaces = if version < newest {
+    shown_stamps(schema, version, key, held)
+  } else {
+    view.stamps_left(held)
+  }
+
   Write { stamp, version, record: key, field: none, entry: base_entry(), value: none, replaces }
+}
+
+fn shown_stamps(schema: Schema, version: Version, key: Str, held: [Write]) -> List<Stamp> {
+  claim every stamp: Stamp {
+    result.has(stamp) == any field in schema.layout(version) {
+      shows(view.read_field(schema, version, field, held), stamp)
+    }
+  }
+
+  record = view.read_record(schema, version, key, held)
+  record.fields.flat_map(field => written_values(field.content)).map(value => value.stamp)
 }
 
 pub spec fn is_delete_of(key: Str, write: Write) -> Bool {

@@ -161,9 +161,9 @@ test "of conflicting values, the first that has the text and was converted is ke
   expect history.shown(1, "price") == "1.00"
 }
 
-fn History.delete(edit self, version: Version) {
+fn History.delete(edit self, version: Version, newest: Version = 5) {
   stamp = Stamp { time: @writes.size + 1, author: "v{version}" }
-  @writes.push(make_delete(@schema, version, @writes, "mug", stamp))
+  @writes.push(make_delete(@schema, version, newest, @writes, "mug", stamp))
 }
 
 test "an old version's delete spares the fields and the entries that it can't see" {
@@ -180,16 +180,16 @@ test "an old version's delete spares the fields and the entries that it can't se
   expect history.delete(each(1, 3)) fails :no_such_record
 }
 
-test "a new version's delete spares a field that was removed, even if its name is in use again" {
+test "only the newest version's delete erases a removed field, even if its name is in use again" {
   var history = History {}
   history.make(1, "stock", :set("7"))
   history.make(5, "stock", :set("many"))
-  history.delete(5)
+  history.delete(5, newest: 6)
   expect history.shown(1, "stock") == "7" and history.shown(5, "stock") == "(unset)"
   expect view.is_listed(history.writes)
 
-  history.delete(1)
-  expect not view.is_listed(history.writes)
+  history.delete(each(1, 5))
+  expect history.shown(1, "stock") == "(unset)" and not view.is_listed(history.writes)
 }
 
 test "writing a deleted value's text again keeps nothing of that value" {

@@ -129,7 +129,7 @@ fn Scenario.parse_node_action(self, words: [Text]) -> NodeAction {
     ["replace", record, field, at, value] =>
       submit(record, field, :replace(parse_position(at), value))
     ["remove", record, field, at] => submit(record, field, :remove(parse_position(at)))
-    ["delete", record] => :delete(record)
+    ["delete", record] => :delete(record, @schema.version_count())
     ["upgrade", version] => :upgrade(@known_version(version))
     ["rollback", version] => :roll_back(@known_version(version))
     ["crash"] => :crash

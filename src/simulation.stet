@@ -3,7 +3,7 @@ import ./actions { Action, NodeAction }
 import ./cluster { Cluster, Delivery, WrongState }
 import ./display { indented, quoted }
 import ./explanations { explain_deploy, explain_record, explain_write }
-import ./node { Node }
+import ./node { Deletion, Node }
 import ./requests {
   InvalidRequest, Request, fits_layout, is_delete_of, is_write_back, is_write_for,
 }
@@ -96,13 +96,15 @@ pub spec fn has_effect(
       and is_write_for(request, write)
     :submit(request) => after.accepted == before.accepted
       and not (before.is_running(name) and fits_layout(request, before.schema, was.version))
-    :delete(key) if before.is_running(name) and view.is_listed(was.journal.history(key)) => is_done
-      and after.accepted.last() is some(write)
-      and after.accepted == before.accepted + [write]
-      and write.stamp.author == name
-      and write.version == was.version
-      and is_delete_of(key, write)
-    :delete(_) => not is_done and after.accepted == before.accepted
+    :delete(key, newest) if before.is_running(name) and view.is_listed(was.journal.history(key)) =>
+      is_done
+        and after.accepted.last() is some(write)
+        and after.accepted == before.accepted + [write]
+        and write.stamp.author == name
+        and write.version == was.version
+        and is_delete_of(key, write)
+        and (was.version < newest or not view.is_listed(node.journal.history(key)))
+    :delete(_, _) => not is_done and after.accepted == before.accepted
     :upgrade(version) if before.is_running(name) and version > was.version =>
       is_deployed and node.version == version
     :roll_back(version) if before.is_running(name) and version < was.version =>
@@ -136,7 +138,7 @@ fn perform_at(edit cluster: Cluster, name: Str, action: NodeAction) -> List<Text
       write = cluster.submit(name, request) else return ["unchanged"]
       [saved_text(write)]
     }
-    :delete(record) => [saved_text(cluster.delete(name, record))]
+    :delete(record, newest) => [deleted_text(cluster.delete(name, newest, record))]
     :upgrade(version) => {
       cluster.upgrade(name, version)
       explain_deploy(cluster.schema, cluster.tallies[name], version)
@@ -164,6 +166,13 @@ fn perform_at(edit cluster: Cluster, name: Str, action: NodeAction) -> List<Text
 fn saved_text(write: Write) -> Text {
   saved = "saved as {display.stamp_text(write.stamp)}"
   if write.kept is some(kept) { "{saved}, keeping {display.original_text(kept)}" } else { saved }
+}
+
+fn deleted_text(deletion: Deletion) -> Text {
+  saved = saved_text(deletion.write)
+  if deletion.spared_count == 0 { return saved }
+  spared = deletion.spared_count.with_noun("value", "values")
+  "{saved}, sparing {spared} that v{deletion.write.version} didn't show"
 }
 
 fn tick(edit cluster: Cluster) -> List<Text> {

@@ -59,8 +59,20 @@ pub fn is_listed(writes: [Write]) -> Bool {
     }
 
   if not writes.any(write => write.is_delete()) { return not writes.is_empty() }
+  not stamps_left(writes).is_empty()
+}
+
+// Returns the stamp of each value that hasn't been erased, whichever versions show it.
+pub fn stamps_left(writes: [Write]) -> List<Stamp> {
+  claim every stamp: Stamp {
+    result.has(stamp)
+      == any write in writes { write.stamp == stamp and has_value_left(write, writes) }
+  }
+
   erased = erased_stamps(writes)
-  writes.any(write => not erased.has(write.stamp) and write.original() is not none)
+  writes.filter_map(write => {
+    if write.has_value() and not erased.has(write.stamp) { write.stamp } else { none }
+  })
 }
 
 pub spec fn has_value_left(write: Write, writes: [Write]) -> Bool {

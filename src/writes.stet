@@ -30,6 +30,8 @@ pub data Write {
 
 pub fn Write.is_delete(self) -> Bool { @field is none }
 
+pub fn Write.has_value(self) -> Bool { @value is not none or @kept is not none }
+
 // Returns the value that every version reads this write from.
 pub fn Write.original(self) -> Original? {
   @kept else Original { text: try @value, version: @version }

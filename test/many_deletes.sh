@@ -14,6 +14,7 @@ awk 'BEGIN {
 
 timeout 40 "$PROGRAM" scenario > out
 grep -qxF '  stock has no edits in 100 records, and shows its default 0 there' out
+test "$(grep -c ", sparing 1 value that v1 didn't show$" out)" -eq 100
 test "$(grep -c '^  item' out)" -eq 200
 test "$(grep -c '^  item.*: title = (unset), currency = EUR, stock = 0 (default)$' out)" -eq 100
 tail -n 1 out | grep -qx 'All nodes agree, in every version.'
