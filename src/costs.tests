@@ -1,10 +1,10 @@
 // What an action costs mustn't grow with things that it has no need to look at. A test's CPU limit
 // counts steps and not time, so these give the same answer on any machine.
 import tasks
-import ./actions { NodeAction }
+import ./actions { Action, NodeAction }
 import ./chaos { Chaos }
 import ./cluster { Cluster }
-import ./requests { Request }
+import ./requests { Operation, Request }
 import ./samples { shop }
 import ./schema { Schema }
 import ./simulation
@@ -99,4 +99,66 @@ test "deletes and deploys cost the same, however many other records have been de
   })
 
   expect done_count == 400
+}
+
+// Each of these can go on for ever. A node on version 1 and one on version 3 take them in turn.
+type Routine = restock | sell_out | discontinue | review | rotate_tags | redeploy | crash | slip
+
+fn Routine.actions(self, record: Str, round: Int) -> List<Action> {
+  restock = change("old", record, "stock", :set("{round}"))
+  append = change("new", record, "tags", :append("{round}"))
+  match self {
+    :restock => [
+      restock,
+      change("new", record, "stock", :set("none")),
+      :tick(1),
+      change("new", record, "stock", :set("{round}")),
+      change("new", record, "stock", :set("{round}")),
+    ]
+    :sell_out => [restock, :tick(1), change("new", record, "stock", :clear)]
+    :discontinue => [
+      restock,
+      :at("old", :delete(record, 3)),
+      append,
+      :tick(1),
+      :at("new", :delete(record, 3)),
+    ]
+    :review => [append, restock, :tick(1)]
+    :rotate_tags => [
+      append,
+      change("new", record, "tags", :replace(1, "sale")),
+      change("new", record, "tags", :remove(1)),
+    ]
+    :redeploy => [
+      restock,
+      :at("old", :upgrade(2)),
+      :at("old", :delete(record, 3)),
+      :at("old", :roll_back(1)),
+    ]
+    :crash => [restock, :tick(1), :at("new", :crash), :at("new", :restart), :tick(1), append]
+    :slip => [restock, :tick(1), change("new", record, "tags", :remove(1))]  // That's refused.
+  }
+}
+
+fn change(name: Str, record: Str, field: Str, operation: Operation) -> Action {
+  :at(name, :submit(Request { record, field, operation }))
+}
+
+test "edits of every kind cost the same on one record as when they're spread over many" {
+  routine = each(Routine.all)
+  record_count = each(1000, 1)
+  refused_count = within(50ms, () => {
+    var cluster = Cluster(shop(), 1), count = 0
+    cluster.join("old", 1)
+    cluster.join("new", 3)
+    for round in 0..1000 {
+      for action in routine.actions("item-{round % record_count}", round) {
+        if simulation.perform(edit cluster, action) is :refused(_) { count += 1 }
+      }
+    }
+
+    count
+  })
+
+  expect refused_count == if routine is :slip { 1000 } else { 0 }
 }
