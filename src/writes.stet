@@ -1,5 +1,5 @@
 // An edit as nodes store it and send it: always in the layout of the version that made it.
-import ./schema { Schema, Version }
+import ./schema { Origin, Schema, Version }
 
 // Identifies a write. Its time is a Lamport time, later than that of all that its author held.
 pub data Stamp { time: Size, author: Text }
@@ -31,6 +31,9 @@ pub data Write {
 pub fn Write.is_delete(self) -> Bool { @field is none }
 
 pub fn Write.has_value(self) -> Bool { @value is not none or @kept is not none }
+
+// Returns what identifies the write's field in every version, or none for a delete.
+pub fn Write.origin(self, schema: Schema) -> Origin? { schema.field(@version, try @field)?.origin }
 
 // Returns the value that every version reads this write from.
 pub fn Write.original(self) -> Original? {

@@ -1,0 +1,48 @@
+import random
+import ./chaos { Chaos }
+import ./cluster { Cluster }
+import ./samples { drawn_catalog }
+import ./simulation
+import ./view
+
+// Returns the writes that three nodes make to one record, with deletes, in a random run.
+fn drawn_history(edit rng: random.Rng, schema: Schema) -> List<Write> {
+  newest = schema.version_count()
+  var cluster = Cluster(schema, rng.below(1_000_000)), chaos = Chaos(rng.below(1_000_000))
+  for name in ["east", "north", "west"] { cluster.join(name, rng.between(1, newest)) }
+  for _ in 0..100 {
+    var action = chaos.next_action(cluster)
+    if edit action is :at(_, :submit(request)) { request.record = "mug" }
+    _ = simulation.perform(edit cluster, action)
+    if action is :at(name, _) and rng.chance(0.1) {
+      _ = simulation.perform(edit cluster, :at(name, :delete("mug", newest)))
+    }
+  }
+
+  _ = simulation.finish(edit cluster)
+  cluster.nodes["east"].journal.writes
+}
+
+test "an abridged history reads like the whole one, in whatever order its writes came" (seed: u32) {
+  var rng = random.new(seed)
+  schema = drawn_catalog(edit rng).schema
+  var writes = drawn_history(edit rng, schema), digest = Digest.new()
+  if rng.chance(0.5) { rng.shuffle(edit writes) }
+  for count in 0..=writes.size {
+    history = writes[..count]
+    version = rng.between(1, schema.version_count())
+    if rng.choice(schema.layout(version)) is some(field) {
+      abridged = digest.abridged_field(schema, history, field.origin)
+      expect view.read_field(schema, version, field, abridged)
+        == view.read_field(schema, version, field, history)
+    }
+
+    if rng.chance(0.3) {
+      abridged = digest.abridged(schema, history)
+      expect view.is_listed(abridged) == view.is_listed(history)
+      expect view.stamps_left(abridged).sorted() == view.stamps_left(history).sorted()
+      expect view.read_record(schema, version, "mug", abridged)
+        == view.read_record(schema, version, "mug", history)
+    }
+  }
+}
