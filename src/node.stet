@@ -71,11 +71,18 @@ pub fn Node.submit(edit self, schema: Schema, request: Request) -> Write? {
     }
   }
 
-  made =
-    requests.make_write(schema, @version, @journal.history(request.record), request, @next_stamp())
+  relevant = @writes_behind(schema, request)
+  made = requests.make_write(schema, @version, relevant, request, @next_stamp())
   if made is some(write) { @journal.add(write) }
   @save()
   made
+}
+
+// Returns the writes that a request's effect depends on. An append doesn't depend on any.
+fn Node.writes_behind(edit self, schema: Schema, request: Request) -> List<Write> {
+  if request.operation is :append(_) { return [] }
+  field = schema.field(@version, request.field) else return []
+  @journal.abridged_field(schema, request.record, field.origin)
 }
 
 // Accepts a delete, which is saved and sent like any other edit.
@@ -109,10 +116,11 @@ pub fn Node.delete(edit self, schema: Schema, newest: Version, key: Str) -> Dele
 
   claim if succeeds and @version >= newest { result.spared_count == 0 }
 
-  write = requests.make_delete(schema, @version, newest, @journal.history(key), key, @next_stamp())
+  relevant = @journal.abridged(schema, key)
+  write = requests.make_delete(schema, @version, newest, relevant, key, @next_stamp())
   @journal.add(write)
   @save()
-  Deletion { write, spared_count: view.stamps_left(@journal.history(key)).size }
+  Deletion { write, spared_count: view.stamps_left(@journal.abridged(schema, key)).size }
 }
 
 pub fn Node.next_stamp(self) -> Stamp { Stamp { time: @journal.latest_time + 1, author: @name } }

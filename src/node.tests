@@ -107,3 +107,19 @@ test "a deleted value doesn't come back after a crash, a deploy or a repeated me
   west.deploy(each(1..=5))
   expect west.records(shop()).map(record => record.key) == ["pen"]
 }
+
+test "a crash forgets an unsaved write, even one that a refused edit had read" {
+  var east = stocked(), west = Node("west", 1)
+  _ = west.receive(east.reply_to(west.announce()))
+  east.set("pen", "stock", "6")
+  _ = west.receive(east.reply_to(west.announce()))
+  expect west.submit(shop(), Request {
+    record: "pen",
+    field: "stock",
+    operation: :remove(1),
+  }) fails :not_a_list
+
+  west.crash()
+  west.set("pen", "stock", "6")
+  expect west.journal.writes.last()?.replaces == [Stamp { time: 1, author: "east" }]
+}

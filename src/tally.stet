@@ -1,4 +1,5 @@
 // Counts of a node's writes. They let a deploy be explained without reading every record again.
+import ./digest { Digest }
 import ./journal { Journal }
 import ./schema { Field, Origin, Schema, Version }
 import ./view
@@ -8,7 +9,7 @@ pub type Tally {
   // By the version that made them, and its name for their field.
   pub readonly edit_counts: Map<(Version, Text), Int> = Map(),
   counted: Size = 0,
-  ever_deleted: Set<Text> = Set(),
+  ever_deleted: Map<Text, Digest> = Map(),
   // These two only have records that are listed.
   records: Set<Text> = Set(),
   edited_records: Map<Origin, Set<Text>> = Map(),
@@ -22,7 +23,7 @@ pub fn Tally.catch_up(edit self, schema: Schema, saved: Journal) {
   for write in saved.writes[@counted..] {
     match write.field {
       some(name) => @edit_counts.increment((write.version, name))
-      none => @ever_deleted.add(write.record)
+      none => _ = @ever_deleted.get_or_insert(write.record, Digest.new())
     }
 
     if @ever_deleted.has(write.record) {
@@ -34,18 +35,17 @@ pub fn Tally.catch_up(edit self, schema: Schema, saved: Journal) {
 
   // Any write to a deleted record may list it again, or take its last value.
   for key in to_recount {
-    history = saved.history(key)
-    is_listed = view.is_listed(history)
-    for write in history { @count_record(schema, write, is_listed) }
+    writes = @ever_deleted[key].abridged(schema, saved.history(key))
+    is_listed = view.is_listed(writes)
+    for write in writes { @count_record(schema, write, is_listed) }
   }
 
   @counted = saved.writes.size
 }
 
 fn Tally.count_record(edit self, schema: Schema, write: Write, is_listed: Bool) {
-  name = write.field else return
-  field = schema.field(write.version, name) else panic("a write fits its own layout")
-  edit edited = @edited_records.get_or_insert(field.origin, Set())
+  origin = write.origin(schema) else return
+  edit edited = @edited_records.get_or_insert(origin, Set())
   if is_listed {
     @records.add(write.record)
     edited.add(write.record)
