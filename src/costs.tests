@@ -5,7 +5,7 @@ import ./actions { Action, NodeAction }
 import ./chaos { Chaos }
 import ./cluster { Cluster }
 import ./requests { Operation, Request }
-import ./samples { shop }
+import ./samples { mapping, schema_of, shop }
 import ./schema { Schema }
 import ./simulation
 import ./writes { Stamp }
@@ -161,4 +161,25 @@ test "edits of every kind cost the same on one record as when they're spread ove
   })
 
   expect refused_count == if routine is :slip { 1000 } else { 0 }
+}
+
+test "writing, receiving and showing values costs the same, however many pairs their map has" {
+  (writer, prefix) = each(("old", "A"), ("new", "B"), ("old", "unpaired"), ("new", "unpaired"))
+  pair_count = each(100, 20_000)
+  pairs = List.filled_by(pair_count, at => ("A{at}", "B{at}"))
+  renumbering = mapping(pairs.map(pair => (pair.0[..], pair.1[..])))
+  schema = schema_of([[:add("sku", none)], [:convert("sku", renumbering)]])
+  last_line = within(5ms, () => {
+    var cluster = Cluster(schema, 1)
+    cluster.join("old", 1)
+    cluster.join("new", 2)
+    for number in pair_count - 100..pair_count {
+      action = change(writer, "item-{number}", "sku", :set("{prefix}{number}"))
+      _ = simulation.perform(edit cluster, action)
+    }
+
+    simulation.finish(edit cluster).pop()
+  })
+
+  expect last_line == "All nodes agree, in every version."
 }
