@@ -108,8 +108,8 @@ fn Chaos.new_value(edit self, reader: Reader) -> Text {
   step = reader.steps[@rng.below(reader.steps.size)]
   is_older = reader.version < step.version
   match step.conversion {
-    :map(pairs) => {
-      pair = @rng.choice(pairs.value) else panic("a map has a pair")
+    :map(mapping) => {
+      pair = @rng.choice(mapping.pairs) else panic("a map has a pair")
       if is_older { pair.older } else { pair.newer }
     }
     :scale(_, older_places, newer_places) => {

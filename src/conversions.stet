@@ -3,16 +3,33 @@ import ./numbers { Factor }
 
 pub data Pair { older: Text, newer: Text }
 
+// A `map`'s pairs, and for each text, the position of the first that has it on that side.
+pub type Mapping {
+  pub readonly pairs: List<Pair>,
+  by_older: Map<Text, Size>,
+  by_newer: Map<Text, Size>,
+}
+
+pub fn Mapping.new(take pairs: List<Pair>) -> Mapping {
+  var by_older = Map<Text, Size>(), by_newer = Map<Text, Size>()
+  for at, pair in pairs {
+    _ = by_older.get_or_insert(pair.older, at)
+    _ = by_newer.get_or_insert(pair.newer, at)
+  }
+
+  Mapping { pairs, by_older, by_newer }
+}
+
 pub type Places = Int where 0 <= it <= 18
 
 pub type Conversion =
-  | map(pairs: Frozen<List<Pair>>)  // Explaining an edit copies the steps on its way.
+  | map(mapping: Frozen<Mapping>)  // Explaining an edit copies the steps on its way.
   | scale(factor: Factor, older_places: Places, newer_places: Places)
 
 // Returns what a value becomes in the newer version, or none if it passes unchanged.
 pub fn Conversion.up(self, text: Str) -> Text? {
   match self {
-    :map(pairs) => pairs.value.first_where(pair => pair.older == text)?.newer
+    :map(mapping) => mapping.pairs[try mapping.by_older.get(text)].newer
     :scale(factor, _, places) => (try numbers.parse(text)).times(factor, places).text()
   }
 }
@@ -20,7 +37,7 @@ pub fn Conversion.up(self, text: Str) -> Text? {
 // Returns what a value becomes in the older version, or none if it passes unchanged.
 pub fn Conversion.down(self, text: Str) -> Text? {
   match self {
-    :map(pairs) => pairs.value.first_where(pair => pair.newer == text)?.older
+    :map(mapping) => mapping.pairs[try mapping.by_newer.get(text)].older
     :scale(factor, places, _) => (try numbers.parse(text)).divided_by(factor, places).text()
   }
 }

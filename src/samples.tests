@@ -1,6 +1,6 @@
 // Sample data that the tests of several modules share.
 import random { Rng }
-import ./conversions { Conversion, Pair, Places }
+import ./conversions { Conversion, Mapping, Pair, Places }
 import ./numbers
 import ./schema { Field, Schema, Step, Version }
 
@@ -17,7 +17,7 @@ pub fn schema_of(versions: [List<Step>]) -> Schema {
 }
 
 pub fn mapping(pairs: [(Str, Str)]) -> Conversion {
-  :map(Frozen.of(pairs.map(((older, newer)) => Pair { older, newer })))
+  :map(Frozen.of(Mapping(pairs.map(((older, newer)) => Pair { older, newer }))))
 }
 
 pub fn scaling(factor: Str, older_places: Places, newer_places: Places) -> Conversion {

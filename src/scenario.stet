@@ -1,7 +1,7 @@
 // Reads a scenario: the versions that it declares, and what happens to its nodes.
 import shlex
 import ./actions { Action, NodeAction }
-import ./conversions { Pair, Places }
+import ./conversions { Mapping, Pair, Places }
 import ./display { quoted }
 import ./network { Faults, Percent }
 import ./numbers { Factor }
@@ -64,7 +64,7 @@ fn parse_step(words: [Text]) -> Step? {
     ["wrap", name] => :wrap(name)
     ["unwrap", name] => :unwrap(name)
     ["remove", name] => :remove(name)
-    ["map", name, ..] => :convert(name, :map(Frozen.of(parse_pairs(words[2..]))))
+    ["map", name, ..] => :convert(name, :map(Frozen.of(Mapping(parse_pairs(words[2..])))))
     ["scale", name, "by", factor, "places", older, "to", newer] =>
       :convert(name, :scale(parse_factor(factor), parse_places(older), parse_places(newer)))
     else => none
