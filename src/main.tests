@@ -1343,3 +1343,33 @@ test "a version is only the newest until another is declared" with scenarios {
     All nodes agree, in every version.
     """)
 }
+
+test "the counts of messages have their digits grouped" with scenarios {
+  scenario = """
+    version 1
+      add title
+    node a v1
+    node b v1
+    node c v1
+    network duplicate 100
+    tick 500
+    network duplicate 0
+    partition a
+    tick 500
+    """
+  expect_run(scenario, """
+    node a v1
+    node b v1
+    node c v1
+    network loss 0 duplicate 100 delay 0
+    tick 500
+    network loss 0 duplicate 0 delay 0
+    partition a
+    tick 500
+    The end: every node is running, and the network is repaired.
+    v1
+      (no records)
+    Messages: 6,000 sent, 2,000 lost, 3,000 duplicated, 0 delays.
+    All nodes agree, in every version.
+    """)
+}
