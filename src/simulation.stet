@@ -3,6 +3,7 @@ import ./actions { Action, NodeAction }
 import ./cluster { Cluster, Delivery, WrongState }
 import ./display { indented, quoted }
 import ./explanations { explain_deploy, explain_record, explain_write }
+import ./network { Traffic }
 import ./node { Deletion, Node }
 import ./requests {
   InvalidRequest, Request, fits_layout, is_delete_of, is_write_back, is_write_for,
@@ -62,10 +63,7 @@ pub fn finish(edit cluster: Cluster) -> List<Text> {
     lines += record_lines(views[0])
   }
 
-  traffic = cluster.network.traffic
-  lines.push(
-    "Messages: {traffic.sent} sent, {traffic.lost} lost, {traffic.duplicated} duplicated, {traffic.delays.with_noun("delay", "delays")}."
-  )
+  lines.push(traffic_text(cluster.network.traffic))
   lines.push("All nodes agree, in every version.")
   lines
 }
@@ -173,6 +171,16 @@ fn deleted_text(deletion: Deletion) -> Text {
   if deletion.spared_count == 0 { return saved }
   spared = deletion.spared_count.with_noun("value", "values")
   "{saved}, sparing {spared} that v{deletion.write.version} didn't show"
+}
+
+fn traffic_text(traffic: Traffic) -> Text {
+  counts = [
+    "{traffic.sent.with_commas()} sent",
+    "{traffic.lost.with_commas()} lost",
+    "{traffic.duplicated.with_commas()} duplicated",
+    traffic.delays.with_noun("delay", "delays"),
+  ]
+  "Messages: {counts.join(", ")}."
 }
 
 fn tick(edit cluster: Cluster) -> List<Text> {
