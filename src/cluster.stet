@@ -5,7 +5,7 @@ import ./replication { are_safe, is_replicated, is_safe, keeps_saved }
 import ./requests { Request }
 import ./schema { Schema, Version }
 import ./tally { Tally }
-import ./writes { Write, has_same_writes, have_valid_entries }
+import ./writes { Write, has_same_writes, have_valid_entries, have_valid_erasures }
 import ./view
 
 pub type Cluster {
@@ -21,6 +21,8 @@ pub type Cluster {
   claim is_replicated(@accepted, @nodes)
   claim are_safe(@network.in_flight, @accepted, @nodes)
   claim have_valid_entries(@accepted, @schema)
+  claim have_valid_erasures(@accepted, @schema)
+  claim every _, node in @nodes { node.fits(@schema) }
   claim every method { (old @accepted).is_prefix_of(@accepted) }
 
 pub table WrongState | reason: Str {
@@ -57,19 +59,24 @@ pub fn Cluster.submit(edit self, name: Str, request: Request) -> Write? {
     == if succeeds and result is some(write) { old @accepted + [write] } else { old @accepted }
   claim if succeeds {
     (old @nodes).get(name) is some(node)
-      and result == requests.make_write(
+      and node.skips_just_write_backs(@schema, request, result is none)
+      and if requests.make_write(
         @schema,
         node.version,
         node.journal.history(request.record),
         request,
         node.next_stamp(),
-      )
+      ) returns expected {
+        result == expected
+      }
   }
 
   @check_running(name)
   prove if @nodes.get(name) is some(node) {
     have_valid_entries(node.journal.history(request.record), @schema)
   }
+
+  proof replication.nodes_erase_within_fields(@accepted, @nodes, @schema)
 
   write = @nodes[name].submit(@schema, request) else {
     proof replication.step_keeps_replication(
@@ -95,29 +102,32 @@ pub fn Cluster.submit(edit self, name: Str, request: Request) -> Write? {
 
 pub fn Cluster.delete(edit self, name: Str, newest: Version, key: Str) -> Deletion {
   claim if (old @nodes).get(name) is some(node) {
-    succeeds == ((old self).is_running(name) and view.is_listed(node.journal.history(key)))
+    succeeds == ((old self).is_running(name) and view.should_be_listed(node.journal.history(key)))
   }
 
   claim @accepted == if succeeds { old @accepted + [result.write] } else { old @accepted }
   claim if succeeds {
     (old @nodes).get(name) is some(node)
-      and result.write == requests.make_delete(
+      and if requests.make_delete(
         @schema,
         node.version,
         newest,
         node.journal.history(key),
         key,
         node.next_stamp(),
-      )
+      ) returns expected {
+        result.write == expected
+      }
   }
 
   claim if succeeds {
     @nodes.get(name) is some(node)
-      and view.is_listed(node.journal.history(key)) == (result.spared_count > 0)
+      and view.should_be_listed(node.journal.history(key)) == (result.spared_count > 0)
       and (node.version < newest or result.spared_count == 0)
   }
 
   @check_running(name)
+  proof replication.nodes_erase_within_fields(@accepted, @nodes, @schema)
   deletion = @nodes[name].delete(@schema, newest, key)
   proof replication.write_keeps_replication(
     @accepted,

@@ -1,16 +1,80 @@
 // Keeps track of which of a record's writes still matter, so that an edit needn't read the rest.
 import ./schema { Origin, Schema }
-import ./writes { Stamp, Write }
+import ./view { has_value_left, is_erased }
+import ./writes { Stamp, Write, has_distinct_stamps, origin_of }
 
 pub type Digest {
   pub readonly count: Size = 0,  // How many of the record's writes it has taken in.
+  pub readonly taken: ProofOnly<List<Write>> = proof_only([]),
   erased: Set<Stamp> = Set(),
   // Positions in the record's history, by field, with the deletes under none. Each list has the
   // writes whose values are left, and always its first, which shows that the field has been edited.
   positions: Map<Origin?, List<Size>> = Map(),
 }
+  claim @count == @taken.size
+  claim every stamp: Stamp { @erased.has(stamp) == is_erased(stamp, @taken) }
 
-pub fn Digest.new() -> Digest { Digest {} }
+// Its positions are sorted into the fields of this schema.
+pub spec fn Digest.fits(self, schema: Schema) -> Bool {
+  are_positions_in(@positions, @taken, schema)
+}
+
+spec fn are_positions_in(
+  by_origin: Map<Origin?, List<Size>>,
+  taken: [Write],
+  schema: Schema,
+) -> Bool {
+  (every origin, positions in by_origin {
+    positions.size > 0
+      and positions.strictly_sorted((a, b) => a < b)
+      and every at in positions { at < taken.size and origin_of(taken[at], schema) == origin }
+  })
+    and every at, write in taken {
+      write.is_delete() == (origin_of(write, schema) is none)
+        and by_origin.get(origin_of(write, schema)) is some(positions)
+        and (positions.has(at) or not has_value_left(write, taken))
+    }
+}
+
+pub spec fn Digest.leads_to(self, schema: Schema, history: [Write]) -> Bool {
+  @fits(schema) and @taken.is_prefix_of(history)
+}
+
+// Each write is one of the history's, and has been emptied unless its value is left.
+pub spec fn is_drawn_from(abridged: [Write], history: [Write]) -> Bool {
+  every write in abridged {
+    any source in history {
+      write == if has_value_left(source, history) { source } else { emptied(source) }
+    }
+  }
+}
+
+// It has each value that's left in this field, and some write to it if the history has one.
+pub spec fn covers_field(
+  abridged: [Write],
+  history: [Write],
+  schema: Schema,
+  origin: Origin?,
+) -> Bool {
+  every write in history {
+    if origin_of(write, schema) == origin {
+      (abridged.has(write) or not has_value_left(write, history)) and any other in abridged {
+        origin_of(other, schema) == origin and other.is_delete() == write.is_delete()
+      }
+    }
+  }
+}
+
+pub spec fn abridges(abridged: [Write], history: [Write], schema: Schema) -> Bool {
+  is_drawn_from(abridged, history)
+    and every origin: Origin? { covers_field(abridged, history, schema, origin) }
+}
+
+pub fn Digest.new() -> Digest {
+  claim result.taken.size == 0 and every schema: Schema { result.fits(schema) }
+
+  Digest {}
+}
 
 // Returns a few writes that every version reads this field from just as it does from `history`.
 // That has to begin with the writes that the digest was given before.
@@ -20,6 +84,13 @@ pub fn Digest.abridged_field(
   history: [Write],
   origin: Origin?,
 ) -> List<Write> {
+  claim if (old self).leads_to(schema, history) { @fits(schema) and @taken == history }
+  claim if (old self).leads_to(schema, history) { is_drawn_from(result, history) }
+  claim if (old self).leads_to(schema, history) { covers_field(result, history, schema, origin) }
+  claim if (old self).leads_to(schema, history) and has_distinct_stamps(history) {
+    has_distinct_stamps(result)
+  }
+
   @catch_up(schema, history)
   edit positions = @positions.get(origin) else return []
   first = positions[0]
@@ -33,19 +104,45 @@ pub fn Digest.abridged_field(
 
 // The same for all of the record's fields, and for whether it's listed.
 pub fn Digest.abridged(edit self, schema: Schema, history: [Write]) -> List<Write> {
+  claim if (old self).leads_to(schema, history) {
+    @fits(schema) and @taken == history and abridges(result, history, schema)
+  }
+
   @catch_up(schema, history)
+  origins = @positions.keys()
   var writes = List<Write>()
-  for origin in @positions.keys() { writes += @abridged_field(schema, history, origin) }
+  for done, origin in origins {
+    invariant if (old self).leads_to(schema, history) {
+      @fits(schema)
+        and @taken == history
+        and is_drawn_from(writes, history)
+        and every covered in origins[..done] { covers_field(writes, history, schema, covered) }
+    }
+
+    writes += @abridged_field(schema, history, origin)
+  }
+
   writes
 }
 
 fn Digest.catch_up(edit self, schema: Schema, history: [Write]) {
+  claim if (old self).leads_to(schema, history) { @fits(schema) and @taken == history }
+
   while @count < history.size {
-    write = history[@count]
-    @erased.extend(write.replaces)
-    @positions.get_or_insert(write.origin(schema), []).push(@count)
-    @count += 1
+    invariant if (old self).leads_to(schema, history) { @leads_to(schema, history) }
+
+    @add(schema, history[@count])
   }
+}
+
+fn Digest.add(edit self, schema: Schema, write: Write) {
+  claim @taken == old @taken + [write]
+  claim if (old self).fits(schema) { @fits(schema) }
+
+  @erased.extend(write.replaces)
+  @positions.get_or_insert(write.origin(schema), []).push(@count)
+  @count += 1
+  @taken = proof_only(@taken + [write])
 }
 
 fn is_left(write: Write, erased: Set<Stamp>) -> Bool {

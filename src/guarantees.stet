@@ -13,8 +13,8 @@ import ./translation {
   near_versions_are_alike, translated, translates_back, translation_follows_origin,
 }
 import ./view {
-  Content, Reader, Value, deletes_in, is_content_of, is_erased, is_shown_before, is_write_to,
-  read_field, read_record, survives, written_value,
+  Content, Reader, Value, deletes_in, is_content_of, is_erased, is_included, is_shown_before,
+  is_write_to, read_field, read_record, survives, written_value,
 }
 import ./writes { Stamp, Write, has_distinct_stamps, has_same_writes, have_valid_entries }
 
@@ -176,7 +176,7 @@ spec fn survives_in(
   )
 }
 
-// In the next four rules, the node on the `author` version makes a delete, and `newest` is the
+// In the next five rules, the node on the `author` version makes a delete, and `newest` is the
 // latest version that's been declared.
 
 // An old node's delete erases no value that it wasn't showing, and brings back none that was
@@ -255,6 +255,47 @@ pub proof fn deletes_spare_unknown_fields(
     }
 
     unrelated_delete_changes_nothing(schema, reader, field, before, write, after)
+  }
+}
+
+// On any version, a delete spares each edit that hasn't reached its node, and brings back no value.
+pub proof fn deletes_spare_unheld_values(
+  schema: Schema,
+  author: Version,
+  newest: Version,
+  held: [Write],
+  key: Str,
+  stamp: Stamp,
+  reader: Version,
+  field: Field,
+  before: [Write],
+  after: [Write],
+) {
+  claim if make_delete(schema, author, newest, held, key, stamp) returns write
+      and after == before + [write] {
+    every value: Value {
+      if survives_in(schema, reader, field, before, value) {
+        survives_in(schema, reader, field, after, value)
+          or any other in held { other.stamp == value.stamp }
+      } else {
+        not survives_in(schema, reader, field, after, value)
+      }
+    }
+  }
+
+  if make_delete(schema, author, newest, held, key, stamp) returns write {
+    prove every erased in write.replaces {
+      any other in held { other.stamp == erased }
+    } by {
+      if author < newest {
+        prove every seen in schema.layout(author) {
+          not shows(read_field(schema, author, seen, held), erased)
+            or any other in held { other.stamp == erased }
+        } by {
+          view.shown_values_are_its_own(schema, author, seen, held)
+        }
+      }
+    }
   }
 }
 
@@ -437,14 +478,6 @@ pub proof fn arrival_order_is_ignored(
       and our_content is :values(shown)
       and their_content is :values(also_shown) {
     same_members_sorted(shown, also_shown, is_shown_before)
-  }
-}
-
-spec fn is_included(ours: Content, theirs: Content) -> Bool {
-  match ours {
-    :default(_) => theirs == ours
-    :values(shown) => theirs is :values(also_shown)
-      and every value in shown { also_shown.has(value) }
   }
 }
 

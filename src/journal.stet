@@ -1,6 +1,5 @@
 // The writes that a node holds, just as their authors made them.
-import ./digest { Digest }
-import ./schema { Origin, Schema, Version }
+import ./schema { Schema, Version }
 import ./view { Record }
 import ./writes { Stamp, Write, has_distinct_stamps, is_in_author_order, reaches }
 
@@ -24,7 +23,6 @@ pub type Journal {
   pub readonly latest_time: Size = 0,
   by_record: Map<Text, List<Write>> = Map(),
   by_author: Map<Text, List<Size>> = Map(),  // Positions in `writes`.
-  digests: Map<Text, Digest> = Map(),        // By record. One is only kept up when it's asked for.
 }
   claim every write in @writes { write.stamp.time <= @latest_time }
   claim every key: Text {
@@ -71,10 +69,6 @@ fn Journal.remove_last(edit self) {
   write = @writes.remove(@writes.size - 1)
   remove_last_of(edit @by_record, write.record)
   remove_last_of(edit @by_author, write.stamp.author)
-  if @digests.get(write.record) is some(digest)
-      and digest.count > (@by_record.get(write.record)?.size else 0) {
-    _ = @digests.swap_remove(write.record)
-  }
 }
 
 fn remove_last_of<T>(edit lists: Map<Text, List<T>>, key: Str) {
@@ -87,18 +81,6 @@ pub fn Journal.history(self, key: Str) -> [Write] {
   claim has_distinct_stamps(result)
 
   @by_record.get(key) else []
-}
-
-// Returns a few writes that read just as the record's history does, however long that is.
-pub fn Journal.abridged(edit self, schema: Schema, key: Str) -> List<Write> {
-  history = @by_record.get(key) else return []
-  @digests.get_or_insert(key, Digest.new()).abridged(schema, history)
-}
-
-// The same for just one of its fields.
-pub fn Journal.abridged_field(edit self, schema: Schema, key: Str, origin: Origin) -> List<Write> {
-  history = @by_record.get(key) else return []
-  @digests.get_or_insert(key, Digest.new()).abridged_field(schema, history, origin)
 }
 
 // Returns the key of each record that's listed, once and in order.

@@ -1,9 +1,14 @@
 // The rules that each node follows.
+import ./abridgement
+import ./digest { Digest, abridges, is_drawn_from }
 import ./journal { Journal, Summary, covers, is_backed_by }
 import ./requests { Request }
 import ./schema { Schema, Version }
 import ./view { Record }
-import ./writes { Stamp, Write, is_in_author_order, reaches }
+import ./writes {
+  Stamp, Write, erase_within_fields, has_valid_entry, has_valid_erasures, have_valid_entries,
+  is_in_author_order, reaches,
+}
 
 // Nodes keep announcing what they hold, and answer each other with what's missing. So any message
 // may be lost, repeated or late.
@@ -20,7 +25,11 @@ pub type Node {
   pub readonly version: Version,
   pub readonly journal: Journal,
   pub readonly saved_count: Size = 0,
+  digests: Map<Text, Digest> = Map(),  // By record. One is only kept up when the node edits it.
 }
+  claim every key, digest in @digests {
+    digest.taken.is_prefix_of(@journal.writes.filter(write => write.record == key))
+  }
   claim @saved_count <= @journal.writes.size
   // Nothing that a node does, and no crash, loses or changes a write that it has saved.
   claim every method { (old self).saved().is_prefix_of(@saved()) }
@@ -28,8 +37,19 @@ pub type Node {
 
 pub spec fn Node.saved(self) -> [Write] { @journal.writes.first_items(@saved_count) }
 
+// A node doesn't keep the schema, so it has to be given the same one each time.
+pub spec fn Node.fits(self, schema: Schema) -> Bool {
+  every _, digest in @digests { digest.fits(schema) }
+}
+
+// Only its digests may differ.
+spec fn Node.holds_the_same_as(self, other: Node) -> Bool {
+  identical(self, Node { ..other, digests: @digests })
+}
+
 pub fn Node.new(name: Str, version: Version) -> Node {
   claim result.name == name and result.journal.writes.size == 0
+  claim every schema: Schema { result.fits(schema) }
 
   Node { name, version, journal: Journal.new() }
 }
@@ -38,6 +58,11 @@ pub fn Node.records(self, schema: Schema) -> List<Record> { @journal.records(sch
 
 // Accepts a client's edit, without asking any other node. Returns none if it changes nothing.
 pub fn Node.submit(edit self, schema: Schema, request: Request) -> Write? {
+  spec history = (old @journal).history(request.record)
+
+  proved require @fits(schema), erase_within_fields(@journal.history(request.record), schema)
+  claim @fits(schema)
+
   // All that the node holds is saved before it answers, and a write is later than all that it held.
   claim if succeeds { @journal.writes == @saved() }
   claim if succeeds and result is none { @journal.writes == old @journal.writes }
@@ -48,47 +73,90 @@ pub fn Node.submit(edit self, schema: Schema, request: Request) -> Write? {
   }
 
   claim if requests.fits_layout(request, schema, @version) { succeeds }
-  claim if fails { identical(self, old self) }
+  claim if fails { @holds_the_same_as(old self) }
 
   // It's what `make_write` gives for the record's whole history.
+  claim if succeeds
+      and requests.make_write(
+        schema,
+        @version,
+        history,
+        request,
+        (old self).next_stamp(),
+      ) returns expected {
+    result == expected
+  }
+
   claim if succeeds {
-    result == requests.make_write(
-      schema,
-      @version,
-      (old @journal).history(request.record),
-      request,
-      (old self).next_stamp(),
-    )
+    (old self).skips_just_write_backs(schema, request, result is none)
   }
 
   // It erases only values that this node was showing in the edited field.
   claim if succeeds and result is some(write) {
-    schema.field(@version, request.field) is some(field) and every erased in write.replaces {
-      requests.shows(
-        view.read_field(schema, @version, field, (old @journal).history(request.record)),
-        erased,
-      )
-    }
+    schema.field(@version, request.field) is some(field)
+      and if view.read_field(schema, @version, field, history) returns shown {
+        every erased in write.replaces { requests.shows(shown, erased) }
+      }
+  }
+
+  claim if succeeds and result is some(write) {
+    write.version == @version
+      and requests.is_write_for(request, write)
+      and has_valid_erasures(write, old @journal.writes, schema)
+      and (has_valid_entry(write, schema) or not have_valid_entries(history, schema))
   }
 
   relevant = @writes_behind(schema, request)
   made = requests.make_write(schema, @version, relevant, request, @next_stamp())
+  proof abridgement.keeps_writes_valid(schema, relevant, history)
   if made is some(write) { @journal.add(write) }
   @save()
   made
 }
 
+// A request makes no edit just when it's a write-back of what the whole history shows.
+pub spec fn Node.skips_just_write_backs(
+  self,
+  schema: Schema,
+  request: Request,
+  is_skipped: Bool,
+) -> Bool {
+  if @version <= schema.version_count()
+      and schema.field(@version, request.field) is some(field)
+      and view.read_field(schema, @version, field, @journal.history(request.record)) returns shown {
+    is_skipped == requests.is_write_back(request.operation, field.shape, shown)
+  }
+}
+
 // Returns the writes that a request's effect depends on. An append doesn't depend on any.
 fn Node.writes_behind(edit self, schema: Schema, request: Request) -> List<Write> {
-  if request.operation is :append(_) { return [] }
+  spec whole = (old @journal).history(request.record)
+
+  proved require @fits(schema), erase_within_fields(@journal.history(request.record), schema)
+  claim @fits(schema) and @holds_the_same_as(old self)
+  claim if request.operation is not :append(_)
+      and schema.field(@version, request.field) is some(field) {
+    view.read_field(schema, @version, field, result)
+      == view.read_field(schema, @version, field, whole)
+  }
+
+  claim is_drawn_from(result, whole)
+
+  history = @journal.history(request.record)
+  if history.is_empty() or request.operation is :append(_) { return [] }
   field = schema.field(@version, request.field) else return []
-  @journal.abridged_field(schema, request.record, field.origin)
+  edit digest = @digests.get_or_insert(request.record, Digest.new())
+  abridged = digest.abridged_field(schema, history, field.origin)
+  proof abridgement.reads_alike(schema, @version, field, abridged, history)
+  abridged
 }
 
 // Accepts a delete, which is saved and sent like any other edit.
 pub fn Node.delete(edit self, schema: Schema, newest: Version, key: Str) -> Deletion {
-  claim succeeds == view.is_listed((old @journal).history(key))
-  claim if fails { identical(self, old self) }
+  proved require @fits(schema), erase_within_fields(@journal.history(key), schema)
+  claim @fits(schema)
+  claim succeeds == view.should_be_listed((old @journal).history(key))
+  claim if fails { @holds_the_same_as(old self) }
   claim if succeeds {
     @saved() == old @journal.writes + [result.write] and @journal.writes == @saved()
   }
@@ -98,29 +166,66 @@ pub fn Node.delete(edit self, schema: Schema, newest: Version, key: Str) -> Dele
   }
 
   claim if succeeds {
-    result.write == requests.make_delete(
-      schema,
-      @version,
-      newest,
-      (old @journal).history(key),
-      key,
-      (old self).next_stamp(),
-    )
+    requests.is_delete_of(key, result.write)
+      and result.write.version == @version
+      and result.write.stamp == (old self).next_stamp()
+  }
+
+  // It's what `make_delete` gives for the record's whole history.
+  claim if succeeds
+      and requests.make_delete(
+        schema,
+        @version,
+        newest,
+        (old @journal).history(key),
+        key,
+        (old self).next_stamp(),
+      ) returns expected {
+    result.write == expected
   }
 
   // The record stays listed just when values are said to be spared, and never on the newest
   // version.
   claim if succeeds {
-    view.is_listed(@journal.history(key)) == (result.spared_count > 0)
+    view.should_be_listed(@journal.history(key)) == (result.spared_count > 0)
   }
 
   claim if succeeds and @version >= newest { result.spared_count == 0 }
 
-  relevant = @journal.abridged(schema, key)
-  write = requests.make_delete(schema, @version, newest, relevant, key, @next_stamp())
+  relevant = @abridged(schema, key)
+  stamp = @next_stamp()
+  spec history = @journal.history(key)
+  proof abridgement.gives_same_delete(schema, @version, newest, relevant, history, key, stamp)
+  write = requests.make_delete(schema, @version, newest, relevant, key, stamp)
   @journal.add(write)
   @save()
-  Deletion { write, spared_count: view.stamps_left(@journal.abridged(schema, key)).size }
+  prove @journal.history(key) == history + [write]
+  proof abridgement.delete_leaves_no_value(schema, relevant, history, write, @journal.history(key))
+  Deletion { write, spared_count: @count_values(schema, key) }
+}
+
+// Counts the record's values that haven't been erased.
+fn Node.count_values(edit self, schema: Schema, key: Str) -> Size {
+  spec history = (old @journal).history(key)
+
+  proved require @fits(schema)
+  claim @fits(schema) and @holds_the_same_as(old self)
+  claim (result > 0) == any write in history { view.has_value_left(write, history) }
+
+  abridged = @abridged(schema, key)
+  proof abridgement.has_same_values_left(schema, abridged, history)
+  view.stamps_left(abridged).size
+}
+
+// Returns a few writes that read just as the record's history does, however long that is.
+fn Node.abridged(edit self, schema: Schema, key: Str) -> List<Write> {
+  proved require @fits(schema)
+  claim @fits(schema) and @holds_the_same_as(old self)
+  claim abridges(result, @journal.history(key), schema)
+
+  history = @journal.history(key)
+  if history.is_empty() { return [] }
+  @digests.get_or_insert(key, Digest.new()).abridged(schema, history)
 }
 
 pub fn Node.next_stamp(self) -> Stamp { Stamp { time: @journal.latest_time + 1, author: @name } }
@@ -205,8 +310,23 @@ pub fn Node.crash(edit self) {
   claim @journal.writes == (old self).saved()
     and @saved() == @journal.writes
     and @version == old @version
+  claim every schema: Schema {
+    if (old self).fits(schema) { @fits(schema) }
+  }
 
+  keys = @journal.writes[@saved_count..].map(write => write.record)
   @journal.truncate(@saved_count)
+  for done, key in keys {
+    invariant every other, digest in @digests {
+      identical((old @digests).get(other), digest)
+        and (not keys[..done].has(other) or digest.count <= @journal.history(other).size)
+    }
+
+    // A refused edit may have taken in writes that weren't saved.
+    if @digests.get(key) is some(digest) and digest.count > @journal.history(key).size {
+      _ = @digests.swap_remove(key)
+    }
+  }
 }
 
 fn Node.save(edit self) { @saved_count = @journal.writes.size }

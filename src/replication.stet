@@ -5,7 +5,11 @@ part proofs/replication
 import ./journal { Journal, Summary, covers, is_backed_by }
 import ./network { Envelope }
 import ./node { Node }
-import ./writes { Stamp, Write, has_same_writes, is_in_author_order, reaches }
+import ./schema { Schema }
+import ./writes {
+  Stamp, Write, erase_within_fields, have_valid_erasures, has_same_writes, is_in_author_order,
+  reaches,
+}
 
 // No two accepted writes share a stamp, and each is on its author's disk. No node has a gap.
 pub spec fn is_replicated(accepted: [Write], nodes: Map<Text, Node>) -> Bool {

@@ -1,7 +1,10 @@
 // Turns what a client asks of a node into a write, which names the very values that it replaces.
 import ./schema { Field, Schema, Shape, Version }
 import ./view { Content, Value }
-import ./writes { EntryId, Original, Stamp, Write, base_entry, has_valid_entry, have_valid_entries }
+import ./writes {
+  EntryId, Original, Stamp, Write, base_entry, has_valid_entry, has_valid_erasures,
+  have_valid_entries, origin_of,
+}
 
 // Counts the entries of a list from 1, as the node shows them.
 pub type Position = Int where it >= 1
@@ -64,6 +67,8 @@ pub fn make_write(
     has_valid_entry(write, schema)
   }
 
+  claim if succeeds and result is some(write) { has_valid_erasures(write, held, schema) }
+
   claim if succeeds
       and result is some(write)
       and schema.field(version, request.field) is some(edited) {
@@ -88,8 +93,15 @@ pub fn make_write(
     view.single_fields_have_one_entry(schema, version, field, held)
   }
 
+  proof view.shown_values_are_its_own(schema, version, field, held)
   Effect { entry, value, replaces, kept } =
     try effect_of(request.operation, field.shape, shown, stamp)
+  prove every replaced in replaces {
+    any other in held {
+      other.stamp == replaced and origin_of(other, schema) == field.origin
+    }
+  }
+
   Write {
     stamp,
     version,
@@ -113,10 +125,13 @@ pub fn make_delete(
   key: Str,
   stamp: Stamp,
 ) -> Write {
-  claim succeeds == view.is_listed(held)
+  claim succeeds == view.should_be_listed(held)
   claim if succeeds {
     is_delete_of(key, result) and result.stamp == stamp and result.version == version
   }
+
+  // So it doesn't depend on the order of `held`.
+  claim if succeeds { result.replaces.strictly_sorted((a, b) => a < b) }
 
   claim if succeeds and version < newest {
     every erased: Stamp {
@@ -134,12 +149,13 @@ pub fn make_delete(
   }
 
   if not view.is_listed(held) { fail InvalidRequest.no_such_record }
-  replaces = if version < newest {
+  stamps = if version < newest {
     shown_stamps(schema, version, key, held)
   } else {
     view.stamps_left(held)
   }
 
+  replaces = Set.of(stamps).keys().sorted()
   Write { stamp, version, record: key, field: none, entry: base_entry(), value: none, replaces }
 }
 
@@ -220,6 +236,7 @@ fn effect_of(operation: Operation, shape: Shape, shown: Content, stamp: Stamp) -
   }
 
   claim if succeeds and result is some(effect) { overwrites(effect, shown) }
+  claim (succeeds and result is none) == is_write_back(operation, shape, shown)
 
   match (operation, shape) {
     (:clear, _) => overwrite(written_values(shown), none)

@@ -54,7 +54,10 @@ pub type Schema {
   claim is_in_version_order(@declarations)
   claim every at, layout in @layouts { is_layout_of(layout, @declarations, at + 1) }
   claim every origin: Origin {
-    (@value_steps_by_origin.get(origin) else []) == declared_value_steps(@declarations, origin)
+    identical(
+      @value_steps_by_origin.get(origin) else [],
+      declared_value_steps(@declarations, origin),
+    )
   }
 
 pub spec fn is_in_version_order(declarations: [Declaration]) -> Bool {
@@ -157,7 +160,7 @@ pub fn Schema.field(self, version: Version, name: Str) -> Field? {
 
 // Returns the steps that change this field's values, in the order that they were declared.
 pub fn Schema.value_steps(self, field: Field) -> [ValueStep] {
-  claim result == declared_value_steps(@declarations, field.origin)
+  claim identical(result, declared_value_steps(@declarations, field.origin))
 
   @value_steps_by_origin.get(field.origin) else []
 }
@@ -170,7 +173,7 @@ pub fn Schema.start_version(edit self) {
 // Adds a step to the newest version.
 pub fn Schema.declare(edit self, step: Step) {
   claim if succeeds {
-    @declarations == old @declarations + [Declaration { version: @layouts.size, step }]
+    identical(@declarations, old @declarations + [Declaration { version: @layouts.size, step }])
   }
 
   version = Version.of(@layouts.size) else fail InvalidStep.no_version

@@ -4,11 +4,8 @@ import ./cluster { Cluster, Delivery, WrongState }
 import ./display { indented, quoted }
 import ./explanations { explain_deploy, explain_record, explain_write }
 import ./network { Traffic }
-import ./node { Deletion, Node }
-import ./requests {
-  InvalidRequest, Request, fits_layout, is_delete_of, is_write_back, is_write_for,
-}
-import ./schema { Schema }
+import ./node { Deletion }
+import ./requests { InvalidRequest, fits_layout, is_delete_of, is_write_for }
 import ./view { Record }
 import ./writes { Write, has_same_writes }
 
@@ -83,8 +80,11 @@ pub spec fn has_effect(
     and node.journal.writes == was.journal.writes
     and node.saved() == was.journal.writes
   match action {
-    :submit(request) if is_done and writes_back(request, before.schema, was) => after.accepted
-        == before.accepted
+    :submit(request) if is_done and after.accepted == before.accepted => was.skips_just_write_backs(
+      before.schema,
+      request,
+      is_skipped: true,
+    )
       and node.journal.writes == was.journal.writes
       and node.saved() == was.journal.writes
     :submit(request) if is_done => after.accepted.last() is some(write)
@@ -92,16 +92,17 @@ pub spec fn has_effect(
       and write.stamp.author == name
       and write.version == was.version
       and is_write_for(request, write)
+      and was.skips_just_write_backs(before.schema, request, is_skipped: false)
     :submit(request) => after.accepted == before.accepted
       and not (before.is_running(name) and fits_layout(request, before.schema, was.version))
-    :delete(key, newest) if before.is_running(name) and view.is_listed(was.journal.history(key)) =>
-      is_done
+    :delete(key, newest)
+      if before.is_running(name) and view.should_be_listed(was.journal.history(key)) => is_done
         and after.accepted.last() is some(write)
         and after.accepted == before.accepted + [write]
         and write.stamp.author == name
         and write.version == was.version
         and is_delete_of(key, write)
-        and (was.version < newest or not view.is_listed(node.journal.history(key)))
+        and (was.version < newest or not view.should_be_listed(node.journal.history(key)))
     :delete(_, _) => not is_done and after.accepted == before.accepted
     :upgrade(version) if before.is_running(name) and version > was.version =>
       is_deployed and node.version == version
@@ -116,16 +117,6 @@ pub spec fn has_effect(
       is_done and after.is_running(name) and identical(node, was)
     else => true
   }
-}
-
-spec fn writes_back(request: Request, schema: Schema, node: Node) -> Bool {
-  node.version <= schema.version_count()
-    and schema.field(node.version, request.field) is some(field)
-    and is_write_back(
-      request.operation,
-      field.shape,
-      view.read_field(schema, node.version, field, node.journal.history(request.record)),
-    )
 }
 
 fn perform_at(edit cluster: Cluster, name: Str, action: NodeAction) -> List<Text> {

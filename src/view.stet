@@ -5,7 +5,7 @@ import ./translation {
   convert, converted, crosses, has_step_between, translate, translated, translation_follows_origin,
 }
 import ./writes {
-  EntryId, Original, Stamp, Write, base_entry, has_distinct_stamps, have_valid_entries,
+  EntryId, Original, Stamp, Write, base_entry, has_distinct_stamps, have_valid_entries, origin_of,
 }
 
 // A value that someone wrote. An entry has several if their authors hadn't seen each other's.
@@ -51,15 +51,18 @@ pub data Record { key: Text, fields: List<ShownField> }
 // Once a record has been deleted, it's only listed while it has a written value. That's the same in
 // every version, whether or not it shows the value.
 pub fn is_listed(writes: [Write]) -> Bool {
-  claim result
-    == if any write in writes { write.is_delete() } {
-      any write in writes { has_value_left(write, writes) }
-    } else {
-      writes.size > 0
-    }
+  claim result == should_be_listed(writes)
 
   if not writes.any(write => write.is_delete()) { return not writes.is_empty() }
   not stamps_left(writes).is_empty()
+}
+
+pub spec fn should_be_listed(writes: [Write]) -> Bool {
+  if any write in writes { write.is_delete() } {
+    any write in writes { has_value_left(write, writes) }
+  } else {
+    writes.size > 0
+  }
 }
 
 // Returns the stamp of each value that hasn't been erased, whichever versions show it.
@@ -155,6 +158,15 @@ pub spec fn is_content_of(
   }
 }
 
+// `theirs` shows the same default as `ours`, or each of its values.
+pub spec fn is_included(ours: Content, theirs: Content) -> Bool {
+  match ours {
+    :default(_) => theirs == ours
+    :values(shown) => theirs is :values(also_shown)
+      and every value in shown { also_shown.has(value) }
+  }
+}
+
 // Values are ordered by their entries, then from the latest to the earliest, and then by author.
 pub spec fn is_shown_before(a: Value, b: Value) -> Bool {
   if a.entry != b.entry { return a.entry < b.entry }
@@ -168,6 +180,36 @@ spec fn is_hidden(value: Value, shape: Shape, shown: [Value]) -> Bool {
 
 pub spec fn is_write_to(schema: Schema, version: Version, name: Str, write: Write) -> Bool {
   write.field is some(field) and translated(schema, field, write.version, version) == name
+}
+
+// A write is to a field of the layout just when the two have the same origin.
+pub proof fn writes_follow_origin(schema: Schema, version: Version, field: Field, writes: [Write]) {
+  require schema.origin(version, field.name) == field.origin
+  claim every write in writes {
+    is_write_to(schema, version, field.name, write) == (origin_of(write, schema) == field.origin)
+  } by {
+    if write.field is some(name) {
+      translation_follows_origin(schema, name, field.name, write.version, version)
+    }
+  }
+}
+
+pub proof fn shown_values_are_its_own(
+  schema: Schema,
+  version: Version,
+  field: Field,
+  writes: [Write],
+) {
+  require schema.origin(version, field.name) == field.origin
+  claim if read_field(schema, version, field, writes) is :values(shown) {
+    every value in shown {
+      any write in writes {
+        write.stamp == value.stamp and origin_of(write, schema) == field.origin
+      }
+    }
+  }
+
+  writes_follow_origin(schema, version, field, writes)
 }
 
 pub spec fn wrote(write: Write, value: Value, reader: Reader) -> Bool {

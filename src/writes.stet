@@ -33,7 +33,16 @@ pub fn Write.is_delete(self) -> Bool { @field is none }
 pub fn Write.has_value(self) -> Bool { @value is not none or @kept is not none }
 
 // Returns what identifies the write's field in every version, or none for a delete.
-pub fn Write.origin(self, schema: Schema) -> Origin? { schema.field(@version, try @field)?.origin }
+pub fn Write.origin(self, schema: Schema) -> Origin? {
+  claim result == origin_of(self, schema) and (result is none) == @is_delete()
+
+  field = schema.field(@version, try @field) else panic("a write fits its own layout")
+  field.origin
+}
+
+pub spec fn origin_of(write: Write, schema: Schema) -> Origin? {
+  Origin.of(try schema.origin(write.version, try write.field))
+}
 
 // Returns the value that every version reads this write from.
 pub fn Write.original(self) -> Original? {
@@ -73,4 +82,28 @@ pub spec fn have_valid_entries(writes: [Write], schema: Schema) -> Bool {
 pub spec fn has_valid_entry(write: Write, schema: Schema) -> Bool {
   write.entry == base_entry()
     or (write.field is some(field) and schema.is_ever_a_list(write.version, field))
+}
+
+// Unless it's a delete, a write only names stamps of writes to its own field.
+pub spec fn have_valid_erasures(writes: [Write], schema: Schema) -> Bool {
+  every write in writes { has_valid_erasures(write, writes, schema) }
+}
+
+pub spec fn has_valid_erasures(write: Write, writes: [Write], schema: Schema) -> Bool {
+  write.is_delete() or every stamp in write.replaces {
+    any other in writes {
+      other.stamp == stamp and origin_of(other, schema) == origin_of(write, schema)
+    }
+  }
+}
+
+// So among any of those writes, only a delete erases a value of another field.
+pub spec fn erase_within_fields(writes: [Write], schema: Schema) -> Bool {
+  every eraser in writes {
+    every write in writes {
+      if eraser.replaces.has(write.stamp) {
+        eraser.is_delete() or origin_of(eraser, schema) == origin_of(write, schema)
+      }
+    }
+  }
 }

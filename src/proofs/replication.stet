@@ -143,3 +143,12 @@ pub proof fn covered_writes_are_held(accepted: [Write], summary: Summary, held: 
     if covers(summary, write.stamp) { held.has(write) }
   }
 }
+
+pub proof fn nodes_erase_within_fields(accepted: [Write], nodes: Map<Text, Node>, schema: Schema) {
+  require is_replicated(accepted, nodes), have_valid_erasures(accepted, schema)
+  claim every _, node in nodes {
+    every key: Text { erase_within_fields(node.journal.history(key), schema) }
+  }
+
+  prove erase_within_fields(accepted, schema)
+}

@@ -1,0 +1,195 @@
+// Why a node may make its edits from an abridged history. This module is only for proofs.
+import ./digest { abridges, covers_field, is_drawn_from }
+import ./requests { make_delete, shows }
+import ./schema { Field, Schema, Version }
+import ./view {
+  Content, Reader, Value, is_content_of, is_included, deletes_in, has_value_left, should_be_listed,
+  is_shown_before, is_write_to, read_field, survives,
+}
+import ./writes {
+  Stamp, Write, erase_within_fields, has_distinct_stamps, has_valid_erasures, have_valid_entries,
+}
+
+// A field shows the same default or the same values, and in the same order if no stamp is repeated.
+pub proof fn reads_alike(
+  schema: Schema,
+  version: Version,
+  field: Field,
+  abridged: [Write],
+  history: [Write],
+) {
+  require schema.origin(version, field.name) == field.origin, erase_within_fields(history, schema)
+  require is_drawn_from(abridged, history), covers_field(abridged, history, schema, field.origin)
+
+  claim every stamp: Stamp {
+    shows(read_field(schema, version, field, abridged), stamp)
+      == shows(read_field(schema, version, field, history), stamp)
+  }
+
+  claim if has_distinct_stamps(abridged) and has_distinct_stamps(history) {
+    read_field(schema, version, field, abridged) == read_field(schema, version, field, history)
+  }
+
+  same_values_survive(schema, version, field, abridged, history)
+  ours = read_field(schema, version, field, abridged)
+  theirs = read_field(schema, version, field, history)
+  reader = Reader(schema, version, field)
+  same_survivors_give_same_content(
+    reader,
+    field,
+    abridged.filter(write => is_write_to(schema, version, field.name, write)),
+    deletes_in(abridged),
+    ours,
+    history.filter(write => is_write_to(schema, version, field.name, write)),
+    deletes_in(history),
+    theirs,
+  )
+  if ours is :values(shown) and theirs is :values(also_shown) {
+    if has_distinct_stamps(abridged) and has_distinct_stamps(history) {
+      same_members_sorted(shown, also_shown, is_shown_before)
+    }
+  }
+}
+
+proof fn same_survivors_give_same_content(
+  reader: Reader,
+  field: Field,
+  ours: [Write],
+  our_deletes: [Write],
+  our_content: Content,
+  theirs: [Write],
+  their_deletes: [Write],
+  their_content: Content,
+) {
+  require is_content_of(our_content, reader, field, ours, our_deletes),
+    is_content_of(their_content, reader, field, theirs, their_deletes)
+  require (ours.size == 0) == (theirs.size == 0)
+  require every value: Value {
+    survives(value, reader, ours, our_deletes) == survives(value, reader, theirs, their_deletes)
+  }
+
+  claim is_included(our_content, their_content) and is_included(their_content, our_content)
+}
+
+proof fn same_values_survive(
+  schema: Schema,
+  version: Version,
+  field: Field,
+  abridged: [Write],
+  history: [Write],
+) {
+  require schema.origin(version, field.name) == field.origin, erase_within_fields(history, schema)
+  require is_drawn_from(abridged, history), covers_field(abridged, history, schema, field.origin)
+
+  spec reader = Reader { version, steps: schema.value_steps(field) }
+  spec ours = abridged.filter(write => is_write_to(schema, version, field.name, write))
+  spec theirs = history.filter(write => is_write_to(schema, version, field.name, write))
+  claim (ours.size == 0) == (theirs.size == 0)
+  claim every value: Value {
+    survives(value, reader, ours, deletes_in(abridged))
+      == survives(value, reader, theirs, deletes_in(history))
+  }
+
+  view.writes_follow_origin(schema, version, field, abridged)
+  view.writes_follow_origin(schema, version, field, history)
+  prove every value: Value {
+    if survives(value, reader, ours, deletes_in(abridged)) {
+      survives(value, reader, theirs, deletes_in(history))
+    }
+  }
+
+  prove every write in theirs {
+    view.is_erased(write.stamp, history)
+      == (view.is_erased(write.stamp, theirs) or view.is_erased(write.stamp, deletes_in(history)))
+  }
+
+  prove every stamp: Stamp {
+    if view.is_erased(stamp, abridged) { view.is_erased(stamp, history) }
+  }
+}
+
+pub proof fn has_same_values_left(schema: Schema, abridged: [Write], history: [Write]) {
+  require abridges(abridged, history, schema)
+  claim every write in abridged {
+    if has_value_left(write, abridged) { history.has(write) and has_value_left(write, history) }
+  }
+
+  claim every write in history {
+    if has_value_left(write, history) { abridged.has(write) and has_value_left(write, abridged) }
+  }
+
+  claim should_be_listed(abridged) == should_be_listed(history)
+
+  prove every write in history {
+    covers_field(abridged, history, schema, writes.origin_of(write, schema))
+  }
+
+  prove every stamp: Stamp {
+    if view.is_erased(stamp, abridged) { view.is_erased(stamp, history) }
+  }
+}
+
+pub proof fn gives_same_delete(
+  schema: Schema,
+  version: Version,
+  newest: Version,
+  abridged: [Write],
+  history: [Write],
+  key: Str,
+  stamp: Stamp,
+) {
+  require abridges(abridged, history, schema), erase_within_fields(history, schema)
+  claim should_be_listed(abridged) == should_be_listed(history)
+  claim if make_delete(schema, version, newest, abridged, key, stamp) returns ours
+      and make_delete(schema, version, newest, history, key, stamp) returns theirs {
+    ours == theirs
+  }
+
+  has_same_values_left(schema, abridged, history)
+  if make_delete(schema, version, newest, abridged, key, stamp) returns ours
+      and make_delete(schema, version, newest, history, key, stamp) returns theirs {
+    if version < newest {
+      prove every field in schema.layout(version) {
+        every erased: Stamp {
+          shows(read_field(schema, version, field, abridged), erased)
+            == shows(read_field(schema, version, field, history), erased)
+        }
+      } by {
+        reads_alike(schema, version, field, abridged, history)
+      }
+    }
+
+    prove every erased: Stamp { ours.replaces.has(erased) == theirs.replaces.has(erased) }
+    same_members_sorted(ours.replaces, theirs.replaces, (a, b) => a < b)
+  }
+}
+
+pub proof fn keeps_writes_valid(schema: Schema, abridged: [Write], history: [Write]) {
+  require is_drawn_from(abridged, history)
+  claim if have_valid_entries(history, schema) { have_valid_entries(abridged, schema) }
+  claim every write: Write {
+    if has_valid_erasures(write, abridged, schema) { has_valid_erasures(write, history, schema) }
+  }
+}
+
+// A delete that names each value left in the abridged history leaves none in the whole one.
+pub proof fn delete_leaves_no_value(
+  schema: Schema,
+  abridged: [Write],
+  history: [Write],
+  delete: Write,
+  after: [Write],
+) {
+  require abridges(abridged, history, schema), after == history + [delete]
+  require delete.is_delete(), not delete.has_value()
+
+  spec is_value_left = any write in after { has_value_left(write, after) }
+  claim should_be_listed(after) == is_value_left
+  claim if every write in abridged {
+    delete.replaces.has(write.stamp) or not has_value_left(write, abridged)
+  } {
+    not is_value_left
+  }
+
+  has_same_values_left(schema, abridged, history)
+}
