@@ -3,12 +3,10 @@ import ./digest { abridges, covers_field, is_drawn_from }
 import ./requests { make_delete, shows }
 import ./schema { Field, Schema, Version }
 import ./view {
-  Content, Reader, Value, is_content_of, is_included, deletes_in, has_value_left, should_be_listed,
-  is_shown_before, is_write_to, read_field, survives,
+  Content, Reader, Value, deletes_in, has_value_left, is_content_of, is_included, is_shown_before,
+  is_write_to, read_field, should_be_listed, survives,
 }
-import ./writes {
-  Stamp, Write, erase_within_fields, has_distinct_stamps, has_valid_erasures, have_valid_entries,
-}
+import ./writes { Stamp, Write, erase_within_fields, has_distinct_stamps }
 
 // A field shows the same default or the same values, and in the same order if no stamp is repeated.
 pub proof fn reads_alike(
@@ -123,10 +121,6 @@ pub proof fn has_same_values_left(schema: Schema, abridged: [Write], history: [W
   prove every write in history {
     covers_field(abridged, history, schema, writes.origin_of(write, schema))
   }
-
-  prove every stamp: Stamp {
-    if view.is_erased(stamp, abridged) { view.is_erased(stamp, history) }
-  }
 }
 
 pub proof fn gives_same_delete(
@@ -161,14 +155,6 @@ pub proof fn gives_same_delete(
 
     prove every erased: Stamp { ours.replaces.has(erased) == theirs.replaces.has(erased) }
     same_members_sorted(ours.replaces, theirs.replaces, (a, b) => a < b)
-  }
-}
-
-pub proof fn keeps_writes_valid(schema: Schema, abridged: [Write], history: [Write]) {
-  require is_drawn_from(abridged, history)
-  claim if have_valid_entries(history, schema) { have_valid_entries(abridged, schema) }
-  claim every write: Write {
-    if has_valid_erasures(write, abridged, schema) { has_valid_erasures(write, history, schema) }
   }
 }
 

@@ -258,8 +258,6 @@ fn Cluster.announce(edit self, from: Str, names: [Text]) {
   message = @nodes[from].announce()
   proof replication.step_keeps_replication(@accepted, @network.in_flight, from, old @nodes, @nodes)
   for to in names {
-    invariant are_safe(@network.in_flight, @accepted, @nodes)
-
     if to != from { @network.send(Envelope { from, to, message }) }
   }
 }

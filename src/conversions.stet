@@ -21,14 +21,6 @@ pub fn Mapping.new(take pairs: List<Pair>) -> Mapping {
 
   var by_older = Map<Text, Size>(), by_newer = Map<Text, Size>()
   for at, pair in pairs {
-    invariant every text: Text {
-      by_older.get(text) == pairs[..at].find_where(done => done.older == text)
-    }
-
-    invariant every text: Text {
-      by_newer.get(text) == pairs[..at].find_where(done => done.newer == text)
-    }
-
     _ = by_older.get_or_insert(pair.older, at)
     _ = by_newer.get_or_insert(pair.newer, at)
   }

@@ -9,6 +9,7 @@ pub type Digest {
   erased: Set<Stamp> = Set(),
   // Positions in the record's history, by field, with the deletes under none. Each list has the
   // writes whose values are left, and always its first, which shows that the field has been edited.
+  // The others are dropped when the list is next read.
   positions: Map<Origin?, List<Size>> = Map(),
 }
   claim @count == @taken.size
@@ -36,6 +37,7 @@ spec fn are_positions_in(
     }
 }
 
+// It can go on to take in the rest of this history.
 pub spec fn Digest.leads_to(self, schema: Schema, history: [Write]) -> Bool {
   @fits(schema) and @taken.is_prefix_of(history)
 }
@@ -128,11 +130,7 @@ pub fn Digest.abridged(edit self, schema: Schema, history: [Write]) -> List<Writ
 fn Digest.catch_up(edit self, schema: Schema, history: [Write]) {
   claim if (old self).leads_to(schema, history) { @fits(schema) and @taken == history }
 
-  while @count < history.size {
-    invariant if (old self).leads_to(schema, history) { @leads_to(schema, history) }
-
-    @add(schema, history[@count])
-  }
+  while @count < history.size { @add(schema, history[@count]) }
 }
 
 fn Digest.add(edit self, schema: Schema, write: Write) {
@@ -149,4 +147,5 @@ fn is_left(write: Write, erased: Set<Stamp>) -> Bool {
   write.has_value() and not erased.has(write.stamp)
 }
 
+// This still counts as an edit to its field, or as a delete, but it writes and erases nothing.
 fn emptied(write: Write) -> Write { Write { ..write, value: none, kept: none, replaces: [] } }

@@ -13,8 +13,8 @@ import ./translation {
   near_versions_are_alike, translated, translates_back, translation_follows_origin,
 }
 import ./view {
-  Content, Reader, Value, deletes_in, is_content_of, is_erased, is_included, is_shown_before,
-  is_write_to, read_field, read_record, survives, written_value,
+  Content, Reader, Value, deletes_in, is_content_of, is_included, is_shown_before, is_write_to,
+  read_field, read_record, survives, written_value,
 }
 import ./writes { Stamp, Write, has_distinct_stamps, has_same_writes, have_valid_entries }
 
@@ -512,6 +512,7 @@ pub proof fn same_writes_give_same_records(
 
   if ours.records(schema, version) returns our_records
       and theirs.records(schema, version) returns their_records {
+    // Each lists the other's keys, and both lists are sorted.
     same_writes_list_same_keys(ours, theirs)
     same_writes_list_same_keys(theirs, ours)
     same_members_sorted(ours.keys(), theirs.keys(), (a, b) => a < b)

@@ -130,7 +130,7 @@ pub fn make_delete(
     is_delete_of(key, result) and result.stamp == stamp and result.version == version
   }
 
-  // So it doesn't depend on the order of `held`.
+  // The stamps are sorted, so that a delete doesn't depend on the order of `held`.
   claim if succeeds { result.replaces.strictly_sorted((a, b) => a < b) }
 
   claim if succeeds and version < newest {
