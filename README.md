@@ -138,6 +138,8 @@ edit's value lists the record too.
   the newest version (src/requests.stet).
 - A value is converted from the version that it was written in, each time that it's read. An edit
   that keeps a value carries that value and its version beside the text that was typed.
+- A node makes an edit from just the writes that still matter, so a record's long history doesn't
+  slow it down (src/digest.stet).
 - When two nodes write the same entry at once, every version shows both values, as `Navy | Cobalt`,
   until an edit replaces them.
 - A node saves its own edit before accepting it. On each tick it saves what it has received, and
@@ -154,23 +156,27 @@ repeats or delays. The claims are in src/guarantees.stet, and beside the code.
   and the reader's, in order, and reversed going down. A default goes through those declared after it.
   Multiplying or dividing by a factor gives the nearest number, with halves away from zero. The rest
   of what a `map` or a `scale` does is only tested.
-- **A version shows a value that was written in it as it was typed,** even if the edit was a
-  write-back that kept another version's value.
-- **Writing back changes no version.** When a node replaces one written value with the very text that
-  it shows for it, each version shows the same texts as before. That leaves out a default, which then
-  becomes a written value, and edits that haven't reached the node: two nodes that write back at once
-  make a conflict. The proof assumes that no edit erases a later one.
-- **An edit erases no written value that its node wasn't showing.** An edit to a field changes no
-  other, in any version, so it can't touch one that its node's layout lacks. The values that it didn't
+- **A version shows a value that was written in it as it was typed,** even if the edit settled a
+  conflict and kept another version's value.
+- **Writing back makes no edit,** so it changes no record, whatever other nodes are doing. That's a
+  `set` or `replace` with the very text that its node shows for a written value with no conflict. Any
+  other request that's accepted makes an edit. The node saves what it holds either way.
+- **An edit to a field erases no written value that its node wasn't showing.** It changes no other
+  field, in any version, so it can't touch one that its node's layout lacks. The values that it didn't
   see stay on show, except where a version shows only a list's first entry: there the edit may put
   another entry ahead of them. A default isn't a written value, and goes at the field's first edit.
-- **A delete erases just the values that its node was showing.** A field that its node's layout lacks
-  shows the same values or default as before. If the node showed all the values that it held for the
-  record, it no longer lists the record.
+- **An old node's delete erases just the values that it was showing.** A field that its layout lacks
+  shows the same values or default as before. The node still lists the record just when its count of
+  spared values is above zero. The exact count is only tested.
+- **After a delete on the newest version, its node no longer lists the record.** It erases every value
+  that the node holds for it, and none that hasn't reached the node. Which version was the newest at
+  that line of the scenario is only tested.
 - **A value that a delete erased never comes back** in any version, on a node that holds the delete.
-  But **a write-back counts as a new value.** If another node writes the value back before the delete
-  reaches it, every node ends up listing the record with that value. And a node that crashes before
-  it saves another's delete shows the value until the delete is sent again.
+  But **settling a conflict writes a new value.** If another node does that before the delete reaches
+  it, every node ends up listing the record with that value. And a node that crashes before it saves
+  another's delete shows the value until the delete is sent again.
+- **Skipping a record's old writes changes nothing.** A node makes the very edit or delete that it
+  would from the whole history, even after a crash.
 - **Deleting one record changes no other,** nor whether another is listed.
 - **A default never overrides an edit.** A field shows its default only when the node holds no edit to
   that field of that record, from any version.
@@ -205,13 +211,15 @@ those become text. The disk is simulated, and a save is taken to be all or nothi
 - That a step which fits the layout is accepted, and one that doesn't is refused.
 - Reading scenarios, the random actions, and all that's printed, including the explanations and
   a deploy's counts.
-- That reading a record is no slower with more versions, nor an action with more records. Each `map`
-  or `scale` does add to the cost of reading its own field.
+- That reading a record is no slower with more versions, an action with more records, an edit with
+  more erased values in its record, or a `map` with more pairs. Each `map` or `scale` step does add to
+  the cost of reading its own field.
 
-Clusters are compared with two models in src/guarantees.tests, one of them under random faults. Both
-run on the shop's schema and on drawn ones, with deletes and with nodes that join late. The drawn ones
-have `map` and `scale` steps, which the first model works out for itself. Writing back is also tried
-under random faults. Each run of the command checks at its end that all nodes agree.
+Clusters are compared with two models in src/guarantees.tests, one of them under random faults and
+write-backs. Both run on the shop's schema and on drawn ones, with deletes and with nodes that join
+late. The drawn ones have `map` and `scale` steps, which the first model works out for itself. What a
+delete leaves and says is also tried under random faults. Each run of the command checks at its end
+that all nodes agree.
 
 ## Size
 
@@ -220,16 +228,20 @@ Edits are kept forever, and take about 1 KB each on each node.
 | Run | Seconds |
 |-|-|
 | 200,000 edits to many records | 2 |
+| 30,000 edits to one record's stock | 0.2 |
 | 100,000 records written and then deleted | 1 |
 | `--random 100000` on the shop | 3 |
 | 100 versions of 500 records with 20 fields | 4 |
 | The same, with a `scale` in each version | 7 |
 | 200,000 edits to a field that's scaled | 2 |
+| A `map` of 200,000 pairs that renumbers as many records, on three nodes | 3 |
 | Scaling two numbers of a million digits | 2 |
 
-Three things grow much faster than their size:
-- **Edits to one record,** since each reads that record's history. 5,000 take 3 seconds, and 20,000
-  take 50.
+Four things grow much faster than their size:
+- **Edits to one long list,** other than `append`, since each reads the entries that are left. So does
+  a delete of its record. Removing 5,000 entries one at a time takes 3 seconds.
+- **Showing a record again and again,** since `show` reads its whole history. 5,000 edits to one
+  record, with a `show` after each, take 3 seconds.
 - **Nodes,** since each tells every other what it holds on every tick. `--random 1000` takes 6
   seconds with 50 nodes, and 60 with 100.
 - **Ticks under `delay 100`,** since the messages pile up, and each is answered in the end. 10,000
