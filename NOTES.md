@@ -1,8 +1,5 @@
 # Notes
 
-## Open questions
-None.
-
 ## Rules that must always hold
 1. An old node's edit never erases fields or list entries that it can't see.
 2. A default never overrides a value that someone wrote.
@@ -20,39 +17,30 @@ None.
 11. Right after a delete on the newest version, its node no longer lists the record.
 
 ## Other rules
-- Every node can read all the declared steps, as from a schema registry. A node's version only
-  decides the layout that it shows and writes.
-- An old node's delete erases what a `clear` of each of its fields would, but a field that was never
-  edited keeps its default. A delete is accepted for any record that the node lists, even if it erases
-  nothing.
-- A node is old from the line that declares a later version, even one that has no steps or no nodes.
-- A node that crashes before it saves another's delete may list the record until it's sent again.
-- A value that's written at the same time as a delete stays, and so the record is listed. That's so
-  even if it only settled a conflict, or had a default's text.
-- Once a record has been deleted, it's listed just while it has a written value. So clearing its last
-  value unlists it again, and a `clear` of a record that isn't listed is accepted and leaves it so.
-- If several edits erased a value at once, `explain` names the last of them in its list.
-- Clearing a field counts as writing it, so its default doesn't come back. That's so even on an old
-  node that showed the field as unset, and never saw the default.
-- On a node that sees only the first entry of a list, `clear` removes that entry, and the node then
-  shows the next.
-- A default only stands in until the field's first edit, so appending `EU` to a default `[US]` gives
-  `[EU]`.
-- A version with a single value gives no sign that the list has more entries.
-- A field that's removed, and later added under the same name, is a new field. The old values stay
-  with the versions that had the old field, and so do its `map` and `scale` steps.
-- Entries that are appended at the same time are ordered by Lamport time, and then by node name. A
-  value that an old node sets in a field that it saw as empty goes before them.
-- An entry that one node removes while another changes it stays, with the changed value.
-- Values that conflict are shown latest first, by Lamport time, and then in order of node name.
-- Two nodes that write the same value at once still conflict, and it's shown twice.
-- A record that's listed is listed in every version, even one that hides all of its edits.
-- A node that's down refuses everything but a restart, including a deploy.
-- A value goes through each `map` and `scale` step of its field between the version that it was
-  written in and the reader's, and is rounded at each. A default goes through those that are declared
-  after it, even in its own version.
-- A `set` or `replace` that settles a conflict with the very text shown for one of its values keeps
-  that value and its version, if such a step lies between that version and the node's. The step needn't
-  have changed the text. Of several such values, it keeps the first shown.
-- An edit that keeps a value is still its own node's. Its steps are listed, and a deploy counts it,
-  from that node's version.
+- **Versions.** Every node can read all the declared steps, so its version only decides the layout
+  that it shows and writes. A node is old from the line that declares a later version, even one with
+  no steps or no nodes. Every version lists the same records, even one that hides all of their edits.
+- **Reused names.** A field that's removed, and later added under the same name, is a new field. The
+  old values, and their `map` and `scale` steps, stay with the versions that had the old field.
+- **Defaults.** A default only stands in until its field's first edit. So appending `EU` to a default
+  `[US]` gives `[EU]`, and a `clear` leaves the field empty, even from an old node that never saw the
+  default. A default goes through the `map` and `scale` steps that follow it, even in its own version.
+- **Conflicts.** Values that are written to one entry at once conflict, even if their texts are the
+  same. They're shown latest first, by Lamport time, and then in order of node name.
+- **Lists.** Entries that are appended at once are ordered by Lamport time, and then by node name. An
+  entry that one node removes while another changes it stays, with the changed value.
+- **A list that's shown as one value** gives no sign that it has more entries. A `clear` there removes
+  the first, and the node then shows the next. A value that's set where the node showed no written
+  value goes before the appended entries, so it can hide them. That has two surprising results:
+  - Two writes to a single value can clash with no sign of it. If one node changes an appended entry
+    to `y` while another, which hasn't got it, sets `x`, both show `x`. Only a list shows `[x, y]`.
+  - Old code that saves the default it read can hide a written value. If it sets its default `none`
+    while a newer node appends `gift`, it ends up showing `none`, and the list is `[none, gift]`.
+- **Kept values.** A `set` or `replace` that settles a conflict keeps the first value shown that has
+  its very text and came through a `map` or a `scale`, even one that left the text alone. The edit's
+  steps are listed, and a deploy counts it, from the version of the node that made it.
+- **Deletes.** A delete of a listed record is accepted even if it erases nothing. Any value that's
+  written at the same time lists the record again, even a default's text. Clearing a deleted record's
+  last value unlists it, and a `clear` of one that's unlisted is accepted and leaves it so.
+- **Explanations.** If several edits erased a value at once, `explain` names the last in its list.
+- **A node that's down** refuses everything but a restart, including a deploy.
