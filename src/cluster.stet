@@ -60,15 +60,7 @@ pub fn Cluster.submit(edit self, name: Str, request: Request) -> Write? {
   claim if succeeds {
     (old @nodes).get(name) is some(node)
       and node.skips_just_write_backs(@schema, request, result is none)
-      and if requests.make_write(
-        @schema,
-        node.version,
-        node.journal.history(request.record),
-        request,
-        node.next_stamp(),
-      ) returns expected {
-        result == expected
-      }
+      and node.is_due_write(@schema, request, result)
   }
 
   @check_running(name)
@@ -107,17 +99,7 @@ pub fn Cluster.delete(edit self, name: Str, newest: Version, key: Str) -> Deleti
 
   claim @accepted == if succeeds { old @accepted + [result.write] } else { old @accepted }
   claim if succeeds {
-    (old @nodes).get(name) is some(node)
-      and if requests.make_delete(
-        @schema,
-        node.version,
-        newest,
-        node.journal.history(key),
-        key,
-        node.next_stamp(),
-      ) returns expected {
-        result.write == expected
-      }
+    (old @nodes).get(name) is some(node) and node.is_due_delete(@schema, newest, key, result.write)
   }
 
   claim if succeeds {

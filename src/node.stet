@@ -75,18 +75,7 @@ pub fn Node.submit(edit self, schema: Schema, request: Request) -> Write? {
   claim if requests.fits_layout(request, schema, @version) { succeeds }
   claim if fails { @holds_the_same_as(old self) }
 
-  // It's what `make_write` gives for the record's whole history.
-  claim if succeeds
-      and requests.make_write(
-        schema,
-        @version,
-        history,
-        request,
-        (old self).next_stamp(),
-      ) returns expected {
-    result == expected
-  }
-
+  claim if succeeds { (old self).is_due_write(schema, request, result) }
   claim if succeeds {
     (old self).skips_just_write_backs(schema, request, result is none)
   }
@@ -171,18 +160,7 @@ pub fn Node.delete(edit self, schema: Schema, newest: Version, key: Str) -> Dele
       and result.write.stamp == (old self).next_stamp()
   }
 
-  // It's what `make_delete` gives for the record's whole history.
-  claim if succeeds
-      and requests.make_delete(
-        schema,
-        @version,
-        newest,
-        (old @journal).history(key),
-        key,
-        (old self).next_stamp(),
-      ) returns expected {
-    result.write == expected
-  }
+  claim if succeeds { (old self).is_due_delete(schema, newest, key, result.write) }
 
   // The record stays listed just when values are said to be spared, and never on the newest
   // version.
@@ -228,7 +206,7 @@ fn Node.abridged(edit self, schema: Schema, key: Str) -> List<Write> {
   @digests.get_or_insert(key, Digest.new()).abridged(schema, history)
 }
 
-pub fn Node.next_stamp(self) -> Stamp { Stamp { time: @journal.latest_time + 1, author: @name } }
+fn Node.next_stamp(self) -> Stamp { Stamp { time: @journal.latest_time + 1, author: @name } }
 
 // Returns the summary to send to the other nodes. It saves first, so the node will still hold all
 // that the summary covers when a reply comes, even after a crash, and the reply leaves no gap.
@@ -330,3 +308,26 @@ pub fn Node.crash(edit self) {
 }
 
 fn Node.save(edit self) { @saved_count = @journal.writes.size }
+
+// `make_write` doesn't refuse the request when it reads the record's whole history, and gives this.
+pub spec fn Node.is_due_write(self, schema: Schema, request: Request, made: Write?) -> Bool {
+  history = @journal.history(request.record)
+  (if requests.make_write(schema, @version, history, request, @next_stamp()) fails { false })
+    and if requests.make_write(schema, @version, history, request, @next_stamp()) returns due {
+      made == due
+    }
+}
+
+// The same for `make_delete`. The claims of `delete` say when that refuses.
+pub spec fn Node.is_due_delete(
+  self,
+  schema: Schema,
+  newest: Version,
+  key: Str,
+  made: Write,
+) -> Bool {
+  history = @journal.history(key)
+  if requests.make_delete(schema, @version, newest, history, key, @next_stamp()) returns due {
+    made == due
+  }
+}

@@ -53,6 +53,20 @@ test "a crash keeps the node's own writes, and its stamps go on from them" {
     == ["east@1", "east@2", "east@3"]
 }
 
+test "a position past the end of a list is refused, and makes no edit" {
+  var node = Node("east", 3)
+  _ = node.submit(shop(), Request { record: "mug", field: "tags", operation: :append("home") })
+  (record, position) = each(("mug", 2), ("pen", 1))
+  request = Request {
+    record,
+    field: "tags",
+    operation: each(:replace(position, "sale"), :remove(position)),
+  }
+
+  expect node.submit(shop(), request) fails :no_such_entry
+  expect node.journal.writes.size == 1
+}
+
 fn Node.reply_to(edit self, message: Message) -> Message {
   :reply(reply) = @receive(message) else panic("there was no reply")
   reply
