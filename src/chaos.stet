@@ -1,13 +1,13 @@
 // Makes up actions at random, for any schema. None of them is one that the cluster would refuse.
 import big { Integer }
 import random { Rng }
-import ./actions { Action, NodeAction }
+import ./actions { Action }
 import ./cluster { Cluster }
 import ./network { Faults }
 import ./node { Node }
 import ./numbers { Number }
 import ./requests { Operation, Position, Request }
-import ./schema { Field, Schema }
+import ./schema { Field }
 import ./view { Content, Reader }
 
 // Edits mostly go to the records of a node's latest writes, so that nodes often edit the same one.
@@ -36,7 +36,7 @@ pub fn Chaos.next_action(edit self, cluster: Cluster) -> Action {
   newest = cluster.schema.version_count()
   match @rng.below(100) {
     0..=54 if @rng.choice(cluster.schema.layout(node.version)) is some(field) =>
-      :at(name, :submit(@request(cluster.schema, node, field)))
+      :at(name, :submit(@request(node, field)))
     55..=59 if node.version < newest => :at(name, :upgrade(@rng.between(node.version + 1, newest)))
     60..=63 if node.version > 1 => :at(name, :roll_back(@rng.between(1, node.version - 1)))
     64..=67 => :at(name, :crash)
@@ -55,11 +55,11 @@ fn Chaos.faults(edit self) -> Faults {
   }
 }
 
-fn Chaos.request(edit self, schema: Schema, node: Node, field: Field) -> Request {
+fn Chaos.request(edit self, node: Node, field: Field) -> Request {
   @edit_count += 1
   record = @record_for(node)
-  shown = view.read_field(schema, node.version, field, node.journal.history(record))
-  operation = @operation(Reader(schema, node.version, field), field, shown)
+  shown = view.read_field(node.schema, node.version, field, node.journal.history(record))
+  operation = @operation(Reader(node.schema, node.version, field), field, shown)
   Request { record, field: field.name, operation }
 }
 

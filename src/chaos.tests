@@ -1,5 +1,5 @@
 import ./samples { mapping, repriced_shop, scaling }
-import ./schema { Step }
+import ./schema { Schema, Step }
 import ./simulation
 
 // With only three names, they're often reused and traded.

@@ -9,7 +9,7 @@ import ./writes { Write, has_same_writes, have_valid_entries, have_valid_erasure
 import ./view
 
 pub type Cluster {
-  pub readonly schema: Schema,
+  pub readonly schema: Frozen<Schema>,
   pub readonly nodes: Map<Text, Node> = Map(),
   pub readonly network: Network,
   // What each node held at its latest deploy.
@@ -22,7 +22,7 @@ pub type Cluster {
   claim are_safe(@network.in_flight, @accepted, @nodes)
   claim have_valid_entries(@accepted, @schema)
   claim have_valid_erasures(@accepted, @schema)
-  claim every _, node in @nodes { node.fits(@schema) }
+  claim every _, node in @nodes { identical(node.schema, @schema) }
   claim every method { (old @accepted).is_prefix_of(@accepted) }
 
 pub table WrongState | reason: Str {
@@ -36,13 +36,13 @@ pub table WrongState | reason: Str {
 pub data Delivery { from: Text, to: Text, writes: List<Write> }
 
 pub fn Cluster.new(take schema: Schema, seed: Int) -> Cluster {
-  Cluster { schema, network: Network(seed) }
+  Cluster { schema: Frozen.of(schema), network: Network(seed) }
 }
 
 pub fn Cluster.join(edit self, name: Str, version: Version) {
   require not @nodes.has(name)
 
-  @nodes[name] = Node(name, version)
+  @nodes[name] = Node(name, @schema, version)
 }
 
 pub fn Cluster.is_running(self, name: Str) -> Bool { not @down.has(name) }
@@ -59,8 +59,8 @@ pub fn Cluster.submit(edit self, name: Str, request: Request) -> Write? {
     == if succeeds and result is some(write) { old @accepted + [write] } else { old @accepted }
   claim if succeeds {
     (old @nodes).get(name) is some(node)
-      and node.skips_just_write_backs(@schema, request, result is none)
-      and node.is_due_write(@schema, request, result)
+      and node.skips_just_write_backs(request, result is none)
+      and node.is_due_write(request, result)
   }
 
   @check_running(name)
@@ -70,7 +70,7 @@ pub fn Cluster.submit(edit self, name: Str, request: Request) -> Write? {
 
   proof replication.nodes_erase_within_fields(@accepted, @nodes, @schema)
 
-  write = @nodes[name].submit(@schema, request) else {
+  write = @nodes[name].submit(request) else {
     proof replication.step_keeps_replication(
       @accepted,
       @network.in_flight,
@@ -99,7 +99,7 @@ pub fn Cluster.delete(edit self, name: Str, newest: Version, key: Str) -> Deleti
 
   claim @accepted == if succeeds { old @accepted + [result.write] } else { old @accepted }
   claim if succeeds {
-    (old @nodes).get(name) is some(node) and node.is_due_delete(@schema, newest, key, result.write)
+    (old @nodes).get(name) is some(node) and node.is_due_delete(newest, key, result.write)
   }
 
   claim if succeeds {
@@ -110,7 +110,7 @@ pub fn Cluster.delete(edit self, name: Str, newest: Version, key: Str) -> Deleti
 
   @check_running(name)
   proof replication.nodes_erase_within_fields(@accepted, @nodes, @schema)
-  deletion = @nodes[name].delete(@schema, newest, key)
+  deletion = @nodes[name].delete(newest, key)
   proof replication.write_keeps_replication(
     @accepted,
     @network.in_flight,

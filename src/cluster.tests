@@ -14,7 +14,7 @@ fn Cluster.change(edit self, name: Str, field: Str, operation: Operation) {
 }
 
 fn Cluster.shown(self, name: Str) -> Text {
-  @nodes[name].records(@schema).map(display.record_text).join("\n")
+  @nodes[name].records().map(display.record_text).join("\n")
 }
 
 test "both sides of a partition accept writes, and agree one tick after it heals" {

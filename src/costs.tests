@@ -39,7 +39,7 @@ test "reading and editing records costs the same, however many versions lie betw
 
   _ = cluster.tick()
   for _, node in cluster.nodes {
-    expect within(1ms, () => node.records(schema)).size == 1
+    expect within(1ms, () => node.records()).size == 1
 
     request = Request { record: "mug", field: "title", operation: :set("Cup") }
     stamp = Stamp { time: 1000, author: node.name }

@@ -39,7 +39,7 @@ pub fn explain_deploy(schema: Schema, tally: Tally, version: Version) -> List<Te
 }
 
 // Explains what has become of each write to one record.
-pub fn explain_record(schema: Schema, node: Node, key: Str) -> List<Text> {
+pub fn explain_record(node: Node, key: Str) -> List<Text> {
   history = node.journal.history(key).sorted_by(write => write.stamp)
   if history.is_empty() { return ["the node has no edits to {quoted(key)}"] }
 
@@ -48,10 +48,10 @@ pub fn explain_record(schema: Schema, node: Node, key: Str) -> List<Text> {
     for replaced in write.replaces { erased_by[replaced] = write.stamp }
   }
 
-  record = view.read_record(schema, node.version, key, history)
+  record = view.read_record(node.schema, node.version, key, history)
   var lines = List<Text>()
   for write in history {
-    lines += explain_write(schema, write, node.version)
+    lines += explain_write(node.schema, write, node.version)
     if erased_by.get(write.stamp) is some(eraser) {
       lines.push("  erased by {display.stamp_text(eraser)}")
     } else if write.value is not none {

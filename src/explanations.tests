@@ -2,20 +2,20 @@ import random
 import ./chaos { Chaos }
 import ./cluster { Cluster }
 import ./requests { Operation, Request }
-import ./samples { Catalog, drawn_catalog, mapping, repriced_shop, scaling, schema_of, shop }
+import ./samples {
+  Catalog, drawn_catalog, mapping, repriced_shop, scaling, schema_of, shop, shop_node,
+}
 import ./simulation
 
 fn Node.change(edit self, field: Str, operation: Operation) {
-  _ = @submit(shop(), Request { record: "mug", field, operation })
+  _ = @submit(Request { record: "mug", field, operation })
 }
 
-fn Node.make(edit self, schema: Schema, request: Request) -> Write {
-  @submit(schema, request) else panic("that's no edit")
-}
+fn Node.make(edit self, request: Request) -> Write { @submit(request) else panic("that's no edit") }
 
 // A node that took edits in versions 1 and 3.
 fn node_on(version: Version) -> Node {
-  var node = Node("east", 1)
+  var node = shop_node("east", 1)
   node.change("tag", :set("home"))
   node.change("stock", :clear)
   node.deploy(3)
@@ -28,7 +28,7 @@ fn node_on(version: Version) -> Node {
 }
 
 test "a record's explanation gives each write's steps, and what became of it" {
-  expect explain_record(shop(), node_on(1), "mug").join("\n") == """
+  expect explain_record(node_on(1), "mug").join("\n") == """
     east@1 (v1) writes home to mug.tag
       erased by east@4
     east@2 (v1) marks mug.stock as empty
@@ -47,17 +47,17 @@ test "a record's explanation gives each write's steps, and what became of it" {
       v2 -> v1: currency hasn't been added yet
     mug: title = (unset), tag = kitchen, stock = (unset)
     """
-  expect explain_record(shop(), node_on(1), "pen") == ["the node has no edits to pen"]
+  expect explain_record(node_on(1), "pen") == ["the node has no edits to pen"]
 }
 
 test "a deleted record isn't listed, and its explanation ends by saying so" {
-  var node = Node("east", 2)
-  set = node.make(shop(), Request { record: "blue mug", field: "name", operation: :set("Mug") })
+  var node = shop_node("east", 2)
+  set = node.make(Request { record: "blue mug", field: "name", operation: :set("Mug") })
   stamp = Stamp { time: 2, author: "west" }
   delete = Write { ..set, stamp, version: 1, field: none, value: none, replaces: [set.stamp] }
   _ = node.receive(:missing([delete]))
-  expect node.records(shop()) == []
-  expect explain_record(shop(), node, "blue mug").join("\n") == """
+  expect node.records() == []
+  expect explain_record(node, "blue mug").join("\n") == """
     east@1 (v2) writes Mug to 'blue mug'.name
       erased by west@2
     west@2 (v1) deletes 'blue mug'
@@ -104,9 +104,9 @@ test "a step that changes values is listed under the name that its field has the
 
 test "an edit says how its value reads, if that's kept or converted and the reader has the field" {
   schema = repriced_shop()
-  var node = Node("east", 1)
+  var node = Node("east", Frozen.of(schema), 1)
   request = Request { record: "mug", field: "price", operation: :set("12.5") }
-  typed = node.make(schema, request)
+  typed = node.make(request)
   expect explain_write(schema, typed, 1).size == 1
   expect explain_write(schema, typed, 3).last() == "  12.5 from v1 reads as 125"
   expect explain_write(schema, typed, 4).last() == "  v3 -> v4: dimes is removed"
@@ -114,23 +114,23 @@ test "an edit says how its value reads, if that's kept or converted and the read
   node.deploy(2)
   rival = Write { ..typed, stamp: Stamp { time: 1, author: "west" }, value: "9" }
   _ = node.receive(:missing([rival]))
-  kept = node.make(schema, Request { ..request, field: "cents", operation: :set("1250") })
+  kept = node.make(Request { ..request, field: "cents", operation: :set("1250") })
   expect explain_write(schema, kept, 1).last() == "  12.5 from v1 reads as 12.5"
   expect explain_write(schema, kept, 2).last() == "  12.5 from v1 reads as 1250"
   expect explain_write(schema, kept, 4).last() == "  v3 -> v4: dimes is removed"
 
-  cleared = node.make(schema, Request { ..request, field: "cents", operation: :clear })
+  cleared = node.make(Request { ..request, field: "cents", operation: :clear })
   expect explain_write(schema, cleared, 1).last() == "  v2 -> v1: price has its values scaled"
 }
 
 test "an edit that cleared a whole list isn't said to touch only one entry" {
   schema = schema_of([[:add("tags", none), :wrap("tags")], [:unwrap("tags")], [:wrap("tags")]])
-  var node = Node("east", 1)
+  var node = Node("east", Frozen.of(schema), 1)
   for operation in [Operation.append("home"), Operation.append("gift")] {
-    _ = node.submit(schema, Request { record: "mug", field: "tags", operation })
+    _ = node.submit(Request { record: "mug", field: "tags", operation })
   }
 
-  write = node.make(schema, Request { record: "mug", field: "tags", operation: :clear })
+  write = node.make(Request { record: "mug", field: "tags", operation: :clear })
   expect explain_write(schema, write, 3).join("\n") == """
     east@3 (v1) erases east@1 and east@2 from mug.tags
       v1 -> v2: tags becomes a single value, which is the list's first entry
@@ -213,7 +213,7 @@ test "on any schema, what's said of an edit's translation is true" (seed: u32) {
 }
 
 // What a deploy's explanation has to say, from reading all of the node's writes and records.
-fn counted_afresh(schema: Schema, node: Node) -> List<Text> {
+fn counted_afresh(node: Node) -> List<Text> {
   var lines = List<Text>()
   translated = node.journal.writes.filter(write => write.version != node.version)
   for (version, field), writes in translated.group_by(write => (write.version, write.field)) {
@@ -221,8 +221,8 @@ fn counted_afresh(schema: Schema, node: Node) -> List<Text> {
     lines.push("{name} has {writes.size.with_noun("edit", "edits")} from v{version}")
   }
 
-  records = node.records(schema)
-  for at, field in schema.layout(node.version) {
+  records = node.records()
+  for at, field in node.schema.layout(node.version) {
     count = records.count(record => record.fields[at].content is :default(_))
     if field.default is some(default) and count > 0 {
       lines.push(default_text(field.name, default, count))
@@ -250,8 +250,7 @@ test "each deploy's counts are those of the node's records, whatever came before
     }
 
     if action is :at(name, :upgrade(_) | :roll_back(_)) {
-      expect lines.filter(line => not line.starts_with(" "))
-        == counted_afresh(schema, cluster.nodes[name])
+      expect lines.filter(line => not line.starts_with(" ")) == counted_afresh(cluster.nodes[name])
     }
   }
 }

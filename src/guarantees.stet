@@ -596,14 +596,14 @@ pub fn round_trip_catches_up(cluster: Cluster, name: Str, other: Str) -> Bool {
 }
 
 // Upgrading and then rolling back shows exactly the same records as before.
-pub fn rollback_shows_same_records(schema: Schema, take node: Node, newer: Version) -> Bool {
+pub fn rollback_shows_same_records(take node: Node, newer: Version) -> Bool {
   claim result
 
   original = node.version
-  before = node.records(schema)
+  before = node.records()
   node.deploy(newer)
   node.deploy(original)
-  node.records(schema) == before
+  node.records() == before
 }
 
 // The same is true of the actions that the command takes, however often the node crashes on the
@@ -621,7 +621,7 @@ pub fn rollback_survives_crashes(
   claim result
 
   original = copy cluster.nodes[name]
-  before = original.records(cluster.schema)
+  before = original.records()
   if not deploy(edit cluster, name, newer) { return false }
   if not crash_and_restart(edit cluster, name, crashes_between) { return false }
   if not deploy(edit cluster, name, original.version) { return false }
@@ -629,7 +629,7 @@ pub fn rollback_survives_crashes(
 
   node = cluster.nodes[name]
   proof same_writes_give_same_records(cluster.schema, node.version, original.journal, node.journal)
-  node.records(cluster.schema) == before
+  node.records() == before
 }
 
 // The node is running this version, and has saved just these writes, which are all that it holds.

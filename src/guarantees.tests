@@ -28,14 +28,12 @@ fn join_late(edit rng: Rng, edit cluster: Cluster) {
   if not cluster.nodes.has(name) { cluster.join(name, any_version(edit rng, cluster.schema)) }
 }
 
-fn Node.content(self, schema: Schema, key: Str, name: Str) -> Content {
-  record = view.read_record(schema, @version, key, @journal.history(key))
+fn Node.content(self, key: Str, name: Str) -> Content {
+  record = view.read_record(@schema, @version, key, @journal.history(key))
   record.fields.first_where(field => field.name == name)?.content else panic("no such field")
 }
 
-fn Node.listed_keys(self, schema: Schema) -> List<Text> {
-  @records(schema).map(record => record.key)
-}
+fn Node.listed_keys(self) -> List<Text> { @records().map(record => record.key) }
 
 fn written_texts(content: Content) -> List<Text> {
   if content is :values(values) { values.map(value => value.text) } else { [] }
@@ -43,13 +41,13 @@ fn written_texts(content: Content) -> List<Text> {
 
 // Returns a request that fits the node's layout, so the node has to accept it, or none if that
 // layout has no fields.
-fn valid_request(edit rng: Rng, schema: Schema, node: Node, value: Str) -> Request? {
+fn valid_request(edit rng: Rng, node: Node, value: Str) -> Request? {
   record = pick(edit rng, keys)
-  field = try rng.choice(schema.layout(node.version))
+  field = try rng.choice(node.schema.layout(node.version))
   var operations: List<Operation> = [:clear, :set(value), :set(value)]
   if field.shape is :list {
     operations = [:clear, :append(value), :append(value), :append(value), :append(value)]
-    if node.content(schema, record, field.name) is :values(values) and values.size > 0 {
+    if node.content(record, field.name) is :values(values) and values.size > 0 {
       position = 1 + rng.below(view.entries(values).size)
       operations.extend([:remove(position), :replace(position, value)])
     }
@@ -107,10 +105,10 @@ fn PlainRecords.delete(edit self, catalog: Catalog, version: Version, key: Str) 
 }
 
 fn PlainRecords.check(self, catalog: Catalog, node: Node) {
-  expect node.listed_keys(catalog.schema) == keys.filter(key => @is_listed(key))
+  expect node.listed_keys() == keys.filter(key => @is_listed(key))
   for key in keys {
     for field in catalog.schema.layout(node.version) {
-      shown = node.content(catalog.schema, key, field.name)
+      shown = node.content(key, field.name)
       if @lists.get((key, catalog.meaning_of(field.name, node.version))) is some(list) {
         texts = list.texts(catalog, node.version)
         expect shown is :values(_)
@@ -124,8 +122,8 @@ fn PlainRecords.check(self, catalog: Catalog, node: Node) {
 }
 
 // Half the time, an edit that replaces a written value gives that value's text.
-fn maybe_written_back(edit rng: Rng, schema: Schema, node: Node, request: Request) -> Request {
-  texts = written_texts(node.content(schema, request.record, request.field))
+fn maybe_written_back(edit rng: Rng, node: Node, request: Request) -> Request {
+  texts = written_texts(node.content(request.record, request.field))
   if texts.is_empty() or rng.chance(0.5) { return request }
   match request.operation {
     :set(_) => Request { ..request, operation: :set(texts[0]) }
@@ -160,8 +158,8 @@ fn compare_with_plain_lists(edit rng: Rng, catalog: Catalog) {
 
     author = copy cluster.nodes[pick(edit rng, cluster.nodes.keys())]
     value = pick(edit rng, sample_values)
-    drawn = valid_request(edit rng, schema, author, value) else continue
-    request = maybe_written_back(edit rng, schema, author, drawn)
+    drawn = valid_request(edit rng, author, value) else continue
+    request = maybe_written_back(edit rng, author, drawn)
     _ = cluster.submit(author.name, request)
     _ = cluster.tick()
 
@@ -201,9 +199,9 @@ type Observations {
 
 fn Observations.submit(edit self, edit cluster: Cluster, name: Str, request: Request) {
   version = cluster.nodes[name].version
-  before = written_texts(cluster.nodes[name].content(cluster.schema, request.record, request.field))
+  before = written_texts(cluster.nodes[name].content(request.record, request.field))
   @accepted.push(cluster.submit(name, request) else panic("a new value is an edit"))
-  after = written_texts(cluster.nodes[name].content(cluster.schema, request.record, request.field))
+  after = written_texts(cluster.nodes[name].content(request.record, request.field))
   @erased.extend(before.filter(text => not after.has(text)))
 
   edit written =
@@ -218,7 +216,7 @@ fn Observations.submit(edit self, edit cluster: Cluster, name: Str, request: Req
 // doesn't note it, and whatever the other nodes do has to end as if it hadn't happened.
 fn Observations.write_back(edit self, edit rng: Rng, edit cluster: Cluster, name: Str) {
   var requests = List<Request>()
-  for record in cluster.nodes[name].records(cluster.schema) {
+  for record in cluster.nodes[name].records() {
     for field in record.fields {
       :values(values) = field.content else continue
       for at, entry in view.entries(values) {
@@ -238,14 +236,14 @@ fn Observations.write_back(edit self, edit rng: Rng, edit cluster: Cluster, name
   expect cluster.submit(name, request) is none
 }
 
-fn Node.texts_in(self, schema: Schema, version: Version, key: Str) -> List<Text> {
-  record = view.read_record(schema, version, key, @journal.history(key))
+fn Node.texts_in(self, version: Version, key: Str) -> List<Text> {
+  record = view.read_record(@schema, version, key, @journal.history(key))
   record.fields.flat_map(field => written_texts(field.content))
 }
 
-fn Node.records_but(self, schema: Schema, key: Str) -> List<List<Record>> {
-  List.filled_by(schema.version_count(), at => {
-    @journal.records(schema, at + 1).filter(record => record.key != key)
+fn Node.records_but(self, key: Str) -> List<List<Record>> {
+  List.filled_by(@schema.version_count(), at => {
+    @journal.records(@schema, at + 1).filter(record => record.key != key)
   })
 }
 
@@ -253,11 +251,10 @@ fn Observations.delete(edit self, edit cluster: Cluster, name: Str, key: Str) {
   before = copy cluster.nodes[name]
   newest = cluster.schema.version_count()
   write = cluster.delete(name, newest, key).write
-  expect cluster.nodes[name].records_but(cluster.schema, key)
-    == before.records_but(cluster.schema, key)
+  expect cluster.nodes[name].records_but(key) == before.records_but(key)
 
   gone = if before.version < newest {
-    before.texts_in(cluster.schema, before.version, key)
+    before.texts_in(before.version, key)
   } else {
     before.journal.history(key).filter_map(held => held.value)
   }
@@ -273,7 +270,7 @@ fn Observations.check_deletes(self, node: Node) {
   if gone.is_empty() { return }
   for version in 1..=@catalog.schema.version_count() {
     for key in keys {
-      expect node.texts_in(@catalog.schema, version, key).all(text => not gone.has(text))
+      expect node.texts_in(version, key).all(text => not gone.has(text))
     }
   }
 }
@@ -312,12 +309,12 @@ fn disturb(edit rng: Rng, edit cluster: Cluster, name: Str) {
     3 if other > current => cluster.upgrade(name, other)
     3 if other < current => cluster.roll_back(name, other)
     4 if other > current => {
-      before = cluster.nodes[name].records(cluster.schema)
+      before = cluster.nodes[name].records()
       cluster.upgrade(name, other)
       _ = cluster.crash(name)
       cluster.restart(name)
       cluster.roll_back(name, current)
-      expect cluster.nodes[name].records(cluster.schema) == before
+      expect cluster.nodes[name].records() == before
     }
     else => _ = cluster.tick()
   }
@@ -356,7 +353,7 @@ fn compare_with_observations(edit rng: Rng, catalog: Catalog) {
     if not cluster.is_running(name) {
       cluster.restart(name)
     } else if rng.chance(0.5)
-        and valid_request(edit rng, schema, cluster.nodes[name], "value {step}") is some(request) {
+        and valid_request(edit rng, cluster.nodes[name], "value {step}") is some(request) {
       seen.submit(edit cluster, name, request)
     } else {
       disturb(edit rng, edit cluster, name)
@@ -364,7 +361,7 @@ fn compare_with_observations(edit rng: Rng, catalog: Catalog) {
 
     if cluster.is_running(name)
         and rng.chance(delete_chance)
-        and rng.choice(cluster.nodes[name].listed_keys(schema)) is some(key) {
+        and rng.choice(cluster.nodes[name].listed_keys()) is some(key) {
       seen.delete(edit cluster, name, key)
     }
 
@@ -403,14 +400,14 @@ fn compare_with_observations(edit rng: Rng, catalog: Catalog) {
 }
 
 // The text of a record in each version, from the writes that one node holds.
-fn Node.in_every_version(self, schema: Schema, key: Str) -> List<Text> {
-  List.filled_by(schema.version_count(), at => {
-    display.record_text(view.read_record(schema, at + 1, key, @journal.history(key)))
+fn Node.in_every_version(self, key: Str) -> List<Text> {
+  List.filled_by(@schema.version_count(), at => {
+    display.record_text(view.read_record(@schema, at + 1, key, @journal.history(key)))
   })
 }
 
-fn Node.is_write_back(self, schema: Schema, request: Request) -> Bool {
-  :values(values) = @content(schema, request.record, request.field) else return false
+fn Node.is_write_back(self, request: Request) -> Bool {
+  :values(values) = @content(request.record, request.field) else return false
   (position, text) = match request.operation {
     :set(text) => (1, text)
     :replace(position, text) => (position, text)
@@ -428,11 +425,10 @@ test "whatever fails, writing back changes no version, and each shows what was t
   var cluster = mixed_cluster(edit rng, schema), chaos = Chaos(seed)
   for _ in 0..300 {
     action = chaos.next_action(cluster)
-    if action is :at(name, :submit(request))
-        and cluster.nodes[name].is_write_back(schema, request) {
-      before = cluster.nodes[name].in_every_version(schema, request.record)
+    if action is :at(name, :submit(request)) and cluster.nodes[name].is_write_back(request) {
+      before = cluster.nodes[name].in_every_version(request.record)
       expect cluster.submit(name, request) is none
-      expect cluster.nodes[name].in_every_version(schema, request.record) == before
+      expect cluster.nodes[name].in_every_version(request.record) == before
     } else {
       _ = simulation.perform(edit cluster, action)
     }
@@ -462,9 +458,9 @@ fn Node.unerased(self, key: Str) -> List<Stamp> {
     .map(write => write.stamp)
 }
 
-fn Node.shown_stamps(self, schema: Schema, key: Str) -> List<Stamp> {
-  schema.layout(@version).flat_map(field => {
-    :values(values) = @content(schema, key, field.name) else return []
+fn Node.shown_stamps(self, key: Str) -> List<Stamp> {
+  @schema.layout(@version).flat_map(field => {
+    :values(values) = @content(key, field.name) else return []
     values.map(value => value.stamp)
   })
 }
@@ -481,13 +477,13 @@ test "whatever fails, a delete unlists its record, or is an old node's and count
     :at(name, :submit(request)) = action else continue
     key = request.record
     before = copy cluster.nodes[name]
-    if rng.chance(0.8) or not before.listed_keys(schema).has(key) { continue }
+    if rng.chance(0.8) or not before.listed_keys().has(key) { continue }
 
-    shown = before.shown_stamps(schema, key)
+    shown = before.shown_stamps(key)
     is_old = before.version < schema.version_count()
     spared = before.unerased(key).filter(stamp => is_old and not shown.has(stamp))
     outcome = simulation.perform(edit cluster, :at(name, :delete(key, schema.version_count())))
-    expect cluster.nodes[name].listed_keys(schema).has(key) == (spared.size > 0)
+    expect cluster.nodes[name].listed_keys().has(key) == (spared.size > 0)
     expect cluster.nodes[name].unerased(key) == spared
 
     saved = "saved as {name}@{before.journal.latest_time + 1}"

@@ -22,46 +22,40 @@ pub data Deletion { write: Write, spared_count: Size }
 // A node's disk has its version, and the first `saved_count` of its writes. The rest is in memory.
 pub type Node {
   pub readonly name: Text,
+  pub readonly schema: Frozen<Schema>,  // Every node can read all the declared steps.
   pub readonly version: Version,
   pub readonly journal: Journal,
   pub readonly saved_count: Size = 0,
   digests: Map<Text, Digest> = Map(),  // By record. One is only kept up when the node edits it.
 }
   claim every key, digest in @digests {
-    digest.taken.is_prefix_of(@journal.writes.filter(write => write.record == key))
+    digest.leads_to(@schema, @journal.writes.filter(write => write.record == key))
   }
   claim @saved_count <= @journal.writes.size
   // Nothing that a node does, and no crash, loses or changes a write that it has saved.
   claim every method { (old self).saved().is_prefix_of(@saved()) }
-  claim every method { @name == old @name }
+  claim every method { @name == old @name and identical(@schema, old @schema) }
 
 pub spec fn Node.saved(self) -> [Write] { @journal.writes.first_items(@saved_count) }
-
-// A node doesn't keep the schema, so it has to be given the same one each time.
-pub spec fn Node.fits(self, schema: Schema) -> Bool {
-  every _, digest in @digests { digest.fits(schema) }
-}
 
 // Only its digests may differ.
 spec fn Node.holds_the_same_as(self, other: Node) -> Bool {
   identical(self, Node { ..other, digests: @digests })
 }
 
-pub fn Node.new(name: Str, version: Version) -> Node {
-  claim result.name == name and result.journal.writes.size == 0
-  claim every schema: Schema { result.fits(schema) }
+pub fn Node.new(name: Str, take schema: Frozen<Schema>, version: Version) -> Node {
+  claim result.name == name and identical(result.schema, schema) and result.journal.writes.size == 0
 
-  Node { name, version, journal: Journal.new() }
+  Node { name, schema, version, journal: Journal.new() }
 }
 
-pub fn Node.records(self, schema: Schema) -> List<Record> { @journal.records(schema, @version) }
+pub fn Node.records(self) -> List<Record> { @journal.records(@schema, @version) }
 
 // Accepts a client's edit, without asking any other node. Returns none if it changes nothing.
-pub fn Node.submit(edit self, schema: Schema, request: Request) -> Write? {
+pub fn Node.submit(edit self, request: Request) -> Write? {
   spec history = (old @journal).history(request.record)
 
-  proved require @fits(schema), erase_within_fields(@journal.history(request.record), schema)
-  claim @fits(schema)
+  proved require erase_within_fields(@journal.history(request.record), @schema)
 
   // All that the node holds is saved before it answers, and a write is later than all that it held.
   claim if succeeds { @journal.writes == @saved() }
@@ -72,18 +66,16 @@ pub fn Node.submit(edit self, schema: Schema, request: Request) -> Write? {
       and every held in old @journal.writes { held.stamp.time < write.stamp.time }
   }
 
-  claim if requests.fits_layout(request, schema, @version) { succeeds }
+  claim if requests.fits_layout(request, @schema, @version) { succeeds }
   claim if fails { @holds_the_same_as(old self) }
 
-  claim if succeeds { (old self).is_due_write(schema, request, result) }
-  claim if succeeds {
-    (old self).skips_just_write_backs(schema, request, result is none)
-  }
+  claim if succeeds { (old self).is_due_write(request, result) }
+  claim if succeeds { (old self).skips_just_write_backs(request, result is none) }
 
   // It erases only values that this node was showing in the edited field.
   claim if succeeds and result is some(write) {
-    schema.field(@version, request.field) is some(field)
-      and if view.read_field(schema, @version, field, history) returns shown {
+    @schema.field(@version, request.field) is some(field)
+      and if view.read_field(@schema, @version, field, history) returns shown {
         every erased in write.replaces { requests.shows(shown, erased) }
       }
   }
@@ -92,58 +84,57 @@ pub fn Node.submit(edit self, schema: Schema, request: Request) -> Write? {
   claim if succeeds and result is some(write) {
     write.version == @version
       and requests.is_write_for(request, write)
-      and has_valid_erasures(write, old @journal.writes, schema)
-      and (has_valid_entry(write, schema) or not have_valid_entries(history, schema))
+      and has_valid_erasures(write, old @journal.writes, @schema)
+      and (has_valid_entry(write, @schema) or not have_valid_entries(history, @schema))
   }
 
-  relevant = @writes_behind(schema, request)
-  made = requests.make_write(schema, @version, relevant, request, @next_stamp())
+  relevant = @writes_behind(request)
+  made = requests.make_write(@schema, @version, relevant, request, @next_stamp())
   if made is some(write) { @journal.add(write) }
   @save()
   made
 }
 
 // A request makes no edit just when it's a write-back of what the whole history shows.
-pub spec fn Node.skips_just_write_backs(
-  self,
-  schema: Schema,
-  request: Request,
-  is_skipped: Bool,
-) -> Bool {
-  if @version <= schema.version_count()
-      and schema.field(@version, request.field) is some(field)
-      and view.read_field(schema, @version, field, @journal.history(request.record)) returns shown {
+pub spec fn Node.skips_just_write_backs(self, request: Request, is_skipped: Bool) -> Bool {
+  if @version <= @schema.version_count()
+      and @schema.field(@version, request.field) is some(field)
+      and view.read_field(
+        @schema,
+        @version,
+        field,
+        @journal.history(request.record),
+      ) returns shown {
     is_skipped == requests.is_write_back(request.operation, field.shape, shown)
   }
 }
 
 // Returns the writes that a request's effect depends on. An append doesn't depend on any.
-fn Node.writes_behind(edit self, schema: Schema, request: Request) -> List<Write> {
+fn Node.writes_behind(edit self, request: Request) -> List<Write> {
   spec whole = (old @journal).history(request.record)
 
-  proved require @fits(schema), erase_within_fields(@journal.history(request.record), schema)
-  claim @fits(schema) and @holds_the_same_as(old self)
+  proved require erase_within_fields(@journal.history(request.record), @schema)
+  claim @holds_the_same_as(old self)
   claim if request.operation is not :append(_)
-      and schema.field(@version, request.field) is some(field) {
-    view.read_field(schema, @version, field, result)
-      == view.read_field(schema, @version, field, whole)
+      and @schema.field(@version, request.field) is some(field) {
+    view.read_field(@schema, @version, field, result)
+      == view.read_field(@schema, @version, field, whole)
   }
 
   claim is_drawn_from(result, whole)
 
   history = @journal.history(request.record)
   if history.is_empty() or request.operation is :append(_) { return [] }
-  field = schema.field(@version, request.field) else return []
+  field = @schema.field(@version, request.field) else return []
   edit digest = @digests.get_or_insert(request.record, Digest.new())
-  abridged = digest.abridged_field(schema, history, field.origin)
-  proof abridgement.reads_alike(schema, @version, field, abridged, history)
+  abridged = digest.abridged_field(@schema, history, field.origin)
+  proof abridgement.reads_alike(@schema, @version, field, abridged, history)
   abridged
 }
 
 // Accepts a delete, which is saved and sent like any other edit.
-pub fn Node.delete(edit self, schema: Schema, newest: Version, key: Str) -> Deletion {
-  proved require @fits(schema), erase_within_fields(@journal.history(key), schema)
-  claim @fits(schema)
+pub fn Node.delete(edit self, newest: Version, key: Str) -> Deletion {
+  proved require erase_within_fields(@journal.history(key), @schema)
   claim succeeds == view.should_be_listed((old @journal).history(key))
   claim if fails { @holds_the_same_as(old self) }
   claim if succeeds {
@@ -160,7 +151,7 @@ pub fn Node.delete(edit self, schema: Schema, newest: Version, key: Str) -> Dele
       and result.write.stamp == (old self).next_stamp()
   }
 
-  claim if succeeds { (old self).is_due_delete(schema, newest, key, result.write) }
+  claim if succeeds { (old self).is_due_delete(newest, key, result.write) }
 
   // The record stays listed just when values are said to be spared, and never on the newest
   // version.
@@ -170,40 +161,38 @@ pub fn Node.delete(edit self, schema: Schema, newest: Version, key: Str) -> Dele
 
   claim if succeeds and @version >= newest { result.spared_count == 0 }
 
-  relevant = @abridged(schema, key)
+  relevant = @abridged(key)
   stamp = @next_stamp()
   spec history = @journal.history(key)
-  proof abridgement.gives_same_delete(schema, @version, newest, relevant, history, key, stamp)
-  write = requests.make_delete(schema, @version, newest, relevant, key, stamp)
+  proof abridgement.gives_same_delete(@schema, @version, newest, relevant, history, key, stamp)
+  write = requests.make_delete(@schema, @version, newest, relevant, key, stamp)
   @journal.add(write)
   @save()
   prove @journal.history(key) == history + [write]
-  proof abridgement.delete_leaves_no_value(schema, relevant, history, write, @journal.history(key))
-  Deletion { write, spared_count: @count_values(schema, key) }
+  proof abridgement.delete_leaves_no_value(@schema, relevant, history, write, @journal.history(key))
+  Deletion { write, spared_count: @count_values(key) }
 }
 
 // Counts the record's values that haven't been erased.
-fn Node.count_values(edit self, schema: Schema, key: Str) -> Size {
+fn Node.count_values(edit self, key: Str) -> Size {
   spec history = (old @journal).history(key)
 
-  proved require @fits(schema)
-  claim @fits(schema) and @holds_the_same_as(old self)
+  claim @holds_the_same_as(old self)
   claim (result > 0) == any write in history { view.has_value_left(write, history) }
 
-  abridged = @abridged(schema, key)
-  proof abridgement.has_same_values_left(schema, abridged, history)
+  abridged = @abridged(key)
+  proof abridgement.has_same_values_left(@schema, abridged, history)
   view.stamps_left(abridged).size
 }
 
 // Returns a few writes that read just as the record's history does, however long that is.
-fn Node.abridged(edit self, schema: Schema, key: Str) -> List<Write> {
-  proved require @fits(schema)
-  claim @fits(schema) and @holds_the_same_as(old self)
-  claim abridges(result, @journal.history(key), schema)
+fn Node.abridged(edit self, key: Str) -> List<Write> {
+  claim @holds_the_same_as(old self)
+  claim abridges(result, @journal.history(key), @schema)
 
   history = @journal.history(key)
   if history.is_empty() { return [] }
-  @digests.get_or_insert(key, Digest.new()).abridged(schema, history)
+  @digests.get_or_insert(key, Digest.new()).abridged(@schema, history)
 }
 
 fn Node.next_stamp(self) -> Stamp { Stamp { time: @journal.latest_time + 1, author: @name } }
@@ -288,9 +277,6 @@ pub fn Node.crash(edit self) {
   claim @journal.writes == (old self).saved()
     and @saved() == @journal.writes
     and @version == old @version
-  claim every schema: Schema {
-    if (old self).fits(schema) { @fits(schema) }
-  }
 
   keys = @journal.writes[@saved_count..].map(write => write.record)
   @journal.truncate(@saved_count)
@@ -310,24 +296,18 @@ pub fn Node.crash(edit self) {
 fn Node.save(edit self) { @saved_count = @journal.writes.size }
 
 // `make_write` doesn't refuse the request when it reads the record's whole history, and gives this.
-pub spec fn Node.is_due_write(self, schema: Schema, request: Request, made: Write?) -> Bool {
+pub spec fn Node.is_due_write(self, request: Request, made: Write?) -> Bool {
   history = @journal.history(request.record)
-  (if requests.make_write(schema, @version, history, request, @next_stamp()) fails { false })
-    and if requests.make_write(schema, @version, history, request, @next_stamp()) returns due {
+  (if requests.make_write(@schema, @version, history, request, @next_stamp()) fails { false })
+    and if requests.make_write(@schema, @version, history, request, @next_stamp()) returns due {
       made == due
     }
 }
 
 // The same for `make_delete`. The claims of `delete` say when that refuses.
-pub spec fn Node.is_due_delete(
-  self,
-  schema: Schema,
-  newest: Version,
-  key: Str,
-  made: Write,
-) -> Bool {
+pub spec fn Node.is_due_delete(self, newest: Version, key: Str, made: Write) -> Bool {
   history = @journal.history(key)
-  if requests.make_delete(schema, @version, newest, history, key, @next_stamp()) returns due {
+  if requests.make_delete(@schema, @version, newest, history, key, @next_stamp()) returns due {
     made == due
   }
 }

@@ -1,14 +1,14 @@
 import ./display
-import ./samples { ShopVersion, shop }
+import ./samples { ShopVersion, shop_node }
 
 fn Node.set(edit self, record: Str, field: Str, value: Str) {
-  _ = @submit(shop(), Request { record, field, operation: :set(value) })
+  _ = @submit(Request { record, field, operation: :set(value) })
 }
 
-fn Node.shown(self) -> List<Text> { @records(shop()).map(display.record_text) }
+fn Node.shown(self) -> List<Text> { @records().map(display.record_text) }
 
 fn stocked() -> Node {
-  var node = Node("east", 1)
+  var node = shop_node("east", 1)
   node.set("pen", "stock", "7")
   node.set("mug", "title", "Mug")
   node
@@ -37,7 +37,7 @@ test "a rollback shows the same records, even if the new version crashed" {
 }
 
 test "what was written before a rollback is there after the next upgrade" {
-  var node = Node("east", 2)
+  var node = shop_node("east", 2)
   node.set("mug", "currency", "EUR")
   node.deploy(1)
   node.set("mug", "title", "Mug")
@@ -54,8 +54,8 @@ test "a crash keeps the node's own writes, and its stamps go on from them" {
 }
 
 test "a position past the end of a list is refused, and makes no edit" {
-  var node = Node("east", 3)
-  _ = node.submit(shop(), Request { record: "mug", field: "tags", operation: :append("home") })
+  var node = shop_node("east", 3)
+  _ = node.submit(Request { record: "mug", field: "tags", operation: :append("home") })
   (record, position) = each(("mug", 2), ("pen", 1))
   request = Request {
     record,
@@ -63,7 +63,7 @@ test "a position past the end of a list is refused, and makes no edit" {
     operation: each(:replace(position, "sale"), :remove(position)),
   }
 
-  expect node.submit(shop(), request) fails :no_such_entry
+  expect node.submit(request) fails :no_such_entry
   expect node.journal.writes.size == 1
 }
 
@@ -73,7 +73,7 @@ fn Node.reply_to(edit self, message: Message) -> Message {
 }
 
 test "a node gets what it lacks once, in the layout that it was written in" {
-  var east = stocked(), west = Node("west", 3)
+  var east = stocked(), west = shop_node("west", 3)
   reply = east.reply_to(west.announce())
   expect west.receive(reply) == :learned(east.journal.writes)
   expect west.receive(reply) == :nothing
@@ -82,7 +82,7 @@ test "a node gets what it lacks once, in the layout that it was written in" {
 }
 
 test "an old node passes on writes to fields that it doesn't have" {
-  var east = Node("east", 2), relay = Node("relay", 1), west = Node("west", 2)
+  var east = shop_node("east", 2), relay = shop_node("relay", 1), west = shop_node("west", 2)
   east.set("mug", "currency", "EUR")
   _ = relay.receive(east.reply_to(relay.announce()))
   _ = west.receive(relay.reply_to(west.announce()))
@@ -90,7 +90,7 @@ test "an old node passes on writes to fields that it doesn't have" {
 }
 
 test "a crash loses unsaved writes, and a late reply still leaves no gap" {
-  var east = stocked(), west = Node("west", 1)
+  var east = stocked(), west = shop_node("west", 1)
   _ = west.receive(east.reply_to(west.announce()))
   east.set("pen", "stock", "6")
   reply = east.reply_to(west.announce())
@@ -103,7 +103,7 @@ test "a crash loses unsaved writes, and a late reply still leaves no gap" {
 }
 
 test "a deploy saves what the node has received" {
-  var east = stocked(), west = Node("west", 1)
+  var east = stocked(), west = shop_node("west", 1)
   _ = west.receive(east.reply_to(west.announce()))
   west.deploy(2)
   west.crash()
@@ -112,22 +112,22 @@ test "a deploy saves what the node has received" {
 }
 
 test "a deleted value doesn't come back after a crash, a deploy or a repeated message" {
-  var east = stocked(), west = Node("west", 1)
+  var east = stocked(), west = shop_node("west", 1)
   reply = east.reply_to(west.announce())
   _ = west.receive(reply)
-  _ = west.delete(shop(), 5, "mug")
+  _ = west.delete(5, "mug")
   west.crash()
   expect west.receive(reply) == :nothing
   west.deploy(each(1..=5))
-  expect west.records(shop()).map(record => record.key) == ["pen"]
+  expect west.records().map(record => record.key) == ["pen"]
 }
 
 test "a crash forgets an unsaved write, even one that a refused edit had read" {
-  var east = stocked(), west = Node("west", 1)
+  var east = stocked(), west = shop_node("west", 1)
   _ = west.receive(east.reply_to(west.announce()))
   east.set("pen", "stock", "6")
   _ = west.receive(east.reply_to(west.announce()))
-  expect west.submit(shop(), Request {
+  expect west.submit(Request {
     record: "pen",
     field: "stock",
     operation: :remove(1),

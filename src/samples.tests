@@ -1,6 +1,7 @@
 // Sample data that the tests of several modules share.
 import random { Rng }
 import ./conversions { Conversion, Mapping, Pair, Places }
+import ./node { Node }
 import ./numbers
 import ./schema { Field, Schema, Step, Version }
 
@@ -34,6 +35,8 @@ pub fn shop() -> Schema {
     [:add("stock", "unknown"), :unwrap("tags"), :add("title", none)],
   ])
 }
+
+pub fn shop_node(name: Str, version: Version) -> Node { Node(name, Frozen.of(shop()), version) }
 
 // Dollars become cents and then dimes, and one colour splits into two.
 pub fn repriced_shop() -> Schema {

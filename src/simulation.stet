@@ -81,7 +81,6 @@ pub spec fn has_effect(
     and node.saved() == was.journal.writes
   match action {
     :submit(request) if is_done and after.accepted == before.accepted => was.skips_just_write_backs(
-      before.schema,
       request,
       is_skipped: true,
     )
@@ -92,7 +91,7 @@ pub spec fn has_effect(
       and write.stamp.author == name
       and write.version == was.version
       and is_write_for(request, write)
-      and was.skips_just_write_backs(before.schema, request, is_skipped: false)
+      and was.skips_just_write_backs(request, is_skipped: false)
     :submit(request) => after.accepted == before.accepted
       and not (before.is_running(name) and fits_layout(request, before.schema, was.version))
     :delete(key, newest)
@@ -147,7 +146,7 @@ fn perform_at(edit cluster: Cluster, name: Str, action: NodeAction) -> List<Text
     }
     :explain(record) => {
       cluster.check_running(name)
-      explain_record(cluster.schema, cluster.nodes[name], record)
+      explain_record(cluster.nodes[name], record)
     }
   }
 }
@@ -206,7 +205,7 @@ fn show_nodes(cluster: Cluster) -> List<Text> {
   for name, node in cluster.nodes {
     if cluster.is_running(name) {
       lines.push("{quoted(name)} (v{node.version})")
-      lines += record_lines(node.records(cluster.schema))
+      lines += record_lines(node.records())
     } else {
       lines.push("{quoted(name)} (v{node.version}) is down")
     }
