@@ -1,7 +1,14 @@
-// Keeps track of which of a record's writes still matter, so that an edit needn't read the rest.
-import ./schema { Origin, Schema }
-import ./view { has_value_left, is_erased }
-import ./writes { Stamp, Write, has_distinct_stamps, origin_of }
+// A record's digest has just those of its writes that still matter. Every version reads it as it
+// does the whole history, so an edit needn't read the rest.
+part proofs/digest
+
+import ./requests { make_delete, shows }
+import ./schema { Field, Origin, Schema, Version }
+import ./view {
+  Content, Reader, Value, deletes_in, has_value_left, is_content_of, is_erased, is_included,
+  is_shown_before, is_write_to, read_field, should_be_listed, survives,
+}
+import ./writes { Stamp, Write, erase_within_fields, has_distinct_stamps, origin_of }
 
 pub type Digest {
   pub readonly count: Size = 0,  // How many of the record's writes it has taken in.
@@ -43,8 +50,8 @@ pub spec fn Digest.leads_to(self, schema: Schema, history: [Write]) -> Bool {
 }
 
 // Each write is one of the history's, and has been emptied unless its value is left.
-pub spec fn is_drawn_from(abridged: [Write], history: [Write]) -> Bool {
-  every write in abridged {
+pub spec fn is_drawn_from(digested: [Write], history: [Write]) -> Bool {
+  every write in digested {
     any source in history {
       write == if has_value_left(source, history) { source } else { emptied(source) }
     }
@@ -53,23 +60,23 @@ pub spec fn is_drawn_from(abridged: [Write], history: [Write]) -> Bool {
 
 // It has each value that's left in this field, and some write to it if the history has one.
 pub spec fn covers_field(
-  abridged: [Write],
+  digested: [Write],
   history: [Write],
   schema: Schema,
   origin: Origin?,
 ) -> Bool {
   every write in history {
     if origin_of(write, schema) == origin {
-      (abridged.has(write) or not has_value_left(write, history)) and any other in abridged {
+      (digested.has(write) or not has_value_left(write, history)) and any other in digested {
         origin_of(other, schema) == origin and other.is_delete() == write.is_delete()
       }
     }
   }
 }
 
-pub spec fn abridges(abridged: [Write], history: [Write], schema: Schema) -> Bool {
-  is_drawn_from(abridged, history)
-    and every origin: Origin? { covers_field(abridged, history, schema, origin) }
+pub spec fn is_digest_of(digested: [Write], history: [Write], schema: Schema) -> Bool {
+  is_drawn_from(digested, history)
+    and every origin: Origin? { covers_field(digested, history, schema, origin) }
 }
 
 pub fn Digest.new() -> Digest {
@@ -80,7 +87,7 @@ pub fn Digest.new() -> Digest {
 
 // Returns a few writes that every version reads this field from just as it does from `history`.
 // That has to begin with the writes that the digest was given before.
-pub fn Digest.abridged_field(
+pub fn Digest.field_writes(
   edit self,
   schema: Schema,
   history: [Write],
@@ -105,9 +112,9 @@ pub fn Digest.abridged_field(
 }
 
 // The same for all of the record's fields, and for whether it's listed.
-pub fn Digest.abridged(edit self, schema: Schema, history: [Write]) -> List<Write> {
+pub fn Digest.record_writes(edit self, schema: Schema, history: [Write]) -> List<Write> {
   claim if (old self).leads_to(schema, history) {
-    @fits(schema) and @taken == history and abridges(result, history, schema)
+    @fits(schema) and @taken == history and is_digest_of(result, history, schema)
   }
 
   @catch_up(schema, history)
@@ -121,7 +128,7 @@ pub fn Digest.abridged(edit self, schema: Schema, history: [Write]) -> List<Writ
         and every covered in origins[..done] { covers_field(writes, history, schema, covered) }
     }
 
-    writes += @abridged_field(schema, history, origin)
+    writes += @field_writes(schema, history, origin)
   }
 
   writes

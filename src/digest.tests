@@ -23,7 +23,7 @@ fn drawn_history(edit rng: random.Rng, schema: Schema) -> List<Write> {
   cluster.nodes["east"].journal.writes
 }
 
-test "an abridged history reads like the whole one, in whatever order its writes came" (seed: u32) {
+test "a digest reads like the whole history, in whatever order its writes came" (seed: u32) {
   var rng = random.new(seed)
   schema = drawn_catalog(edit rng).schema
   var writes = drawn_history(edit rng, schema), digest = Digest.new()
@@ -32,16 +32,16 @@ test "an abridged history reads like the whole one, in whatever order its writes
     history = writes[..count]
     version = rng.between(1, schema.version_count())
     if rng.choice(schema.layout(version)) is some(field) {
-      abridged = digest.abridged_field(schema, history, field.origin)
-      expect view.read_field(schema, version, field, abridged)
+      digested = digest.field_writes(schema, history, field.origin)
+      expect view.read_field(schema, version, field, digested)
         == view.read_field(schema, version, field, history)
     }
 
     if rng.chance(0.3) {
-      abridged = digest.abridged(schema, history)
-      expect view.is_listed(abridged) == view.is_listed(history)
-      expect view.stamps_left(abridged).sorted() == view.stamps_left(history).sorted()
-      expect view.read_record(schema, version, "mug", abridged)
+      digested = digest.record_writes(schema, history)
+      expect view.is_listed(digested) == view.is_listed(history)
+      expect view.stamps_left(digested).sorted() == view.stamps_left(history).sorted()
+      expect view.read_record(schema, version, "mug", digested)
         == view.read_record(schema, version, "mug", history)
     }
   }

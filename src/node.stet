@@ -1,6 +1,5 @@
 // The rules that each node follows.
-import ./abridgement
-import ./digest { Digest, abridges, is_drawn_from }
+import ./digest { Digest, is_digest_of, is_drawn_from }
 import ./journal { Journal, Summary, covers, is_backed_by }
 import ./requests { Request }
 import ./schema { Schema, Version }
@@ -126,10 +125,10 @@ fn Node.writes_behind(edit self, request: Request) -> List<Write> {
   history = @journal.history(request.record)
   if history.is_empty() or request.operation is :append(_) { return [] }
   field = @schema.field(@version, request.field) else return []
-  edit digest = @digests.get_or_insert(request.record, Digest.new())
-  abridged = digest.abridged_field(@schema, history, field.origin)
-  proof abridgement.reads_alike(@schema, @version, field, abridged, history)
-  abridged
+  digested = @digests.get_or_insert(request.record, Digest.new())
+    .field_writes(@schema, history, field.origin)
+  proof digest.reads_alike(@schema, @version, field, digested, history)
+  digested
 }
 
 // Accepts a delete, which is saved and sent like any other edit.
@@ -161,15 +160,15 @@ pub fn Node.delete(edit self, newest: Version, key: Str) -> Deletion {
 
   claim if succeeds and @version >= newest { result.spared_count == 0 }
 
-  relevant = @abridged(key)
+  relevant = @digest_of(key)
   stamp = @next_stamp()
   spec history = @journal.history(key)
-  proof abridgement.gives_same_delete(@schema, @version, newest, relevant, history, key, stamp)
+  proof digest.gives_same_delete(@schema, @version, newest, relevant, history, key, stamp)
   write = requests.make_delete(@schema, @version, newest, relevant, key, stamp)
   @journal.add(write)
   @save()
   prove @journal.history(key) == history + [write]
-  proof abridgement.delete_leaves_no_value(@schema, relevant, history, write, @journal.history(key))
+  proof digest.delete_leaves_no_value(@schema, relevant, history, write, @journal.history(key))
   Deletion { write, spared_count: @count_values(key) }
 }
 
@@ -180,19 +179,19 @@ fn Node.count_values(edit self, key: Str) -> Size {
   claim @holds_the_same_as(old self)
   claim (result > 0) == any write in history { view.has_value_left(write, history) }
 
-  abridged = @abridged(key)
-  proof abridgement.has_same_values_left(@schema, abridged, history)
-  view.stamps_left(abridged).size
+  digested = @digest_of(key)
+  proof digest.has_same_values_left(@schema, digested, history)
+  view.stamps_left(digested).size
 }
 
 // Returns a few writes that read just as the record's history does, however long that is.
-fn Node.abridged(edit self, key: Str) -> List<Write> {
+fn Node.digest_of(edit self, key: Str) -> List<Write> {
   claim @holds_the_same_as(old self)
-  claim abridges(result, @journal.history(key), @schema)
+  claim is_digest_of(result, @journal.history(key), @schema)
 
   history = @journal.history(key)
   if history.is_empty() { return [] }
-  @digests.get_or_insert(key, Digest.new()).abridged(@schema, history)
+  @digests.get_or_insert(key, Digest.new()).record_writes(@schema, history)
 }
 
 fn Node.next_stamp(self) -> Stamp { Stamp { time: @journal.latest_time + 1, author: @name } }

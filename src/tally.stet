@@ -35,7 +35,7 @@ pub fn Tally.catch_up(edit self, schema: Schema, saved: Journal) {
 
   // Any write to a deleted record may list it again, or take its last value.
   for key in to_recount {
-    writes = @ever_deleted[key].abridged(schema, saved.history(key))
+    writes = @ever_deleted[key].record_writes(schema, saved.history(key))
     is_listed = view.is_listed(writes)
     for write in writes { @count_record(schema, write, is_listed) }
   }

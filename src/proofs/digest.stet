@@ -1,49 +1,41 @@
-// Why a node may make its edits from an abridged history. This module is only for proofs.
-import ./digest { abridges, covers_field, is_drawn_from }
-import ./requests { make_delete, shows }
-import ./schema { Field, Schema, Version }
-import ./view {
-  Content, Reader, Value, deletes_in, has_value_left, is_content_of, is_included, is_shown_before,
-  is_write_to, read_field, should_be_listed, survives,
-}
-import ./writes { Stamp, Write, erase_within_fields, has_distinct_stamps }
+part of digest
 
 // A field shows the same default or the same values, and in the same order if no stamp is repeated.
 pub proof fn reads_alike(
   schema: Schema,
   version: Version,
   field: Field,
-  abridged: [Write],
+  digested: [Write],
   history: [Write],
 ) {
   require schema.origin(version, field.name) == field.origin, erase_within_fields(history, schema)
-  require is_drawn_from(abridged, history), covers_field(abridged, history, schema, field.origin)
+  require is_drawn_from(digested, history), covers_field(digested, history, schema, field.origin)
 
   claim every stamp: Stamp {
-    shows(read_field(schema, version, field, abridged), stamp)
+    shows(read_field(schema, version, field, digested), stamp)
       == shows(read_field(schema, version, field, history), stamp)
   }
 
-  claim if has_distinct_stamps(abridged) and has_distinct_stamps(history) {
-    read_field(schema, version, field, abridged) == read_field(schema, version, field, history)
+  claim if has_distinct_stamps(digested) and has_distinct_stamps(history) {
+    read_field(schema, version, field, digested) == read_field(schema, version, field, history)
   }
 
-  same_values_survive(schema, version, field, abridged, history)
-  ours = read_field(schema, version, field, abridged)
+  same_values_survive(schema, version, field, digested, history)
+  ours = read_field(schema, version, field, digested)
   theirs = read_field(schema, version, field, history)
   reader = Reader(schema, version, field)
   same_survivors_give_same_content(
     reader,
     field,
-    abridged.filter(write => is_write_to(schema, version, field.name, write)),
-    deletes_in(abridged),
+    digested.filter(write => is_write_to(schema, version, field.name, write)),
+    deletes_in(digested),
     ours,
     history.filter(write => is_write_to(schema, version, field.name, write)),
     deletes_in(history),
     theirs,
   )
   if ours is :values(shown) and theirs is :values(also_shown) {
-    if has_distinct_stamps(abridged) and has_distinct_stamps(history) {
+    if has_distinct_stamps(digested) and has_distinct_stamps(history) {
       same_members_sorted(shown, also_shown, is_shown_before)
     }
   }
@@ -73,25 +65,25 @@ proof fn same_values_survive(
   schema: Schema,
   version: Version,
   field: Field,
-  abridged: [Write],
+  digested: [Write],
   history: [Write],
 ) {
   require schema.origin(version, field.name) == field.origin, erase_within_fields(history, schema)
-  require is_drawn_from(abridged, history), covers_field(abridged, history, schema, field.origin)
+  require is_drawn_from(digested, history), covers_field(digested, history, schema, field.origin)
 
   spec reader = Reader { version, steps: schema.value_steps(field) }
-  spec ours = abridged.filter(write => is_write_to(schema, version, field.name, write))
+  spec ours = digested.filter(write => is_write_to(schema, version, field.name, write))
   spec theirs = history.filter(write => is_write_to(schema, version, field.name, write))
   claim (ours.size == 0) == (theirs.size == 0)
   claim every value: Value {
-    survives(value, reader, ours, deletes_in(abridged))
+    survives(value, reader, ours, deletes_in(digested))
       == survives(value, reader, theirs, deletes_in(history))
   }
 
-  view.writes_follow_origin(schema, version, field, abridged)
+  view.writes_follow_origin(schema, version, field, digested)
   view.writes_follow_origin(schema, version, field, history)
   prove every value: Value {
-    if survives(value, reader, ours, deletes_in(abridged)) {
+    if survives(value, reader, ours, deletes_in(digested)) {
       survives(value, reader, theirs, deletes_in(history))
     }
   }
@@ -102,24 +94,24 @@ proof fn same_values_survive(
   }
 
   prove every stamp: Stamp {
-    if view.is_erased(stamp, abridged) { view.is_erased(stamp, history) }
+    if view.is_erased(stamp, digested) { view.is_erased(stamp, history) }
   }
 }
 
-pub proof fn has_same_values_left(schema: Schema, abridged: [Write], history: [Write]) {
-  require abridges(abridged, history, schema)
-  claim every write in abridged {
-    if has_value_left(write, abridged) { history.has(write) and has_value_left(write, history) }
+pub proof fn has_same_values_left(schema: Schema, digested: [Write], history: [Write]) {
+  require is_digest_of(digested, history, schema)
+  claim every write in digested {
+    if has_value_left(write, digested) { history.has(write) and has_value_left(write, history) }
   }
 
   claim every write in history {
-    if has_value_left(write, history) { abridged.has(write) and has_value_left(write, abridged) }
+    if has_value_left(write, history) { digested.has(write) and has_value_left(write, digested) }
   }
 
-  claim should_be_listed(abridged) == should_be_listed(history)
+  claim should_be_listed(digested) == should_be_listed(history)
 
   prove every write in history {
-    covers_field(abridged, history, schema, writes.origin_of(write, schema))
+    covers_field(digested, history, schema, writes.origin_of(write, schema))
   }
 }
 
@@ -127,29 +119,29 @@ pub proof fn gives_same_delete(
   schema: Schema,
   version: Version,
   newest: Version,
-  abridged: [Write],
+  digested: [Write],
   history: [Write],
   key: Str,
   stamp: Stamp,
 ) {
-  require abridges(abridged, history, schema), erase_within_fields(history, schema)
-  claim should_be_listed(abridged) == should_be_listed(history)
-  claim if make_delete(schema, version, newest, abridged, key, stamp) returns ours
+  require is_digest_of(digested, history, schema), erase_within_fields(history, schema)
+  claim should_be_listed(digested) == should_be_listed(history)
+  claim if make_delete(schema, version, newest, digested, key, stamp) returns ours
       and make_delete(schema, version, newest, history, key, stamp) returns theirs {
     ours == theirs
   }
 
-  has_same_values_left(schema, abridged, history)
-  if make_delete(schema, version, newest, abridged, key, stamp) returns ours
+  has_same_values_left(schema, digested, history)
+  if make_delete(schema, version, newest, digested, key, stamp) returns ours
       and make_delete(schema, version, newest, history, key, stamp) returns theirs {
     if version < newest {
       prove every field in schema.layout(version) {
         every erased: Stamp {
-          shows(read_field(schema, version, field, abridged), erased)
+          shows(read_field(schema, version, field, digested), erased)
             == shows(read_field(schema, version, field, history), erased)
         }
       } by {
-        reads_alike(schema, version, field, abridged, history)
+        reads_alike(schema, version, field, digested, history)
       }
     }
 
@@ -158,24 +150,24 @@ pub proof fn gives_same_delete(
   }
 }
 
-// A delete that names each value left in the abridged history leaves none in the whole one.
+// A delete that names each value left in the digest leaves none in the whole history.
 pub proof fn delete_leaves_no_value(
   schema: Schema,
-  abridged: [Write],
+  digested: [Write],
   history: [Write],
   delete: Write,
   after: [Write],
 ) {
-  require abridges(abridged, history, schema), after == history + [delete]
+  require is_digest_of(digested, history, schema), after == history + [delete]
   require delete.is_delete(), not delete.has_value()
 
   spec is_value_left = any write in after { has_value_left(write, after) }
   claim should_be_listed(after) == is_value_left
-  claim if every write in abridged {
-    delete.replaces.has(write.stamp) or not has_value_left(write, abridged)
+  claim if every write in digested {
+    delete.replaces.has(write.stamp) or not has_value_left(write, digested)
   } {
     not is_value_left
   }
 
-  has_same_values_left(schema, abridged, history)
+  has_same_values_left(schema, digested, history)
 }
