@@ -53,22 +53,31 @@ pub fn Journal.add(edit self, write: Write) {
   @writes.push(write)
 }
 
-// Forgets all but the first `count` writes.
-pub fn Journal.truncate(edit self, count: Size) {
+// Forgets all but the first `count` writes, and returns the rest.
+pub fn Journal.truncate(edit self, count: Size) -> List<Write> {
   require count <= @writes.size
-  claim @writes == (old @writes)[..count]
+  claim @writes == (old @writes)[..count] and result == (old @writes)[count..]
 
-  while @writes.size > count { @remove_last() }
+  var lost = List<Write>()
+  while @writes.size > count {
+    invariant @writes + lost.reversed() == old @writes and @writes.size >= count
+
+    lost.push(@remove_last())
+  }
+
+  lost.reverse()
   @latest_time = @by_author.map((author, _) => @latest_time_of(author)).max() else 0
+  lost
 }
 
-fn Journal.remove_last(edit self) {
+fn Journal.remove_last(edit self) -> Write {
   require @writes.size > 0
-  claim @writes == (old @writes)[..old @writes.size - 1]
+  claim @writes + [result] == old @writes
 
   write = @writes.remove(@writes.size - 1)
   remove_last_of(edit @by_record, write.record)
   remove_last_of(edit @by_author, write.stamp.author)
+  write
 }
 
 fn remove_last_of<T>(edit lists: Map<Text, List<T>>, key: Str) {

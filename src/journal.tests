@@ -23,6 +23,6 @@ fn journal_of(drafts: [Draft]) -> Journal {
 
 test "a truncated journal has no trace of what it forgot" (kept: List<Draft>, lost: List<Draft>) {
   var journal = journal_of(kept + lost)
-  journal.truncate(kept.size)
+  expect journal.truncate(kept.size) == journal_of(kept + lost).writes[kept.size..]
   expect journal == journal_of(kept)
 }

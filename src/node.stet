@@ -1,5 +1,5 @@
 // The rules that each node follows.
-import ./digest { Digest, is_digest_of, is_drawn_from }
+import ./digests { Digests }
 import ./journal { Journal, Summary, covers, is_backed_by }
 import ./requests { Request }
 import ./schema { Schema, Version }
@@ -8,6 +8,7 @@ import ./writes {
   Stamp, Write, erase_within_fields, has_valid_entry, has_valid_erasures, have_valid_entries,
   is_in_author_order, reaches,
 }
+import ./digest
 
 // Nodes keep announcing what they hold, and answer each other with what's missing. So any message
 // may be lost, repeated or late.
@@ -25,22 +26,15 @@ pub type Node {
   pub readonly version: Version,
   pub readonly journal: Journal,
   pub readonly saved_count: Size = 0,
-  digests: Map<Text, Digest> = Map(),  // By record. One is only kept up when the node edits it.
+  digests: Digests = Digests.new(),
 }
-  claim every key, digest in @digests {
-    digest.leads_to(@schema, @journal.writes.filter(write => write.record == key))
-  }
+  claim @digests.follow(@schema, @journal.writes)
   claim @saved_count <= @journal.writes.size
   // Nothing that a node does, and no crash, loses or changes a write that it has saved.
   claim every method { (old self).saved().is_prefix_of(@saved()) }
   claim every method { @name == old @name and identical(@schema, old @schema) }
 
 pub spec fn Node.saved(self) -> [Write] { @journal.writes.first_items(@saved_count) }
-
-// Only its digests may differ.
-spec fn Node.holds_the_same_as(self, other: Node) -> Bool {
-  identical(self, Node { ..other, digests: @digests })
-}
 
 pub fn Node.new(name: Str, take schema: Frozen<Schema>, version: Version) -> Node {
   claim result.name == name and identical(result.schema, schema) and result.journal.writes.size == 0
@@ -66,7 +60,7 @@ pub fn Node.submit(edit self, request: Request) -> Write? {
   }
 
   claim if requests.fits_layout(request, @schema, @version) { succeeds }
-  claim if fails { @holds_the_same_as(old self) }
+  claim if fails { identical(self, Node { ..old self, digests: @digests }) }
 
   claim if succeeds { (old self).is_due_write(request, result) }
   claim if succeeds { (old self).skips_just_write_backs(request, result is none) }
@@ -87,8 +81,8 @@ pub fn Node.submit(edit self, request: Request) -> Write? {
       and (has_valid_entry(write, @schema) or not have_valid_entries(history, @schema))
   }
 
-  relevant = @writes_behind(request)
-  made = requests.make_write(@schema, @version, relevant, request, @next_stamp())
+  digested = @digests.for_request(@schema, @journal, @version, request)
+  made = requests.make_write(@schema, @version, digested, request, @next_stamp())
   if made is some(write) { @journal.add(write) }
   @save()
   made
@@ -108,34 +102,11 @@ pub spec fn Node.skips_just_write_backs(self, request: Request, is_skipped: Bool
   }
 }
 
-// Returns the writes that a request's effect depends on. An append doesn't depend on any.
-fn Node.writes_behind(edit self, request: Request) -> List<Write> {
-  spec whole = (old @journal).history(request.record)
-
-  proved require erase_within_fields(@journal.history(request.record), @schema)
-  claim @holds_the_same_as(old self)
-  claim if request.operation is not :append(_)
-      and @schema.field(@version, request.field) is some(field) {
-    view.read_field(@schema, @version, field, result)
-      == view.read_field(@schema, @version, field, whole)
-  }
-
-  claim is_drawn_from(result, whole)
-
-  history = @journal.history(request.record)
-  if history.is_empty() or request.operation is :append(_) { return [] }
-  field = @schema.field(@version, request.field) else return []
-  digested = @digests.get_or_insert(request.record, Digest.new())
-    .field_writes(@schema, history, field.origin)
-  proof digest.reads_alike(@schema, @version, field, digested, history)
-  digested
-}
-
 // Accepts a delete, which is saved and sent like any other edit.
 pub fn Node.delete(edit self, newest: Version, key: Str) -> Deletion {
   proved require erase_within_fields(@journal.history(key), @schema)
   claim succeeds == view.should_be_listed((old @journal).history(key))
-  claim if fails { @holds_the_same_as(old self) }
+  claim if fails { identical(self, Node { ..old self, digests: @digests }) }
   claim if succeeds {
     @saved() == old @journal.writes + [result.write] and @journal.writes == @saved()
   }
@@ -160,38 +131,16 @@ pub fn Node.delete(edit self, newest: Version, key: Str) -> Deletion {
 
   claim if succeeds and @version >= newest { result.spared_count == 0 }
 
-  relevant = @digest_of(key)
+  digested = @digests.for_record(@schema, @journal, key)
   stamp = @next_stamp()
   spec history = @journal.history(key)
-  proof digest.gives_same_delete(@schema, @version, newest, relevant, history, key, stamp)
-  write = requests.make_delete(@schema, @version, newest, relevant, key, stamp)
+  proof digest.gives_same_delete(@schema, @version, newest, digested, history, key, stamp)
+  write = requests.make_delete(@schema, @version, newest, digested, key, stamp)
   @journal.add(write)
   @save()
   prove @journal.history(key) == history + [write]
-  proof digest.delete_leaves_no_value(@schema, relevant, history, write, @journal.history(key))
-  Deletion { write, spared_count: @count_values(key) }
-}
-
-// Counts the record's values that haven't been erased.
-fn Node.count_values(edit self, key: Str) -> Size {
-  spec history = (old @journal).history(key)
-
-  claim @holds_the_same_as(old self)
-  claim (result > 0) == any write in history { view.has_value_left(write, history) }
-
-  digested = @digest_of(key)
-  proof digest.has_same_values_left(@schema, digested, history)
-  view.stamps_left(digested).size
-}
-
-// Returns a few writes that read just as the record's history does, however long that is.
-fn Node.digest_of(edit self, key: Str) -> List<Write> {
-  claim @holds_the_same_as(old self)
-  claim is_digest_of(result, @journal.history(key), @schema)
-
-  history = @journal.history(key)
-  if history.is_empty() { return [] }
-  @digests.get_or_insert(key, Digest.new()).record_writes(@schema, history)
+  proof digest.delete_leaves_no_value(@schema, digested, history, write, @journal.history(key))
+  Deletion { write, spared_count: @digests.count_values(@schema, @journal, key) }
 }
 
 fn Node.next_stamp(self) -> Stamp { Stamp { time: @journal.latest_time + 1, author: @name } }
@@ -277,19 +226,8 @@ pub fn Node.crash(edit self) {
     and @saved() == @journal.writes
     and @version == old @version
 
-  keys = @journal.writes[@saved_count..].map(write => write.record)
-  @journal.truncate(@saved_count)
-  for done, key in keys {
-    invariant every other, digest in @digests {
-      identical((old @digests).get(other), digest)
-        and (not keys[..done].has(other) or digest.count <= @journal.history(other).size)
-    }
-
-    // A refused edit may have taken in writes that weren't saved.
-    if @digests.get(key) is some(digest) and digest.count > @journal.history(key).size {
-      _ = @digests.swap_remove(key)
-    }
-  }
+  lost = @journal.truncate(@saved_count)
+  @digests.forget(@schema, @journal, lost)
 }
 
 fn Node.save(edit self) { @saved_count = @journal.writes.size }
