@@ -139,11 +139,12 @@ pub fn Cluster.roll_back(edit self, name: Str, version: Version) {
 }
 
 fn Cluster.deploy(edit self, name: Str, version: Version) {
-  @nodes[name].deploy(version)
-  proof replication.step_keeps_replication(@accepted, @network.in_flight, name, old @nodes, @nodes)
+  edit node = @nodes[name]
+  node.deploy(version)
 
   // The node has just saved all of its writes, so no crash can lose one that's been counted.
-  @tallies.get_or_insert(name, Tally.new()).catch_up(@schema, @nodes[name].journal)
+  @tallies.get_or_insert(name, Tally.new()).catch_up(edit node)
+  proof replication.step_keeps_replication(@accepted, @network.in_flight, name, old @nodes, @nodes)
 }
 
 // Returns how many writes the node had received and not yet saved.

@@ -66,8 +66,8 @@ test "a deleted record isn't listed, and its explanation ends by saying so" {
 }
 
 test "a deploy's explanation covers every translated write, and the defaults in use" {
-  var tally = Tally.new()
-  tally.catch_up(shop(), node_on(5).journal)
+  var tally = Tally.new(), node = node_on(5)
+  tally.catch_up(edit node)
   expect explain_deploy(shop(), tally, 5).join("\n") == """
     tag has 1 edit from v1
       v2 -> v3: tag becomes a list, and the edit touches only one of its entries

@@ -131,7 +131,7 @@ pub fn Node.delete(edit self, newest: Version, key: Str) -> Deletion {
 
   claim if succeeds and @version >= newest { result.spared_count == 0 }
 
-  digested = @digests.for_record(@schema, @journal, key)
+  digested = @digest(key)
   stamp = @next_stamp()
   spec history = @journal.history(key)
   proof digest.gives_same_delete(@schema, @version, newest, digested, history, key, stamp)
@@ -141,6 +141,11 @@ pub fn Node.delete(edit self, newest: Version, key: Str) -> Deletion {
   prove @journal.history(key) == history + [write]
   proof digest.delete_leaves_no_value(@schema, digested, history, write, @journal.history(key))
   Deletion { write, spared_count: @digests.count_values(@schema, @journal, key) }
+}
+
+// Returns a few writes that read just as the record's history does. This only edits the cache.
+pub fn Node.digest(edit self, key: Str) -> List<Write> {
+  @digests.for_record(@schema, @journal, key)
 }
 
 fn Node.next_stamp(self) -> Stamp { Stamp { time: @journal.latest_time + 1, author: @name } }

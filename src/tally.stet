@@ -1,6 +1,5 @@
 // Counts of a node's writes. They let a deploy be explained without reading every record again.
-import ./digest { Digest }
-import ./journal { Journal }
+import ./node { Node }
 import ./schema { Field, Origin, Schema, Version }
 import ./view
 import ./writes { Write }
@@ -9,7 +8,7 @@ pub type Tally {
   // By the version that made them, and its name for their field.
   pub readonly edit_counts: Map<(Version, Text), Int> = Map(),
   counted: Size = 0,
-  ever_deleted: Map<Text, Digest> = Map(),
+  ever_deleted: Set<Text> = Set(),
   // These two only have records that are listed.
   records: Set<Text> = Set(),
   edited_records: Map<Origin, Set<Text>> = Map(),
@@ -17,30 +16,30 @@ pub type Tally {
 
 pub fn Tally.new() -> Tally { Tally {} }
 
-// The journal has to begin with the writes that were counted before, as a node's saved writes do.
-pub fn Tally.catch_up(edit self, schema: Schema, saved: Journal) {
+// The node has to hold the writes that were counted before, so it has to have saved them.
+pub fn Tally.catch_up(edit self, edit node: Node) {
   var to_recount = Set<Text>()
-  for write in saved.writes[@counted..] {
+  for write in node.journal.writes[@counted..] {
     match write.field {
       some(name) => @edit_counts.increment((write.version, name))
-      none => _ = @ever_deleted.get_or_insert(write.record, Digest.new())
+      none => @ever_deleted.add(write.record)
     }
 
     if @ever_deleted.has(write.record) {
       to_recount.add(write.record)
     } else {
-      @count_record(schema, write, is_listed: true)
+      @count_record(node.schema, write, is_listed: true)
     }
   }
 
   // Any write to a deleted record may list it again, or take its last value.
   for key in to_recount {
-    writes = @ever_deleted[key].record_writes(schema, saved.history(key))
+    writes = node.digest(key)
     is_listed = view.is_listed(writes)
-    for write in writes { @count_record(schema, write, is_listed) }
+    for write in writes { @count_record(node.schema, write, is_listed) }
   }
 
-  @counted = saved.writes.size
+  @counted = node.journal.writes.size
 }
 
 fn Tally.count_record(edit self, schema: Schema, write: Write, is_listed: Bool) {
