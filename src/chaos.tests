@@ -85,14 +85,16 @@ test "random edits write values that each step converts, and write back what's s
   writes = cluster.nodes["old"].journal.writes
   for name in ["price", "cents"] {
     expect writes.any(write => {
-      write.field == name
-        and write.kept is none
-        and numbers.parse(write.value else "") is not none
-        and write.value is not "5.00" | "500"
+      write.kind is :field(field, some(value))
+        and field == name
+        and value.kept is none
+        and numbers.parse(value.text) is not none
+        and value.text is not "5.00" | "500"
     })
   }
 
-  expect writes.all(
-    write => write.field != "title" or (write.value else "value-").starts_with("value-")
-  )
+  expect writes.all(write => {
+    :field("title", some(value)) = write.kind else return true
+    value.text.starts_with("value-")
+  })
 }

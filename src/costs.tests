@@ -47,7 +47,7 @@ test "reading and editing records costs the same, however many versions lie betw
       requests.make_write(schema, node.version, node.journal.history("mug"), request, stamp)
     })
 
-    expect write?.value == "Cup"
+    expect write?.value()?.text == "Cup"
   }
 }
 

@@ -3,21 +3,21 @@
 part proofs/digest
 
 import ./requests { make_delete, shows }
-import ./schema { Field, Origin, Schema, Version }
+import ./schema { Field, Schema, Version }
 import ./view {
   Content, Reader, Value, deletes_in, has_value_left, is_content_of, is_erased, is_included,
   is_shown_before, is_write_to, read_field, should_be_listed, survives,
 }
-import ./writes { Stamp, Write, erase_within_fields, has_distinct_stamps, origin_of }
+import ./writes { Kind, Stamp, Target, Write, erase_within_fields, has_distinct_stamps, target_of }
 
 pub type Digest {
   pub readonly count: Size = 0,  // How many of the record's writes it has taken in.
   pub readonly taken: ProofOnly<List<Write>> = proof_only([]),
   erased: Set<Stamp> = Set(),
-  // Positions in the record's history, by field, with the deletes under none. Each list has the
-  // writes whose values are left, and always its first, which shows that the field has been edited.
-  // The others are dropped when the list is next read.
-  positions: Map<Origin?, List<Size>> = Map(),
+  // Positions in the record's history. Each list has the writes whose values are left, and always
+  // its first, which shows that the field has been edited or the record deleted. The others are
+  // dropped when the list is next read.
+  positions: Map<Target, List<Size>> = Map(),
 }
   claim @count == @taken.size
   claim every stamp: Stamp { @erased.has(stamp) == is_erased(stamp, @taken) }
@@ -28,18 +28,18 @@ pub spec fn Digest.fits(self, schema: Schema) -> Bool {
 }
 
 spec fn are_positions_in(
-  by_origin: Map<Origin?, List<Size>>,
+  by_target: Map<Target, List<Size>>,
   taken: [Write],
   schema: Schema,
 ) -> Bool {
-  (every origin, positions in by_origin {
+  (every target, positions in by_target {
     positions.size > 0
       and positions.strictly_sorted((a, b) => a < b)
-      and every at in positions { at < taken.size and origin_of(taken[at], schema) == origin }
+      and every at in positions { at < taken.size and target_of(taken[at], schema) == target }
   })
     and every at, write in taken {
-      write.is_delete() == (origin_of(write, schema) is none)
-        and by_origin.get(origin_of(write, schema)) is some(positions)
+      target_of(write, schema) is some(target)
+        and by_target.get(target) is some(positions)
         and (positions.has(at) or not has_value_left(write, taken))
     }
 }
@@ -58,25 +58,25 @@ pub spec fn is_drawn_from(digested: [Write], history: [Write]) -> Bool {
   }
 }
 
-// It has each value that's left in this field, and some write to it if the history has one.
-pub spec fn covers_field(
+// It has each value that's left in this target, and some write to it if the history has one.
+pub spec fn covers_target(
   digested: [Write],
   history: [Write],
   schema: Schema,
-  origin: Origin?,
+  target: Target,
 ) -> Bool {
   every write in history {
-    if origin_of(write, schema) == origin {
-      (digested.has(write) or not has_value_left(write, history)) and any other in digested {
-        origin_of(other, schema) == origin and other.is_delete() == write.is_delete()
-      }
+    if target_of(write, schema) == target {
+      (digested.has(write) or not has_value_left(write, history))
+        and any other in digested { target_of(other, schema) == target }
     }
   }
 }
 
 pub spec fn is_digest_of(digested: [Write], history: [Write], schema: Schema) -> Bool {
   is_drawn_from(digested, history)
-    and every origin: Origin? { covers_field(digested, history, schema, origin) }
+    and (every write in history { target_of(write, schema) is not none })
+    and every target: Target { covers_target(digested, history, schema, target) }
 }
 
 pub fn Digest.new() -> Digest {
@@ -85,23 +85,23 @@ pub fn Digest.new() -> Digest {
   Digest {}
 }
 
-// Returns a few writes that every version reads this field from just as it does from `history`.
+// Returns a few writes that every version reads this target from just as it does from `history`.
 // That has to begin with the writes that the digest was given before.
-pub fn Digest.field_writes(
+pub fn Digest.writes_to(
   edit self,
   schema: Schema,
   history: [Write],
-  origin: Origin?,
+  target: Target,
 ) -> List<Write> {
   claim if (old self).leads_to(schema, history) { @fits(schema) and @taken == history }
   claim if (old self).leads_to(schema, history) { is_drawn_from(result, history) }
-  claim if (old self).leads_to(schema, history) { covers_field(result, history, schema, origin) }
+  claim if (old self).leads_to(schema, history) { covers_target(result, history, schema, target) }
   claim if (old self).leads_to(schema, history) and has_distinct_stamps(history) {
     has_distinct_stamps(result)
   }
 
   @catch_up(schema, history)
-  edit positions = @positions.get(origin) else return []
+  edit positions = @positions.get(target) else return []
   first = positions[0]
   positions.retain(at => at == first or is_left(history[at], @erased))
   positions.map(at => if is_left(history[at], @erased) {
@@ -118,17 +118,17 @@ pub fn Digest.record_writes(edit self, schema: Schema, history: [Write]) -> List
   }
 
   @catch_up(schema, history)
-  origins = @positions.keys()
+  targets = @positions.keys()
   var writes = List<Write>()
-  for done, origin in origins {
+  for done, target in targets {
     invariant if (old self).leads_to(schema, history) {
       @fits(schema)
         and @taken == history
         and is_drawn_from(writes, history)
-        and every covered in origins[..done] { covers_field(writes, history, schema, covered) }
+        and every covered in targets[..done] { covers_target(writes, history, schema, covered) }
     }
 
-    writes += @field_writes(schema, history, origin)
+    writes += @writes_to(schema, history, target)
   }
 
   writes
@@ -145,14 +145,21 @@ fn Digest.add(edit self, schema: Schema, write: Write) {
   claim if (old self).fits(schema) { @fits(schema) }
 
   @erased.extend(write.replaces)
-  @positions.get_or_insert(write.origin(schema), []).push(@count)
+  @positions.get_or_insert(write.target(schema), []).push(@count)
   @count += 1
   @taken = proof_only(@taken + [write])
 }
 
 fn is_left(write: Write, erased: Set<Stamp>) -> Bool {
-  write.has_value() and not erased.has(write.stamp)
+  write.value() is not none and not erased.has(write.stamp)
 }
 
 // This still counts as an edit to its field, or as a delete, but it writes and erases nothing.
-fn emptied(write: Write) -> Write { Write { ..write, value: none, kept: none, replaces: [] } }
+fn emptied(write: Write) -> Write {
+  kind: Kind = match write.kind {
+    :field(name, _) => :field(name, none)
+    :delete => :delete
+  }
+
+  Write { ..write, kind, replaces: [] }
+}

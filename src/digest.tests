@@ -32,7 +32,7 @@ test "a digest reads like the whole history, in whatever order its writes came" 
     history = writes[..count]
     version = rng.between(1, schema.version_count())
     if rng.choice(schema.layout(version)) is some(field) {
-      digested = digest.field_writes(schema, history, field.origin)
+      digested = digest.writes_to(schema, history, :field(field.origin))
       expect view.read_field(schema, version, field, digested)
         == view.read_field(schema, version, field, history)
     }

@@ -39,7 +39,7 @@ pub fn Digests.for_request(
   if history.is_empty() or request.operation is :append(_) { return [] }
   field = schema.field(version, request.field) else return []
   digested = @by_record.get_or_insert(request.record, Digest.new())
-    .field_writes(schema, history, field.origin)
+    .writes_to(schema, history, :field(field.origin))
   proof digest.reads_alike(schema, version, field, digested, history)
   digested
 }

@@ -11,10 +11,10 @@ import ./writes { Stamp, Write }
 // value reads there.
 pub fn explain_write(schema: Schema, write: Write, version: Version) -> List<Text> {
   subject = "{display.stamp_text(write.stamp)} (v{write.version})"
-  field = write.field else return ["{subject} deletes {quoted(write.record)}"]
+  :field(field, _) = write.kind else return ["{subject} deletes {quoted(write.record)}"]
   heading: List<Text> = ["{subject} {effect_text(write, field)}"]
   var lines = route_lines(schema, field, write.version, version)
-  if reading_text(schema, write, version) is some(reading) { lines.push(reading) }
+  if reading_text(schema, write, field, version) is some(reading) { lines.push(reading) }
   heading + indented(lines)
 }
 
@@ -54,7 +54,7 @@ pub fn explain_record(node: Node, key: Str) -> List<Text> {
     lines += explain_write(node.schema, write, node.version)
     if erased_by.get(write.stamp) is some(eraser) {
       lines.push("  erased by {display.stamp_text(eraser)}")
-    } else if write.value is not none {
+    } else if write.value() is not none {
       lines.push("  {visibility_text(record, write.stamp)}")
     }
   }
@@ -75,10 +75,10 @@ pub fn explain_record(node: Node, key: Str) -> List<Text> {
 fn effect_text(write: Write, field: Str) -> Text {
   target = "{quoted(write.record)}.{quoted(field)}"
   replaced = write.replaces.map(display.stamp_text).join(" and ")
-  match write.value {
-    some(value) if write.entry == write.stamp => "appends {quoted(value)} to {target}"
-    some(value) if replaced.is_empty() => "writes {quoted(value)} to {target}"
-    some(value) => "writes {quoted(value)} to {target}, in place of {replaced}"
+  match write.value() {
+    some(value) if value.entry == write.stamp => "appends {quoted(value.text)} to {target}"
+    some(value) if replaced.is_empty() => "writes {quoted(value.text)} to {target}"
+    some(value) => "writes {quoted(value.text)} to {target}, in place of {replaced}"
     none if replaced.is_empty() => "marks {target} as empty"
     none => "erases {replaced} from {target}"
   }
@@ -93,10 +93,10 @@ fn route_lines(schema: Schema, field: Str, from: Version, to: Version) -> List<T
 }
 
 // Returns none unless `version` has the field, and the write's value was kept or is converted.
-fn reading_text(schema: Schema, write: Write, version: Version) -> Text? {
-  name = try translation.translate(schema, try write.field, write.version, version)
+fn reading_text(schema: Schema, write: Write, field: Str, version: Version) -> Text? {
+  name = try translation.translate(schema, field, write.version, version)
   value = try Reader(schema, version, try schema.field(version, name)).value_of(write)
-  original = try (write.kept else value.converted_from)
+  original = try (write.value()?.kept else value.converted_from)
   "{display.original_text(original)} reads as {quoted(value.text)}"
 }
 

@@ -54,7 +54,7 @@ test "a deleted record isn't listed, and its explanation ends by saying so" {
   var node = shop_node("east", 2)
   set = node.make(Request { record: "blue mug", field: "name", operation: :set("Mug") })
   stamp = Stamp { time: 2, author: "west" }
-  delete = Write { ..set, stamp, version: 1, field: none, value: none, replaces: [set.stamp] }
+  delete = Write { ..set, stamp, version: 1, kind: :delete, replaces: [set.stamp] }
   _ = node.receive(:missing([delete]))
   expect node.records() == []
   expect explain_record(node, "blue mug").join("\n") == """
@@ -112,7 +112,8 @@ test "an edit says how its value reads, if that's kept or converted and the read
   expect explain_write(schema, typed, 4).last() == "  v3 -> v4: dimes is removed"
 
   node.deploy(2)
-  rival = Write { ..typed, stamp: Stamp { time: 1, author: "west" }, value: "9" }
+  var west = Node("west", node.schema, 1)
+  rival = west.make(Request { ..request, operation: :set("9") })
   _ = node.receive(:missing([rival]))
   kept = node.make(Request { ..request, field: "cents", operation: :set("1250") })
   expect explain_write(schema, kept, 1).last() == "  12.5 from v1 reads as 12.5"
@@ -155,7 +156,8 @@ fn stirred(schema: Schema, seed: u32) -> Cluster {
 // together they have to lead to the field that `version` has for it.
 fn check_explanation(catalog: Catalog, held: [Write], write: Write, version: Version) {
   erased = held.filter(other => write.replaces.has(other.stamp))
-  edited = write.field else panic("random actions make no deletes")
+  touched_entries = (erased + [write]).filter_map(other => other.value()?.entry)
+  :field(edited, value) = write.kind else panic("random actions make no deletes")
   var field = catalog.schema.field(write.version, edited)
   var lines = explain_write(catalog.schema, write, version), conversion_count = 0
   reading = if lines[lines.size - 1].contains(" reads as ") { lines.pop() } else { none }
@@ -165,7 +167,7 @@ fn check_explanation(catalog: Catalog, held: [Write], write: Write, version: Ver
     if sentence == "no step changes {followed.name}" { continue }
 
     change = sentence.strip_prefix("{followed.name} ") else panic("that's another field")
-    if change.contains("only one") { expect erased.all(other => other.entry == write.entry) }
+    if change.contains("only one") { expect Set.of(touched_entries).size <= 1 }
     if change.strip_prefix("is renamed to ") is some(name) {
       followed.name = name
     } else if change.starts_with("becomes a list") {
@@ -188,10 +190,10 @@ fn check_explanation(catalog: Catalog, held: [Write], write: Write, version: Ver
   expect conversion_count == catalog.changes_between(meaning, write.version, version).size
 
   if field is not none
-      and write.value is some(typed)
-      and (write.kept is not none or conversion_count > 0) {
-    text = write.kept?.text else typed
-    from = write.kept?.version else write.version
+      and value is some(typed)
+      and (typed.kept is not none or conversion_count > 0) {
+    text = typed.kept?.text else typed.text
+    from = typed.kept?.version else write.version
     shown = catalog.reading(meaning, text, from, version)
     expect reading == "  {quoted(text)} from v{from} reads as {quoted(shown)}"
   } else {
@@ -216,8 +218,11 @@ test "on any schema, what's said of an edit's translation is true" (seed: u32) {
 fn counted_afresh(node: Node) -> List<Text> {
   var lines = List<Text>()
   translated = node.journal.writes.filter(write => write.version != node.version)
-  for (version, field), writes in translated.group_by(write => (write.version, write.field)) {
-    name = field else continue
+  edits = translated.filter_map(write => {
+    if write.kind is :field(name, _) { (write.version, name) } else { none }
+  })
+
+  for (version, name), writes in edits.group_by(route => route) {
     lines.push("{name} has {writes.size.with_noun("edit", "edits")} from v{version}")
   }
 

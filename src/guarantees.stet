@@ -383,7 +383,8 @@ pub proof fn defaults_never_override(
   write: Write,
   edited: Str,
 ) {
-  require version <= schema.version_count(), journal.writes.has(write), write.field == edited
+  require version <= schema.version_count(), journal.writes.has(write)
+  require write.kind is :field(name, _) and name == edited
   claim every record in journal.records(schema, version) {
     every field in record.fields {
       if record.key == write.record
@@ -419,7 +420,7 @@ pub proof fn values_are_shown_as_typed(
       and schema.field(author, request.field) is some(field)
       and read_field(schema, author, field, later) is :values(shown) {
     every value in shown {
-      if value.stamp == stamp { write.value == value.text }
+      if value.stamp == stamp { write.value()?.text == value.text }
     }
   }
 

@@ -256,7 +256,7 @@ fn Observations.delete(edit self, edit cluster: Cluster, name: Str, key: Str) {
   gone = if before.version < newest {
     before.texts_in(before.version, key)
   } else {
-    before.journal.history(key).filter_map(held => held.value)
+    before.journal.history(key).filter_map(held => held.value()?.text)
   }
 
   @accepted.push(write)
@@ -442,7 +442,7 @@ test "whatever fails, writing back changes no version, and each shows what was t
       :values(values) = field.content else continue
       for value in values {
         write = by_stamp[value.stamp]
-        if write.version == version { expect value.text == write.value }
+        if write.version == version { expect value.text == write.value()?.text }
       }
     }
   }
@@ -453,7 +453,8 @@ fn Node.unerased(self, key: Str) -> List<Stamp> {
   history = @journal.history(key)
   history
     .filter(
-      write => write.value is not none and history.all(other => not other.replaces.has(write.stamp))
+      write => write.value() is not none
+        and history.all(other => not other.replaces.has(write.stamp))
     )
     .map(write => write.stamp)
 }

@@ -1,4 +1,4 @@
-import ./writes { base_entry }
+import ./writes { Written, base_entry }
 
 type Name = a | b | c
 type Draft { author: Name, record: Name, wait: u8 }
@@ -11,9 +11,7 @@ fn journal_of(drafts: [Draft]) -> Journal {
       stamp: Stamp { time: journal.latest_time_of(author) + 1 + draft.wait, author },
       version: 1,
       record: draft.record.name,
-      field: "title",
-      entry: base_entry(),
-      value: "Mug",
+      kind: :field("title", Written { entry: base_entry(), text: "Mug" }),
       replaces: [],
     })
   }

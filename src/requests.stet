@@ -1,9 +1,9 @@
 // Turns what a client asks of a node into a write, which names the very values that it replaces.
-import ./schema { Field, Schema, Shape, Version }
+import ./schema { Schema, Shape, Version }
 import ./view { Content, Value }
 import ./writes {
-  EntryId, Original, Stamp, Write, base_entry, has_valid_entry, has_valid_erasures,
-  have_valid_entries, origin_of,
+  Kind, Original, Stamp, Write, Written, base_entry, has_valid_entry, has_valid_erasures,
+  have_valid_entries, target_of,
 }
 
 // Counts the entries of a list from 1, as the node shows them.
@@ -25,8 +25,6 @@ pub table InvalidRequest | reason: Str {
   no_such_entry          | "the list has no such entry"
   no_such_record         | "the node shows no such record"
 }
-
-data Effect { entry: EntryId, value: Text?, replaces: List<Stamp>, kept: Original? = none }
 
 // `held` has the node's writes to the request's record. Returns none for a write-back, since a new
 // write would outlive whatever another node is doing to that value at the same time.
@@ -72,14 +70,7 @@ pub fn make_write(
   claim if succeeds
       and result is some(write)
       and schema.field(version, request.field) is some(edited) {
-    effect = Effect {
-      entry: write.entry,
-      value: write.value,
-      replaces: write.replaces,
-      kept: write.kept,
-    }
-
-    overwrites(effect, view.read_field(schema, version, edited, held))
+    overwrites(write, view.read_field(schema, version, edited, held))
   }
 
   field = schema.field(version, request.field) else fail InvalidRequest.no_such_field
@@ -94,24 +85,78 @@ pub fn make_write(
   }
 
   proof view.shown_values_are_its_own(schema, version, field, held)
-  Effect { entry, value, replaces, kept } =
-    try effect_of(request.operation, field.shape, shown, stamp)
-  prove every replaced in replaces {
+  replaced = replaced_values(request.operation, field.shape, shown)
+  if writes_back(request.operation, replaced) { return none }
+
+  replaces = replaced.map(value => value.stamp)
+  prove every erased in replaces {
     any other in held {
-      other.stamp == replaced and origin_of(other, schema) == field.origin
+      other.stamp == erased and target_of(other, schema) == :field(field.origin)
     }
   }
 
-  Write {
-    stamp,
-    version,
-    record: request.record,
-    field: request.field,
-    entry,
-    value,
-    replaces,
-    kept,
+  kind: Kind = :field(request.field, new_value(request.operation, replaced, stamp))
+  Write { stamp, version, record: request.record, kind, replaces }
+}
+
+// This is only given what the node shows, so it has no way to name anything that's hidden.
+fn replaced_values(operation: Operation, shape: Shape, shown: Content) -> List<Value> {
+  claim if succeeds {
+    every value in result { shown is :values(values) and values.has(value) }
   }
+
+  claim (succeeds and writes_back(operation, result)) == is_write_back(operation, shape, shown)
+
+  match (operation, shape) {
+    (:clear, _) | (:set(_), :single) => written_values(shown)
+    (:append(_), :list) => []
+    (:replace(position, _) | :remove(position), :list) => values_at(shown, position)
+    (:set(_), :list) => fail InvalidRequest.is_a_list
+    (:append(_) | :replace(_, _) | :remove(_), :single) => fail InvalidRequest.not_a_list
+  }
+}
+
+// Saving the very text of the one value that would be replaced makes no edit. A new write would
+// outlive whatever another node is doing to that value at the same time, such as deleting it.
+fn writes_back(operation: Operation, replaced: [Value]) -> Bool {
+  operation is :set(text) | :replace(_, text) and replaced is [only] and only.text == text
+}
+
+fn new_value(operation: Operation, replaced: [Value], stamp: Stamp) -> Written? {
+  match operation {
+    :append(text) => Written { entry: stamp, text }
+    :set(text) | :replace(_, text) => Written {
+      entry: replaced.first()?.entry else base_entry(),
+      text,
+      kept: kept_original(replaced, text),
+    }
+    :clear | :remove(_) => none
+  }
+}
+
+// A conversion may lose detail, so settling a conflict on a converted text keeps what's behind it.
+fn kept_original(replaced: [Value], text: Str) -> Original? {
+  replaced.first_where(
+    value => value.text == text and value.converted_from is not none
+  )?.converted_from
+}
+
+fn written_values(shown: Content) -> List<Value> {
+  match shown {
+    :default(_) => []
+    :values(values) => values
+  }
+}
+
+// A default is shown as a list's only entry, though no write stands behind it.
+fn values_at(shown: Content, position: Position) -> List<Value> {
+  claim if succeeds {
+    every value in result { shown is :values(values) and values.has(value) }
+  }
+
+  if shown is :default(_) and position == 1 { return [] }
+  values = written_values(shown)
+  view.entries(values).get(position - 1) else fail InvalidRequest.no_such_entry
 }
 
 // On the `newest` version, a delete erases every value that its node holds. On an older one it
@@ -156,7 +201,7 @@ pub fn make_delete(
   }
 
   replaces = Set.of(stamps).keys().sorted()
-  Write { stamp, version, record: key, field: none, entry: base_entry(), value: none, replaces }
+  Write { stamp, version, record: key, kind: :delete, replaces }
 }
 
 fn shown_stamps(schema: Schema, version: Version, key: Str, held: [Write]) -> List<Stamp> {
@@ -171,11 +216,7 @@ fn shown_stamps(schema: Schema, version: Version, key: Str, held: [Write]) -> Li
 }
 
 pub spec fn is_delete_of(key: Str, write: Write) -> Bool {
-  write.record == key
-    and write.field is none
-    and write.entry == base_entry()
-    and write.value is none
-    and write.kept is none
+  write.record == key and write.kind is :delete
 }
 
 // A replace or a remove isn't counted, since it also depends on the entries that the list has.
@@ -187,10 +228,13 @@ pub spec fn fits_layout(request: Request, schema: Schema, version: Version) -> B
 
 // The write is to the record and the field that were named, and has the value that was given.
 pub spec fn is_write_for(request: Request, write: Write) -> Bool {
-  write.record == request.record and write.field == request.field and match request.operation {
-    :set(value) | :append(value) | :replace(_, value) => write.value == value
-    :clear | :remove(_) => write.value is none
-  }
+  write.record == request.record
+    and write.kind is :field(name, value)
+    and name == request.field
+    and match request.operation {
+      :set(text) | :append(text) | :replace(_, text) => value?.text == text
+      :clear | :remove(_) => value is none
+    }
 }
 
 // The operation gives the very text that's shown for a written value with no conflict.
@@ -208,77 +252,25 @@ pub spec fn shows(content: Content, stamp: Stamp) -> Bool {
   content is :values(values) and any value in values { value.stamp == stamp }
 }
 
-// An edit goes in the entry of a value that it replaces, if there's one. It keeps a value just when
-// it replaces a converted one with the same text.
-spec fn overwrites(effect: Effect, shown: Content) -> Bool {
-  :values(values) = shown else return effect.kept is none
-  (effect.replaces.size == 0 or any value in values {
-    effect.replaces.has(value.stamp) and value.entry == effect.entry
-  })
-    and match effect.kept {
-      some(kept) => any value in values {
-        effect.replaces.has(value.stamp)
-          and effect.value == value.text
-          and value.converted_from == kept
-      }
-      none => every stamp in effect.replaces {
-        any value in values {
-          value.stamp == stamp and (effect.value != value.text or value.converted_from is none)
+// An edit erases only values that are shown, and its own goes in the entry of one of those. It
+// keeps a value just when it replaces a converted one with the same text.
+spec fn overwrites(write: Write, shown: Content) -> Bool {
+  values: [Value] = if shown is :values(written) { written } else { [] }
+  (every erased in write.replaces { shows(shown, erased) })
+    and if write.kind is :field(_, some(new)) {
+      (write.replaces.size == 0
+          or any value in values { write.replaces.has(value.stamp) and value.entry == new.entry })
+        and match new.kept {
+          some(kept) => any value in values {
+            write.replaces.has(value.stamp)
+              and new.text == value.text
+              and value.converted_from == kept
+          }
+          none => every stamp in write.replaces {
+            any value in values {
+              value.stamp == stamp and (new.text != value.text or value.converted_from is none)
+            }
+          }
         }
-      }
     }
-}
-
-// This is only given what the node shows, so it has no way to name anything that's hidden.
-fn effect_of(operation: Operation, shape: Shape, shown: Content, stamp: Stamp) -> Effect? {
-  claim if succeeds and result is some(effect) {
-    every replaced in effect.replaces { shows(shown, replaced) }
-  }
-
-  claim if succeeds and result is some(effect) { overwrites(effect, shown) }
-  claim (succeeds and result is none) == is_write_back(operation, shape, shown)
-
-  match (operation, shape) {
-    (:clear, _) => overwrite(written_values(shown), none)
-    (:set(value), :single) => overwrite(written_values(shown), value)
-    (:append(value), :list) => Effect { entry: stamp, value, replaces: [] }
-    (:replace(position, value), :list) => overwrite(values_at(shown, position), value)
-    (:remove(position), :list) => overwrite(values_at(shown, position), none)
-    (:set(_), :list) => fail InvalidRequest.is_a_list
-    (:append(_) | :replace(_, _) | :remove(_), :single) => fail InvalidRequest.not_a_list
-  }
-}
-
-fn overwrite(values: [Value], value: Text?) -> Effect? {
-  claim if result is some(effect) { overwrites(effect, :values(values)) }
-
-  if values is [only] and only.text == value { return none }
-  entry = values.first()?.entry else base_entry()
-  replaces = values.map(replaced => replaced.stamp)
-  Effect { entry, value, replaces, kept: kept_original(values, value) }
-}
-
-// A conversion may lose detail, so settling a conflict on a converted text keeps what's behind it.
-fn kept_original(replaced: [Value], text: Text?) -> Original? {
-  replaced.first_where(
-    value => value.text == text and value.converted_from is not none
-  )?.converted_from
-}
-
-fn written_values(shown: Content) -> List<Value> {
-  match shown {
-    :default(_) => []
-    :values(values) => values
-  }
-}
-
-// A default is shown as a list's only entry, though no write stands behind it.
-fn values_at(shown: Content, position: Position) -> List<Value> {
-  claim if succeeds {
-    every value in result { shown is :values(values) and values.has(value) }
-  }
-
-  if shown is :default(_) and position == 1 { return [] }
-  values = written_values(shown)
-  view.entries(values).get(position - 1) else fail InvalidRequest.no_such_entry
 }

@@ -82,7 +82,7 @@ test "a request has to fit the node's own layout" {
   expect history.make(4, "currency", :remove(2)) fails :no_such_entry
 }
 
-fn History.kept(self) -> Text? { display.original_text(try @writes.last()?.kept) }
+fn History.kept(self) -> Text? { display.original_text(try @writes.last()?.value()?.kept) }
 
 test "writing back a value with no conflict makes no edit, whether or not it's converted" {
   var history = History { schema: repriced_shop() }

@@ -153,7 +153,8 @@ fn perform_at(edit cluster: Cluster, name: Str, action: NodeAction) -> List<Text
 
 fn saved_text(write: Write) -> Text {
   saved = "saved as {display.stamp_text(write.stamp)}"
-  if write.kept is some(kept) { "{saved}, keeping {display.original_text(kept)}" } else { saved }
+  kept = write.value()?.kept else return saved
+  "{saved}, keeping {display.original_text(kept)}"
 }
 
 fn deleted_text(deletion: Deletion) -> Text {

@@ -20,9 +20,9 @@ pub fn Tally.new() -> Tally { Tally {} }
 pub fn Tally.catch_up(edit self, edit node: Node) {
   var to_recount = Set<Text>()
   for write in node.journal.writes[@counted..] {
-    match write.field {
-      some(name) => @edit_counts.increment((write.version, name))
-      none => @ever_deleted.add(write.record)
+    match write.kind {
+      :field(name, _) => @edit_counts.increment((write.version, name))
+      :delete => @ever_deleted.add(write.record)
     }
 
     if @ever_deleted.has(write.record) {
@@ -43,7 +43,7 @@ pub fn Tally.catch_up(edit self, edit node: Node) {
 }
 
 fn Tally.count_record(edit self, schema: Schema, write: Write, is_listed: Bool) {
-  origin = write.origin(schema) else return
+  :field(origin) = write.target(schema) else return
   edit edited = @edited_records.get_or_insert(origin, Set())
   if is_listed {
     @records.add(write.record)

@@ -5,7 +5,7 @@ import ./translation {
   convert, converted, crosses, has_step_between, translate, translated, translation_follows_origin,
 }
 import ./writes {
-  EntryId, Original, Stamp, Write, base_entry, has_distinct_stamps, have_valid_entries, origin_of,
+  EntryId, Original, Stamp, Write, base_entry, has_distinct_stamps, have_valid_entries, target_of,
 }
 
 // A value that someone wrote. An entry has several if their authors hadn't seen each other's.
@@ -23,23 +23,23 @@ pub fn Reader.new(schema: Schema, version: Version, field: Field) -> Reader {
   Reader { version, steps: schema.value_steps(field) }
 }
 
-// Returns the write's value as this version shows it, or none if the write only removes.
+// Returns the write's value as this version shows it, or none if the write only erases.
 pub fn Reader.value_of(self, write: Write) -> Value? {
   claim result == written_value(write, self)
 
-  original = try write.original()
-
+  written = try write.value()
+  original = written.kept else Original { text: written.text, version: write.version }
   if not crosses(@steps, original.version, @version) {
     return Value {
       text: original.text,
-      entry: write.entry,
+      entry: written.entry,
       stamp: write.stamp,
       converted_from: none,
     }
   }
 
   text = convert(@steps, original.text, original.version, @version)
-  Value { text, entry: write.entry, stamp: write.stamp, converted_from: original }
+  Value { text, entry: written.entry, stamp: write.stamp, converted_from: original }
 }
 
 // The values are in the order of their entries, and each entry's latest comes first.
@@ -74,12 +74,12 @@ pub fn stamps_left(writes: [Write]) -> List<Stamp> {
 
   erased = erased_stamps(writes)
   writes.filter_map(write => {
-    if write.has_value() and not erased.has(write.stamp) { write.stamp } else { none }
+    if write.value() is not none and not erased.has(write.stamp) { write.stamp } else { none }
   })
 }
 
 pub spec fn has_value_left(write: Write, writes: [Write]) -> Bool {
-  (write.value is not none or write.kept is not none) and not is_erased(write.stamp, writes)
+  write.kind is :field(_, some(_)) and not is_erased(write.stamp, writes)
 }
 
 pub fn read_record(schema: Schema, version: Version, key: Str, writes: [Write]) -> Record {
@@ -179,16 +179,17 @@ spec fn is_hidden(value: Value, shape: Shape, shown: [Value]) -> Bool {
 }
 
 pub spec fn is_write_to(schema: Schema, version: Version, name: Str, write: Write) -> Bool {
-  write.field is some(field) and translated(schema, field, write.version, version) == name
+  write.kind is :field(field, _) and translated(schema, field, write.version, version) == name
 }
 
 // A write is to a field of the layout just when the two have the same origin.
 pub proof fn writes_follow_origin(schema: Schema, version: Version, field: Field, writes: [Write]) {
   require schema.origin(version, field.name) == field.origin
   claim every write in writes {
-    is_write_to(schema, version, field.name, write) == (origin_of(write, schema) == field.origin)
+    is_write_to(schema, version, field.name, write)
+      == (target_of(write, schema) == :field(field.origin))
   } by {
-    if write.field is some(name) {
+    if write.kind is :field(name, _) {
       translation_follows_origin(schema, name, field.name, write.version, version)
     }
   }
@@ -204,7 +205,7 @@ pub proof fn shown_values_are_its_own(
   claim if read_field(schema, version, field, writes) is :values(shown) {
     every value in shown {
       any write in writes {
-        write.stamp == value.stamp and origin_of(write, schema) == field.origin
+        write.stamp == value.stamp and target_of(write, schema) == :field(field.origin)
       }
     }
   }
@@ -218,13 +219,13 @@ pub spec fn wrote(write: Write, value: Value, reader: Reader) -> Bool {
 
 // The value that the write kept, or else the one that was typed, as the reader shows it.
 pub spec fn written_value(write: Write, reader: Reader) -> Value? {
-  stored = write.kept?.text else write.value
-  text = stored else return none
-  version = write.kept?.version else write.version
+  :field(_, some(written)) = write.kind else return none
+  text = written.kept?.text else written.text
+  version = written.kept?.version else write.version
   is_converted = has_step_between(reader.steps, version, reader.version)
   Value {
     text: converted(reader.steps, text, version, reader.version),
-    entry: write.entry,
+    entry: written.entry,
     stamp: write.stamp,
     converted_from: if is_converted { Original { text, version } } else { none },
   }
@@ -253,11 +254,11 @@ pub proof fn single_fields_have_one_entry(
   }
 
   prove every write in writes {
-    if is_write_to(schema, version, field.name, write) and write.field is some(name) {
+    if is_write_to(schema, version, field.name, write) and write.kind is :field(name, _) {
       schema.origin(write.version, name) == schema.origin(version, field.name)
     }
   } by {
-    if write.field is some(name) {
+    if write.kind is :field(name, _) {
       translation_follows_origin(schema, name, field.name, write.version, version)
     }
   }
@@ -271,9 +272,12 @@ fn writes_to(schema: Schema, version: Version, name: Str, writes: [Write]) -> Li
   writes.filter(write => field_name(schema, version, write) == name)
 }
 
-// Returns what `version` calls the write's field, or none if it lacks it or the write is a delete.
+// Returns what `version` calls the write's field, if the write is to a field that it has.
 fn field_name(schema: Schema, version: Version, write: Write) -> Str? {
-  translate(schema, try write.field, write.version, version)
+  match write.kind {
+    :field(name, _) => translate(schema, name, write.version, version)
+    :delete => none
+  }
 }
 
 pub fn deletes_in(writes: [Write]) -> List<Write> { writes.filter(write => write.is_delete()) }

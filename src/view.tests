@@ -1,25 +1,17 @@
 import random
 import ./display
 import ./samples { ShopVersion, repriced_shop, shop }
-import ./writes { base_entry }
+import ./writes { Written }
 
 fn stamp(time: Size) -> Stamp { Stamp { time, author: "east" } }
 
-fn set(time: Size, version: Version, field: Str, value: Text?) -> Write {
-  Write {
-    stamp: stamp(time),
-    version,
-    record: "mug",
-    field,
-    entry: base_entry(),
-    value,
-    replaces: [],
-  }
+// The text goes in this entry, or else in the base entry.
+fn set(time: Size, version: Version, field: Str, text: Text?, entry: EntryId? = none) -> Write {
+  value = text.map(typed => Written { entry: entry else base_entry(), text: typed })
+  Write { stamp: stamp(time), version, record: "mug", kind: :field(field, value), replaces: [] }
 }
 
-fn appended_tag(time: Size, value: Str) -> Write {
-  Write { ..set(time, 3, "tags", value), entry: stamp(time) }
-}
+fn appended_tag(time: Size, value: Str) -> Write { set(time, 3, "tags", value, stamp(time)) }
 
 fn shown(version: Version, history: [Write]) -> Text {
   display.record_text(read_record(shop(), version, "mug", history))
@@ -62,7 +54,7 @@ test "the order in which writes arrived doesn't matter, even when their times ti
     Write { ..set(2, 3, "tags", "kitchen"), replaces: [stamp(1)] },
     Write { ..set(2, 1, "tag", "office"), stamp: Stamp { time: 2, author: "west" } },
     appended_tag(3, "gift"),
-    Write { ..appended_tag(3, "sale"), stamp: tie, entry: tie },
+    Write { ..set(3, 3, "tags", "sale", entry: tie), stamp: tie },
   ]
   var shuffled = copy history, rng = random.new(seed)
   rng.shuffle(edit shuffled)
@@ -71,7 +63,13 @@ test "the order in which writes arrived doesn't matter, even when their times ti
 }
 
 fn delete(time: Size, erased: [Size]) -> Write {
-  Write { ..set(time, 1, "", none), field: none, replaces: erased.map(stamp) }
+  Write {
+    stamp: stamp(time),
+    version: 1,
+    record: "mug",
+    kind: :delete,
+    replaces: erased.map(stamp),
+  }
 }
 
 test "a delete erases the values that it names, in any version, and leaves defaults alone" {
@@ -122,7 +120,7 @@ test "each entry and each conflicting value is converted, and all are shown" {
   history = [
     set(1, 3, "colour", "navy"),
     set(2, 3, "colour", "cobalt"),
-    Write { ..set(3, 2, "colour", "blue"), entry: stamp(3) },
+    set(3, 2, "colour", "blue", entry: stamp(3)),
   ]
   expect repriced(1, history).contains("colour = blue | blue,")
   expect repriced(3, history).contains("colour = [cobalt | navy, navy],")

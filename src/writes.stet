@@ -17,36 +17,55 @@ pub fn base_entry() -> EntryId { Stamp { time: 0, author: "" } }
 // A value as it was typed, and the version that it was written in.
 pub data Original { text: Text, version: Version }
 
+// The value that a write puts in one of its field's entries.
+pub data Written {
+  entry: EntryId,
+  text: Text,
+  kept: Original? = none,  // The replaced value that `text` stands for, if it settled a conflict.
+}
+
+pub type Kind =
+  | field(name: Text, value: Written?)  // An edit to a field, which has no value if it only erases.
+  | delete                              // A delete of the record.
+
 pub data Write {
   stamp: Stamp,
   version: Version,
   record: Text,
-  field: Text?,  // The field's name in `version`. This is none if the write deletes the record.
-  entry: EntryId,
-  value: Text?,            // This is none if the write only removes.
-  replaces: List<Stamp>,   // The writes whose values it erases. Nothing else ever erases a value.
-  kept: Original? = none,  // The replaced value that `value` stands for, if it settled a conflict.
+  kind: Kind,
+  replaces: List<Stamp>,  // The writes whose values it erases. Nothing else ever erases a value.
 }
 
-pub fn Write.is_delete(self) -> Bool { @field is none }
+pub fn Write.is_delete(self) -> Bool { @kind is :delete }
 
-pub fn Write.has_value(self) -> Bool { @value is not none or @kept is not none }
-
-// Returns what identifies the write's field in every version, or none for a delete.
-pub fn Write.origin(self, schema: Schema) -> Origin? {
-  claim result == origin_of(self, schema) and (result is none) == @is_delete()
-
-  field = schema.field(@version, try @field) else panic("a write fits its own layout")
-  field.origin
+pub fn Write.value(self) -> read Written? {
+  match @kind {
+    :field(_, some(value)) => value
+    :field(_, none) | :delete => none
+  }
 }
 
-pub spec fn origin_of(write: Write, schema: Schema) -> Origin? {
-  Origin.of(try schema.origin(write.version, try write.field))
+// What a write is made to, in terms that are the same in every version.
+pub type Target = field(Origin) | whole_record
+
+pub fn Write.target(self, schema: Schema) -> Target {
+  claim target_of(self, schema) == result
+
+  match @kind {
+    :field(name, _) => {
+      field = schema.field(@version, name) else panic("a write fits its own layout")
+      :field(field.origin)
+    }
+    :delete => :whole_record
+  }
 }
 
-// Returns the value that every version reads this write from.
-pub fn Write.original(self) -> Original? {
-  @kept else Original { text: try @value, version: @version }
+// This is none if the write doesn't fit its own layout.
+pub spec fn target_of(write: Write, schema: Schema) -> Target? {
+  match write.kind {
+    :field(name, _) => :field(try Origin.of(try schema.origin(write.version, name)))
+    :delete => :whole_record
+  }
 }
 
 pub spec fn has_distinct_stamps(writes: [Write]) -> Bool {
@@ -80,8 +99,9 @@ pub spec fn have_valid_entries(writes: [Write], schema: Schema) -> Bool {
 }
 
 pub spec fn has_valid_entry(write: Write, schema: Schema) -> Bool {
-  write.entry == base_entry()
-    or (write.field is some(field) and schema.is_ever_a_list(write.version, field))
+  if write.kind is :field(name, some(value)) {
+    value.entry == base_entry() or schema.is_ever_a_list(write.version, name)
+  }
 }
 
 // Unless it's a delete, a write only names stamps of writes to its own field.
@@ -92,7 +112,7 @@ pub spec fn have_valid_erasures(writes: [Write], schema: Schema) -> Bool {
 pub spec fn has_valid_erasures(write: Write, writes: [Write], schema: Schema) -> Bool {
   write.is_delete() or every stamp in write.replaces {
     any other in writes {
-      other.stamp == stamp and origin_of(other, schema) == origin_of(write, schema)
+      other.stamp == stamp and target_of(other, schema) == target_of(write, schema)
     }
   }
 }
@@ -102,7 +122,7 @@ pub spec fn erase_within_fields(writes: [Write], schema: Schema) -> Bool {
   every eraser in writes {
     every write in writes {
       if eraser.replaces.has(write.stamp) {
-        eraser.is_delete() or origin_of(eraser, schema) == origin_of(write, schema)
+        eraser.is_delete() or target_of(eraser, schema) == target_of(write, schema)
       }
     }
   }

@@ -9,7 +9,8 @@ pub proof fn reads_alike(
   history: [Write],
 ) {
   require schema.origin(version, field.name) == field.origin, erase_within_fields(history, schema)
-  require is_drawn_from(digested, history), covers_field(digested, history, schema, field.origin)
+  require is_drawn_from(digested, history),
+    covers_target(digested, history, schema, :field(field.origin))
 
   claim every stamp: Stamp {
     shows(read_field(schema, version, field, digested), stamp)
@@ -69,7 +70,8 @@ proof fn same_values_survive(
   history: [Write],
 ) {
   require schema.origin(version, field.name) == field.origin, erase_within_fields(history, schema)
-  require is_drawn_from(digested, history), covers_field(digested, history, schema, field.origin)
+  require is_drawn_from(digested, history),
+    covers_target(digested, history, schema, :field(field.origin))
 
   spec reader = Reader { version, steps: schema.value_steps(field) }
   spec ours = digested.filter(write => is_write_to(schema, version, field.name, write))
@@ -111,7 +113,7 @@ pub proof fn has_same_values_left(schema: Schema, digested: [Write], history: [W
   claim should_be_listed(digested) == should_be_listed(history)
 
   prove every write in history {
-    covers_field(digested, history, schema, writes.origin_of(write, schema))
+    target_of(write, schema) is some(target) and covers_target(digested, history, schema, target)
   }
 }
 
@@ -159,7 +161,7 @@ pub proof fn delete_leaves_no_value(
   after: [Write],
 ) {
   require is_digest_of(digested, history, schema), after == history + [delete]
-  require delete.is_delete(), not delete.has_value()
+  require delete.is_delete()
 
   spec is_value_left = any write in after { has_value_left(write, after) }
   claim should_be_listed(after) == is_value_left

@@ -11,10 +11,10 @@ proof fn write_reads_as_typed(
 ) {
   require make_write(schema, author, held, request, stamp) returns some(made) and made == write
   require schema.field(author, request.field) == field
-  claim written_value(write, Reader(schema, author, field))?.text == write.value
+  claim written_value(write, Reader(schema, author, field))?.text == write.value()?.text
 
-  if write.value is some(typed) {
-    near_versions_are_alike(schema.value_steps(field), typed, author, author, author)
+  if write.value() is some(typed) {
+    near_versions_are_alike(schema.value_steps(field), typed.text, author, author, author)
   }
 }
 
@@ -55,7 +55,7 @@ proof fn other_fields_show_other_stamps(
     not shows(read_field(schema, author, known, held), write.stamp)
   }
 
-  if is_write_to(schema, reader, name, write) and write.field is some(edited) {
+  if is_write_to(schema, reader, name, write) and write.kind is :field(edited, _) {
     translation_follows_origin(schema, edited, name, write.version, reader)
     translation_follows_origin(schema, edited, known.name, write.version, author)
     prove not is_write_to(schema, author, known.name, write)
