@@ -2,7 +2,7 @@
 import ./network { Envelope, Faults, Network }
 import ./node { Deletion, Node }
 import ./replication { are_safe, is_replicated, is_safe, keeps_saved }
-import ./requests { Request }
+import ./requests { Request, Response }
 import ./schema { Schema, Version }
 import ./tally { Tally }
 import ./writes { Write, has_same_writes, have_valid_entries, have_valid_erasures }
@@ -47,7 +47,7 @@ pub fn Cluster.join(edit self, name: Str, version: Version) {
 
 pub fn Cluster.is_running(self, name: Str) -> Bool { not @down.has(name) }
 
-pub fn Cluster.submit(edit self, name: Str, request: Request) -> Write? {
+pub fn Cluster.submit(edit self, name: Str, request: Request) -> Response {
   // Neither the network nor another node can keep a running node from accepting an edit.
   claim if (old self).is_running(name)
       and (old @nodes).get(name) is some(node)
@@ -56,10 +56,10 @@ pub fn Cluster.submit(edit self, name: Str, request: Request) -> Write? {
   }
 
   claim @accepted
-    == if succeeds and result is some(write) { old @accepted + [write] } else { old @accepted }
+    == if succeeds and result is :write(write) { old @accepted + [write] } else { old @accepted }
   claim if succeeds {
     (old @nodes).get(name) is some(node)
-      and node.skips_just_write_backs(request, result is none)
+      and node.skips_just_write_backs(request, result is :write_back)
       and node.is_due_write(request, result)
   }
 
@@ -70,7 +70,7 @@ pub fn Cluster.submit(edit self, name: Str, request: Request) -> Write? {
 
   proof replication.nodes_erase_within_fields(@accepted, @nodes, @schema)
 
-  write = @nodes[name].submit(request) else {
+  :write(write) = @nodes[name].submit(request) else {
     proof replication.step_keeps_replication(
       @accepted,
       @network.in_flight,
@@ -78,7 +78,7 @@ pub fn Cluster.submit(edit self, name: Str, request: Request) -> Write? {
       old @nodes,
       @nodes,
     )
-    return none
+    return :write_back
   }
 
   proof replication.write_keeps_replication(
@@ -89,7 +89,7 @@ pub fn Cluster.submit(edit self, name: Str, request: Request) -> Write? {
     @nodes,
   )
   @accepted = proof_only(@accepted + [write])
-  write
+  :write(write)
 }
 
 pub fn Cluster.delete(edit self, name: Str, newest: Version, key: Str) -> Deletion {

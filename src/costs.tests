@@ -5,7 +5,7 @@ import ./actions { Action, NodeAction }
 import ./chaos { Chaos }
 import ./cluster { Cluster }
 import ./requests { Operation, Request }
-import ./samples { mapping, schema_of, shop }
+import ./samples { mapping, schema_of, shop, write_of }
 import ./schema { Schema }
 import ./simulation
 import ./writes { Stamp }
@@ -43,11 +43,11 @@ test "reading and editing records costs the same, however many versions lie betw
 
     request = Request { record: "mug", field: "title", operation: :set("Cup") }
     stamp = Stamp { time: 1000, author: node.name }
-    write = within(1ms, () => {
+    response = within(1ms, () => {
       requests.make_write(schema, node.version, node.journal.history("mug"), request, stamp)
     })
 
-    expect write?.value()?.text == "Cup"
+    expect write_of(response).value()?.text == "Cup"
   }
 }
 

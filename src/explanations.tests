@@ -3,7 +3,7 @@ import ./chaos { Chaos }
 import ./cluster { Cluster }
 import ./requests { Operation, Request }
 import ./samples {
-  Catalog, drawn_catalog, mapping, repriced_shop, scaling, schema_of, shop, shop_node,
+  Catalog, drawn_catalog, mapping, repriced_shop, scaling, schema_of, shop, shop_node, write_of,
 }
 import ./simulation
 
@@ -11,7 +11,7 @@ fn Node.change(edit self, field: Str, operation: Operation) {
   _ = @submit(Request { record: "mug", field, operation })
 }
 
-fn Node.make(edit self, request: Request) -> Write { @submit(request) else panic("that's no edit") }
+fn Node.make(edit self, request: Request) -> Write { write_of(@submit(request)) }
 
 // A node that took edits in versions 1 and 3.
 fn node_on(version: Version) -> Node {

@@ -35,7 +35,7 @@ pub proof fn other_fields_are_unchanged(
   after: [Write],
 ) {
   require translated(schema, field.name, reader, author) != request.field
-  claim if make_write(schema, author, held, request, stamp) returns some(write)
+  claim if make_write(schema, author, held, request, stamp) returns :write(write)
       and after == before + [write] {
     read_field(schema, reader, field, after) == read_field(schema, reader, field, before)
   }
@@ -60,7 +60,7 @@ pub proof fn unknown_fields_are_unchanged(
     schema.origin(author, known.name) != schema.origin(reader, field.name)
   }
 
-  claim if make_write(schema, author, held, request, stamp) returns some(write)
+  claim if make_write(schema, author, held, request, stamp) returns :write(write)
       and after == before + [write] {
     read_field(schema, reader, field, after) == read_field(schema, reader, field, before)
   }
@@ -84,7 +84,7 @@ pub proof fn unseen_entries_are_kept(
   after: [Write],
 ) {
   require field.shape is :list
-  claim if make_write(schema, author, held, request, stamp) returns some(write)
+  claim if make_write(schema, author, held, request, stamp) returns :write(write)
       and after == before + [write]
       and schema.field(author, request.field) is some(edited)
       and read_field(schema, reader, field, before) is :values(listed) {
@@ -115,7 +115,7 @@ pub proof fn unseen_values_are_kept(
   require schema.origin(reader, field.name) is not none,
     not schema.is_ever_a_list(reader, field.name)
 
-  claim if make_write(schema, author, held, request, stamp) returns some(write)
+  claim if make_write(schema, author, held, request, stamp) returns :write(write)
       and after == before + [write]
       and schema.field(author, request.field) is some(edited)
       and read_field(schema, reader, field, before) is :values(shown) {
@@ -125,7 +125,7 @@ pub proof fn unseen_values_are_kept(
     }
   }
 
-  if make_write(schema, author, held, request, stamp) returns some(write)
+  if make_write(schema, author, held, request, stamp) returns :write(write)
       and after == before + [write] {
     view.single_fields_have_one_entry(schema, reader, field, before)
     view.single_fields_have_one_entry(schema, reader, field, after)
@@ -148,7 +148,7 @@ pub proof fn unseen_values_are_never_erased(
   before: [Write],
   after: [Write],
 ) {
-  claim if make_write(schema, author, held, request, stamp) returns some(write)
+  claim if make_write(schema, author, held, request, stamp) returns :write(write)
       and after == before + [write]
       and schema.field(author, request.field) is some(edited) {
     every value: Value {
@@ -415,7 +415,7 @@ pub proof fn values_are_shown_as_typed(
   later: [Write],
 ) {
   require has_distinct_stamps(later)
-  claim if make_write(schema, author, held, request, stamp) returns some(write)
+  claim if make_write(schema, author, held, request, stamp) returns :write(write)
       and later.has(write)
       and schema.field(author, request.field) is some(field)
       and read_field(schema, author, field, later) is :values(shown) {
@@ -424,7 +424,7 @@ pub proof fn values_are_shown_as_typed(
     }
   }
 
-  if make_write(schema, author, held, request, stamp) returns some(write)
+  if make_write(schema, author, held, request, stamp) returns :write(write)
       and schema.field(author, request.field) is some(field) {
     write_reads_as_typed(schema, author, held, request, stamp, field, write)
   }

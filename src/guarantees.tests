@@ -6,7 +6,7 @@ import ./cluster { Cluster }
 import ./display
 import ./network { Faults }
 import ./requests { Operation }
-import ./samples { Catalog, drawn_catalog, pick, sample_values, shop_catalog }
+import ./samples { Catalog, drawn_catalog, pick, sample_values, shop_catalog, write_of }
 import ./view { Content, Record, ShownField }
 
 const founders: List<Text> = ["east", "north", "west"]
@@ -200,7 +200,7 @@ type Observations {
 fn Observations.submit(edit self, edit cluster: Cluster, name: Str, request: Request) {
   version = cluster.nodes[name].version
   before = written_texts(cluster.nodes[name].content(request.record, request.field))
-  @accepted.push(cluster.submit(name, request) else panic("a new value is an edit"))
+  @accepted.push(write_of(cluster.submit(name, request)))
   after = written_texts(cluster.nodes[name].content(request.record, request.field))
   @erased.extend(before.filter(text => not after.has(text)))
 
@@ -233,7 +233,7 @@ fn Observations.write_back(edit self, edit rng: Rng, edit cluster: Cluster, name
   }
 
   request = rng.choice(requests) else return
-  expect cluster.submit(name, request) is none
+  expect cluster.submit(name, request) is :write_back
 }
 
 fn Node.texts_in(self, version: Version, key: Str) -> List<Text> {
@@ -427,7 +427,7 @@ test "whatever fails, writing back changes no version, and each shows what was t
     action = chaos.next_action(cluster)
     if action is :at(name, :submit(request)) and cluster.nodes[name].is_write_back(request) {
       before = cluster.nodes[name].in_every_version(request.record)
-      expect cluster.submit(name, request) is none
+      expect cluster.submit(name, request) is :write_back
       expect cluster.nodes[name].in_every_version(request.record) == before
     } else {
       _ = simulation.perform(edit cluster, action)

@@ -1,7 +1,7 @@
 // The rules that each node follows.
 import ./digests { Digests }
 import ./journal { Journal, Summary, covers, is_backed_by }
-import ./requests { Request }
+import ./requests { Request, Response }
 import ./schema { Schema, Version }
 import ./view { Record }
 import ./writes {
@@ -44,16 +44,16 @@ pub fn Node.new(name: Str, take schema: Frozen<Schema>, version: Version) -> Nod
 
 pub fn Node.records(self) -> List<Record> { @journal.records(@schema, @version) }
 
-// Accepts a client's edit, without asking any other node. Returns none if it changes nothing.
-pub fn Node.submit(edit self, request: Request) -> Write? {
+// Accepts a client's edit, without asking any other node.
+pub fn Node.submit(edit self, request: Request) -> Response {
   spec history = (old @journal).history(request.record)
 
   proved require erase_within_fields(@journal.history(request.record), @schema)
 
   // All that the node holds is saved before it answers, and a write is later than all that it held.
   claim if succeeds { @journal.writes == @saved() }
-  claim if succeeds and result is none { @journal.writes == old @journal.writes }
-  claim if succeeds and result is some(write) {
+  claim if succeeds and result is :write_back { @journal.writes == old @journal.writes }
+  claim if succeeds and result is :write(write) {
     @journal.writes == old @journal.writes + [write]
       and write.stamp == (old self).next_stamp()
       and every held in old @journal.writes { held.stamp.time < write.stamp.time }
@@ -63,10 +63,12 @@ pub fn Node.submit(edit self, request: Request) -> Write? {
   claim if fails { identical(self, Node { ..old self, digests: @digests }) }
 
   claim if succeeds { (old self).is_due_write(request, result) }
-  claim if succeeds { (old self).skips_just_write_backs(request, result is none) }
+  claim if succeeds {
+    (old self).skips_just_write_backs(request, result is :write_back)
+  }
 
   // It erases only values that this node was showing in the edited field.
-  claim if succeeds and result is some(write) {
+  claim if succeeds and result is :write(write) {
     @schema.field(@version, request.field) is some(field)
       and if view.read_field(@schema, @version, field, history) returns shown {
         every erased in write.replaces { requests.shows(shown, erased) }
@@ -74,7 +76,7 @@ pub fn Node.submit(edit self, request: Request) -> Write? {
   }
 
   // It's the edit that was asked for, and keeps the cluster's claims on its writes true.
-  claim if succeeds and result is some(write) {
+  claim if succeeds and result is :write(write) {
     write.version == @version
       and requests.is_write_for(request, write)
       and has_valid_erasures(write, old @journal.writes, @schema)
@@ -82,10 +84,10 @@ pub fn Node.submit(edit self, request: Request) -> Write? {
   }
 
   digested = @digests.for_request(@schema, @journal, @version, request)
-  made = requests.make_write(@schema, @version, digested, request, @next_stamp())
-  if made is some(write) { @journal.add(write) }
+  response = requests.make_write(@schema, @version, digested, request, @next_stamp())
+  if response is :write(write) { @journal.add(write) }
   @save()
-  made
+  response
 }
 
 // A request makes no edit just when it's a write-back of what the whole history shows.
@@ -238,7 +240,7 @@ pub fn Node.crash(edit self) {
 fn Node.save(edit self) { @saved_count = @journal.writes.size }
 
 // `make_write` doesn't refuse the request when it reads the record's whole history, and gives this.
-pub spec fn Node.is_due_write(self, request: Request, made: Write?) -> Bool {
+pub spec fn Node.is_due_write(self, request: Request, made: Response) -> Bool {
   history = @journal.history(request.record)
   (if requests.make_write(@schema, @version, history, request, @next_stamp()) fails { false })
     and if requests.make_write(@schema, @version, history, request, @next_stamp()) returns due {

@@ -26,17 +26,21 @@ pub table InvalidRequest | reason: Str {
   no_such_record         | "the node shows no such record"
 }
 
-// `held` has the node's writes to the request's record. Returns none for a write-back, since a new
-// write would outlive whatever another node is doing to that value at the same time.
+// How a node responds to a request that it accepts.
+pub type Response =
+  | write(Write)
+  | write_back  // The request only saved what the node shows, so it makes no edit.
+
+// `held` has the node's writes to the request's record.
 pub fn make_write(
   schema: Schema,
   version: Version,
   held: [Write],
   request: Request,
   stamp: Stamp,
-) -> Write? {
+) -> Response {
   // The write is in the layout of the node that made it, and has the value that was given.
-  claim if succeeds and result is some(write) {
+  claim if succeeds and result is :write(write) {
     schema.origin(version, request.field) is not none
       and write.stamp == stamp
       and write.version == version
@@ -54,21 +58,21 @@ pub fn make_write(
 
   // A write-back is always accepted, and it's the only request that makes no edit.
   claim if schema.field(version, request.field) is some(edited) {
-    (succeeds and result is none) == is_write_back(
+    (succeeds and result is :write_back) == is_write_back(
       request.operation,
       edited.shape,
       view.read_field(schema, version, edited, held),
     )
   }
 
-  claim if succeeds and result is some(write) and have_valid_entries(held, schema) {
+  claim if succeeds and result is :write(write) and have_valid_entries(held, schema) {
     has_valid_entry(write, schema)
   }
 
-  claim if succeeds and result is some(write) { has_valid_erasures(write, held, schema) }
+  claim if succeeds and result is :write(write) { has_valid_erasures(write, held, schema) }
 
   claim if succeeds
-      and result is some(write)
+      and result is :write(write)
       and schema.field(version, request.field) is some(edited) {
     overwrites(write, view.read_field(schema, version, edited, held))
   }
@@ -86,7 +90,7 @@ pub fn make_write(
 
   proof view.shown_values_are_its_own(schema, version, field, held)
   replaced = replaced_values(request.operation, field.shape, shown)
-  if writes_back(request.operation, replaced) { return none }
+  if writes_back(request.operation, replaced) { return :write_back }
 
   replaces = replaced.map(value => value.stamp)
   prove every erased in replaces {
@@ -96,7 +100,7 @@ pub fn make_write(
   }
 
   kind: Kind = :field(request.field, new_value(request.operation, replaced, stamp))
-  Write { stamp, version, record: request.record, kind, replaces }
+  :write(Write { stamp, version, record: request.record, kind, replaces })
 }
 
 // This is only given what the node shows, so it has no way to name anything that's hidden.

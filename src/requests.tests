@@ -1,5 +1,5 @@
 import ./display
-import ./samples { repriced_shop, shop }
+import ./samples { repriced_shop, shop, write_of }
 
 // The writes to one record, which every version sees at once.
 type History { schema: Schema = shop(), writes: List<Write> = [] }
@@ -7,7 +7,7 @@ type History { schema: Schema = shop(), writes: List<Write> = [] }
 fn History.make(edit self, version: Version, field: Str, operation: Operation) {
   stamp = Stamp { time: @writes.size + 1, author: "v{version}" }
   request = Request { record: "mug", field, operation }
-  if make_write(@schema, version, @writes, request, stamp) is some(write) { @writes.push(write) }
+  if make_write(@schema, version, @writes, request, stamp) is :write(write) { @writes.push(write) }
 }
 
 // The same for a node that didn't have the latest write, so that the two can conflict.
@@ -15,7 +15,7 @@ fn History.make_at_once(edit self, version: Version, field: Str, operation: Oper
   unseen = @writes.pop() else panic("there's no write")
   stamp = Stamp { time: @writes.size + 2, author: "v{version}" }
   request = Request { record: "mug", field, operation }
-  write = make_write(@schema, version, @writes, request, stamp) else panic("that's no edit")
+  write = write_of(make_write(@schema, version, @writes, request, stamp))
   @writes.extend([unseen, write])
 }
 
@@ -151,7 +151,7 @@ test "of conflicting values, the first that has the text and was converted is ke
   ] {
     stamp = Stamp { time: history.writes.size + 1, author: "v{version}" }
     request = Request { record: "mug", field, operation: :set(text) }
-    write = make_write(history.schema, version, [], request, stamp) else panic("that's no edit")
+    write = write_of(make_write(history.schema, version, [], request, stamp))
     history.writes.push(write)
   }
 

@@ -3,7 +3,9 @@ import random { Rng }
 import ./conversions { Conversion, Mapping, Pair, Places }
 import ./node { Node }
 import ./numbers
+import ./requests { Response }
 import ./schema { Field, Schema, Step, Version }
+import ./writes { Write }
 
 pub fn schema_of(versions: [List<Step>]) -> Schema {
   var schema = Schema.new()
@@ -37,6 +39,11 @@ pub fn shop() -> Schema {
 }
 
 pub fn shop_node(name: Str, version: Version) -> Node { Node(name, Frozen.of(shop()), version) }
+
+pub fn write_of(response: Response) -> Write {
+  :write(write) = response else panic("that's no edit")
+  write
+}
 
 // Dollars become cents and then dimes, and one colour splits into two.
 pub fn repriced_shop() -> Schema {

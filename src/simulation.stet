@@ -122,9 +122,9 @@ fn perform_at(edit cluster: Cluster, name: Str, action: NodeAction) -> List<Text
   claim has_effect(action, name, old cluster, cluster, succeeds)
 
   match action {
-    :submit(request) => {
-      write = cluster.submit(name, request) else return ["unchanged"]
-      [saved_text(write)]
+    :submit(request) => match cluster.submit(name, request) {
+      :write(write) => [saved_text(write)]
+      :write_back => ["unchanged"]
     }
     :delete(record, newest) => [deleted_text(cluster.delete(name, newest, record))]
     :upgrade(version) => {

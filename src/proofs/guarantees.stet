@@ -9,7 +9,7 @@ proof fn write_reads_as_typed(
   field: Field,
   write: Write,
 ) {
-  require make_write(schema, author, held, request, stamp) returns some(made) and made == write
+  require make_write(schema, author, held, request, stamp) returns :write(made) and made == write
   require schema.field(author, request.field) == field
   claim written_value(write, Reader(schema, author, field))?.text == write.value()?.text
 
