@@ -55,12 +55,9 @@ pub fn Cluster.submit(edit self, name: Str, request: Request) -> Response {
     succeeds
   }
 
-  claim @accepted
-    == if succeeds and result is :write(write) { old @accepted + [write] } else { old @accepted }
+  claim @accepted == if succeeds { old @accepted + result.writes() } else { old @accepted }
   claim if succeeds {
-    (old @nodes).get(name) is some(node)
-      and node.skips_just_write_backs(request, result is :write_back)
-      and node.is_due_write(request, result)
+    (old @nodes).get(name) is some(node) and node.is_due_response(request, result)
   }
 
   @check_running(name)
@@ -103,9 +100,7 @@ pub fn Cluster.delete(edit self, name: Str, newest: Version, key: Str) -> Deleti
   }
 
   claim if succeeds {
-    @nodes.get(name) is some(node)
-      and view.should_be_listed(node.journal.history(key)) == (result.spared_count > 0)
-      and (node.version < newest or result.spared_count == 0)
+    @nodes.get(name) is some(node) and node.has_spared(newest, key, result.spared_count)
   }
 
   @check_running(name)

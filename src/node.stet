@@ -1,7 +1,7 @@
 // The rules that each node follows.
 import ./digests { Digests }
 import ./journal { Journal, Summary, covers, is_backed_by }
-import ./requests { Request, Response }
+import ./requests { Request, Response, make_delete, make_write }
 import ./schema { Schema, Version }
 import ./view { Record }
 import ./writes {
@@ -34,8 +34,6 @@ pub type Node {
   claim every method { (old self).saved().is_prefix_of(@saved()) }
   claim every method { @name == old @name and identical(@schema, old @schema) }
 
-pub spec fn Node.saved(self) -> [Write] { @journal.writes.first_items(@saved_count) }
-
 pub fn Node.new(name: Str, take schema: Frozen<Schema>, version: Version) -> Node {
   claim result.name == name and identical(result.schema, schema) and result.journal.writes.size == 0
 
@@ -44,113 +42,41 @@ pub fn Node.new(name: Str, take schema: Frozen<Schema>, version: Version) -> Nod
 
 pub fn Node.records(self) -> List<Record> { @journal.records(@schema, @version) }
 
-// Accepts a client's edit, without asking any other node.
+// Accepts a client's edit, without asking any other node, and saves before it responds.
 pub fn Node.submit(edit self, request: Request) -> Response {
-  spec history = (old @journal).history(request.record)
-
   proved require erase_within_fields(@journal.history(request.record), @schema)
-
-  // All that the node holds is saved before it answers, and a write is later than all that it held.
-  claim if succeeds { @journal.writes == @saved() }
-  claim if succeeds and result is :write_back { @journal.writes == old @journal.writes }
-  claim if succeeds and result is :write(write) {
-    @journal.writes == old @journal.writes + [write]
-      and write.stamp == (old self).next_stamp()
-      and every held in old @journal.writes { held.stamp.time < write.stamp.time }
-  }
-
   claim if requests.fits_layout(request, @schema, @version) { succeeds }
+  claim if succeeds { (old self).is_due_response(request, result) }
+  claim if succeeds { @has_saved(old @journal.writes + result.writes()) }
   claim if fails { identical(self, Node { ..old self, digests: @digests }) }
 
-  claim if succeeds { (old self).is_due_write(request, result) }
-  claim if succeeds {
-    (old self).skips_just_write_backs(request, result is :write_back)
-  }
-
-  // It erases only values that this node was showing in the edited field.
-  claim if succeeds and result is :write(write) {
-    @schema.field(@version, request.field) is some(field)
-      and if view.read_field(@schema, @version, field, history) returns shown {
-        every erased in write.replaces { requests.shows(shown, erased) }
-      }
-  }
-
-  // It's the edit that was asked for, and keeps the cluster's claims on its writes true.
-  claim if succeeds and result is :write(write) {
-    write.version == @version
-      and requests.is_write_for(request, write)
-      and has_valid_erasures(write, old @journal.writes, @schema)
-      and (has_valid_entry(write, @schema) or not have_valid_entries(history, @schema))
-  }
-
   digested = @digests.for_request(@schema, @journal, @version, request)
-  response = requests.make_write(@schema, @version, digested, request, @next_stamp())
+  response = make_write(@schema, @version, digested, request, @next_stamp())
   if response is :write(write) { @journal.add(write) }
   @save()
   response
-}
-
-// A request makes no edit just when it's a write-back of what the whole history shows.
-pub spec fn Node.skips_just_write_backs(self, request: Request, is_skipped: Bool) -> Bool {
-  if @version <= @schema.version_count()
-      and @schema.field(@version, request.field) is some(field)
-      and view.read_field(
-        @schema,
-        @version,
-        field,
-        @journal.history(request.record),
-      ) returns shown {
-    is_skipped == requests.is_write_back(request.operation, field.shape, shown)
-  }
 }
 
 // Accepts a delete, which is saved and sent like any other edit.
 pub fn Node.delete(edit self, newest: Version, key: Str) -> Deletion {
   proved require erase_within_fields(@journal.history(key), @schema)
   claim succeeds == view.should_be_listed((old @journal).history(key))
-  claim if fails { identical(self, Node { ..old self, digests: @digests }) }
-  claim if succeeds {
-    @saved() == old @journal.writes + [result.write] and @journal.writes == @saved()
-  }
-
-  claim if succeeds {
-    every held in old @journal.writes { held.stamp.time < result.write.stamp.time }
-  }
-
-  claim if succeeds {
-    requests.is_delete_of(key, result.write)
-      and result.write.version == @version
-      and result.write.stamp == (old self).next_stamp()
-  }
-
   claim if succeeds { (old self).is_due_delete(newest, key, result.write) }
-
-  // The record stays listed just when values are said to be spared, and never on the newest
-  // version.
-  claim if succeeds {
-    view.should_be_listed(@journal.history(key)) == (result.spared_count > 0)
-  }
-
-  claim if succeeds and @version >= newest { result.spared_count == 0 }
+  claim if succeeds { @has_saved(old @journal.writes + [result.write]) }
+  claim if succeeds { @has_spared(newest, key, result.spared_count) }
+  claim if fails { identical(self, Node { ..old self, digests: @digests }) }
 
   digested = @digest(key)
   stamp = @next_stamp()
   spec history = @journal.history(key)
   proof digest.gives_same_delete(@schema, @version, newest, digested, history, key, stamp)
-  write = requests.make_delete(@schema, @version, newest, digested, key, stamp)
+  write = make_delete(@schema, @version, newest, digested, key, stamp)
   @journal.add(write)
   @save()
   prove @journal.history(key) == history + [write]
   proof digest.delete_leaves_no_value(@schema, digested, history, write, @journal.history(key))
   Deletion { write, spared_count: @digests.count_values(@schema, @journal, key) }
 }
-
-// Returns a few writes that read just as the record's history does. This only edits the cache.
-pub fn Node.digest(edit self, key: Str) -> List<Write> {
-  @digests.for_record(@schema, @journal, key)
-}
-
-fn Node.next_stamp(self) -> Stamp { Stamp { time: @journal.latest_time + 1, author: @name } }
 
 // Returns the summary to send to the other nodes. It saves first, so the node will still hold all
 // that the summary covers when a reply comes, even after a crash, and the reply leaves no gap.
@@ -229,9 +155,7 @@ pub fn Node.deploy(edit self, version: Version) {
 
 // Loses all that was in memory, and leaves the node as it will be once it has read its disk.
 pub fn Node.crash(edit self) {
-  claim @journal.writes == (old self).saved()
-    and @saved() == @journal.writes
-    and @version == old @version
+  claim @has_saved((old self).saved()) and @version == old @version
 
   lost = @journal.truncate(@saved_count)
   @digests.forget(@schema, @journal, lost)
@@ -239,19 +163,78 @@ pub fn Node.crash(edit self) {
 
 fn Node.save(edit self) { @saved_count = @journal.writes.size }
 
-// `make_write` doesn't refuse the request when it reads the record's whole history, and gives this.
-pub spec fn Node.is_due_write(self, request: Request, made: Response) -> Bool {
+// Returns a few writes that read just as the record's history does. This only edits the cache.
+pub fn Node.digest(edit self, key: Str) -> List<Write> {
+  @digests.for_record(@schema, @journal, key)
+}
+
+fn Node.next_stamp(self) -> Stamp { Stamp { time: @journal.latest_time + 1, author: @name } }
+
+// The rest of this file defines the terms that the claims use.
+
+pub spec fn Node.saved(self) -> [Write] { @journal.writes.first_items(@saved_count) }
+
+// It holds just these writes, and has saved them all.
+pub spec fn Node.has_saved(self, writes: [Write]) -> Bool {
+  @journal.writes == writes and @saved() == writes
+}
+
+// The node may give this response. `make_write` gives the same from the record's whole history,
+// and doesn't refuse the request.
+pub spec fn Node.is_due_response(self, request: Request, response: Response) -> Bool {
   history = @journal.history(request.record)
-  (if requests.make_write(@schema, @version, history, request, @next_stamp()) fails { false })
-    and if requests.make_write(@schema, @version, history, request, @next_stamp()) returns due {
-      made == due
+  stamp = @next_stamp()
+  (if make_write(@schema, @version, history, request, stamp) fails { false })
+    and (if make_write(@schema, @version, history, request, stamp) returns due { response == due })
+    and @goes_by_what_is_shown(request, response)
+    and if response is :write(write) { @is_due_write(request, write) }
+}
+
+// A request makes no edit just when it's a write-back of what the whole history shows. Otherwise it
+// erases only values that the node was showing in the edited field.
+spec fn Node.goes_by_what_is_shown(self, request: Request, response: Response) -> Bool {
+  history = @journal.history(request.record)
+  @version <= @schema.version_count()
+    and @schema.field(@version, request.field) is some(field)
+    and if view.read_field(@schema, @version, field, history) returns shown {
+      is_write_back = requests.is_write_back(request.operation, field.shape, shown)
+      match response {
+        :write_back => is_write_back
+        :write(write) => not is_write_back
+          and every erased in write.replaces { requests.shows(shown, erased) }
+      }
     }
 }
 
-// The same for `make_delete`. The claims of `delete` say when that refuses.
-pub spec fn Node.is_due_delete(self, newest: Version, key: Str, made: Write) -> Bool {
+// It's the edit that was asked for, and keeps the cluster's claims on its writes true.
+spec fn Node.is_due_write(self, request: Request, write: Write) -> Bool {
+  @is_next_write(write)
+    and requests.is_write_for(request, write)
+    and has_valid_erasures(write, @journal.writes, @schema)
+    and if have_valid_entries(@journal.history(request.record), @schema) {
+      has_valid_entry(write, @schema)
+    }
+}
+
+// It's the delete that `make_delete` gives from the record's whole history.
+pub spec fn Node.is_due_delete(self, newest: Version, key: Str, write: Write) -> Bool {
   history = @journal.history(key)
-  if requests.make_delete(@schema, @version, newest, history, key, @next_stamp()) returns due {
-    made == due
-  }
+  @is_next_write(write)
+    and requests.is_delete_of(key, write)
+    and if make_delete(@schema, @version, newest, history, key, @next_stamp()) returns due {
+      write == due
+    }
+}
+
+// It's the node's own, in its own layout, and later than all that the node holds.
+spec fn Node.is_next_write(self, write: Write) -> Bool {
+  write.stamp == @next_stamp()
+    and write.version == @version
+    and every held in @journal.writes { held.stamp.time < write.stamp.time }
+}
+
+// After a delete, the record stays listed just when values are said to be spared, and never on the
+// newest version.
+pub spec fn Node.has_spared(self, newest: Version, key: Str, count: Size) -> Bool {
+  view.should_be_listed(@journal.history(key)) == (count > 0) and (@version < newest or count == 0)
 }

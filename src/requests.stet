@@ -31,6 +31,13 @@ pub type Response =
   | write(Write)
   | write_back  // The request only saved what the node shows, so it makes no edit.
 
+pub spec fn Response.writes(self) -> [Write] {
+  match self {
+    :write(write) => [write]
+    :write_back => []
+  }
+}
+
 // `held` has the node's writes to the request's record.
 pub fn make_write(
   schema: Schema,

@@ -80,9 +80,8 @@ pub spec fn has_effect(
     and node.journal.writes == was.journal.writes
     and node.saved() == was.journal.writes
   match action {
-    :submit(request) if is_done and after.accepted == before.accepted => was.skips_just_write_backs(
-      request,
-      is_skipped: true,
+    :submit(request) if is_done and after.accepted == before.accepted => was.is_due_response(
+      request, :write_back,
     )
       and node.journal.writes == was.journal.writes
       and node.saved() == was.journal.writes
@@ -91,7 +90,7 @@ pub spec fn has_effect(
       and write.stamp.author == name
       and write.version == was.version
       and is_write_for(request, write)
-      and was.skips_just_write_backs(request, is_skipped: false)
+      and was.is_due_response(request, :write(write))
     :submit(request) => after.accepted == before.accepted
       and not (before.is_running(name) and fits_layout(request, before.schema, was.version))
     :delete(key, newest)
