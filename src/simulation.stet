@@ -2,10 +2,11 @@
 import ./actions { Action, NodeAction }
 import ./cluster { Cluster, Delivery, WrongState }
 import ./display { indented, quoted }
+import ./effects { has_effect }
 import ./explanations { explain_deploy, explain_record, explain_write }
 import ./network { Traffic }
 import ./node { Deletion }
-import ./requests { InvalidRequest, fits_layout, is_delete_of, is_write_for }
+import ./requests { InvalidRequest }
 import ./view { Record }
 import ./writes { Write, has_same_writes }
 
@@ -63,58 +64,6 @@ pub fn finish(edit cluster: Cluster) -> List<Text> {
   lines.push(traffic_text(cluster.network.traffic))
   lines.push("All nodes agree, in every version.")
   lines
-}
-
-// What an edit, a deploy, a crash or a restart does to a node that's in the right state for it.
-pub spec fn has_effect(
-  action: NodeAction,
-  name: Str,
-  before: Cluster,
-  after: Cluster,
-  is_done: Bool,
-) -> Bool {
-  was = before.nodes.get(name) else return true
-  node = after.nodes.get(name) else return false
-  is_deployed = is_done
-    and after.is_running(name)
-    and node.journal.writes == was.journal.writes
-    and node.saved() == was.journal.writes
-  match action {
-    :submit(request) if is_done and after.accepted == before.accepted => was.is_due_response(
-      request, :write_back,
-    )
-      and node.journal.writes == was.journal.writes
-      and node.saved() == was.journal.writes
-    :submit(request) if is_done => after.accepted.last() is some(write)
-      and after.accepted == before.accepted + [write]
-      and write.stamp.author == name
-      and write.version == was.version
-      and is_write_for(request, write)
-      and was.is_due_response(request, :write(write))
-    :submit(request) => after.accepted == before.accepted
-      and not (before.is_running(name) and fits_layout(request, before.schema, was.version))
-    :delete(key, newest)
-      if before.is_running(name) and view.should_be_listed(was.journal.history(key)) => is_done
-        and after.accepted.last() is some(write)
-        and after.accepted == before.accepted + [write]
-        and write.stamp.author == name
-        and write.version == was.version
-        and is_delete_of(key, write)
-        and (was.version < newest or not view.should_be_listed(node.journal.history(key)))
-    :delete(_, _) => not is_done and after.accepted == before.accepted
-    :upgrade(version) if before.is_running(name) and version > was.version =>
-      is_deployed and node.version == version
-    :roll_back(version) if before.is_running(name) and version < was.version =>
-      is_deployed and node.version == version
-    :crash if before.is_running(name) => is_done
-      and not after.is_running(name)
-      and node.version == was.version
-      and node.journal.writes == was.saved()
-      and node.saved() == was.saved()
-    :restart if not before.is_running(name) =>
-      is_done and after.is_running(name) and identical(node, was)
-    else => true
-  }
 }
 
 fn perform_at(edit cluster: Cluster, name: Str, action: NodeAction) -> List<Text> {
