@@ -1,4 +1,4 @@
-// Records as text.
+// Names, values and records as text.
 import shlex
 import ./view { Record, ShownField, Value }
 import ./writes { Original, Stamp }

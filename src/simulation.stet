@@ -1,14 +1,12 @@
-// Takes a scenario's actions on a cluster, and describes what happened as lines of text.
+// Takes a scenario's actions on a cluster. effects.stet says what each has to do, and answers.stet
+// words what it did.
 import ./actions { Action, NodeAction }
-import ./cluster { Cluster, Delivery, WrongState }
-import ./display { indented, quoted }
+import ./answers
+import ./cluster { Cluster, WrongState }
 import ./effects { has_effect }
-import ./explanations { explain_deploy, explain_record, explain_write }
-import ./network { Traffic }
-import ./node { Deletion }
+import ./explanations { explain_record }
 import ./requests { InvalidRequest }
-import ./view { Record }
-import ./writes { Write, has_same_writes }
+import ./writes { has_same_writes }
 
 // A refused action changes nothing.
 pub type Outcome = done(lines: List<Text>) | refused(reason: Text)
@@ -36,7 +34,7 @@ pub fn perform(edit cluster: Cluster, action: Action) -> Outcome {
     :heal => cluster.heal()
     :tick(count) => for _ in 0..count { lines += tick(edit cluster) }
     :settle => lines = settle(edit cluster)
-    :show => lines = show_nodes(cluster)
+    :show => lines = answers.shown(cluster)
   }
 
   :done(lines)
@@ -49,20 +47,17 @@ pub fn finish(edit cluster: Cluster) -> List<Text> {
     has_same_writes(node.journal.writes, old cluster.accepted)
   }
 
-  if cluster.nodes.is_empty() { return ["The scenario has no nodes."] }
+  if cluster.nodes.is_empty() { return answers.no_nodes() }
 
   cluster.repair()
-  var lines: List<Text> = ["The end: every node is running, and the network is repaired."]
-  lines += indented(settle(edit cluster))
+  var lines = answers.repaired(settle(edit cluster))
   for version in 1..=cluster.schema.version_count() {
     views = cluster.nodes.map((_, node) => node.journal.records(cluster.schema, version))
     if views.any(records => records != views[0]) { panic("the nodes have settled, but disagree") }
-    lines.push("v{version}")
-    lines += record_lines(views[0])
+    lines += answers.final_records(version, views[0])
   }
 
-  lines.push(traffic_text(cluster.network.traffic))
-  lines.push("All nodes agree, in every version.")
+  lines += answers.agreed(cluster.network.traffic)
   lines
 }
 
@@ -70,27 +65,20 @@ fn perform_at(edit cluster: Cluster, name: Str, action: NodeAction) -> List<Text
   claim has_effect(action, name, old cluster, cluster, succeeds)
 
   match action {
-    :submit(request) => match cluster.submit(name, request) {
-      :write(write) => [saved_text(write)]
-      :write_back => ["unchanged"]
-    }
-    :delete(record, newest) => [deleted_text(cluster.delete(name, newest, record))]
+    :submit(request) => answers.submitted(cluster.submit(name, request))
+    :delete(record, newest) => answers.deleted(cluster.delete(name, newest, record))
     :upgrade(version) => {
       cluster.upgrade(name, version)
-      explain_deploy(cluster.schema, cluster.tallies[name], version)
+      answers.deployed(cluster, name)
     }
     :roll_back(version) => {
       cluster.roll_back(name, version)
-      explain_deploy(cluster.schema, cluster.tallies[name], version)
+      answers.deployed(cluster, name)
     }
-    :crash => {
-      lost = cluster.crash(name)
-      if lost == 0 { return [] }
-      ["lost {lost.with_noun("edit", "edits")} that it had received and not yet saved"]
-    }
+    :crash => answers.crashed(cluster.crash(name))
     :restart => {
       cluster.restart(name)
-      ["read {cluster.nodes[name].saved_count.with_noun("edit", "edits")} from its disk"]
+      answers.restarted(cluster.nodes[name])
     }
     :explain(record) => {
       cluster.check_running(name)
@@ -99,32 +87,9 @@ fn perform_at(edit cluster: Cluster, name: Str, action: NodeAction) -> List<Text
   }
 }
 
-fn saved_text(write: Write) -> Text {
-  saved = "saved as {display.stamp_text(write.stamp)}"
-  kept = write.value()?.kept else return saved
-  "{saved}, keeping {display.original_text(kept)}"
-}
-
-fn deleted_text(deletion: Deletion) -> Text {
-  saved = saved_text(deletion.write)
-  if deletion.spared_count == 0 { return saved }
-  spared = deletion.spared_count.with_noun("value", "values")
-  "{saved}, sparing {spared} that v{deletion.write.version} didn't show"
-}
-
-fn traffic_text(traffic: Traffic) -> Text {
-  counts = [
-    "{traffic.sent.with_commas()} sent",
-    "{traffic.lost.with_commas()} lost",
-    "{traffic.duplicated.with_commas()} duplicated",
-    traffic.delays.with_noun("delay", "delays"),
-  ]
-  "Messages: {counts.join(", ")}."
-}
-
 fn tick(edit cluster: Cluster) -> List<Text> {
   deliveries = cluster.tick()
-  deliveries.flat_map(delivery => delivery_lines(cluster, delivery))
+  deliveries.flat_map(delivery => answers.delivered(cluster, delivery))
 }
 
 fn settle(edit cluster: Cluster) -> List<Text> {
@@ -134,36 +99,4 @@ fn settle(edit cluster: Cluster) -> List<Text> {
   var lines = List<Text>()
   while not cluster.is_settled() { lines += tick(edit cluster) }
   lines
-}
-
-fn delivery_lines(cluster: Cluster, delivery: Delivery) -> List<Text> {
-  version = cluster.nodes[delivery.to].version
-  count = delivery.writes.size.with_noun("edit", "edits")
-  var lines: List<Text> = [
-    "{quoted(delivery.to)} (v{version}) gets {count} from {quoted(delivery.from)}",
-  ]
-  for write in delivery.writes {
-    lines += indented(explain_write(cluster.schema, write, version))
-  }
-
-  lines
-}
-
-fn show_nodes(cluster: Cluster) -> List<Text> {
-  var lines = List<Text>()
-  for name, node in cluster.nodes {
-    if cluster.is_running(name) {
-      lines.push("{quoted(name)} (v{node.version})")
-      lines += record_lines(node.records())
-    } else {
-      lines.push("{quoted(name)} (v{node.version}) is down")
-    }
-  }
-
-  lines
-}
-
-fn record_lines(records: [Record]) -> List<Text> {
-  if records.is_empty() { return indented(["(no records)"]) }
-  indented(records.map(display.record_text))
 }
