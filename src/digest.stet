@@ -5,8 +5,8 @@ part proofs/digest
 import ./requests { make_delete, shows }
 import ./schema { Field, Schema, Version }
 import ./view {
-  Content, Reader, Value, deletes_in, has_value_left, is_content_of, is_erased, is_included,
-  is_shown_before, is_write_to, read_field, should_be_listed, survives,
+  Reader, Value, deletes_in, has_value_left, is_erased, is_write_to, read_field, should_be_listed,
+  survives,
 }
 import ./writes { Kind, Stamp, Target, Write, erase_within_fields, has_distinct_stamps, target_of }
 

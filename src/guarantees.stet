@@ -10,13 +10,13 @@ import ./requests { Request, make_delete, make_write, shows }
 import ./schema { Field, Schema, Version }
 import ./simulation { perform }
 import ./translation {
-  near_versions_are_alike, translated, translates_back, translation_follows_origin,
+  own_version_converts_nothing, translated, translates_back, translation_follows_origin,
 }
 import ./view {
-  Content, Reader, Value, deletes_in, is_content_of, is_included, is_shown_before, is_write_to,
-  read_field, read_record, survives, written_value,
+  Reader, Value, deletes_in, is_included, is_write_to, read_field, read_record, survives,
+  survives_in, written_value,
 }
-import ./writes { Stamp, Write, has_distinct_stamps, has_same_writes, have_valid_entries }
+import ./writes { Stamp, Write, has_distinct_stamps, has_same_writes }
 
 // In the next five rules, a node on the `author` version holds the writes `held`, and makes one
 // more. A node on the `reader` version holds `before`, which may be any writes, and then gets the
@@ -158,22 +158,6 @@ pub proof fn unseen_values_are_never_erased(
       }
     }
   }
-}
-
-// The field has this value, whether or not the version shows it. `writes` are the record's.
-spec fn survives_in(
-  schema: Schema,
-  version: Version,
-  field: Field,
-  writes: [Write],
-  value: Value,
-) -> Bool {
-  survives(
-    value,
-    Reader { version, steps: schema.value_steps(field) },
-    writes.filter(write => is_write_to(schema, version, field.name, write)),
-    writes.filter(write => write.is_delete()),
-  )
 }
 
 // In the next five rules, the node on the `author` version makes a delete, and `newest` is the
@@ -449,53 +433,7 @@ pub proof fn arrival_order_is_ignored(
     read_field(schema, version, field, ours) == read_field(schema, version, field, theirs)
   }
 
-  reader = Reader(schema, version, field)
-  our_writes = ours.filter(write => is_write_to(schema, version, field.name, write))
-  their_writes = theirs.filter(write => is_write_to(schema, version, field.name, write))
-  our_content = read_field(schema, version, field, ours)
-  their_content = read_field(schema, version, field, theirs)
-  same_writes_give_same_content(
-    reader,
-    field,
-    our_writes,
-    their_writes,
-    deletes_in(ours),
-    deletes_in(theirs),
-    our_content,
-    their_content,
-  )
-  same_writes_give_same_content(
-    reader,
-    field,
-    their_writes,
-    our_writes,
-    deletes_in(theirs),
-    deletes_in(ours),
-    their_content,
-    our_content,
-  )
-  if has_distinct_stamps(ours)
-      and has_distinct_stamps(theirs)
-      and our_content is :values(shown)
-      and their_content is :values(also_shown) {
-    same_members_sorted(shown, also_shown, is_shown_before)
-  }
-}
-
-proof fn same_writes_give_same_content(
-  reader: Reader,
-  field: Field,
-  ours: [Write],
-  theirs: [Write],
-  our_deletes: [Write],
-  their_deletes: [Write],
-  our_content: Content,
-  their_content: Content,
-) {
-  require has_same_writes(ours, theirs), has_same_writes(our_deletes, their_deletes)
-  require is_content_of(our_content, reader, field, ours, our_deletes),
-    is_content_of(their_content, reader, field, theirs, their_deletes)
-  claim is_included(our_content, their_content)
+  view.same_survivors_read_alike(schema, version, field, ours, theirs)
 }
 
 // So they show exactly the same records.

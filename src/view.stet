@@ -1,5 +1,7 @@
 // What one version shows of a record. It's worked out from the record's writes each time, so no
 // translated value and no default is ever stored.
+part proofs/view
+
 import ./schema { Field, Schema, Shape, ValueStep, Version }
 import ./translation {
   convert, converted, crosses, has_step_between, translate, translated, translation_follows_origin,
@@ -235,6 +237,22 @@ pub spec fn survives(value: Value, reader: Reader, writes: [Write], deletes: [Wr
   (any write in writes { wrote(write, value, reader) })
     and not is_erased(value.stamp, writes)
     and not is_erased(value.stamp, deletes)
+}
+
+// The field has this value, whether or not the version shows it. `writes` are the record's.
+pub spec fn survives_in(
+  schema: Schema,
+  version: Version,
+  field: Field,
+  writes: [Write],
+  value: Value,
+) -> Bool {
+  survives(
+    value,
+    Reader { version, steps: schema.value_steps(field) },
+    writes.filter(write => is_write_to(schema, version, field.name, write)),
+    writes.filter(write => write.is_delete()),
+  )
 }
 
 pub spec fn is_erased(stamp: Stamp, writes: [Write]) -> Bool {

@@ -22,44 +22,7 @@ pub proof fn reads_alike(
   }
 
   same_values_survive(schema, version, field, digested, history)
-  ours = read_field(schema, version, field, digested)
-  theirs = read_field(schema, version, field, history)
-  reader = Reader(schema, version, field)
-  same_survivors_give_same_content(
-    reader,
-    field,
-    digested.filter(write => is_write_to(schema, version, field.name, write)),
-    deletes_in(digested),
-    ours,
-    history.filter(write => is_write_to(schema, version, field.name, write)),
-    deletes_in(history),
-    theirs,
-  )
-  if ours is :values(shown) and theirs is :values(also_shown) {
-    if has_distinct_stamps(digested) and has_distinct_stamps(history) {
-      same_members_sorted(shown, also_shown, is_shown_before)
-    }
-  }
-}
-
-proof fn same_survivors_give_same_content(
-  reader: Reader,
-  field: Field,
-  ours: [Write],
-  our_deletes: [Write],
-  our_content: Content,
-  theirs: [Write],
-  their_deletes: [Write],
-  their_content: Content,
-) {
-  require is_content_of(our_content, reader, field, ours, our_deletes),
-    is_content_of(their_content, reader, field, theirs, their_deletes)
-  require (ours.size == 0) == (theirs.size == 0)
-  require every value: Value {
-    survives(value, reader, ours, our_deletes) == survives(value, reader, theirs, their_deletes)
-  }
-
-  claim is_included(our_content, their_content) and is_included(their_content, our_content)
+  view.same_survivors_read_alike(schema, version, field, digested, history)
 }
 
 proof fn same_values_survive(

@@ -14,7 +14,7 @@ proof fn write_reads_as_typed(
   claim written_value(write, Reader(schema, author, field))?.text == write.value()?.text
 
   if write.value() is some(typed) {
-    near_versions_are_alike(schema.value_steps(field), typed.text, author, author, author)
+    own_version_converts_nothing(schema.value_steps(field), typed.text, author)
   }
 }
 

@@ -91,21 +91,12 @@ proof fn layout_has_translation(
   }
 }
 
-// With no step between two versions, it makes no difference which of them a value was written in.
-pub proof fn near_versions_are_alike(
-  steps: [ValueStep],
-  text: Text,
-  one: Version,
-  other: Version,
-  reader: Version,
-) {
-  require text.size <= Size.max_items(), not has_step_between(steps, one, other)
-  claim converted(steps, text, one, other) == text
-  claim converted(steps, text, one, reader) == converted(steps, text, other, reader)
+// No step lies between a version and itself.
+pub proof fn own_version_converts_nothing(steps: [ValueStep], text: Text, version: Version) {
+  require text.size <= Size.max_items()
+  claim converted(steps, text, version, version) == text
 
-  if steps.last() is some(last) {
-    earlier = steps[..steps.size - 1]
-    near_versions_are_alike(earlier, text, one, other, reader)
-    near_versions_are_alike(earlier, last.conversion.down(text) else text, one, other, reader)
+  if steps.size > 0 {
+    own_version_converts_nothing(steps[..steps.size - 1], text, version)
   }
 }
