@@ -1,4 +1,9 @@
-// The rules that compare one call with another. The rest are claimed beside their code.
+// The rules that must always hold, numbered as in NOTES.md, each with its proofs. Those that are
+// about one call are claimed beside their code, and helpers are in proofs/guarantees.stet.
+//
+// In most of these, a node on the `author` version holds the writes `held`, and makes one more. A
+// node on the `reader` version holds `before`, which may be any writes, and then gets the new one.
+// For a delete, `newest` is the latest version that's been declared.
 part proofs/guarantees
 
 import ./actions { NodeAction }
@@ -18,9 +23,7 @@ import ./view {
 }
 import ./writes { Stamp, Write, has_distinct_stamps, has_same_writes }
 
-// In the next five rules, a node on the `author` version holds the writes `held`, and makes one
-// more. A node on the `reader` version holds `before`, which may be any writes, and then gets the
-// new one.
+// Rule 1. An old node's edit never erases fields or list entries that it can't see.
 
 // A write changes no field but the one that it was made to.
 pub proof fn other_fields_are_unchanged(
@@ -71,8 +74,33 @@ pub proof fn unknown_fields_are_unchanged(
   }
 }
 
-// A list keeps every value that the author wasn't shown.
-pub proof fn unseen_entries_are_kept(
+// In a field of any shape, a value that the author wasn't shown isn't erased. It may be hidden,
+// where the reader shows only a list's first entry.
+pub proof fn edits_erase_no_unseen_value(
+  schema: Schema,
+  author: Version,
+  held: [Write],
+  request: Request,
+  stamp: Stamp,
+  reader: Version,
+  field: Field,
+  before: [Write],
+  after: [Write],
+) {
+  claim if make_write(schema, author, held, request, stamp) returns :write(write)
+      and after == before + [write]
+      and schema.field(author, request.field) is some(edited) {
+    every value: Value {
+      if survives_in(schema, reader, field, before, value) {
+        shows(read_field(schema, author, edited, held), value.stamp)
+          or survives_in(schema, reader, field, after, value)
+      }
+    }
+  }
+}
+
+// A reader that has the field as a list goes on showing such a value.
+pub proof fn lists_still_show_unseen_values(
   schema: Schema,
   author: Version,
   held: [Write],
@@ -95,9 +123,9 @@ pub proof fn unseen_entries_are_kept(
   }
 }
 
-// So does a field that's single in every version, which shows the unseen value beside the new one.
-// Here both nodes may hold any of a cluster's writes.
-pub proof fn unseen_values_are_kept(
+// So does any reader of a field that's single in every version, beside the new value. Here both
+// nodes may hold any of a cluster's writes.
+pub proof fn single_fields_still_show_unseen_values(
   cluster: Cluster,
   author: Version,
   held: [Write],
@@ -129,39 +157,9 @@ pub proof fn unseen_values_are_kept(
       and after == before + [write] {
     view.single_fields_have_one_entry(schema, reader, field, before)
     view.single_fields_have_one_entry(schema, reader, field, after)
-    unseen_values_are_never_erased(
-      schema, author, held, request, stamp, reader, field, before, after,
-    )
+    edits_erase_no_unseen_value(schema, author, held, request, stamp, reader, field, before, after)
   }
 }
-
-// In a field of any shape, a value that the author wasn't shown isn't erased, even if the reader
-// doesn't show it either.
-pub proof fn unseen_values_are_never_erased(
-  schema: Schema,
-  author: Version,
-  held: [Write],
-  request: Request,
-  stamp: Stamp,
-  reader: Version,
-  field: Field,
-  before: [Write],
-  after: [Write],
-) {
-  claim if make_write(schema, author, held, request, stamp) returns :write(write)
-      and after == before + [write]
-      and schema.field(author, request.field) is some(edited) {
-    every value: Value {
-      if survives_in(schema, reader, field, before, value) {
-        shows(read_field(schema, author, edited, held), value.stamp)
-          or survives_in(schema, reader, field, after, value)
-      }
-    }
-  }
-}
-
-// In the next five rules, the node on the `author` version makes a delete, and `newest` is the
-// latest version that's been declared.
 
 // An old node's delete erases no value that it wasn't showing, and brings back none that was
 // erased.
@@ -242,121 +240,7 @@ pub proof fn deletes_spare_unknown_fields(
   }
 }
 
-// On any version, a delete spares each edit that hasn't reached its node, and brings back no value.
-pub proof fn deletes_spare_unheld_values(
-  schema: Schema,
-  author: Version,
-  newest: Version,
-  held: [Write],
-  key: Str,
-  stamp: Stamp,
-  reader: Version,
-  field: Field,
-  before: [Write],
-  after: [Write],
-) {
-  claim if make_delete(schema, author, newest, held, key, stamp) returns write
-      and after == before + [write] {
-    every value: Value {
-      if survives_in(schema, reader, field, before, value) {
-        survives_in(schema, reader, field, after, value)
-          or any other in held { other.stamp == value.stamp }
-      } else {
-        not survives_in(schema, reader, field, after, value)
-      }
-    }
-  }
-
-  if make_delete(schema, author, newest, held, key, stamp) returns write {
-    prove every erased in write.replaces {
-      any other in held { other.stamp == erased }
-    } by {
-      if author < newest {
-        prove every seen in schema.layout(author) {
-          not shows(read_field(schema, author, seen, held), erased)
-            or any other in held { other.stamp == erased }
-        } by {
-          view.shown_values_are_its_own(schema, author, seen, held)
-        }
-      }
-    }
-  }
-}
-
-// If its node is on the newest version, or was showing every value that the record had left, the
-// record is no longer listed.
-pub proof fn deletes_unlist_records(
-  schema: Schema,
-  author: Version,
-  newest: Version,
-  held: [Write],
-  key: Str,
-  stamp: Stamp,
-  after: [Write],
-) {
-  require author <= schema.version_count()
-  claim if make_delete(schema, author, newest, held, key, stamp) returns write
-      and after == held + [write]
-      and every other in held {
-        author >= newest
-          or not view.has_value_left(other, held)
-          or any field in schema.layout(author) {
-            shows(read_field(schema, author, field, held), other.stamp)
-          }
-      } {
-    not view.is_listed(after)
-  }
-}
-
-// No version shows a value that a delete erased, on any node that holds the delete. `later` is what
-// that node holds at any time, so crashes, deploys and repeated messages make no difference.
-pub proof fn deleted_values_never_come_back(
-  schema: Schema,
-  author: Version,
-  newest: Version,
-  held: [Write],
-  key: Str,
-  stamp: Stamp,
-  reader: Version,
-  field: Field,
-  later: [Write],
-) {
-  claim if make_delete(schema, author, newest, held, key, stamp) returns write
-      and later.has(write)
-      and read_field(schema, reader, field, later) is :values(shown) {
-    every value in shown {
-      if author < newest {
-        every seen in schema.layout(author) {
-          not shows(read_field(schema, author, seen, held), value.stamp)
-        }
-      } else {
-        every other in held {
-          other.stamp != value.stamp or not view.has_value_left(other, held)
-        }
-      }
-    }
-  }
-}
-
-// A node that makes or gets a delete lists the same other records, and they show the same. That's
-// true of any edit.
-pub proof fn other_records_are_unchanged(
-  schema: Schema,
-  version: Version,
-  before: Journal,
-  write: Write,
-  after: Journal,
-) {
-  require version <= schema.version_count(), after.writes == before.writes + [write]
-  claim if before.records(schema, version) returns was
-      and after.records(schema, version) returns now {
-    (every record in was { record.key == write.record or now.has(record) })
-      and every record in now { record.key == write.record or was.has(record) }
-  }
-
-  same_histories_give_same_records(schema, version, before, after, write.record)
-  same_histories_give_same_records(schema, version, after, before, write.record)
-}
+// Rule 2. A default never overrides a value that someone wrote.
 
 // No record shows a default for a field that the node holds a write to, whatever version made that
 // write and whatever it called the field.
@@ -388,31 +272,46 @@ pub proof fn defaults_never_override(
   }
 }
 
-// The author's version shows just the text that was typed, even if the write keeps another value.
-// `later` is what any node holds at any time, so deploys make no difference.
-pub proof fn values_are_shown_as_typed(
-  schema: Schema,
-  author: Version,
-  held: [Write],
-  request: Request,
-  stamp: Stamp,
-  later: [Write],
-) {
-  require has_distinct_stamps(later)
-  claim if make_write(schema, author, held, request, stamp) returns :write(write)
-      and later.has(write)
-      and schema.field(author, request.field) is some(field)
-      and read_field(schema, author, field, later) is :values(shown) {
-    every value in shown {
-      if value.stamp == stamp { write.value()?.text == value.text }
-    }
-  }
+// Rule 3. Upgrading and then rolling back, with no edits between, shows exactly the same records.
 
-  if make_write(schema, author, held, request, stamp) returns :write(write)
-      and schema.field(author, request.field) is some(field) {
-    write_reads_as_typed(schema, author, held, request, stamp, field, write)
-  }
+// That's true of one node's deploys.
+pub fn rollback_shows_same_records(take node: Node, newer: Version) -> Bool {
+  claim result
+
+  original = node.version
+  before = node.records()
+  node.deploy(newer)
+  node.deploy(original)
+  node.records() == before
 }
+
+// The same is true of the actions that the command takes, however often the node crashes on the
+// newer version or after its rollback. None of those actions is refused.
+pub fn rollback_survives_crashes(
+  take cluster: Cluster,
+  name: Str,
+  newer: Version,
+  crashes_between: Size,
+  crashes_after: Size,
+) -> Bool {
+  require cluster.nodes.has(name),
+    cluster.is_running(name),
+    cluster.nodes[name].version < newer <= cluster.schema.version_count()
+  claim result
+
+  original = copy cluster.nodes[name]
+  before = original.records()
+  if not deploy(edit cluster, name, newer) { return false }
+  if not crash_and_restart(edit cluster, name, crashes_between) { return false }
+  if not deploy(edit cluster, name, original.version) { return false }
+  if not crash_and_restart(edit cluster, name, crashes_after) { return false }
+
+  node = cluster.nodes[name]
+  proof same_writes_give_same_records(cluster.schema, node.version, original.journal, node.journal)
+  node.records() == before
+}
+
+// Rule 4. Once messages get through, nodes on the same version show the same records.
 
 // Nodes that hold the same writes show the same values, in whatever order and however often the
 // writes arrived. If no stamp is repeated, as in a journal, they also show them in the same order.
@@ -458,30 +357,6 @@ pub proof fn same_writes_give_same_records(
     prove every at, key in ours.keys() { our_records[at] == their_records[at] } by {
       same_writes_give_same_history(ours, theirs, key)
       same_writes_give_same_record(schema, version, key, ours.history(key), theirs.history(key))
-    }
-  }
-}
-
-proof fn same_writes_give_same_record(
-  schema: Schema,
-  version: Version,
-  key: Str,
-  ours: [Write],
-  theirs: [Write],
-) {
-  require version <= schema.version_count()
-  require has_same_writes(ours, theirs), has_distinct_stamps(ours), has_distinct_stamps(theirs)
-  claim if read_record(schema, version, key, ours) returns our_record
-      and read_record(schema, version, key, theirs) returns their_record {
-    our_record == their_record
-  }
-
-  if read_record(schema, version, key, ours) returns our_record
-      and read_record(schema, version, key, theirs) returns their_record {
-    prove every at, field in schema.layout(version) {
-      our_record.fields[at] == their_record.fields[at]
-    } by {
-      arrival_order_is_ignored(schema, version, field, ours, theirs)
     }
   }
 }
@@ -534,84 +409,161 @@ pub fn round_trip_catches_up(cluster: Cluster, name: Str, other: Str) -> Bool {
   peer.journal.writes.all(write => asker.journal.writes.has(write))
 }
 
-// Upgrading and then rolling back shows exactly the same records as before.
-pub fn rollback_shows_same_records(take node: Node, newer: Version) -> Bool {
-  claim result
+// Rule 5. An edit that a node accepted is never lost or rewritten. That's claimed below the types
+// `Node` and `Cluster`, and by `simulation.finish`.
 
-  original = node.version
-  before = node.records()
-  node.deploy(newer)
-  node.deploy(original)
-  node.records() == before
-}
-
-// The same is true of the actions that the command takes, however often the node crashes on the
-// newer version or after its rollback. None of those actions is refused.
-pub fn rollback_survives_crashes(
-  take cluster: Cluster,
-  name: Str,
-  newer: Version,
-  crashes_between: Size,
-  crashes_after: Size,
-) -> Bool {
-  require cluster.nodes.has(name),
-    cluster.is_running(name),
-    cluster.nodes[name].version < newer <= cluster.schema.version_count()
-  claim result
-
-  original = copy cluster.nodes[name]
-  before = original.records()
-  if not deploy(edit cluster, name, newer) { return false }
-  if not crash_and_restart(edit cluster, name, crashes_between) { return false }
-  if not deploy(edit cluster, name, original.version) { return false }
-  if not crash_and_restart(edit cluster, name, crashes_after) { return false }
-
-  node = cluster.nodes[name]
-  proof same_writes_give_same_records(cluster.schema, node.version, original.journal, node.journal)
-  node.records() == before
-}
-
-// The node is running this version, and has saved just these writes, which are all that it holds.
-spec fn is_at_rest(cluster: Cluster, name: Str, version: Version, writes: [Write]) -> Bool {
-  cluster.is_running(name)
-    and cluster.nodes.get(name) is some(node)
-    and node.version == version
-    and node.journal.writes == writes
-    and node.saved() == writes
-}
-
-fn deploy(edit cluster: Cluster, name: Str, version: Version) -> Bool {
-  require cluster.nodes.has(name), cluster.is_running(name), version != cluster.nodes[name].version
-  claim result and identical(cluster.schema, old cluster.schema)
-  claim is_at_rest(cluster, name, version, (old cluster).nodes[name].journal.writes)
-
-  action: NodeAction = if version > cluster.nodes[name].version {
-    :upgrade(version)
-  } else {
-    :roll_back(version)
+// On any version, a delete spares each edit that hasn't reached its node, and brings back no value.
+pub proof fn deletes_spare_unheld_values(
+  schema: Schema,
+  author: Version,
+  newest: Version,
+  held: [Write],
+  key: Str,
+  stamp: Stamp,
+  reader: Version,
+  field: Field,
+  before: [Write],
+  after: [Write],
+) {
+  claim if make_delete(schema, author, newest, held, key, stamp) returns write
+      and after == before + [write] {
+    every value: Value {
+      if survives_in(schema, reader, field, before, value) {
+        survives_in(schema, reader, field, after, value)
+          or any other in held { other.stamp == value.stamp }
+      } else {
+        not survives_in(schema, reader, field, after, value)
+      }
+    }
   }
 
-  perform(edit cluster, :at(name, action)) is :done(_)
+  if make_delete(schema, author, newest, held, key, stamp) returns write {
+    prove every erased in write.replaces {
+      any other in held { other.stamp == erased }
+    } by {
+      if author < newest {
+        prove every seen in schema.layout(author) {
+          not shows(read_field(schema, author, seen, held), erased)
+            or any other in held { other.stamp == erased }
+        } by {
+          view.shown_values_are_its_own(schema, author, seen, held)
+        }
+      }
+    }
+  }
 }
 
-fn crash_and_restart(edit cluster: Cluster, name: Str, count: Size) -> Bool {
-  require cluster.nodes.has(name)
-  proved require is_at_rest(
-    cluster,
-    name,
-    cluster.nodes[name].version,
-    cluster.nodes[name].journal.writes,
-  )
-  spec node = (old cluster).nodes[name]
-  claim result and identical(cluster.schema, old cluster.schema)
-  claim is_at_rest(cluster, name, node.version, node.journal.writes)
+// Rule 6. A running node accepts writes in its own layout, even when it's cut off. That's claimed
+// by `Cluster.submit` and `Cluster.delete`.
 
-  for _ in 0..count {
-    invariant is_at_rest(cluster, name, node.version, node.journal.writes)
+// Rule 7. Writing back a written value that has no conflict changes no record. `make_write` claims
+// that it makes no edit, and `Cluster.submit` claims the same of a node.
 
-    if perform(edit cluster, :at(name, :crash)) is :refused(_) { return false }
-    if perform(edit cluster, :at(name, :restart)) is :refused(_) { return false }
+// Rule 8. A version shows a value that was written in it exactly as it was typed.
+
+// That's true even if the write keeps another value. `later` is what any node holds at any time, so
+// deploys make no difference.
+pub proof fn values_are_shown_as_typed(
+  schema: Schema,
+  author: Version,
+  held: [Write],
+  request: Request,
+  stamp: Stamp,
+  later: [Write],
+) {
+  require has_distinct_stamps(later)
+  claim if make_write(schema, author, held, request, stamp) returns :write(write)
+      and later.has(write)
+      and schema.field(author, request.field) is some(field)
+      and read_field(schema, author, field, later) is :values(shown) {
+    every value in shown {
+      if value.stamp == stamp { write.value()?.text == value.text }
+    }
   }
 
-  true
+  if make_write(schema, author, held, request, stamp) returns :write(write)
+      and schema.field(author, request.field) is some(field) {
+    write_reads_as_typed(schema, author, held, request, stamp, field, write)
+  }
+}
+
+// Rule 9. A value that a delete erased never comes back on a node that holds the delete.
+
+// That's true in every version. `later` is what that node holds at any time, so crashes, deploys
+// and repeated messages make no difference.
+pub proof fn deleted_values_never_come_back(
+  schema: Schema,
+  author: Version,
+  newest: Version,
+  held: [Write],
+  key: Str,
+  stamp: Stamp,
+  reader: Version,
+  field: Field,
+  later: [Write],
+) {
+  claim if make_delete(schema, author, newest, held, key, stamp) returns write
+      and later.has(write)
+      and read_field(schema, reader, field, later) is :values(shown) {
+    every value in shown {
+      if author < newest {
+        every seen in schema.layout(author) {
+          not shows(read_field(schema, author, seen, held), value.stamp)
+        }
+      } else {
+        every other in held {
+          other.stamp != value.stamp or not view.has_value_left(other, held)
+        }
+      }
+    }
+  }
+}
+
+// Rule 10. Deleting one record changes no other.
+
+// A node that makes or gets a delete lists the same other records, and they show the same. That's
+// true of any edit.
+pub proof fn other_records_are_unchanged(
+  schema: Schema,
+  version: Version,
+  before: Journal,
+  write: Write,
+  after: Journal,
+) {
+  require version <= schema.version_count(), after.writes == before.writes + [write]
+  claim if before.records(schema, version) returns was
+      and after.records(schema, version) returns now {
+    (every record in was { record.key == write.record or now.has(record) })
+      and every record in now { record.key == write.record or was.has(record) }
+  }
+
+  same_histories_give_same_records(schema, version, before, after, write.record)
+  same_histories_give_same_records(schema, version, after, before, write.record)
+}
+
+// Rule 11. Right after a delete on the newest version, its node no longer lists the record.
+// `Cluster.delete` claims that of a node.
+
+// Nor does an old node list it, if it was showing every value that the record had left.
+pub proof fn deletes_unlist_records(
+  schema: Schema,
+  author: Version,
+  newest: Version,
+  held: [Write],
+  key: Str,
+  stamp: Stamp,
+  after: [Write],
+) {
+  require author <= schema.version_count()
+  claim if make_delete(schema, author, newest, held, key, stamp) returns write
+      and after == held + [write]
+      and every other in held {
+        author >= newest
+          or not view.has_value_left(other, held)
+          or any field in schema.layout(author) {
+            shows(read_field(schema, author, field, held), other.stamp)
+          }
+      } {
+    not view.is_listed(after)
+  }
 }

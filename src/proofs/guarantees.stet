@@ -23,6 +23,30 @@ proof fn same_writes_give_same_history(ours: Journal, theirs: Journal, key: Str)
   claim has_same_writes(ours.history(key), theirs.history(key))
 }
 
+proof fn same_writes_give_same_record(
+  schema: Schema,
+  version: Version,
+  key: Str,
+  ours: [Write],
+  theirs: [Write],
+) {
+  require version <= schema.version_count()
+  require has_same_writes(ours, theirs), has_distinct_stamps(ours), has_distinct_stamps(theirs)
+  claim if read_record(schema, version, key, ours) returns our_record
+      and read_record(schema, version, key, theirs) returns their_record {
+    our_record == their_record
+  }
+
+  if read_record(schema, version, key, ours) returns our_record
+      and read_record(schema, version, key, theirs) returns their_record {
+    prove every at, field in schema.layout(version) {
+      our_record.fields[at] == their_record.fields[at]
+    } by {
+      arrival_order_is_ignored(schema, version, field, ours, theirs)
+    }
+  }
+}
+
 proof fn same_writes_list_same_keys(ours: Journal, theirs: Journal) {
   require has_same_writes(ours.writes, theirs.writes)
   claim every key in ours.keys() { theirs.keys().has(key) }
@@ -110,4 +134,49 @@ proof fn same_histories_give_same_records(
   }
 
   prove every key in ours.keys() { key == except or theirs.keys().has(key) }
+}
+
+// The node is running this version, and has saved just these writes, which are all that it holds.
+spec fn is_at_rest(cluster: Cluster, name: Str, version: Version, writes: [Write]) -> Bool {
+  cluster.is_running(name)
+    and cluster.nodes.get(name) is some(node)
+    and node.version == version
+    and node.journal.writes == writes
+    and node.saved() == writes
+}
+
+fn deploy(edit cluster: Cluster, name: Str, version: Version) -> Bool {
+  require cluster.nodes.has(name), cluster.is_running(name), version != cluster.nodes[name].version
+  claim result and identical(cluster.schema, old cluster.schema)
+  claim is_at_rest(cluster, name, version, (old cluster).nodes[name].journal.writes)
+
+  action: NodeAction = if version > cluster.nodes[name].version {
+    :upgrade(version)
+  } else {
+    :roll_back(version)
+  }
+
+  perform(edit cluster, :at(name, action)) is :done(_)
+}
+
+fn crash_and_restart(edit cluster: Cluster, name: Str, count: Size) -> Bool {
+  require cluster.nodes.has(name)
+  proved require is_at_rest(
+    cluster,
+    name,
+    cluster.nodes[name].version,
+    cluster.nodes[name].journal.writes,
+  )
+  spec node = (old cluster).nodes[name]
+  claim result and identical(cluster.schema, old cluster.schema)
+  claim is_at_rest(cluster, name, node.version, node.journal.writes)
+
+  for _ in 0..count {
+    invariant is_at_rest(cluster, name, node.version, node.journal.writes)
+
+    if perform(edit cluster, :at(name, :crash)) is :refused(_) { return false }
+    if perform(edit cluster, :at(name, :restart)) is :refused(_) { return false }
+  }
+
+  true
 }
