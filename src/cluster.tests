@@ -1,16 +1,11 @@
 import ./display
-import ./requests { Operation }
-import ./samples { shop }
+import ./samples { request_for, shop }
 
 fn old_and_new() -> Cluster {
   var cluster = Cluster(shop(), 1)
   cluster.join("old", 1)
   cluster.join("new", 3)
   cluster
-}
-
-fn Cluster.change(edit self, name: Str, field: Str, operation: Operation) {
-  _ = @submit(name, Request { record: "mug", field, operation })
 }
 
 fn Cluster.shown(self, name: Str) -> Text {
@@ -20,8 +15,8 @@ fn Cluster.shown(self, name: Str) -> Text {
 test "both sides of a partition accept writes, and agree one tick after it heals" {
   var cluster = old_and_new()
   cluster.partition(["old"])
-  cluster.change("old", "tag", :set("home"))
-  cluster.change("new", "tags", :append("gift"))
+  _ = cluster.submit("old", request_for("mug", "tag", :set("home")))
+  _ = cluster.submit("new", request_for("mug", "tags", :append("gift")))
   expect cluster.tick() == [] and cluster.is_settled()
 
   cluster.heal()
@@ -33,11 +28,11 @@ test "both sides of a partition accept writes, and agree one tick after it heals
 
 test "a crashed node does nothing, and catches up once it's restarted" {
   var cluster = old_and_new()
-  cluster.change("new", "name", :set("Mug"))
+  _ = cluster.submit("new", request_for("mug", "name", :set("Mug")))
   _ = cluster.tick()
   expect cluster.crash("old") == 1
   expect cluster.crash("old") fails WrongState.down
-  expect cluster.change("old", "tag", :clear) fails WrongState.down
+  expect cluster.submit("old", request_for("mug", "tag", :clear)) fails WrongState.down
   expect cluster.upgrade("old", 2) fails :down
   expect cluster.tick() == [] and cluster.shown("old") == ""
 
@@ -55,20 +50,21 @@ test "an upgrade goes to a newer version, and a rollback to an older one" {
 
 test "there's nothing to wait for on a network that delivers nothing" {
   var cluster = old_and_new()
-  cluster.change("old", "tag", :set("home"))
+  _ = cluster.submit("old", request_for("mug", "tag", :set("home")))
   cluster.set_faults(each(Faults { loss: 100 }, Faults { delay: 100 }))
   expect cluster.is_settled()
 }
 
 test "a value that's written at the same time as a delete stays, and its record is listed" {
   var cluster = old_and_new()
-  cluster.change("old", "title", :set("Mug"))
-  cluster.change("old", "stock", :set("7"))
+  _ = cluster.submit("old", request_for("mug", "title", :set("Mug")))
+  _ = cluster.submit("old", request_for("mug", "stock", :set("7")))
   _ = cluster.tick()
-  _ = cluster.delete("new", 3, "mug")
+  newest = cluster.nodes["new"].version
+  _ = cluster.delete("new", newest, "mug")
   expect cluster.shown("new") == ""
 
-  cluster.change("old", "stock", :set("6"))
+  _ = cluster.submit("old", request_for("mug", "stock", :set("6")))
   _ = cluster.tick()
   expect cluster.shown("old") == "mug: title = (unset), tag = (unset), stock = 6"
   expect cluster.shown("new")

@@ -4,8 +4,9 @@ import tasks
 import ./actions { Action, NodeAction }
 import ./chaos { Chaos }
 import ./cluster { Cluster }
-import ./requests { Operation, Request }
-import ./samples { mapping, schema_of, shop, write_of }
+import ./requests
+import ./samples { mapping, request_for, schema_of, shop, shop_newest, write_of }
+import ./scenario
 import ./schema { Schema }
 import ./simulation
 import ./writes { Stamp }
@@ -33,15 +34,15 @@ test "reading and editing records costs the same, however many versions lie betw
   cluster.join("old", 1)
   cluster.join("new", newest)
   for _ in 0..20 {
-    _ = cluster.submit("old", Request { record: "mug", field: "title", operation: :set("Mug") })
-    _ = cluster.submit("new", Request { record: "mug", field: "tags", operation: :set("gift") })
+    _ = cluster.submit("old", request_for("mug", "title", :set("Mug")))
+    _ = cluster.submit("new", request_for("mug", "tags", :set("gift")))
   }
 
   _ = cluster.tick()
   for _, node in cluster.nodes {
     expect within(1ms, () => node.records()).size == 1
 
-    request = Request { record: "mug", field: "title", operation: :set("Cup") }
+    request = request_for("mug", "title", :set("Cup"))
     stamp = Stamp { time: 1000, author: node.name }
     response = within(1ms, () => {
       requests.make_write(schema, node.version, node.journal.history("mug"), request, stamp)
@@ -56,7 +57,7 @@ fn stocked_cluster(record_count: Size) -> Cluster {
   var cluster = Cluster(shop(), 1)
   for name in ["east", "west"] { cluster.join(name, 1) }
   for number in 0..record_count {
-    request = Request { record: "old-{number}", field: "title", operation: :set("Mug") }
+    request = request_for("old-{number}", "title", :set("Mug"))
     _ = cluster.submit("east", request)
   }
 
@@ -82,14 +83,19 @@ test "edits, ticks, crashes and deploys cost the same, however many other record
 
 test "deletes and deploys cost the same, however many other records have been deleted" {
   var emptied = stocked_cluster(each(0, 5000))
-  for key in emptied.nodes["east"].journal.keys() { _ = emptied.delete("east", 5, key) }
+  for key in emptied.nodes["east"].journal.keys() { _ = emptied.delete("east", shop_newest, key) }
   emptied.upgrade("east", 3)
   done_count = within(20ms, () => {
     var cluster = copy emptied, count = 0
     for number in 0..100 {
       record = "new-{number}"
-      request = Request { record, field: "name", operation: :set("Mug") }
-      actions: List<NodeAction> = [:submit(request), :upgrade(4), :delete(record, 5), :roll_back(3)]
+      request = request_for(record, "name", :set("Mug"))
+      actions: List<NodeAction> = [
+        :submit(request),
+        :upgrade(4),
+        :delete(record, shop_newest),
+        :roll_back(3),
+      ]
       for action in actions {
         if simulation.perform(edit cluster, :at("east", action)) is :done(_) { count += 1 }
       }
@@ -104,57 +110,39 @@ test "deletes and deploys cost the same, however many other records have been de
 // Each of these can go on for ever. A node on version 1 and one on version 3 take them in turn.
 type Routine = restock | sell_out | discontinue | review | rotate_tags | redeploy | crash | slip
 
-fn Routine.actions(self, record: Str, round: Int) -> List<Action> {
-  restock = change("old", record, "stock", :set("{round}"))
-  append = change("new", record, "tags", :append("{round}"))
+fn Routine.lines(self, record: Str, round: Int) -> List<Text> {
+  restock = "old: set {record} stock {round}"
+  append = "new: append {record} tags {round}"
   match self {
     :restock => [
       restock,
-      change("new", record, "stock", :set("none")),
-      :tick(1),
-      change("new", record, "stock", :set("{round}")),
-      change("new", record, "stock", :set("{round}")),
+      "new: set {record} stock none",
+      "tick",
+      "new: set {record} stock {round}",
+      "new: set {record} stock {round}",
     ]
-    :sell_out => [restock, :tick(1), change("new", record, "stock", :clear)]
-    :discontinue => [
-      restock,
-      :at("old", :delete(record, 3)),
-      append,
-      :tick(1),
-      :at("new", :delete(record, 3)),
-    ]
-    :review => [append, restock, :tick(1)]
-    :rotate_tags => [
-      append,
-      change("new", record, "tags", :replace(1, "sale")),
-      change("new", record, "tags", :remove(1)),
-    ]
-    :redeploy => [
-      restock,
-      :at("old", :upgrade(2)),
-      :at("old", :delete(record, 3)),
-      :at("old", :roll_back(1)),
-    ]
-    :crash => [restock, :tick(1), :at("new", :crash), :at("new", :restart), :tick(1), append]
-    :slip => [restock, :tick(1), change("new", record, "tags", :remove(1))]  // That's refused.
+    :sell_out => [restock, "tick", "new: clear {record} stock"]
+    :discontinue => [restock, "old: delete {record}", append, "tick", "new: delete {record}"]
+    :review => [append, restock, "tick"]
+    :rotate_tags => [append, "new: replace {record} tags 1 sale", "new: remove {record} tags 1"]
+    :redeploy => [restock, "old: upgrade v2", "old: delete {record}", "old: rollback v1"]
+    :crash => [restock, "tick", "new: crash", "new: restart", "tick", append]
+    :slip => [restock, "tick", "new: remove {record} tags 1"]  // That's refused.
   }
-}
-
-fn change(name: Str, record: Str, field: Str, operation: Operation) -> Action {
-  :at(name, :submit(Request { record, field, operation }))
 }
 
 test "edits of every kind cost the same on one record as when they're spread over many" {
   routine = each(Routine.all)
   record_count = each(1000, 1)
-  refused_count = within(50ms, () => {
+
+  // The steps are the shop's. These lines only make the new node's version the newest.
+  var lines: List<Text> = ["version 1", "version 2", "version 3", "node old v1", "node new v3"]
+  for round in 0..1000 { lines += routine.lines("item-{round % record_count}", round) }
+  parsed = scenario.parse(lines.join("\n"))
+  refused_count = within(45ms, () => {
     var cluster = Cluster(shop(), 1), count = 0
-    cluster.join("old", 1)
-    cluster.join("new", 3)
-    for round in 0..1000 {
-      for action in routine.actions("item-{round % record_count}", round) {
-        if simulation.perform(edit cluster, action) is :refused(_) { count += 1 }
-      }
+    for action in parsed.actions {
+      if simulation.perform(edit cluster, action) is :refused(_) { count += 1 }
     }
 
     count
@@ -174,7 +162,8 @@ test "writing, receiving and showing values costs the same, however many pairs t
     cluster.join("old", 1)
     cluster.join("new", 2)
     for number in pair_count - 100..pair_count {
-      action = change(writer, "item-{number}", "sku", :set("{prefix}{number}"))
+      action: Action =
+        :at(writer, :submit(request_for("item-{number}", "sku", :set("{prefix}{number}"))))
       _ = simulation.perform(edit cluster, action)
     }
 

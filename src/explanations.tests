@@ -1,28 +1,23 @@
 import random
 import ./chaos { Chaos }
 import ./cluster { Cluster }
-import ./requests { Operation, Request }
+import ./requests { Operation }
 import ./samples {
-  Catalog, drawn_catalog, mapping, repriced_shop, scaling, schema_of, shop, shop_node, write_of,
+  Catalog, drawn_catalog, mapping, repriced_shop, request_for, scaling, schema_of, shop,
+  shop_newest, shop_node, write_of,
 }
 import ./simulation
-
-fn Node.change(edit self, field: Str, operation: Operation) {
-  _ = @submit(Request { record: "mug", field, operation })
-}
-
-fn Node.make(edit self, request: Request) -> Write { write_of(@submit(request)) }
 
 // A node that took edits in versions 1 and 3.
 fn node_on(version: Version) -> Node {
   var node = shop_node("east", 1)
-  node.change("tag", :set("home"))
-  node.change("stock", :clear)
+  _ = node.submit(request_for("mug", "tag", :set("home")))
+  _ = node.submit(request_for("mug", "stock", :clear))
   node.deploy(3)
-  node.change("tags", :append("gift"))
-  node.change("tags", :replace(1, "kitchen"))
-  node.change("currency", :set("EUR"))
-  node.change("currency", :clear)
+  _ = node.submit(request_for("mug", "tags", :append("gift")))
+  _ = node.submit(request_for("mug", "tags", :replace(1, "kitchen")))
+  _ = node.submit(request_for("mug", "currency", :set("EUR")))
+  _ = node.submit(request_for("mug", "currency", :clear))
   node.deploy(version)
   node
 }
@@ -52,7 +47,7 @@ test "a record's explanation gives each write's steps, and what became of it" {
 
 test "a deleted record isn't listed, and its explanation ends by saying so" {
   var node = shop_node("east", 2)
-  set = node.make(Request { record: "blue mug", field: "name", operation: :set("Mug") })
+  set = write_of(node.submit(request_for("blue mug", "name", :set("Mug"))))
   stamp = Stamp { time: 2, author: "west" }
   delete = Write { ..set, stamp, version: 1, kind: :delete, replaces: [set.stamp] }
   _ = node.receive(:missing([delete]))
@@ -66,9 +61,9 @@ test "a deleted record isn't listed, and its explanation ends by saying so" {
 }
 
 test "a deploy's explanation covers every translated write, and the defaults in use" {
-  var tally = Tally.new(), node = node_on(5)
+  var tally = Tally.new(), node = node_on(shop_newest)
   tally.catch_up(edit node)
-  expect explain_deploy(shop(), tally, 5).join("\n") == """
+  expect explain_deploy(shop(), tally, shop_newest).join("\n") == """
     tag has 1 edit from v1
       v2 -> v3: tag becomes a list, and the edit touches only one of its entries
       v2 -> v3: tag is renamed to tags
@@ -105,22 +100,21 @@ test "a step that changes values is listed under the name that its field has the
 test "an edit says how its value reads, if that's kept or converted and the reader has the field" {
   schema = repriced_shop()
   var node = Node("east", Frozen.of(schema), 1)
-  request = Request { record: "mug", field: "price", operation: :set("12.5") }
-  typed = node.make(request)
+  typed = write_of(node.submit(request_for("mug", "price", :set("12.5"))))
   expect explain_write(schema, typed, 1).size == 1
   expect explain_write(schema, typed, 3).last() == "  12.5 from v1 reads as 125"
   expect explain_write(schema, typed, 4).last() == "  v3 -> v4: dimes is removed"
 
   node.deploy(2)
   var west = Node("west", node.schema, 1)
-  rival = west.make(Request { ..request, operation: :set("9") })
+  rival = write_of(west.submit(request_for("mug", "price", :set("9"))))
   _ = node.receive(:missing([rival]))
-  kept = node.make(Request { ..request, field: "cents", operation: :set("1250") })
+  kept = write_of(node.submit(request_for("mug", "cents", :set("1250"))))
   expect explain_write(schema, kept, 1).last() == "  12.5 from v1 reads as 12.5"
   expect explain_write(schema, kept, 2).last() == "  12.5 from v1 reads as 1250"
   expect explain_write(schema, kept, 4).last() == "  v3 -> v4: dimes is removed"
 
-  cleared = node.make(Request { ..request, field: "cents", operation: :clear })
+  cleared = write_of(node.submit(request_for("mug", "cents", :clear)))
   expect explain_write(schema, cleared, 1).last() == "  v2 -> v1: price has its values scaled"
 }
 
@@ -128,10 +122,10 @@ test "an edit that cleared a whole list isn't said to touch only one entry" {
   schema = schema_of([[:add("tags", none), :wrap("tags")], [:unwrap("tags")], [:wrap("tags")]])
   var node = Node("east", Frozen.of(schema), 1)
   for operation in [Operation.append("home"), Operation.append("gift")] {
-    _ = node.submit(Request { record: "mug", field: "tags", operation })
+    _ = node.submit(request_for("mug", "tags", operation))
   }
 
-  write = node.make(Request { record: "mug", field: "tags", operation: :clear })
+  write = write_of(node.submit(request_for("mug", "tags", :clear)))
   expect explain_write(schema, write, 3).join("\n") == """
     east@3 (v1) erases east@1 and east@2 from mug.tags
       v1 -> v2: tags becomes a single value, which is the list's first entry

@@ -1,16 +1,12 @@
 import ./display
-import ./samples { ShopVersion, shop_node }
-
-fn Node.set(edit self, record: Str, field: Str, value: Str) {
-  _ = @submit(Request { record, field, operation: :set(value) })
-}
+import ./samples { ShopVersion, request_for, shop_newest, shop_node }
 
 fn Node.shown(self) -> List<Text> { @records().map(display.record_text) }
 
 fn stocked() -> Node {
   var node = shop_node("east", 1)
-  node.set("pen", "stock", "7")
-  node.set("mug", "title", "Mug")
+  _ = node.submit(request_for("pen", "stock", :set("7")))
+  _ = node.submit(request_for("mug", "title", :set("Mug")))
   node
 }
 
@@ -25,7 +21,7 @@ test "an upgrade changes what's shown, and not what's stored" {
 }
 
 test "a rollback shows the same records, even if the new version crashed" {
-  newer: ShopVersion = each(2..=5)
+  newer: ShopVersion = each(2..=shop_newest)
   var node = stocked()
   node.deploy(newer)
   node.crash()
@@ -38,9 +34,9 @@ test "a rollback shows the same records, even if the new version crashed" {
 
 test "what was written before a rollback is there after the next upgrade" {
   var node = shop_node("east", 2)
-  node.set("mug", "currency", "EUR")
+  _ = node.submit(request_for("mug", "currency", :set("EUR")))
   node.deploy(1)
-  node.set("mug", "title", "Mug")
+  _ = node.submit(request_for("mug", "title", :set("Mug")))
   node.deploy(2)
   expect node.shown() == ["mug: name = Mug, tag = (unset), stock = (unset), currency = EUR"]
 }
@@ -48,20 +44,16 @@ test "what was written before a rollback is there after the next upgrade" {
 test "a crash keeps the node's own writes, and its stamps go on from them" {
   var node = stocked()
   node.crash()
-  node.set("pen", "stock", "6")
+  _ = node.submit(request_for("pen", "stock", :set("6")))
   expect node.journal.writes.map(write => display.stamp_text(write.stamp))
     == ["east@1", "east@2", "east@3"]
 }
 
 test "a position past the end of a list is refused, and makes no edit" {
   var node = shop_node("east", 3)
-  _ = node.submit(Request { record: "mug", field: "tags", operation: :append("home") })
+  _ = node.submit(request_for("mug", "tags", :append("home")))
   (record, position) = each(("mug", 2), ("pen", 1))
-  request = Request {
-    record,
-    field: "tags",
-    operation: each(:replace(position, "sale"), :remove(position)),
-  }
+  request = request_for(record, "tags", each(:replace(position, "sale"), :remove(position)))
 
   expect node.submit(request) fails :no_such_entry
   expect node.journal.writes.size == 1
@@ -83,7 +75,7 @@ test "a node gets what it lacks once, in the layout that it was written in" {
 
 test "an old node passes on writes to fields that it doesn't have" {
   var east = shop_node("east", 2), relay = shop_node("relay", 1), west = shop_node("west", 2)
-  east.set("mug", "currency", "EUR")
+  _ = east.submit(request_for("mug", "currency", :set("EUR")))
   _ = relay.receive(east.reply_to(relay.announce()))
   _ = west.receive(relay.reply_to(west.announce()))
   expect west.shown() == east.shown()
@@ -92,7 +84,7 @@ test "an old node passes on writes to fields that it doesn't have" {
 test "a crash loses unsaved writes, and a late reply still leaves no gap" {
   var east = stocked(), west = shop_node("west", 1)
   _ = west.receive(east.reply_to(west.announce()))
-  east.set("pen", "stock", "6")
+  _ = east.submit(request_for("pen", "stock", :set("6")))
   reply = east.reply_to(west.announce())
   _ = west.receive(reply)
 
@@ -115,25 +107,21 @@ test "a deleted value doesn't come back after a crash, a deploy or a repeated me
   var east = stocked(), west = shop_node("west", 1)
   reply = east.reply_to(west.announce())
   _ = west.receive(reply)
-  _ = west.delete(5, "mug")
+  _ = west.delete(shop_newest, "mug")
   west.crash()
   expect west.receive(reply) == :nothing
-  west.deploy(each(1..=5))
+  west.deploy(each(1..=shop_newest))
   expect west.records().map(record => record.key) == ["pen"]
 }
 
 test "a crash forgets an unsaved write, even one that a refused edit had read" {
   var east = stocked(), west = shop_node("west", 1)
   _ = west.receive(east.reply_to(west.announce()))
-  east.set("pen", "stock", "6")
+  _ = east.submit(request_for("pen", "stock", :set("6")))
   _ = west.receive(east.reply_to(west.announce()))
-  expect west.submit(Request {
-    record: "pen",
-    field: "stock",
-    operation: :remove(1),
-  }) fails :not_a_list
+  expect west.submit(request_for("pen", "stock", :remove(1))) fails :not_a_list
 
   west.crash()
-  west.set("pen", "stock", "6")
+  _ = west.submit(request_for("pen", "stock", :set("6")))
   expect west.journal.writes.last()?.replaces == [Stamp { time: 1, author: "east" }]
 }

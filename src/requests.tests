@@ -1,5 +1,5 @@
 import ./display
-import ./samples { repriced_shop, shop, write_of }
+import ./samples { repriced_shop, shop, shop_newest, write_of }
 
 // The writes to one record, which every version sees at once.
 type History { schema: Schema = shop(), writes: List<Write> = [] }
@@ -161,7 +161,7 @@ test "of conflicting values, the first that has the text and was converted is ke
   expect history.shown(1, "price") == "1.00"
 }
 
-fn History.delete(edit self, version: Version, newest: Version = 5) {
+fn History.delete(edit self, version: Version, newest: Version = shop_newest) {
   stamp = Stamp { time: @writes.size + 1, author: "v{version}" }
   @writes.push(make_delete(@schema, version, newest, @writes, "mug", stamp))
 }
@@ -183,12 +183,12 @@ test "an old version's delete spares the fields and the entries that it can't se
 test "only the newest version's delete erases a removed field, even if its name is in use again" {
   var history = History {}
   history.make(1, "stock", :set("7"))
-  history.make(5, "stock", :set("many"))
-  history.delete(5, newest: 6)
-  expect history.shown(1, "stock") == "7" and history.shown(5, "stock") == "(unset)"
+  history.make(shop_newest, "stock", :set("many"))
+  history.delete(shop_newest, newest: shop_newest + 1)
+  expect history.shown(1, "stock") == "7" and history.shown(shop_newest, "stock") == "(unset)"
   expect view.is_listed(history.writes)
 
-  history.delete(each(1, 5))
+  history.delete(each(1, shop_newest))
   expect history.shown(1, "stock") == "(unset)" and not view.is_listed(history.writes)
 }
 

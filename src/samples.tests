@@ -3,7 +3,7 @@ import random { Rng }
 import ./conversions { Conversion, Mapping, Pair, Places }
 import ./node { Node }
 import ./numbers
-import ./requests { Response }
+import ./requests { Operation, Request, Response }
 import ./schema { Field, Schema, Step, Version }
 import ./writes { Write }
 
@@ -38,12 +38,10 @@ pub fn shop() -> Schema {
   ])
 }
 
-pub fn shop_node(name: Str, version: Version) -> Node { Node(name, Frozen.of(shop()), version) }
+pub const shop_newest = 5
+pub type ShopVersion = Int where 1 <= it <= shop_newest
 
-pub fn write_of(response: Response) -> Write {
-  :write(write) = response else panic("that's no edit")
-  write
-}
+pub fn shop_node(name: Str, version: Version) -> Node { Node(name, Frozen.of(shop()), version) }
 
 // Dollars become cents and then dimes, and one colour splits into two.
 pub fn repriced_shop() -> Schema {
@@ -60,7 +58,14 @@ pub fn repriced_shop() -> Schema {
   ])
 }
 
-pub type ShopVersion = Int where 1 <= it <= 5
+pub fn request_for(record: Str, field: Str, operation: Operation) -> Request {
+  Request { record, field, operation }
+}
+
+pub fn write_of(response: Response) -> Write {
+  :write(write) = response else panic("that's no edit")
+  write
+}
 
 // A schema, with a number for each field that stays the same whatever a version calls it.
 pub data Catalog { schema: Schema, meanings: List<Map<Text, Int>>, changes: List<Change> = [] }
@@ -78,7 +83,7 @@ pub fn Catalog.changes_between(self, meaning: Int, from: Version, to: Version) -
   @changes.filter(change => change.meaning == meaning and from < change.version <= to)
 }
 
-// What the ticket says that a value reads as, in plain integers.
+// What a value reads as in another version, worked out in plain integers.
 pub fn Catalog.reading(self, meaning: Int, text: Str, from: Version, to: Version) -> Text {
   var current: Text = text
   for change in @changes_between(meaning, from, to) {

@@ -1,9 +1,9 @@
 import random
-import ./samples { ShopVersion, drawn_catalog, schema_of, shop }
+import ./samples { ShopVersion, drawn_catalog, schema_of, shop, shop_newest }
 
 test "a renamed field is followed in both directions" {
-  expect translate(shop(), "tag", 1, 5) == "tags"
-  expect translate(shop(), "tags", 5, 1) == "tag"
+  expect translate(shop(), "tag", 1, shop_newest) == "tags"
+  expect translate(shop(), "tags", shop_newest, 1) == "tag"
   expect translate(shop(), "tag", 1, 2) == "tag"
 }
 
@@ -13,10 +13,10 @@ test "a field has no name before it's added, or after it's removed" {
 }
 
 test "a reused name is another field" {
-  expect translate(shop(), "stock", 1, 5) is none
-  expect translate(shop(), "stock", 5, 1) is none
-  expect translate(shop(), "title", 1, 5) == "name"
-  expect translate(shop(), "title", 5, 1) is none
+  expect translate(shop(), "stock", 1, shop_newest) is none
+  expect translate(shop(), "stock", shop_newest, 1) is none
+  expect translate(shop(), "title", 1, shop_newest) == "name"
+  expect translate(shop(), "title", shop_newest, 1) is none
 }
 
 test "two fields can trade names in one version" {
@@ -30,8 +30,8 @@ test "two fields can trade names in one version" {
 
 test "a field only translates to one that the other layout has" {
   schema = shop()
-  from: ShopVersion = each(1..=5)
-  to: ShopVersion = each(1..=5)
+  from: ShopVersion = each(1..=shop_newest)
+  to: ShopVersion = each(1..=shop_newest)
   for field in schema.layout(from) {
     if translate(schema, field.name, from, to) is some(name) {
       expect schema.field(to, name) is not none

@@ -1,6 +1,6 @@
 import random
 import ./display
-import ./samples { ShopVersion, repriced_shop, shop }
+import ./samples { ShopVersion, repriced_shop, shop, shop_newest }
 import ./writes { Written }
 
 fn stamp(time: Size) -> Stamp { Stamp { time, author: "east" } }
@@ -33,7 +33,7 @@ test "a default gives way to a write from before it was declared, even an empty 
 }
 
 test "a field that's added again doesn't get the removed field's values" {
-  expect shown(5, [set(1, 1, "stock", "7")]).contains("stock = unknown (default)")
+  expect shown(shop_newest, [set(1, 1, "stock", "7")]).contains("stock = unknown (default)")
 }
 
 test "conflicting values are all shown, latest first, until a write replaces them" {
