@@ -1,3 +1,4 @@
+import ./random_runs { answer_to, for_random_actions, take_random_actions }
 import ./samples { mapping, repriced_shop, scaling }
 import ./schema { Schema, Step }
 import ./simulation
@@ -50,31 +51,26 @@ test "on any schema, no random action is refused and the nodes agree" (
   seed: Int,
 ) {
   schema = schema_from(drafts)
-  var cluster = Cluster(schema, seed), chaos = Chaos(seed)
+  var cluster = Cluster(schema, seed)
   cluster.join("old", 1)
   cluster.join("middle", schema.version_count().ceil_div(2))
   cluster.join("new", schema.version_count())
-  for _ in 0..80 {
-    action = chaos.next_action(cluster)
-    expect simulation.perform(edit cluster, action) is :done(_)
-  }
-
+  take_random_actions(edit cluster, seed, 80)
   expect simulation.finish(edit cluster).last() == "All nodes agree, in every version."
 }
 
 test "random edits write values that each step converts, and write back what's shown" {
-  var cluster = Cluster(repriced_shop(), 1), chaos = Chaos(1), lines = List<Text>()
+  var cluster = Cluster(repriced_shop(), 1), lines = List<Text>()
   cluster.join("old", 1)
   cluster.join("new", 3)
   var write_backs = Set<Text>()
-  for _ in 0..3000 {
-    action = chaos.next_action(cluster)
-    :done(said) = simulation.perform(edit cluster, action) else panic("the action was refused")
+  for_random_actions(edit cluster, 1, 3000, (edit running, action) => {
+    said = answer_to(edit running, action)
     lines += said
     if action is :at(_, :submit(request)) and said == ["unchanged"] {
       write_backs.add(if request.operation is :set(_) { "set" } else { "replace" })
     }
-  }
+  })
 
   expect lines.any(line => line.contains(", keeping "))
   expect write_backs == Set.of(["set", "replace"])

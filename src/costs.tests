@@ -2,8 +2,8 @@
 // counts steps and not time, so these give the same answer on any machine.
 import tasks
 import ./actions { Action, NodeAction }
-import ./chaos { Chaos }
 import ./cluster { Cluster }
+import ./random_runs { take_random_actions }
 import ./requests
 import ./samples { mapping, request_for, schema_of, shop, shop_newest, write_of }
 import ./scenario
@@ -68,17 +68,10 @@ fn stocked_cluster(record_count: Size) -> Cluster {
 
 test "edits, ticks, crashes and deploys cost the same, however many other records there are" {
   stocked = stocked_cluster(each(0, 5000))
-  done_count = within(40ms, () => {
-    var cluster = copy stocked, chaos = Chaos(1), count = 0
-    for _ in 0..1000 {
-      action = chaos.next_action(cluster)
-      if simulation.perform(edit cluster, action) is :done(_) { count += 1 }
-    }
-
-    count
-  })
-
-  expect done_count == 1000
+  expect within(40ms, () => {
+    var cluster = copy stocked
+    take_random_actions(edit cluster, 1, 1000)
+  }) succeeds
 }
 
 test "deletes and deploys cost the same, however many other records have been deleted" {

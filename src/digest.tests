@@ -1,23 +1,21 @@
 import random
-import ./chaos { Chaos }
-import ./cluster { Cluster }
+import ./random_runs { for_random_actions, mixed_cluster }
 import ./samples { drawn_catalog }
 import ./simulation
 import ./view
 
 // Returns the writes that three nodes make to one record, with deletes, in a random run.
 fn drawn_history(edit rng: random.Rng, schema: Schema) -> List<Write> {
-  newest = schema.version_count()
-  var cluster = Cluster(schema, rng.below(1_000_000)), chaos = Chaos(rng.below(1_000_000))
-  for name in ["east", "north", "west"] { cluster.join(name, rng.between(1, newest)) }
-  for _ in 0..100 {
-    var action = chaos.next_action(cluster)
+  var cluster = mixed_cluster(edit rng, schema)
+  seed = rng.below(1_000_000)
+  for_random_actions(edit cluster, seed, 100, (edit running, drawn) => {
+    var action = copy drawn
     if edit action is :at(_, :submit(request)) { request.record = "mug" }
-    _ = simulation.perform(edit cluster, action)
+    _ = simulation.perform(edit running, action)
     if action is :at(name, _) and rng.chance(0.1) {
-      _ = simulation.perform(edit cluster, :at(name, :delete("mug", newest)))
+      _ = simulation.perform(edit running, :at(name, :delete("mug", schema.version_count())))
     }
-  }
+  })
 
   _ = simulation.finish(edit cluster)
   cluster.nodes["east"].journal.writes

@@ -1,6 +1,6 @@
 import random
-import ./chaos { Chaos }
 import ./cluster { Cluster }
+import ./random_runs { answer_to, for_random_actions, take_random_actions }
 import ./requests { Operation }
 import ./samples {
   Catalog, drawn_catalog, mapping, repriced_shop, request_for, scaling, schema_of, shop,
@@ -135,14 +135,10 @@ test "an edit that cleared a whole list isn't said to touch only one entry" {
 
 // Returns a cluster that has taken some random actions.
 fn stirred(schema: Schema, seed: u32) -> Cluster {
-  var cluster = Cluster(schema, seed), chaos = Chaos(seed)
+  var cluster = Cluster(schema, seed)
   cluster.join("old", 1)
   cluster.join("new", schema.version_count())
-  for _ in 0..150 {
-    action = chaos.next_action(cluster)
-    _ = simulation.perform(edit cluster, action)
-  }
-
+  take_random_actions(edit cluster, seed, 150)
   cluster
 }
 
@@ -235,21 +231,21 @@ test "each deploy's counts are those of the node's records, whatever came before
   delete_chance = each(0.0, 0.3)
   var rng = random.new(seed)
   schema = if rng.chance(0.5) { shop() } else { drawn_catalog(edit rng).schema }
-  var cluster = stirred(schema, seed), chaos = Chaos(rng.below(1_000_000))
-  for _ in 0..200 {
-    action = chaos.next_action(cluster)
-    :done(lines) = simulation.perform(edit cluster, action) else panic("the action was refused")
+  var cluster = stirred(schema, seed)
+  later_seed = rng.below(1_000_000)
+  for_random_actions(edit cluster, later_seed, 200, (edit running, action) => {
+    lines = answer_to(edit running, action)
 
     // Random actions go on to edit the records that are deleted here.
     if action is :at(name, :submit(request)) and rng.chance(delete_chance) {
       _ = simulation.perform(
-        edit cluster,
+        edit running,
         :at(name, :delete(request.record, schema.version_count())),
       )
     }
 
     if action is :at(name, :upgrade(_) | :roll_back(_)) {
-      expect lines.filter(line => not line.starts_with(" ")) == counted_afresh(cluster.nodes[name])
+      expect lines.filter(line => not line.starts_with(" ")) == counted_afresh(running.nodes[name])
     }
-  }
+  })
 }

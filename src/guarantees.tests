@@ -1,27 +1,18 @@
 // Tries the rules of NOTES.md on whole clusters. The models here know nothing of stamps, and of no
 // steps but those that change values.
 import random { Rng }
-import ./chaos { Chaos }
 import ./cluster { Cluster }
 import ./display
 import ./network { Faults }
+import ./random_runs { answer_to, any_version, for_random_actions, mixed_cluster }
 import ./requests { Operation }
 import ./samples { Catalog, drawn_catalog, pick, sample_values, shop_catalog, write_of }
 import ./view { Content, Record, ShownField }
 
-const founders: List<Text> = ["east", "north", "west"]
 const latecomers: List<Text> = ["annex", "yard"]  // Names break ties, so one is first and one last.
 const keys: List<Text> = ["mug", "pen"]
 const delete_chances: List<F64> = [0.0, 0.05, 0.3]
 const write_back_chances: List<F64> = [0.0, 0.1, 0.5]
-
-fn any_version(edit rng: Rng, schema: Schema) -> Version { rng.between(1, schema.version_count()) }
-
-fn mixed_cluster(edit rng: Rng, schema: Schema) -> Cluster {
-  var cluster = Cluster(schema, rng.below(1_000_000))
-  for name in founders { cluster.join(name, any_version(edit rng, schema)) }
-  cluster
-}
 
 fn join_late(edit rng: Rng, edit cluster: Cluster) {
   name = pick(edit rng, latecomers)
@@ -422,17 +413,16 @@ test "whatever fails, writing back changes no version, and each shows what was t
 ) {
   var rng = random.new(seed)
   schema = drawn_catalog(edit rng).schema
-  var cluster = mixed_cluster(edit rng, schema), chaos = Chaos(seed)
-  for _ in 0..300 {
-    action = chaos.next_action(cluster)
-    if action is :at(name, :submit(request)) and cluster.nodes[name].is_write_back(request) {
-      before = cluster.nodes[name].in_every_version(request.record)
-      expect cluster.submit(name, request) is :write_back
-      expect cluster.nodes[name].in_every_version(request.record) == before
+  var cluster = mixed_cluster(edit rng, schema)
+  for_random_actions(edit cluster, seed, 300, (edit running, action) => {
+    if action is :at(name, :submit(request)) and running.nodes[name].is_write_back(request) {
+      before = running.nodes[name].in_every_version(request.record)
+      expect running.submit(name, request) is :write_back
+      expect running.nodes[name].in_every_version(request.record) == before
     } else {
-      _ = simulation.perform(edit cluster, action)
+      _ = answer_to(edit running, action)
     }
-  }
+  })
 
   _ = simulation.finish(edit cluster)
   journal = cluster.nodes["east"].journal
@@ -471,21 +461,20 @@ test "whatever fails, a delete unlists its record, or is an old node's and count
 ) {
   var rng = random.new(seed)
   schema = if rng.chance(0.5) { shop_catalog().schema } else { drawn_catalog(edit rng).schema }
-  var cluster = mixed_cluster(edit rng, schema), chaos = Chaos(seed)
-  for _ in 0..300 {
-    action = chaos.next_action(cluster)
-    _ = simulation.perform(edit cluster, action)
-    :at(name, :submit(request)) = action else continue
+  var cluster = mixed_cluster(edit rng, schema)
+  for_random_actions(edit cluster, seed, 300, (edit running, action) => {
+    _ = answer_to(edit running, action)
+    :at(name, :submit(request)) = action else return
     key = request.record
-    before = copy cluster.nodes[name]
-    if rng.chance(0.8) or not before.listed_keys().has(key) { continue }
+    before = copy running.nodes[name]
+    if rng.chance(0.8) or not before.listed_keys().has(key) { return }
 
     shown = before.shown_stamps(key)
     is_old = before.version < schema.version_count()
     spared = before.unerased(key).filter(stamp => is_old and not shown.has(stamp))
-    outcome = simulation.perform(edit cluster, :at(name, :delete(key, schema.version_count())))
-    expect cluster.nodes[name].listed_keys().has(key) == (spared.size > 0)
-    expect cluster.nodes[name].unerased(key) == spared
+    answer = answer_to(edit running, :at(name, :delete(key, schema.version_count())))
+    expect running.nodes[name].listed_keys().has(key) == (spared.size > 0)
+    expect running.nodes[name].unerased(key) == spared
 
     saved = "saved as {name}@{before.journal.latest_time + 1}"
     warning = match spared.size {
@@ -494,6 +483,6 @@ test "whatever fails, a delete unlists its record, or is an old node's and count
       else => ", sparing {spared.size} values that v{before.version} didn't show"
     }
 
-    expect outcome == :done([saved + warning])
-  }
+    expect answer == [saved + warning]
+  })
 }
