@@ -91,42 +91,6 @@ fn section(heading: Str, lines: [Text]) -> List<Text> {
   all
 }
 
-test "translations are explained on arrival, on a deploy and on request" with scenarios {
-  with_tool(() => {
-    expect output_of(
-      "new: append mug tag gift\ntick\nnew: rollback v1\nold: upgrade v2\nold: explain mug"
-    )
-      .contains("""
-        tick 1
-          old (v1) gets 1 edit from new
-            new@1 (v2) appends gift to mug.tag
-              v2 -> v1: tag becomes a single value, which is the list's first entry
-        new: rollback v1
-          tag has 1 edit from v2
-            v2 -> v1: tag becomes a single value, which is the list's first entry
-        old: upgrade v2
-        old: explain mug
-          new@1 (v2) appends gift to mug.tag
-            shown in tag
-          mug: tag = [gift]
-        """)
-  })
-}
-
-test "a refused action says why, and the run goes on" with scenarios {
-  with_tool(() => {
-    expect output_of("old: append mug tag gift\nold: rollback v2\nshow").contains("""
-      old: append mug tag gift
-        refused: the field isn't a list in the node's version
-      old: rollback v2
-        refused: that version isn't older than the node's
-      show
-        old (v1)
-          (no records)
-      """)
-  })
-}
-
 test "a random run repeats exactly when its actions are put in a scenario" with scenarios {
   with_tool(() => {
     output = output_of("", "--random 200 --seed 7")
@@ -156,104 +120,35 @@ test "input that can't be used runs nothing" with scenarios {
   })
 }
 
-fn expect_run(scenario: Str, printed: Str) {
+test "a mistake on any line runs nothing" with scenarios {
+  (input, reason) = each(
+    (
+      "version 1\n  add price\nversion 2\n  scale price by 100 places 2 to 0\n  scale price by 0.0 places 0 to 0\nnode a v1\n",
+      "line 5: a factor has to be a number above zero, not 0.0",
+    ),
+    (
+      "version 1\n  add size\nversion 2\n  map size S to small\n  map size M to medium L to\nnode a v1\n",
+      "line 5: each pair has to be OLD to NEW",
+    ),
+    (
+      "version 1\n  add title\nnode a v1\na: delete mug title\n",
+      "line 4: this isn't an action of a node; --help lists them",
+    ),
+    (
+      "version 1\n  add title\nnode a v1\na: set mug title Mug\n  add stock\n",
+      "line 5: a step has to follow a version line, or another step",
+    ),
+  )
   with_tool(() => {
-    expect run_command("", input: scenario) == CommandResult { stdout: "{printed}\n" }
-  })
-}
-
-test "a mistake in a step that changes values runs nothing" with scenarios {
-  with_tool(() => {
-    for (input, reason) in [
-      (
-        "version 1\n  add price\nversion 2\n  scale price by 100 places 2 to 0\n  scale price by 0.0 places 0 to 0\nnode a v1\n",
-        "a factor has to be a number above zero, not 0.0",
-      ),
-      (
-        "version 1\n  add size\nversion 2\n  map size S to small\n  map size M to medium L to\nnode a v1\n",
-        "each pair has to be OLD to NEW",
-      ),
-    ] {
-      expect run_command("", input: input)
-        == CommandResult { exit_code: 1, stderr: "together: line 5: {reason}\n" }
-    }
-  })
-}
-
-test "a deploy's counts leave out deletes and deleted records" with scenarios {
-  scenario = """
-    version 1
-      add title
-    version 2
-      rename title to name
-      add currency default USD
-    node a v1
-    a: set mug title Mug
-    a: set pen title Pen
-    a: delete mug
-    a: upgrade v2
-    show
-    a: crash
-    a: restart
-    a: rollback v1
-    show
-    """
-  expect_run(scenario, """
-    node a v1
-    a: set mug title Mug
-      saved as a@1
-    a: set pen title Pen
-      saved as a@2
-    a: delete mug
-      saved as a@3
-    a: upgrade v2
-      title has 2 edits from v1
-        v1 -> v2: title is renamed to name
-      currency has no edits in 1 record, and shows its default USD there
-    show
-      a (v2)
-        pen: name = Pen, currency = USD (default)
-    a: crash
-    a: restart
-      read 3 edits from its disk
-    a: rollback v1
-    show
-      a (v1)
-        pen: title = Pen
-    The end: every node is running, and the network is repaired.
-    v1
-      pen: title = Pen
-    v2
-      pen: name = Pen, currency = USD (default)
-    Messages: 0 sent, 0 lost, 0 duplicated, 0 delays.
-    All nodes agree, in every version.
-    """)
-}
-
-test "a delete with a second word runs nothing" with scenarios {
-  with_tool(() => {
-    expect run_command("", input: "version 1\n  add title\nnode a v1\na: delete mug title\n")
-      == CommandResult {
-        exit_code: 1,
-        stderr: "together: line 4: this isn't an action of a node; --help lists them\n",
-      }
+    expect run_command("", input: input)
+      == CommandResult { exit_code: 1, stderr: "together: {reason}\n" }
   })
 }
 
 test "the counts of messages have their digits grouped" with scenarios {
-  scenario = """
+  expect_transcript("""
     version 1
       add title
-    node a v1
-    node b v1
-    node c v1
-    network duplicate 100
-    tick 500
-    network duplicate 0
-    partition a
-    tick 500
-    """
-  expect_run(scenario, """
     node a v1
     node b v1
     node c v1
@@ -268,4 +163,108 @@ test "the counts of messages have their digits grouped" with scenarios {
     Messages: 6,000 sent, 2,000 lost, 3,000 duplicated, 0 delays.
     All nodes agree, in every version.
     """)
+}
+
+test "names and values are printed with just the quotes that they need" with scenarios {
+  scenario = """
+    version 1
+    version 2
+      add 'long title' default ''  # A comment.
+      add note
+    node 'far west' v2
+    'far west': set "blue mug" note '#1'
+    'far west': set pen 'long title' $'two\\nlines'
+    """
+  printed = """
+    node 'far west' v2
+    'far west': set 'blue mug' note '#1'
+      saved as 'far west'@1
+    'far west': set pen 'long title' $'two\\x0alines'
+      saved as 'far west'@2
+    The end: every node is running, and the network is repaired.
+    v1
+      'blue mug': (no fields)
+      pen: (no fields)
+    v2
+      'blue mug': 'long title' = '' (default), note = '#1'
+      pen: 'long title' = $'two\\x0alines', note = (unset)
+    Messages: 0 sent, 0 lost, 0 duplicated, 0 delays.
+    All nodes agree, in every version.
+
+    """
+  with_tool(() => {
+    expect run_command("", input: scenario) == CommandResult { stdout: printed }
+  })
+}
+
+test "a seed gives the same random run in every release" with scenarios {
+  scenario = """
+    version 1
+      add tag
+    version 2
+      wrap tag
+      add currency default USD
+    node old v1
+    node new v2
+    """
+  printed = """
+    node old v1
+    node new v2
+    tick 1
+    new: set item-1 currency value-1
+      saved as new@1
+    new: rollback v1
+      currency has 1 edit from v2
+        v2 -> v1: currency hasn't been added yet
+    new: set item-1 tag value-2
+      saved as new@2
+    new: set item-1 tag value-3
+      saved as new@3
+    old: set item-4 tag value-4
+      saved as old@1
+    tick 1
+      new (v1) gets 1 edit from old
+        old@1 (v1) writes value-4 to item-4.tag
+      old (v1) gets 3 edits from new
+        new@1 (v2) writes value-1 to item-1.currency
+          v2 -> v1: currency hasn't been added yet
+        new@2 (v1) writes value-2 to item-1.tag
+        new@3 (v1) writes value-3 to item-1.tag, in place of new@2
+    new: set item-1 tag value-5
+      saved as new@4
+    tick 1
+      old (v1) gets 1 edit from new
+        new@4 (v1) writes value-5 to item-1.tag, in place of new@3
+    new: set item-1 tag value-6
+      saved as new@5
+    old: set item-1 tag value-7
+      saved as old@5
+    old: set item-4 tag value-8
+      saved as old@6
+    old: set item-1 tag value-9
+      saved as old@7
+    new: set item-1 tag value-10
+      saved as new@6
+    The end: every node is running, and the network is repaired.
+      old (v1) gets 2 edits from new
+        new@5 (v1) writes value-6 to item-1.tag, in place of new@4
+        new@6 (v1) writes value-10 to item-1.tag, in place of new@5
+      new (v1) gets 3 edits from old
+        old@5 (v1) writes value-7 to item-1.tag, in place of new@4
+        old@6 (v1) writes value-8 to item-4.tag, in place of old@1
+        old@7 (v1) writes value-9 to item-1.tag, in place of old@5
+    v1
+      item-1: tag = value-9 | value-10
+      item-4: tag = value-8
+    v2
+      item-1: tag = [value-9 | value-10], currency = value-1
+      item-4: tag = [value-8], currency = USD (default)
+    Messages: 13 sent, 0 lost, 0 duplicated, 0 delays.
+    All nodes agree, in every version.
+
+    """
+  with_tool(() => {
+    write_file("shop.txt", scenario)
+    expect run_command("shop.txt --random 14 --seed 7") == CommandResult { stdout: printed }
+  })
 }

@@ -61,6 +61,12 @@ test "each action prints as the line that it was read from" {
   expect parse("{versions}\n{lines}").actions.map(action => action.line()).join("\n") == lines
 }
 
+test "a tick is one unless it has a count, and a fault that's left out is 0" {
+  expect parse("tick\nnetwork duplicate 100\nnetwork duplicate 0").actions
+      .map(action => action.line())
+    == ["tick 1", "network loss 0 duplicate 100 delay 0", "network loss 0 duplicate 0 delay 0"]
+}
+
 // Returns what's wrong with a line that follows a small, valid scenario.
 fn problem(line: Str) -> Text {
   _ = parse("version 1\nnode east v1\nversion 2\nadd tag\n{line}") catch invalid {
