@@ -1,17 +1,22 @@
 # together
 
-Simulates replicas that run different versions of a record's layout. They all keep accepting writes
-through upgrades, rollbacks, crashes and unreliable messages, and converge through the steps that you
-declare between versions. The command prints each version's records, and explains every translation.
+An online retailer deploys so often that several versions of its product record are always live. That
+puts its data at risk. A server that still runs old code can read a product, save it, and wipe out a
+field or a list entry that only the new code knows about.
+
+`together` simulates servers that follow rules which prevent that. You declare the steps between
+versions, such as renaming a field or turning one value into a list, and you say what happens: edits,
+upgrades, rollbacks, crashes and lost messages. It prints the records as each version shows them, and
+explains how every edit was translated. It makes three promises, and [each is proved](#whats-proved):
+
+1. An old node's edit never erases fields or list entries that it can't see.
+2. A default never overrides a value that someone wrote.
+3. Upgrading and then rolling back, with no edits between, shows exactly the same records as before.
 
 ## Running it
 
-    stet build
-    tmp/main scenarios/shop.txt
-    tmp/main scenarios/shop.txt --random 500 --seed 7
-
-`--random N` takes N random actions after the scenario's own, and the same seed repeats a run exactly.
-With no file, the scenario is read from standard input:
+Run `stet build` to make the program, tmp/main. Then give it a *scenario*, which declares the versions
+and lists the actions. In this one, version 2 turns a product's one tag into a list of tags:
 
 ```sh
 tmp/main <<'END'
@@ -31,9 +36,26 @@ old: set mug tag kitchen
 END
 ```
 
-The old node only ever saw `home`, so that's all that it replaces. The output ends with:
+It prints each action, with its answer indented below it:
 
 ```text
+node old v1
+node new v2
+new: append mug tags home
+  saved as new@1
+new: append mug tags gift
+  saved as new@2
+settle
+  old (v1) gets 2 edits from new
+    new@1 (v2) appends home to mug.tags
+      v2 -> v1: tags is renamed to tag
+      v2 -> v1: tag becomes a single value, which is the list's first entry
+    new@2 (v2) appends gift to mug.tags
+      v2 -> v1: tags is renamed to tag
+      v2 -> v1: tag becomes a single value, which is the list's first entry
+old: set mug tag kitchen
+  saved as old@3
+The end: every node is running, and the network is repaired.
   new (v2) gets 1 edit from old
     old@3 (v1) writes kitchen to mug.tag, in place of new@1
       v1 -> v2: tag becomes a list, and the edit touches only one of its entries
@@ -46,14 +68,31 @@ Messages: 6 sent, 0 lost, 0 duplicated, 0 delays.
 All nodes agree, in every version.
 ```
 
-Every run ends that way: the nodes are restarted, the network is repaired, and each version's records
-are printed. An action that a node refuses is reported, and the run goes on. The exit code is 1 for a
-mistake in the scenario, and 2 for a wrong option or a file that can't be read.
+The old node only ever saw `home`, so that's all that it replaces, and `gift` is still there. The
+output and the rest of this page use these words:
 
-## Scenarios
+- A **node** is one simulated server. It runs one version, and has its own copy of the records.
+- A version's **layout** is the fields that it has, with their defaults, and which of them are lists.
+- A node **holds** an edit once it has made or received it, even if its version can't show it. It
+  **lists** a record if `show` would print it.
+- A **stamp** such as `old@3` names an edit. It has the node that made the edit, and a number that's
+  one more than the highest that the node then held. That number is the edit's Lamport time.
 
-Words are quoted as in a shell, and `#` starts a comment. Values are text. `version 1`, `version 2`
-and so on each begin a list of steps. Versions and nodes can also be added partway through.
+Every run ends as that one does: the nodes are restarted, the network is repaired, and each version's
+records are printed. If a node refuses an action, the program says why and goes on. The exit code is 1
+for a mistake in the scenario, and 2 for a wrong option or a file that can't be read.
+
+You can also name a scenario's file. `--random N` takes N random actions after the scenario's own, and
+the same seed repeats a run exactly:
+
+    tmp/main scenarios/shop.txt
+    tmp/main scenarios/shop.txt --random 500 --seed 7
+
+## Writing a scenario
+
+A scenario has one step or action on each line. Words are quoted as in a shell, `#` starts a comment,
+and every value is text. The lines `version 1`, `version 2` and so on each begin a list of steps. You
+can also add versions and nodes partway through.
 
 | Step | Meaning |
 |-|-|
@@ -82,12 +121,16 @@ and so on each begin a list of steps. Versions and nodes can also be added partw
 | `settle` | Ticks until the running nodes that can reach each other hold the same edits. |
 | `show` | Prints each node's records. |
 
-### Writing back
+### Conflicts and writing back
 
-Old code often saves just what it read. A `set` or `replace` that gives the very text that its node
-shows for a written value with no conflict makes no edit, and answers `unchanged`. It uses no stamp,
-but the node still saves what it holds. Writing a default's text is an edit, and so is settling a
-conflict.
+When two nodes write to the same field or list entry, and neither has the other's edit, they *conflict*.
+The record then shows both, as in `Navy | Cobalt`, until an edit settles the conflict by replacing
+them. If any version has the field as a list, one can hide the other instead, as NOTES.md describes.
+
+Old code often saves just what it read, which is called *writing back*. A `set` or `replace` that
+gives the very text that its node shows for a written value with no conflict makes no edit, and
+answers `unchanged`. It uses no stamp, but the node still saves what it holds. Writing a default's
+text is an edit, and so is settling a conflict.
 
 ### Steps that change values
 
@@ -116,9 +159,9 @@ empty, and one that was never edited still shows its default. `--random` makes n
 
 On the newest version declared so far, a delete erases every value that its node holds for the record,
 even those that a `remove` or an `unwrap` hides. On an earlier version it erases just what the node
-shows. So it spares a field that its version lacks, and the later entries of a list that it shows as
-one value. **Those keep the record listed,** and the node counts them, each entry and each conflicting
-value as one:
+shows, as a `clear` of each edited field would. So it spares a field that its version lacks, and the
+later entries of a list that it shows as one value. **Those keep the record listed,** and the node
+counts them, each entry and each conflicting value as one:
 
 ```text
 old: delete mug
@@ -129,101 +172,112 @@ old: delete mug
 record again on the newest version. No delete erases an edit that hasn't reached its node, so such an
 edit's value lists the record too.
 
-## How it works
-
-- A node stores and forwards each edit in the layout that it was made in, and translates it whenever
-  it reads. So a deploy migrates nothing, and no default is ever stored (src/view.stet).
-- Every field is a sequence of entries. A version that has it as a single value shows the first.
-- An edit names the very values that it erases. Its node was showing them, unless it's a delete on
-  the newest version (src/requests.stet).
-- A value is converted from the version that it was written in, each time that it's read. An edit
-  that keeps a value carries that value and its version beside the text that was typed.
-- A node makes an edit from just the writes that still matter, so a record's long history doesn't
-  slow it down (src/digest.stet).
-- When two nodes write the same entry at once, every version shows both values, as `Navy | Cobalt`,
-  until an edit replaces them.
-- A node saves its own edit before accepting it. On each tick it saves what it has received, and
-  tells the others what it holds. They reply with what it lacks (src/node.stet).
-
 ## What's proved
 
-These hold for any declared steps, any edits, any number of nodes, and whatever the network loses,
-repeats or delays. The claims are in src/guarantees.stet, and beside the code.
+The proofs cover any declared steps, any edits and any number of nodes, whatever the network loses,
+repeats or delays. `stet prove` checks them, and src/guarantees.stet lists them by rule.
 
-- **Layouts.** Each version has just the fields, shapes and defaults that its steps declare. A field
-  translates to the one that the same `add` made, and to no other, even if its name is reused.
-- **Values.** A value is shown after just its own field's `map` and `scale` steps between its version
-  and the reader's, in order, and reversed going down. A default goes through those declared after it.
-  Multiplying or dividing by a factor gives the nearest number, with halves away from zero. The rest
-  of what a `map` or a `scale` does is only tested.
-- **A version shows a value that was written in it as it was typed,** even if the edit settled a
-  conflict and kept another version's value.
-- **Writing back makes no edit,** so it changes no record, whatever other nodes are doing. That's a
-  `set` or `replace` with the very text that its node shows for a written value with no conflict. Any
-  other request that's accepted makes an edit. The node saves what it holds either way.
-- **An edit to a field erases no written value that its node wasn't showing.** It changes no other
-  field, in any version, so it can't touch one that its node's layout lacks. The values that it didn't
-  see stay on show, except where a version shows only a list's first entry: there the edit may put
-  another entry ahead of them. A default isn't a written value, and goes at the field's first edit.
-- **An old node's delete erases just the values that it was showing.** A field that its layout lacks
-  shows the same values or default as before. The node still lists the record just when its count of
-  spared values is above zero. The exact count is only tested.
-- **After a delete on the newest version, its node no longer lists the record.** It erases every value
-  that the node holds for it, and none that hasn't reached the node. Which version was the newest at
-  that line of the scenario is only tested.
-- **A value that a delete erased never comes back** in any version, on a node that holds the delete.
-  But **settling a conflict writes a new value.** If another node does that before the delete reaches
-  it, every node ends up listing the record with that value. And a node that crashes before it saves
-  another's delete shows the value until the delete is sent again.
-- **Skipping a record's old writes changes nothing.** A node makes the very edit or delete that it
-  would from the whole history, even after a crash.
-- **Deleting one record changes no other,** nor whether another is listed.
-- **A default never overrides an edit.** A field shows its default only when the node holds no edit to
-  that field of that record, from any version.
-- **A node's records are complete.** They have each record that it holds an edit to, except just
-  those that were deleted and have no written value left. Each has every field of the layout, worked
-  out from all of the node's edits to that record.
-- **A rollback shows the same records.** That's for a node that takes `upgrade` and then `rollback`,
-  and gets no edits between, however often it crashes and restarts after either.
-- **Nodes agree.** Those that hold the same edits give exactly the same records in each version, with
-  the values in the same order. Once `settle` ends, the running nodes that can reach each other hold
-  the same edits. One summary and its reply, if both arrive, give a node all that another holds.
-- **No edit is lost or rewritten.** An accepted edit stays on its author's disk, and no two share a
-  stamp. A node only holds accepted edits, and has each author's in order and without gaps, even after
-  a crash. When a run ends, every node holds every edit that was accepted.
-- **A running node accepts edits,** even when it's cut off. That's for a `set`, `append` or `clear`
-  that fits its layout, and a `delete` of a record that it lists. Any other delete is refused.
+They're about calls that return, so they don't rule out a panic or an endless `settle`. They start
+from the steps and actions that a scenario was read as, and stop at a node's records, before those
+become text. The disk is simulated, and a save is taken to be all or nothing.
 
-The proofs are about calls that return, so they don't rule out a panic or an endless `settle`. They
-start from the steps and actions that a scenario was read as, and stop at a node's records, before
-those become text. The disk is simulated, and a save is taken to be all or nothing.
+### The three promises
+
+1. **An old node's edit never erases what it can't see.** An edit to a field erases no written value
+   that its node wasn't showing, and changes no other field in any version. An old node's delete
+   erases just the values that it was showing, and leaves alone each field that its layout lacks.
+   Unseen values also stay on show after an edit to a field, except in a version that shows only a
+   list's first entry. There the edit may put another entry ahead of them.
+2. **A default never overrides a value that someone wrote.** A field shows its default only when the
+   node holds no edit to that field of that record, from any version. A default isn't itself a written
+   value, so it goes at the field's first edit.
+3. **A rollback shows the same records.** That's proved for a node that takes `upgrade` and then
+   `rollback`, and gets no edits between, however often it crashes and restarts after either.
+
+### Nodes agree, and lose nothing
+
+Nodes that hold the same edits show exactly the same records in each version, in the same order. Once
+`settle` ends, the running nodes that can reach each other do hold the same edits. One message and its
+reply, if both arrive, give a node all that another holds.
+
+An accepted edit stays on its author's disk, is never rewritten, and has a stamp of its own. A node
+holds only accepted edits, and has each author's in order and without gaps, even after a crash. When
+a run ends, every node holds them all.
+
+A running node accepts a `set`, `append` or `clear` that fits its layout, even when it's cut off. It
+accepts a `delete` just when it lists the record. Although it skips a record's old edits for speed, it
+accepts nothing that it would refuse after reading them all, and it makes the very same edit.
+
+### Records show what was written
+
+Each version has just the layout that its steps declare. A field translates only to the one that the
+same `add` made, even if its name is reused. A node lists each record that it holds an edit to, unless
+that was deleted and has no written value left. Each field is worked out from all of those edits.
+
+A version shows a value that was written in it just as it was typed, even if the edit kept another
+version's value. Other versions show it after just its own field's `map` and `scale` steps between the
+two, in order, and reversed going down. A default goes through those that are declared after it.
+Multiplying or dividing by a factor gives the nearest number, with halves away from zero.
+
+Writing back makes no edit, so it changes no record, whatever other nodes are doing. Any other change
+that a node accepts does make an edit. The node saves what it holds either way.
+
+### Deletes
+
+After a delete on the newest version, its node no longer lists the record. That delete erases every
+value that the node holds for the record, and none that hasn't reached it. An old node goes on listing
+the record just when its count of spared values is above zero. Deleting one record changes no other,
+nor whether another is listed.
+
+A value that a delete erased never comes back in any version, on a node that holds the delete. That
+leaves two ways to see it again. Settling a conflict writes a new value, so if another node does that
+before the delete reaches it, every node ends up listing the record with that value. And a node that
+crashes before it saves another's delete shows the value until the delete is sent again.
 
 ## What's only tested
 
-- That `settle` does end: ticks send a summary between each two nodes, and the network delivers some.
-- Which nodes can reach each other, and how often each fault happens. Under `loss 100` or `delay 100`
-  none can, so `settle` does nothing.
-- That an edit to a field does erase what it was aimed at, and that `replace` and `remove` accept any
-  position that the node shows, and pick the right entry.
-- Which pair of a `map` applies, which texts are numbers, and which way and to how many places a
-  `scale` goes. Also that an edit keeps the first of several values that it could keep.
-- That a node never gets an edit before the ones that it erases.
-- That a step which fits the layout is accepted, and one that doesn't is refused.
-- Reading scenarios, the random actions, and all that's printed, including the explanations and
-  a deploy's counts.
-- That reading a record is no slower with more versions, an action with more records, an edit with
-  more erased values in its record, or a `map` with more pairs. Each `map` or `scale` step does add to
-  the cost of reading its own field.
+- **Settling.** Tests check that `settle` ends, which nodes can reach each other, and how often each
+  fault happens. Under `loss 100` or `delay 100` none can, so `settle` does nothing. They also check
+  that a node never gets an edit before the ones that it erases.
+- **Edits.** Tests check that an edit to a field does erase what it was aimed at. They check that
+  `replace` and `remove` accept just the positions that the node shows, and pick the right entry.
+- **Deletes.** Tests check the exact count of spared values, and which version was the newest at that
+  line of the scenario.
+- **Steps.** Tests check that a step is accepted just when it fits the layout. They check which pair of
+  a `map` applies, which texts are numbers, and which way and to how many places a `scale` goes. They
+  also check that an edit keeps the first of several values that it could keep.
+- **Input and output.** Reading scenarios and drawing random actions are only tested. So is all that's
+  printed, including the explanations and a deploy's counts.
+- **Speed.** Tests check that reading a record is no slower with more versions, an action with more
+  records, an edit with more erased values in its record, or a `map` with more pairs. Each `map` or
+  `scale` step does add to the cost of reading its own field.
 
-Clusters are compared with two models in src/guarantees.tests, one of them under random faults and
-write-backs. Both run on the shop's schema and on drawn ones, with deletes and with nodes that join
-late. The drawn ones have `map` and `scale` steps, which the first model works out for itself. What a
-delete leaves and says is also tried under random faults. Each run of the command checks at its end
-that all nodes agree.
+`stet test --scripts` runs the tests. They compare clusters with the two models in src/models, one of
+them under random faults and write-backs. Both run on a shop's steps and on random ones, with deletes
+and with nodes that join late, and the first works out `map` and `scale` steps for itself. What a
+delete leaves and says is also tried under random faults, and src/transcripts has whole runs by
+subject. Each run of the command checks at its end that all nodes agree.
+
+## How it works
+
+- A node stores and forwards each edit in the layout that it was made in (src/writes.stet), and
+  translates it whenever it reads. So a deploy migrates nothing, and no default is ever stored.
+- Every field is a sequence of entries, and a version that has it as a single value shows the first.
+  A value is converted from the version that it was written in each time it's read (src/view.stet).
+- An edit names the very values that it erases. Its node was showing them, unless it's a delete on
+  the newest version (src/requests.stet).
+- A node saves its own edit before accepting it. On each tick it saves what it has received, and
+  tells the others what it holds. They reply with what it lacks (src/node.stet).
+- A node makes an edit from a record's digest, which has just the edits that still matter, so a long
+  history doesn't slow it down (src/digest.stet, and the cache in src/digests.stet).
+- src/simulation.stet takes the actions, src/effects.stet says what each has to do, and
+  src/answers.stet words the answers.
+
+NOTES.md has the rules that must always hold, and the finer ones that this page leaves out.
 
 ## Size
 
-Edits are kept forever, and take about 1 KB each on each node.
+Edits are kept forever, and take about 1 KB each on each node. These runs take about this long:
 
 | Run | Seconds |
 |-|-|

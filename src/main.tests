@@ -197,7 +197,7 @@ test "names and values are printed with just the quotes that they need" with sce
   })
 }
 
-test "a seed gives the same random run in every release" with scenarios {
+test "a short random run is printed whole" with scenarios {
   scenario = """
     version 1
       add tag
