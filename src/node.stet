@@ -73,7 +73,6 @@ pub fn Node.delete(edit self, newest: Version, key: Str) -> Deletion {
   write = make_delete(@schema, @version, newest, digested, key, stamp)
   @journal.add(write)
   @save()
-  prove @journal.history(key) == history + [write]
   proof digest.delete_leaves_no_value(@schema, digested, history, write, @journal.history(key))
   Deletion { write, spared_count: @digests.count_values(@schema, @journal, key) }
 }

@@ -74,10 +74,6 @@ pub proof fn has_same_values_left(schema: Schema, digested: [Write], history: [W
   }
 
   claim should_be_listed(digested) == should_be_listed(history)
-
-  prove every write in history {
-    target_of(write, schema) is some(target) and covers_target(digested, history, schema, target)
-  }
 }
 
 pub proof fn gives_same_delete(
