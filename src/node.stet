@@ -1,4 +1,5 @@
 // The rules that each node follows.
+import ./digest
 import ./digests { Digests }
 import ./journal { Journal, Summary, covers, is_backed_by }
 import ./requests { Request, Response, make_delete, make_write }
@@ -8,7 +9,6 @@ import ./writes {
   Stamp, Write, erase_within_fields, has_valid_entry, has_valid_erasures, have_valid_entries,
   is_in_author_order, reaches,
 }
-import ./digest
 
 // Nodes keep announcing what they hold, and answer each other with what's missing. So any message
 // may be lost, repeated or late.
