@@ -5,7 +5,7 @@ import ./writes { Original, Stamp }
 
 // Quotes a name or a value if it needs that, just as a scenario would.
 pub fn quoted(text: Str) -> Text {
-  if not text.char_list().any(char => char.is_unsafe_to_print()) { return shlex.quote(text) }
+  if not text.chars.any(char => char.is_unsafe_to_print()) { return shlex.quote(text) }
 
   "$'{text.bytes.map(escaped).join("")}'"
 }

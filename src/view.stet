@@ -126,7 +126,15 @@ pub fn read_field(schema: Schema, version: Version, field: Field, writes: [Write
     shown.strictly_sorted(is_shown_before)
   }
 
-  own = writes_to(schema, version, field.name, writes)
+  // A field's digest has no other writes, so there's no need to copy them out.
+  are_all_its_own = writes.all(write => field_name(schema, version, write) == field.name)
+  own: [Write] = if are_all_its_own {
+    writes
+  } else {
+    writes_to(schema, version, field.name, writes)
+  }
+
+  prove own == relevant
   content_of(Reader(schema, version, field), field, own, erased_stamps(deletes_in(writes)))
 }
 
@@ -344,6 +352,7 @@ fn erased_stamps(writes: [Write]) -> Set<Stamp> {
   claim every stamp: Stamp { result.has(stamp) == is_erased(stamp, writes) }
 
   var erased = Set<Stamp>()
+  erased.reserve(writes.count(write => not write.replaces.is_empty()))
   for write in writes { erased.extend(write.replaces) }
   erased
 }
